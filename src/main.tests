@@ -1,0 +1,33 @@
+// These tests run the real main on a simulated machine.
+import server/scenarios { CommandResult, run_command }
+
+const one_deal = """
+  time,player,points
+  2027-01-07 20:00:00,Ann,2
+  2027-01-07 20:00:09,Bob,2
+  2027-01-07 20:00:20,Bob,1
+  2027-01-07 20:00:33,Ann,8
+  2027-01-07 20:00:44,Bob,12
+  2027-01-07 20:00:57,Bob,4
+  """
+
+fn with_tool(scene: fn()) {
+  files = [("deal.csv", one_deal), ("bad.csv", "time,player,points\nnoon,Ann,2\n")]
+  scenarios.run(main, autostart: false, files: files.map(x => (x.0, x.1.bytes)), scene)
+}
+
+test "a log is read from a file or from standard input" with scenarios {
+  with_tool(() => {
+    expect run_command("deal.csv") == CommandResult { stdout: "6 moves\n" }
+    expect run_command(each("", "-"), input: one_deal) == CommandResult { stdout: "6 moves\n" }
+  })
+}
+
+test "a mistake in any log prints nothing but the mistake" with scenarios {
+  with_tool(() => {
+    stderr = "pegboard: bad.csv, line 2: expected a time such as 2027-01-07 20:15:04\n"
+    expect run_command("deal.csv bad.csv") == CommandResult { exit_code: 1, stderr }
+    expect run_command("x")
+      == CommandResult { exit_code: 2, stderr: "pegboard: \"x\": no such file or folder\n" }
+  })
+}
