@@ -4,6 +4,7 @@
 import cli
 import io
 import system
+import ./games { Game }
 import ./log
 
 // Reconstructs cribbage deals from boards' logs, which are CSV with the columns time, player and
@@ -14,25 +15,27 @@ Options is cli.Cli { logs as "LOG" }
 
 data Failure { exit_code: u8, message: Text }
 
-fn read_log(name: Str, path: Path?) -> List<log.Row> {
+fn read_games(name: Str, path: Path?) -> List<Game> {
   bytes = io.reader_or_stdin(path).read_all() catch e {
     fail Failure { exit_code: 2, message: "{e}" }
   }
 
-  log.parse(bytes) catch e {
+  rows = log.parse(bytes) catch e {
     fail Failure { exit_code: 1, message: "{name}, line {e.line}: {e.problem.message()}" }
   }
+
+  games.split(rows)
 }
 
 fn run(options: Options) {
-  var rows = List<log.Row>()
-  if options.logs.is_empty() { rows.append(read_log("standard input", none)) }
+  var played = List<Game>()
+  if options.logs.is_empty() { played.append(read_games("standard input", none)) }
   for file in options.logs {
     name = if file.file() is some(named) { named.text() } else { "standard input" }
-    rows.append(read_log(name, file.path()))
+    played.append(read_games(name, file.path()))
   }
 
-  io.with_stdout(add => add("{rows.size} moves\n")) catch e {
+  io.with_stdout(add => add("games: {played.size}\n")) catch e {
     fail Failure { exit_code: 3, message: "the output is incomplete: {e}" }
   }
 }

@@ -18,8 +18,8 @@ fn with_tool(scene: fn()) {
 
 test "a log is read from a file or from standard input" with scenarios {
   with_tool(() => {
-    expect run_command("deal.csv") == CommandResult { stdout: "6 moves\n" }
-    expect run_command(each("", "-"), input: one_deal) == CommandResult { stdout: "6 moves\n" }
+    expect run_command("deal.csv") == CommandResult { stdout: "games: 1\n" }
+    expect run_command(each("", "-"), input: one_deal) == CommandResult { stdout: "games: 1\n" }
   })
 }
 

@@ -1,0 +1,172 @@
+// Divides a log into games, and finds where each one was won.
+import unicode
+import ./log { Row, winning_score }
+import ./pegs { Move, Seat, net }
+
+// Gathering the cards, cutting and dealing for a new game takes at least this long.
+const shortest_break = 30s
+
+// A game that's left for this long has been abandoned.
+const longest_pause = 1h
+
+pub data Game {
+  players: List<Text>,   // By seat. There's only one if the other never moved a peg.
+  moves: List<Move>,     // Up to the winning move, and then any corrections to those.
+  unscored: List<Move>,  // What was pegged after the game had ended.
+  winner: Seat?,
+}
+
+pub fn Game.name(self, seat: Seat) -> Str { @players.get(seat) else "(opponent)" }
+
+pub fn split(rows: [Row]) -> List<Game> {
+  names = rows.map(row => unicode.name_key(row.player))
+  var games = List<Game>(), start = 0
+  while start < rows.size {
+    end = start + first_game_size(rows[start..], names[start..])
+    var players = List<Text>(), moves = List<Move>()
+    for at in start..end {
+      row = rows[at]
+      seat: Seat = if names[at] == names[start] { 0 } else { 1 }
+      if seat == players.size { players.push(row.player) }
+      moves.push(Move { seat, points: row.points, line: row.line, time: row.time })
+    }
+
+    games.push(Game.of(players, moves))
+    start = end
+  }
+
+  games
+}
+
+// Returns how many rows belong to the first game. `names` has a key for each row's player.
+fn first_game_size(rows: [Row], names: [Text]) -> Size {
+  var scores = Map<Text, Int>()
+  for at, row in rows {
+    if at > 0 {
+      pause = pause_before(rows, at)
+      if pause >= longest_pause { return at }
+      if pause >= shortest_break
+          and row.points > 0
+          and scores.any((name, score) => has_won(name, score, rows[at..], names[at..])) {
+        return at
+      }
+    }
+
+    if scores.size == 2 and not scores.has(names[at]) { return change_of_players(rows, names, at) }
+    scores.get_or_insert(names[at], 0) += row.points
+  }
+
+  rows.size
+}
+
+fn pause_before(rows: [Row], at: Size) -> Duration { rows[at].time.at - rows[at - 1].time.at }
+
+// Whether a score is enough to win, after any corrections that its player is about to make.
+fn has_won(name: Str, score: Int, rows: [Row], names: [Text]) -> Bool {
+  var standing = score
+  for at, row in rows {
+    if standing < winning_score { break }
+    if at > 0 and pause_before(rows, at) >= longest_pause { break }
+    if names[at] != name { continue }
+    if row.points > 0 { break }
+    standing += row.points
+  }
+
+  standing >= winning_score
+}
+
+// Returns where a third player's game began. Whoever pegged just before the newcomer may have
+// stayed on to play it, so it began at the longest pause in that player's last run of moves.
+fn change_of_players(rows: [Row], names: [Text], newcomer: Size) -> Size {
+  var start = newcomer
+  for at in reverse 1..newcomer {
+    if names[at] != names[newcomer - 1] { break }
+    if pause_before(rows, at) > pause_before(rows, start) { start = at }
+  }
+
+  start
+}
+
+// Whether the first `count` moves take a peg to 121, and no later correction brings it back.
+spec fn stands_at_121(moves: [Move], seat: Seat, count: Int) -> Bool {
+  0 <= count <= moves.size and every end in count..=moves.size { net(moves[..end], seat) >= 121 }
+}
+
+// Returns the position of the move with which a player's standing score reaches 121.
+fn going_out(moves: [Move], seat: Seat) -> Size? {
+  claim (result is none) == (net(moves, seat) < 121)
+  claim if result is some(at) {
+    at < moves.size
+      and moves[at].seat == seat
+      and net(moves[..at], seat) < 121
+      and stands_at_121(moves, seat, at + 1)
+  }
+
+  var score = 0, reached: Size? = none
+  for at, move in moves {
+    if move.seat != seat { continue }
+    score += move.points
+    reached = if score < winning_score { none } else { reached else at }
+  }
+
+  reached
+}
+
+// Returns the position of the move that ends the game.
+fn winning_move(moves: [Move]) -> Size? {
+  claim (result is none) == (net(moves, 0) < 121 and net(moves, 1) < 121)
+  claim if result is some(at) {
+    at < moves.size
+      and stands_at_121(moves, moves[at].seat, at + 1)
+      and not stands_at_121(moves, 0, at)
+      and not stands_at_121(moves, 1, at)
+  }
+
+  match (going_out(moves, 0), going_out(moves, 1)) {
+    (some(first), some(second)) => min(first, second)
+    (first, second) => first else second
+  }
+}
+
+pub fn Game.of(take players: List<Text>, moves: [Move]) -> Game {
+  // No movement is lost.
+  claim every seat: Seat {
+    net(result.moves, seat) + net(result.unscored, seat) == net(moves, seat)
+  }
+
+  // The winner, and nobody else, ends with 121 or more.
+  claim every seat: Seat { (net(result.moves, seat) >= 121) == (result.winner == seat) }
+
+  // All is scored up to the winning move, and after it nobody gains a point.
+  claim if winning_move(moves) is some(last) {
+    result.moves.size > last
+      and result.moves[..=last] == moves[..=last]
+      and every at in last + 1..result.moves.size { result.moves[at].points < 0 }
+  } else {
+    result.moves == moves
+  }
+
+  last = winning_move(moves) else return Game { players, moves, unscored: [], winner: none }
+  var scored = copy moves[..=last], unscored = List<Move>(), surplus = [0, 0]
+  for at in last + 1..moves.size {
+    // What's scored is the lowest that each peg has been since the winning move.
+    invariant every seat: Seat {
+      surplus[seat] >= 0 and net(scored, seat) + surplus[seat] == net(moves[..at], seat)
+    }
+
+    invariant every seat: Seat {
+      every end in last + 1..=at { net(scored, seat) <= net(moves[..end], seat) }
+    }
+
+    invariant net(scored, moves[last].seat) >= 121
+
+    // A backward move takes from what was pegged after the end, before it corrects the game.
+    move = moves[at]
+    ignored = max(move.points, -surplus[move.seat])
+    surplus[move.seat] += ignored
+    if ignored != 0 { unscored.push(Move { ..move, points: ignored }) }
+    if ignored != move.points { scored.push(Move { ..move, points: move.points - ignored }) }
+  }
+
+  Game { players, moves: scored, unscored, winner: moves[last].seat }
+}

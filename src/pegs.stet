@@ -1,0 +1,14 @@
+// The movements of the two pegs in one game.
+import ./log { Points, Time }
+
+// One of the two players. Whoever moves a peg first has seat 0.
+pub type Seat = Int where 0 <= it <= 1
+
+pub fn opponent(seat: Seat) -> Seat { 1 - seat }
+
+pub data Move { seat: Seat, points: Points, line: Size, time: Time }
+
+// Returns how far these moves take a player's peg.
+pub spec fn net(moves: [Move], seat: Seat) -> Int {
+  moves.sum(move => if move.seat == seat { move.points } else { 0 })
+}

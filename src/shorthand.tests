@@ -1,0 +1,32 @@
+// Lets a test write a log briefly.
+import time
+import ./games { Game }
+import ./log { Row }
+
+// Reads a log such as "A2 9s B1 60s B-1", in which A moves 2, B moves 1 nine seconds later, and so
+// on. Where no pause is given, it's ten seconds. The first move is on line 2.
+pub fn csv_of(shorthand: Str) -> Text {
+  var csv = "time,player,points\n", pause = 0s
+  var at = time.parse("2027-01-07T20:00:00Z") else panic("that's a time")
+  for word in shorthand.words() {
+    if time.parse_duration(word) is some(given) {
+      pause = given
+      continue
+    }
+
+    at += pause
+    pause = 10s
+    csv.add("{time.format(at)},{word[..1]},{word[1..]}\n")
+  }
+
+  csv
+}
+
+pub fn rows_of(shorthand: Str) -> List<Row> {
+  log.parse(csv_of(shorthand)) catch e { panic("bad shorthand: {e.problem.message()}") }
+}
+
+pub fn game_of(shorthand: Str) -> Game {
+  [game] = games.split(rows_of(shorthand)) else panic("expected one game")
+  game
+}
