@@ -1,0 +1,54 @@
+// A game's score sheet. The search only proposes a reading, and this is where it meets the rules.
+import ./deal { Deal, Role }
+import ./games { Game }
+import ./log { winning_score }
+import ./pegs { Seat, net, opponent }
+import ./slips { Slip }
+
+pub type Sheet {
+  pub readonly game: Game,
+  pub readonly deals: List<Deal>,
+  pub readonly slips: List<Slip>,
+}
+  // Nobody deals twice in a row.
+  claim every at in 1..@deals.size { @deals[at].tally.dealer != @deals[at - 1].tally.dealer }
+
+  // Each player's points match the net movement of their peg.
+  claim every seat: Seat { score_after(@deals, seat) == net(@game.moves, seat) }
+
+  // No deal begins once somebody has 121.
+  claim every seat: Seat {
+    every at in 0..@deals.size { score_after(@deals[..at], seat) < 121 }
+  }
+
+spec fn score_after(deals: [Deal], seat: Seat) -> Int { deals.sum(deal => deal.tally.total(seat)) }
+
+// Returns none if the reading would break a rule. `reading` has a list for each deal, with a role
+// for each move that isn't a slip.
+pub fn Sheet.of(game: Game, first_dealer: Seat, reading: [List<Role>]) -> Sheet? {
+  claim if result is some(sheet) { sheet.game == game }
+
+  (moves, set_aside) = slips.set_aside(game.moves)
+  var deals = List<Deal>(), dealer = first_dealer, start = 0, scores = [0, 0]
+  for roles in reading {
+    invariant 0 <= start <= moves.size
+    invariant every seat: Seat { scores[seat] == score_after(deals, seat) }
+    invariant every seat: Seat { scores[seat] == net(moves[..start], seat) }
+    invariant every seat: Seat {
+      every at in 0..deals.size { score_after(deals[..at], seat) < 121 }
+    }
+
+    invariant if deals.last() is some(last) { last.tally.dealer != dealer }
+
+    if scores[0] >= winning_score or scores[1] >= winning_score { return none }
+    if roles.size > moves.size - start { return none }
+    deal = try Deal.of(dealer, moves[start..start + roles.size], roles)
+    scores = [scores[0] + deal.tally.total(0), scores[1] + deal.tally.total(1)]
+    deals.push(deal)
+    dealer = opponent(dealer)
+    start += roles.size
+  }
+
+  if start < moves.size { return none }
+  Sheet { game, deals, slips: set_aside }
+}
