@@ -4,8 +4,6 @@ import ./pegs { Move, Seat, net, opponent }
 // The parts of a deal, in the order that they're scored. All but the play are called counts.
 pub type Stage = play | nondealer_hand | dealer_hand | crib
 
-pub const counts: [Stage; 3] = [:nondealer_hand, :dealer_hand, :crib]
-
 // What a move was for.
 pub type Role =
   | score(Stage)       // All of a score, or one installment of it.
@@ -59,6 +57,10 @@ pub fn Tally.count(self, stage: Stage) -> Int {
 pub fn Tally.total(self, seat: Seat) -> Int {
   counted = if seat == @dealer { @dealer_hand + @crib } else { @nondealer_hand }
   @play[seat] + counted + @unexplained[seat]
+}
+
+pub fn Tally.has_same_scores(self, other: Tally) -> Bool {
+  self == Tally { ..other, stage: @stage }
 }
 
 // A count may pass through 19 or 30 on its way, so this is only asked when the deal ends.

@@ -1,0 +1,130 @@
+// Finds the deals that a game's moves might hold, in one sweep from the first move to the last.
+// It carries a beam of unfinished deals. At each move, those that could end there become
+// candidates, a new deal may begin, and then each takes the move in every role that's allowed.
+import ./deal { Role, Stage, Tally }
+import ./log { winning_score }
+import ./odds { Clue, Ending, Guess, no_chance }
+import ./pegs { Move, Seat, opponent }
+import ./trails { Trail, Trails }
+
+// The beam keeps at most `width` unfinished deals, whose odds are within `depth` of the best.
+pub data Beam { width: Size = 200, depth: F64 = 20.0 }
+
+// One way to read the moves from `start` up to `end` as a deal.
+pub data Candidate { start: Size, end: Size, tally: Tally, roles: Trail, odds: F64 }
+
+pub data Found {
+  candidates: List<Candidate>,  // In order of their ends.
+  roles: Trails<Role>,
+
+  // For each position and seat, the odds of all the readings in which that seat deals next there.
+  odds_before: List<[F64; 2]>,
+}
+
+data Draft { start: Size, guess: Guess, roles: Trail }
+
+const all_roles: List<Role> = Stage.all.map(stage => Role.score(stage))
+  + Stage.all.map(stage => Role.correction(stage))
+  + [Role.unexplained]
+
+// Some chain of the candidates covers all of the moves. `ending` is how the last deal ended.
+pub fn find_deals(moves: [Move], ending: Ending, beam: Beam = Beam {}) -> Found {
+  var found = Found { candidates: [], roles: Trails<Role>(), odds_before: [[0.0, 0.0]] }
+  var drafts = List<Draft>(), scores = [0, 0]
+  for at, clue in odds.clues(moves) {
+    if scores.all(score => score < winning_score) {
+      for dealer in 0..2 {
+        if found.odds_before[at][dealer] == no_chance { continue }
+        drafts.push(Draft { start: at, guess: Guess.new(dealer), roles: trails.empty })
+      }
+    }
+
+    drafts = found.advance(drafts, clue, beam)
+    found.finish(drafts, at + 1, if at + 1 == moves.size { ending } else { :all_counted }, beam)
+    scores[clue.move.seat] += clue.move.points
+  }
+
+  found
+}
+
+// A draft that has taken one more move, and hasn't yet earned its place in the beam.
+data Option { draft: Draft, role: Role, promise: F64 }
+
+// Returns the most promising ways to go on from these drafts with one more move.
+fn Found.advance(edit self, drafts: [Draft], clue: Clue, beam: Beam) -> List<Draft> {
+  var options = List<Option>()
+  for draft in drafts {
+    before = @odds_before[draft.start][draft.guess.tally.dealer]
+    for role in all_roles {
+      if not draft.guess.tally.allows(clue.move, role) { continue }
+      guess = draft.guess.then(clue, role)
+      options.push(Option {
+        draft: Draft { ..draft, guess },
+        role,
+        promise: before + guess.promise(),
+      })
+    }
+  }
+
+  // One draft with legal counts is always kept, so that the game can be finished. There always is
+  // one, since the last one can leave this move unexplained.
+  lifeline = options
+      .filter(option => option.draft.guess.tally.has_legal_counts())
+      .max_by(option => option.promise)
+    else panic("a draft has legal counts")
+  best = options.max_by(option => option.promise)?.promise else panic("there's a draft")
+  options.retain(option => option.promise >= best - beam.depth)
+  options.sort_by(option => -option.promise)
+  options.truncate(beam.width)
+  if not options.any(option => option.draft.guess.tally.has_legal_counts()) {
+    options.push(lifeline)
+  }
+
+  options.map(option => Draft {
+    ..option.draft,
+    roles: @roles.extend(option.draft.roles, option.role),
+  })
+}
+
+// Records the drafts that could end here as candidates. Those that give the same moves the same
+// scores are one candidate, which has their odds together and the roles of the likeliest.
+fn Found.finish(edit self, drafts: [Draft], end: Size, ending: Ending, beam: Beam) {
+  var endings = List<Candidate>()
+  for draft in drafts {
+    Draft { start, guess, roles } = draft
+    if not guess.tally.has_legal_counts() { continue }
+    endings.push(Candidate {
+      start,
+      end,
+      tally: guess.tally,
+      roles,
+      odds: guess.final_odds(ending),
+    })
+  }
+
+  endings.sort_by(candidate => -candidate.odds)
+  var merged = List<Candidate>(), odds_here = [no_chance, no_chance]
+  for candidate in endings {
+    edit total = odds_here[opponent(candidate.tally.dealer)]
+    total = odds.add(total, @odds_through(candidate))
+    if edit merged.first_where(
+      other => other.start == candidate.start and other.tally.has_same_scores(candidate.tally)
+    ) is some(same) {
+      same.odds = odds.add(same.odds, candidate.odds)
+    } else {
+      merged.push(candidate)
+    }
+  }
+
+  merged.retain(candidate => {
+    @odds_through(candidate) >= odds_here[opponent(candidate.tally.dealer)] - beam.depth
+  })
+
+  @candidates.append(merged)
+  @odds_before.push(odds_here)
+}
+
+// Returns the odds of all the readings of the game so far that end with this deal.
+pub fn Found.odds_through(self, candidate: Candidate) -> F64 {
+  @odds_before[candidate.start][candidate.tally.dealer] + candidate.odds
+}

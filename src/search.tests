@@ -1,0 +1,30 @@
+import ./deal { Deal }
+import ./shorthand { game_of }
+
+test "the obvious deal is the likeliest candidate that covers its moves" {
+  found = find_deals(game_of("A2 B1 A8 B12 B4").moves, :all_counted)
+  best = found.candidates
+      .filter(candidate => candidate.start == 0 and candidate.end == 5)
+      .max_by(candidate => candidate.odds)
+    else panic("there's a candidate")
+  expect best.tally.dealer == 1
+  expect Stage.all.map(stage => best.tally.count(stage)) == [3, 8, 12, 4]
+}
+
+type SmallMove = Int where -8 <= it <= 31 and it != 0
+
+test "every candidate keeps the rules, and even the narrowest beam gets to the end" (
+  pegged: List<(Bool, SmallMove)>,
+  is_narrow: Bool,
+) {
+  words = pegged.first_items(12).map(((is_a, points)) => "{if is_a { "A" } else { "B" }}{points}")
+  moves = game_of("A1 {words.join(" ")}").moves
+  found = find_deals(moves, :log_stopped, if is_narrow { Beam { width: 1 } } else { Beam {} })
+  for candidate in found.candidates {
+    roles = trails.items(found.roles, candidate.roles)
+    deal = Deal.of(candidate.tally.dealer, moves[candidate.start..candidate.end], roles)
+    expect deal?.tally == candidate.tally
+  }
+
+  expect found.odds_before[moves.size].any(odds => odds > no_chance)
+}
