@@ -6,6 +6,8 @@ import io
 import system
 import ./games { Game }
 import ./log
+import ./reconstruct { reconstruct }
+import ./report
 
 // Reconstructs cribbage deals from boards' logs, which are CSV with the columns time, player and
 // points. Reads standard input if no log is named.
@@ -15,27 +17,43 @@ Options is cli.Cli { logs as "LOG" }
 
 data Failure { exit_code: u8, message: Text }
 
-fn read_games(name: Str, path: Path?) -> List<Game> {
-  bytes = io.reader_or_stdin(path).read_all() catch e {
+data Board { log_name: Text, games: List<Game> }
+
+// Reads standard input if there's no file.
+fn read_board(file: cli.File?) -> Board {
+  log_name = file?.text() else "standard input"
+  bytes = io.reader_or_stdin(file?.path()).read_all() catch e {
     fail Failure { exit_code: 2, message: "{e}" }
   }
 
   rows = log.parse(bytes) catch e {
-    fail Failure { exit_code: 1, message: "{name}, line {e.line}: {e.problem.message()}" }
+    fail Failure { exit_code: 1, message: "{log_name}, line {e.line}: {e.problem.message()}" }
   }
 
-  games.split(rows)
+  Board { log_name, games: games.split(rows) }
+}
+
+fn print_games(boards: [Board], add: fn([u8]) fails io.Error) {
+  var number = 0
+  for board in boards {
+    for game in board.games {
+      number += 1
+      add(
+        "{report.heading(number, board.log_name, game)}\n{report.score_sheet(reconstruct(game))}\n"
+      )
+    }
+  }
+
+  if number == 0 { add("No pegs were moved.\n") }
 }
 
 fn run(options: Options) {
-  var played = List<Game>()
-  if options.logs.is_empty() { played.append(read_games("standard input", none)) }
-  for file in options.logs {
-    name = if file.file() is some(named) { named.text() } else { "standard input" }
-    played.append(read_games(name, file.path()))
-  }
+  // Every log is read first, so that a mistake in one doesn't leave half a report.
+  var boards = List<Board>()
+  if options.logs.is_empty() { boards.push(read_board(none)) }
+  for file in options.logs { boards.push(read_board(file.file())) }
 
-  io.with_stdout(add => add("games: {played.size}\n")) catch e {
+  io.with_stdout(add => print_games(boards, add)) catch e {
     fail Failure { exit_code: 3, message: "the output is incomplete: {e}" }
   }
 }

@@ -18,8 +18,25 @@ fn with_tool(scene: fn()) {
 
 test "a log is read from a file or from standard input" with scenarios {
   with_tool(() => {
-    expect run_command("deal.csv") == CommandResult { stdout: "games: 1\n" }
-    expect run_command(each("", "-"), input: one_deal) == CommandResult { stdout: "games: 1\n" }
+    stdout = run_command("deal.csv").stdout
+    expect stdout.starts_with("Game 1: Ann v Bob, 2027-01-07 20:00:00 (deal.csv)\n")
+    expect run_command(each("", "-"), input: one_deal)
+      == CommandResult { stdout: stdout.replace("deal.csv", "standard input") }
+    expect run_command("", input: "") == CommandResult { stdout: "No pegs were moved.\n" }
+  })
+}
+
+test "games are numbered across logs" with scenarios {
+  with_tool(() => {
+    expect run_command("deal.csv deal.csv").stdout.contains("\nGame 2: Ann v Bob")
+  })
+}
+
+test "a name can't send commands to the terminal" with scenarios {
+  with_tool(() => {
+    input = one_deal.replace("Ann", "A\u{1b}[2J") + "\n2027-01-07 20:02:00,A\u{1b}[2J,121"
+    stdout = run_command("", input: input).stdout
+    expect stdout.contains("[2J won") and not stdout.contains("\u{1b}")
   })
 }
 

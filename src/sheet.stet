@@ -1,5 +1,5 @@
 // A game's score sheet. The search only proposes a reading, and this is where it meets the rules.
-import ./deal { Deal, Role }
+import ./deal { Deal, Role, Stage }
 import ./games { Game }
 import ./log { winning_score }
 import ./pegs { Seat, net, opponent }
@@ -51,4 +51,9 @@ pub fn Sheet.of(game: Game, first_dealer: Seat, reading: [List<Role>]) -> Sheet?
 
   if start < moves.size { return none }
   Sheet { game, deals, slips: set_aside }
+}
+
+// Returns the last stage that a deal reached. Only the game's last deal can stop before the crib.
+pub fn Sheet.last_stage(self, deal: Size) -> Stage {
+  if deal + 1 < @deals.size { :crib } else { @deals[deal].tally.stage }
 }

@@ -3,7 +3,7 @@
 set -eu
 
 printf 'time,player,points\n2027-01-07 20:00:00,Ann,2\n' > log.csv
-"$PROGRAM" log.csv | grep -q 'games: 1'
+"$PROGRAM" log.csv | grep -q 'Unfinished at 2 to 0'
 "$PROGRAM" --help | grep -q usage
 
 code=0
