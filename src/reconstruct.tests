@@ -1,4 +1,6 @@
+import ./pegging { Habits, TrueDeal }
 import ./shorthand { game_of, rows_of }
+import ./deal
 
 // Describes each deal as "dealer: A's play, B's play / the three counts".
 fn deals_of(shorthand: Str) -> Text {
@@ -73,4 +75,35 @@ test "any log has a reading that keeps the rules" (moves: List<(Bool, i8, u8)>, 
     sheet = reconstruct(game)
     expect sheet.deals.sum(deal => deal.moves.size) + 2 * sheet.slips.size == game.moves.size
   }
+}
+
+fn as_true_deal(game: Game, tally: deal.Tally) -> TrueDeal {
+  play = [tally.play[1 - tally.dealer], tally.play[tally.dealer]]
+  scores: List<Int> = [play[0], play[1], tally.nondealer_hand, tally.dealer_hand, tally.crib]
+  TrueDeal { dealer: game.name(tally.dealer), scores }
+}
+
+// Returns the percentage of deals in which every score is recovered.
+fn percent_recovered(habits: Habits) -> Int {
+  var right = 0, all = 0
+  for seed in 0..30 {
+    truth = pegging.play_game(seed, habits)
+    game = game_of(truth.shorthand)
+    expect game.winner.map(seat => game.name(seat)) == truth.winner
+
+    found = reconstruct(game).deals.map(deal => as_true_deal(game, deal.tally))
+    for at, deal in truth.deals {
+      if found.get(at) == deal { right += 1 }
+    }
+
+    all += truth.deals.size
+  }
+
+  100 * right / all
+}
+
+test "nearly all deals of real cards are recovered exactly" {
+  expect percent_recovered(Habits {}) >= 95
+  expect percent_recovered(Habits { installments: 0.0, mistakes: 0.0 }) >= 97
+  expect percent_recovered(Habits { installments: 0.9, mistakes: 0.1 }) >= 93
 }
