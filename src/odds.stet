@@ -2,7 +2,7 @@
 // Odds are kept as natural logarithms, so that a long game's product doesn't round to zero.
 import ./deal { Role, Stage, Tally, is_legal_count }
 import ./pegs { Move, Seat }
-import ./timing { Pause }
+import ./timing { Pace, Pause }
 
 // How often each score came up, per million, in a million deals by the players in cards.tests.
 // The rarest are rounded up, since people play differently, and they also miscount.
@@ -53,11 +53,11 @@ pub type Clue {
   pause_odds: List<F64>,  // For each kind of Pause.
 }
 
-pub fn clues(moves: [Move]) -> List<Clue> {
+pub fn clues(moves: [Move], pace: Pace) -> List<Clue> {
   var found = List<Clue>(), next_points = [0, 0]
   for at, move in reverse moves {
     pause_odds = Pause.all.map(pause => {
-      if at == 0 { 0.0 } else { timing.log_odds(pause, move.time.at - moves[at - 1].time.at) }
+      if at == 0 { 0.0 } else { pace.log_odds(pause, move.time.at - moves[at - 1].time.at) }
     })
 
     corrected_points = move.points + min(next_points[move.seat], 0)

@@ -8,7 +8,7 @@ const crib = Role.score(:crib)
 fn odds_of(rest: Str, roles: [Role], ending: Ending = :all_counted) -> F64 {
   all_roles: List<Role> = [play, play, :score(:nondealer_hand)] + roles
   var guess = Guess.new(1)
-  for at, clue in clues(game_of("A2 B1 A8 {rest}").moves) {
+  for at, clue in clues(game_of("A2 B1 A8 {rest}").moves, timing.usual_pace) {
     guess = guess.then(clue, all_roles[at])
   }
 

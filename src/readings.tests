@@ -2,6 +2,7 @@ import ./deal { Stage }
 import ./odds { Clue, Guess }
 import ./pegs { Move }
 import ./shorthand { game_of }
+import ./timing { usual_pace }
 
 // Describes a deal by where it ends, its dealer and its scores.
 fn describe(end: Int, tally: deal.Tally) -> Text {
@@ -41,7 +42,7 @@ fn try_all(
 fn weights_by_model(moves: [Move]) -> Map<Text, F64> {
   var weights = Map<Text, F64>()
   for dealer in 0..2 {
-    try_all(odds.clues(moves), 0, Guess.new(dealer), "", 1.0, edit weights)
+    try_all(odds.clues(moves, usual_pace), 0, Guess.new(dealer), "", 1.0, edit weights)
   }
 
   weights
@@ -75,7 +76,8 @@ test "the likeliest readings and their chances are those found by trying everyth
 
   // With no limit on the beam, the search is exact.
   beam = search.Beam { width: 100_000, depth: 1000.0 }
-  top = Readings.of(search.find_deals(moves, :all_counted, beam)).likeliest(0, moves.size, 4)
+  top = Readings.of(search.find_deals(moves, usual_pace, :all_counted, beam))
+    .likeliest(0, moves.size, 4)
   expect top.size == 4
   for rank, reading in top {
     text = reading.deals.map(deal => describe(deal.end, deal.tally)).join("")
@@ -86,7 +88,7 @@ test "the likeliest readings and their chances are those found by trying everyth
 
 test "a stretch's readings share out its chances, whatever comes before and after" {
   moves = game_of("A2 B1 A8 B6 B4 60s A1 B2 B7 A4 4s A2 60s B2 B1 A6 B12 B2").moves
-  readings = Readings.of(search.find_deals(moves, :all_counted))
+  readings = Readings.of(search.find_deals(moves, usual_pace, :all_counted))
   expect readings.best().deals.map(deal => deal.end) == [5, 10, 15]
 
   top = readings.likeliest(5, 10, 20)

@@ -1,19 +1,31 @@
 // Takes a game from its moves to its score sheet.
 import ./games { Game }
 import ./odds { Ending }
+import ./pegs { Move }
 import ./readings { Readings }
-import ./search
+import ./search { Beam }
 import ./sheet { Sheet }
 import ./slips
+import ./timing { Pace }
 
 pub fn reconstruct(game: Game) -> Sheet {
   (moves, _) = slips.set_aside(game.moves)
   ending: Ending = if game.winner is none { :log_stopped } else { :game_won }
-  all = Readings.of(search.find_deals(moves, ending))
+  all = Readings.of(search.find_deals(moves, likeliest_pace(moves, ending), ending))
   deals = all.best().deals
 
   // A game of nothing but slips has no deals, so either seat will do for its dealer.
   first_dealer = deals.first()?.tally.dealer else 0
   Sheet.of(game, first_dealer, deals.map(deal => all.roles(deal)))
     else panic("the search only proposes what the rules allow")
+}
+
+// Returns the pace that explains the game best. A narrow search is enough to compare them.
+fn likeliest_pace(moves: [Move], ending: Ending) -> Pace {
+  (best, _) = timing.paces(moves).max_by(((pace, chance)) => {
+    found = search.find_deals(moves, pace, ending, Beam { width: 16, depth: 10.0 })
+    chance.ln() + Readings.of(found).total_odds
+  }) else panic("there are several paces")
+
+  best
 }

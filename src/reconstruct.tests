@@ -107,3 +107,11 @@ test "nearly all deals of real cards are recovered exactly" {
   expect percent_recovered(Habits { installments: 0.0, mistakes: 0.0 }) >= 97
   expect percent_recovered(Habits { installments: 0.9, mistakes: 0.1 }) >= 93
 }
+
+test "so are those of quick and slow players" {
+  expect percent_recovered(Habits { percent_pace: each(40, 250) }) >= 93
+}
+
+test "the scores alone give most deals, if the times say nothing" {
+  expect percent_recovered(Habits { installments: 0.0, percent_pace: 0 }) >= 75
+}

@@ -5,6 +5,7 @@ import ./deal { Role, Stage, Tally }
 import ./log { winning_score }
 import ./odds { Clue, Ending, Guess, no_chance }
 import ./pegs { Move, Seat, opponent }
+import ./timing { Pace }
 import ./trails { Trail, Trails }
 
 // The beam keeps at most `width` unfinished deals, whose odds are within `depth` of the best.
@@ -28,10 +29,10 @@ const all_roles: List<Role> = Stage.all.map(stage => Role.score(stage))
   + [Role.unexplained]
 
 // Some chain of the candidates covers all of the moves. `ending` is how the last deal ended.
-pub fn find_deals(moves: [Move], ending: Ending, beam: Beam = Beam {}) -> Found {
+pub fn find_deals(moves: [Move], pace: Pace, ending: Ending, beam: Beam = Beam {}) -> Found {
   var found = Found { candidates: [], roles: Trails<Role>(), odds_before: [[0.0, 0.0]] }
   var drafts = List<Draft>(), scores = [0, 0]
-  for at, clue in odds.clues(moves) {
+  for at, clue in odds.clues(moves, pace) {
     if scores.all(score => score < winning_score) {
       for dealer in 0..2 {
         if found.odds_before[at][dealer] == no_chance { continue }

@@ -1,8 +1,9 @@
 import ./deal { Deal }
 import ./shorthand { game_of }
+import ./timing { usual_pace }
 
 test "the obvious deal is the likeliest candidate that covers its moves" {
-  found = find_deals(game_of("A2 B1 A8 B12 B4").moves, :all_counted)
+  found = find_deals(game_of("A2 B1 A8 B12 B4").moves, usual_pace, :all_counted)
   best = found.candidates
       .filter(candidate => candidate.start == 0 and candidate.end == 5)
       .max_by(candidate => candidate.odds)
@@ -19,7 +20,8 @@ test "every candidate keeps the rules, and even the narrowest beam gets to the e
 ) {
   words = pegged.first_items(12).map(((is_a, points)) => "{if is_a { "A" } else { "B" }}{points}")
   moves = game_of("A1 {words.join(" ")}").moves
-  found = find_deals(moves, :log_stopped, if is_narrow { Beam { width: 1 } } else { Beam {} })
+  found =
+    find_deals(moves, usual_pace, :log_stopped, if is_narrow { Beam { width: 1 } } else { Beam {} })
   for candidate in found.candidates {
     roles = trails.items(found.roles, candidate.roles)
     deal = Deal.of(candidate.tally.dealer, moves[candidate.start..candidate.end], roles)
