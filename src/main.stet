@@ -4,16 +4,21 @@
 import cli
 import io
 import system
+import ./doubts { Certainty }
 import ./games { Game }
 import ./log
-import ./reconstruct { reconstruct }
+import ./reconstruct { reconstruct, usual_certainty }
 import ./report
 
 // Reconstructs cribbage deals from boards' logs, which are CSV with the columns time, player and
 // points. Reads standard input if no log is named.
-data Options { logs: List<cli.FileOrDash> }
+data Options {
+  logs: List<cli.FileOrDash>,
+  // list other readings where the sheet is less sure than this
+  certainty: Certainty = usual_certainty,
+}
 
-Options is cli.Cli { logs as "LOG" }
+Options is cli.Cli { logs as "LOG", certainty as "--certainty PERCENT" }
 
 data Failure { exit_code: u8, message: Text }
 
@@ -33,14 +38,14 @@ fn read_board(file: cli.File?) -> Board {
   Board { log_name, games: games.split(rows) }
 }
 
-fn print_games(boards: [Board], add: fn([u8]) fails io.Error) {
+fn print_games(boards: [Board], options: Options, add: fn([u8]) fails io.Error) {
   var number = 0
   for board in boards {
     for game in board.games {
       number += 1
-      add(
-        "{report.heading(number, board.log_name, game)}\n{report.score_sheet(reconstruct(game))}\n"
-      )
+      found = reconstruct(game, options.certainty)
+      add("{report.heading(number, board.log_name, game)}\n{report.score_sheet(found)}\n")
+      for doubt in found.doubts { add("{report.doubt(found.sheet, doubt)}\n") }
     }
   }
 
@@ -53,7 +58,7 @@ fn run(options: Options) {
   if options.logs.is_empty() { boards.push(read_board(none)) }
   for file in options.logs { boards.push(read_board(file.file())) }
 
-  io.with_stdout(add => print_games(boards, add)) catch e {
+  io.with_stdout(add => print_games(boards, options, add)) catch e {
     fail Failure { exit_code: 3, message: "the output is incomplete: {e}" }
   }
 }

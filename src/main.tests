@@ -1,5 +1,6 @@
 // These tests run the real main on a simulated machine.
 import server/scenarios { CommandResult, run_command }
+import ./shorthand
 
 const one_deal = """
   time,player,points
@@ -46,5 +47,14 @@ test "a mistake in any log prints nothing but the mistake" with scenarios {
     expect run_command("deal.csv bad.csv") == CommandResult { exit_code: 1, stderr }
     expect run_command("x")
       == CommandResult { exit_code: 2, stderr: "pegboard: \"x\": no such file or folder\n" }
+  })
+}
+
+test "--certainty sets how sure a deal has to be" with scenarios {
+  with_tool(() => {
+    input = shorthand.csv_of("A2 B2 B1 A8 B4 3s B2 60s B2 A2 A1 B7 A9 A4")
+    expect run_command("", input: input).stdout.contains("Deal 1 has several plausible readings")
+    expect not run_command("--certainty 40", input: input).stdout.contains("plausible")
+    expect run_command("--certainty {each(0, 100)} deal.csv").exit_code == 2
   })
 }

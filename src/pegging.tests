@@ -1,6 +1,7 @@
 // Pegs games of real cards on a board, the way that people do.
 import random { Rng }
 import ./cards
+import ./sheet { Sheet }
 
 pub data Habits {
   percent_pace: Int = 100,   // Of the usual time for everything.
@@ -10,6 +11,14 @@ pub data Habits {
 
 // Each deal's dealer, then the nondealer's play, the dealer's play and the three counts.
 pub data TrueDeal { dealer: Text, scores: List<Int> }
+
+// Returns what a sheet says about one deal, to compare with the truth.
+pub fn deal_on(sheet: Sheet, at: Size) -> TrueDeal? {
+  tally = (try sheet.deals.get(at)).tally
+  play: List<Int> = [tally.play[1 - tally.dealer], tally.play[tally.dealer]]
+  counts = [tally.nondealer_hand, tally.dealer_hand, tally.crib]
+  TrueDeal { dealer: sheet.game.name(tally.dealer), scores: play + counts }
+}
 
 // `shorthand` is the log, and `deals` leaves out the one in which the game was won.
 pub data PeggedGame { shorthand: Text = "", deals: List<TrueDeal> = [], winner: Text = "" }

@@ -34,6 +34,21 @@ pub fn Readings.roles(self, candidate: Candidate) -> List<Role> {
   trails.items(@found.roles, candidate.roles)
 }
 
+// Returns the chance that this candidate's dealer begins some deal where it begins.
+pub fn Readings.chance_of_start(self, candidate: Candidate) -> F64 {
+  (at, dealer) = (candidate.start, candidate.tally.dealer)
+  (@found.odds_before[at][dealer] + @odds_after[at][dealer] - @total_odds).exp()
+}
+
+// Works out the chance of one or more consecutive deals.
+pub fn Readings.reading_of(self, deals: [Candidate]) -> Reading {
+  (first, last) = (deals[0], deals[deals.size - 1])
+  through = @found.odds_before[first.start][first.tally.dealer]
+    + deals.sum(deal => deal.odds)
+    + @odds_after[last.end][opponent(last.tally.dealer)]
+  Reading { deals, chance: (through - @total_odds).exp() }
+}
+
 // Returns the likeliest reading of the whole game.
 pub fn Readings.best(self) -> Reading {
   @likeliest(0, @odds_after.size - 1, 1).first() else panic("the search reaches the last move")

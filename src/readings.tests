@@ -93,5 +93,7 @@ test "a stretch's readings share out its chances, whatever comes before and afte
 
   top = readings.likeliest(5, 10, 20)
   expect top[..2].map(reading => reading.deals[0].tally.crib).sorted() == [0, 2]
+  expect (readings.reading_of(top[1].deals).chance - top[1].chance).abs() < 1e-9
+  expect readings.chance_of_start(top[0].deals[0]) > 0.99
   expect 0.99 < top.sum(reading => reading.chance) <= 1.0
 }

@@ -1,4 +1,5 @@
-// Takes a game from its moves to its score sheet.
+// Takes a game from its moves to its score sheet, and to the doubts about it.
+import ./doubts { Certainty, Doubt }
 import ./games { Game }
 import ./odds { Ending }
 import ./pegs { Move }
@@ -8,16 +9,21 @@ import ./sheet { Sheet }
 import ./slips
 import ./timing { Pace }
 
-pub fn reconstruct(game: Game) -> Sheet {
+pub const usual_certainty = 90
+
+pub data Reconstruction { sheet: Sheet, doubts: List<Doubt> }
+
+pub fn reconstruct(game: Game, certainty: Certainty = usual_certainty) -> Reconstruction {
   (moves, _) = slips.set_aside(game.moves)
   ending: Ending = if game.winner is none { :log_stopped } else { :game_won }
   all = Readings.of(search.find_deals(moves, likeliest_pace(moves, ending), ending))
-  deals = all.best().deals
+  best = all.best()
 
   // A game of nothing but slips has no deals, so either seat will do for its dealer.
-  first_dealer = deals.first()?.tally.dealer else 0
-  Sheet.of(game, first_dealer, deals.map(deal => all.roles(deal)))
+  first_dealer = best.deals.first()?.tally.dealer else 0
+  checked = Sheet.of(game, first_dealer, best.deals.map(deal => all.roles(deal)))
     else panic("the search only proposes what the rules allow")
+  Reconstruction { sheet: checked, doubts: doubts.find(moves, all, best, certainty) }
 }
 
 // Returns the pace that explains the game best. A narrow search is enough to compare them.

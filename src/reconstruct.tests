@@ -1,12 +1,11 @@
-import ./pegging { Habits, TrueDeal }
+import ./pegging { Habits }
 import ./shorthand { game_of, rows_of }
-import ./deal
 
 // Describes each deal as "dealer: A's play, B's play / the three counts".
 fn deals_of(shorthand: Str) -> Text {
   game = game_of(shorthand)
   (a, b) = if game.name(0) == "A" { (0, 1) } else { (1, 0) }
-  reconstruct(game).deals
+  reconstruct(game).sheet.deals
     .map(deal => {
       tally = deal.tally
       counts = "{tally.nondealer_hand} {tally.dealer_hand} {tally.crib}"
@@ -72,15 +71,9 @@ test "any log has a reading that keeps the rules" (moves: List<(Bool, i8, u8)>, 
   for game in games.split(
     rows_of("{if head_start { "A110 B110" } else { "" }} {words.join(" ")}")
   ) {
-    sheet = reconstruct(game)
+    sheet = reconstruct(game).sheet
     expect sheet.deals.sum(deal => deal.moves.size) + 2 * sheet.slips.size == game.moves.size
   }
-}
-
-fn as_true_deal(game: Game, tally: deal.Tally) -> TrueDeal {
-  play = [tally.play[1 - tally.dealer], tally.play[tally.dealer]]
-  scores: List<Int> = [play[0], play[1], tally.nondealer_hand, tally.dealer_hand, tally.crib]
-  TrueDeal { dealer: game.name(tally.dealer), scores }
 }
 
 // Returns the percentage of deals in which every score is recovered.
@@ -91,9 +84,9 @@ fn percent_recovered(habits: Habits) -> Int {
     game = game_of(truth.shorthand)
     expect game.winner.map(seat => game.name(seat)) == truth.winner
 
-    found = reconstruct(game).deals.map(deal => as_true_deal(game, deal.tally))
+    found = reconstruct(game).sheet
     for at, deal in truth.deals {
-      if found.get(at) == deal { right += 1 }
+      if pegging.deal_on(found, at) == deal { right += 1 }
     }
 
     all += truth.deals.size

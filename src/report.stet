@@ -3,8 +3,10 @@ import printf
 import time
 import unicode { Align }
 import ./deal { Deal, Role, Stage }
+import ./doubts { Doubt }
 import ./games { Game }
 import ./pegs { Move, Seat, opponent }
+import ./reconstruct { Reconstruction }
 import ./sheet { Sheet }
 
 const seats: [Seat; 2] = [0, 1]
@@ -15,46 +17,84 @@ pub fn heading(number: Int, log_name: Str, game: Game) -> Text {
   printf.replace_control_chars("{title}, {time.date(start)} {clock(start)} ({log_name})") + "\n"
 }
 
-pub fn score_sheet(sheet: Sheet) -> Text {
-  has_other = sheet.deals.any(deal => deal.roles.has(:unexplained))
-  columns: List<Text> = if has_other {
-    ["Play", "Hand", "Crib", "Other", "Score"]
-  } else {
-    ["Play", "Hand", "Crib", "Score"]
-  }
-
-  var names: List<Text> = ["", "", ""], titles: List<Text> = ["Deal", "Lines", "Dealer"]
-  for seat in seats {
-    names += ["|", sheet.game.name(seat)] + List.filled(columns.size - 1, "")
-    titles.push("|")
-    titles.extend(columns)
-  }
-
-  var rows: List<List<Text>> = [names, titles], scores = [0, 0]
+pub fn score_sheet(found: Reconstruction) -> Text {
+  sheet = found.sheet
+  layout = Layout.of(sheet.deals, has_scores: true)
+  var rows = layout.header(sheet.game, "Deal"), scores = [0, 0]
   for at, deal in sheet.deals {
-    var row: List<Text> = ["{at + 1}", lines(deal.moves), sheet.game.name(deal.tally.dealer)]
-    for seat in seats {
-      scores[seat] += deal.tally.total(seat)
-      row += ["|"] + score_cells(deal, seat, sheet.last_stage(at))
-      if has_other { row.push(blank_if_zero(deal.tally.unexplained[seat])) }
-      row.push("{scores[seat]}")
-    }
-
-    rows.push(row)
+    for seat in seats { scores[seat] += deal.tally.total(seat) }
+    mark = if found.doubts.any(doubt => doubt.covers(at)) { "? " } else { "" }
+    rows.push(layout.row(sheet, "{mark}{at + 1}", deal, scores))
   }
 
-  alignments: List<Align> = [:right, :left, :left] + List.filled(titles.size, Align.right)
-  "{unicode.format_table(rows, alignments)}\n{outcome(sheet.game, scores)}\n{corrections(sheet)}"
+  "{format_deals(rows)}\n{outcome(sheet.game, scores)}\n{corrections(sheet)}"
 }
 
-// Returns a player's play, hand and crib. A count that the game didn't reach is a dash.
-fn score_cells(deal: Deal, seat: Seat, last_stage: Stage) -> List<Text> {
-  hand: Stage = if seat == deal.tally.dealer { :dealer_hand } else { :nondealer_hand }
-  [Stage.play, hand, Stage.crib].map(stage => {
-    if not deal.tally.can_score_in(seat, stage) { return "" }
-    if Int(stage) > Int(last_stage) { return "-" }
-    "{deal.tally.points(seat, stage)}"
-  })
+// Lists the readings of a stretch, beginning with the one on the sheet.
+pub fn doubt(sheet: Sheet, stretch: Doubt) -> Text {
+  versions = [stretch.chosen] + stretch.rivals
+  layout = Layout.of(versions.flat_map(version => version.deals), has_scores: false)
+  var rows = layout.header(sheet.game, "Chance")
+  for version in versions {
+    for at, deal in version.deals {
+      rows.push(layout.row(sheet, if at == 0 { percent(version.chance) } else { "" }, deal))
+    }
+  }
+
+  rest = 1.0 - versions.sum(version => version.chance)
+  if rest >= 0.01 { rows.push([percent(rest), "others"]) }
+
+  (first, last) = (stretch.first_deal + 1, stretch.first_deal + stretch.chosen.deals.size)
+  subject = if first == last { "Deal {first} has" } else { "Deals {first} to {last} have" }
+  "{subject} several plausible readings. The sheet shows the first.\n{indent(format_deals(rows))}"
+}
+
+fn percent(chance: F64) -> Text {
+  if chance < 0.01 { "<1%" } else { "{(100.0 * chance).to_fixed(0)}%" }
+}
+
+// Which of the optional columns a table of deals has.
+data Layout { has_other: Bool, has_scores: Bool }
+
+fn Layout.of(deals: [Deal], has_scores: Bool) -> Layout {
+  Layout { has_other: deals.any(deal => deal.roles.has(:unexplained)), has_scores }
+}
+
+fn Layout.header(self, game: Game, label: Str) -> List<List<Text>> {
+  var names = List<Text>(), titles: List<Text> = [label, "Lines", "Dealer"]
+  for seat in seats {
+    names.grow_to(titles.size, "")
+    names += ["|", game.name(seat)]
+    titles += ["|", "Play", "Hand", "Crib"]
+    if @has_other { titles.push("Other") }
+    if @has_scores { titles.push("Score") }
+  }
+
+  [names, titles]
+}
+
+fn Layout.row(self, sheet: Sheet, label: Str, deal: Deal, scores: [Int; 2] = [0, 0]) -> List<Text> {
+  var row: List<Text> = [label, lines(deal.moves), sheet.game.name(deal.tally.dealer)]
+  for seat in seats {
+    row.push("|")
+    hand: Stage = if seat == deal.tally.dealer { :dealer_hand } else { :nondealer_hand }
+    for stage in [Stage.play, hand, Stage.crib] { row.push(score_cell(sheet, deal, seat, stage)) }
+    if @has_other { row.push(blank_if_zero(deal.tally.unexplained[seat])) }
+    if @has_scores { row.push("{scores[seat]}") }
+  }
+
+  row
+}
+
+fn score_cell(sheet: Sheet, deal: Deal, seat: Seat, stage: Stage) -> Text {
+  if not deal.tally.can_score_in(seat, stage) { return "" }
+  if not sheet.reaches(deal, stage) { return "-" }
+  "{deal.tally.points(seat, stage)}"
+}
+
+fn format_deals(rows: [List<Text>]) -> Text {
+  alignments: List<Align> = [:right, :left, :left] + List.filled(rows[1].size, Align.right)
+  unicode.format_table(rows, alignments)
 }
 
 fn outcome(game: Game, scores: [Int; 2]) -> Text {

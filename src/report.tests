@@ -34,3 +34,18 @@ test "a sheet shows what fits no score, and what came after the end" {
 
     """
 }
+
+test "a doubtful deal is marked on the sheet, and its readings are listed" {
+  found = reconstruct(game_of("A2 B2 B1 A8 B4 3s B2 60s B2 A2 A1 B7 A9 A4"))
+  expect score_sheet(found).contains("\n ? 1  2-7 ")
+    and score_sheet(found).contains("\n   2  8-13 ")
+  expect found.doubts.map(stretch => doubt(found.sheet, stretch)).join("") == """
+    Deal 1 has several plausible readings. The sheet shows the first.
+                              |     A              |     B
+      Chance  Lines   Dealer  |  Play  Hand  Crib  |  Play  Hand  Crib
+         83%  2-7     B       |     2     8        |     3     4     2
+         15%  2-7     B       |     2     8        |     3     6     0
+          2%  others
+
+    """
+}

@@ -53,7 +53,10 @@ pub fn Sheet.of(game: Game, first_dealer: Seat, reading: [List<Role>]) -> Sheet?
   Sheet { game, deals, slips: set_aside }
 }
 
-// Returns the last stage that a deal reached. Only the game's last deal can stop before the crib.
-pub fn Sheet.last_stage(self, deal: Size) -> Stage {
-  if deal + 1 < @deals.size { :crib } else { @deals[deal].tally.stage }
+// Whether a deal got as far as a stage. Only one that ends the game can stop before the crib.
+pub fn Sheet.reaches(self, deal: Deal, stage: Stage) -> Bool {
+  not @is_last(deal) or Int(stage) <= Int(deal.tally.stage)
 }
+
+// Whether a deal, from this sheet or from another reading of the game, has the game's last move.
+fn Sheet.is_last(self, deal: Deal) -> Bool { deal.moves.last() == @deals.last()?.moves.last() }
