@@ -4,6 +4,7 @@
 import cli
 import io
 import system
+import ./averages { League }
 import ./doubts { Certainty }
 import ./games { Game }
 import ./log
@@ -38,18 +39,19 @@ fn read_board(file: cli.File?) -> Board {
   Board { log_name, games: games.split(rows) }
 }
 
-fn print_games(boards: [Board], options: Options, add: fn([u8]) fails io.Error) {
-  var number = 0
+fn print_report(boards: [Board], options: Options, add: fn([u8]) fails io.Error) {
+  var league = League.new(), number = 0
   for board in boards {
     for game in board.games {
       number += 1
       found = reconstruct(game, options.certainty)
+      league.add(found.sheet, found.doubts.sum(doubt => doubt.chosen.deals.size))
       add("{report.heading(number, board.log_name, game)}\n{report.score_sheet(found)}\n")
       for doubt in found.doubts { add("{report.doubt(found.sheet, doubt)}\n") }
     }
   }
 
-  if number == 0 { add("No pegs were moved.\n") }
+  add(if number == 0 { "No pegs were moved.\n" } else { report.averages_table(league.standings()) })
 }
 
 fn run(options: Options) {
@@ -58,7 +60,7 @@ fn run(options: Options) {
   if options.logs.is_empty() { boards.push(read_board(none)) }
   for file in options.logs { boards.push(read_board(file.file())) }
 
-  io.with_stdout(add => print_games(boards, options, add)) catch e {
+  io.with_stdout(add => print_report(boards, options, add)) catch e {
     fail Failure { exit_code: 3, message: "the output is incomplete: {e}" }
   }
 }

@@ -58,3 +58,16 @@ test "--certainty sets how sure a deal has to be" with scenarios {
     expect run_command("--certainty {each(0, 100)} deal.csv").exit_code == 2
   })
 }
+
+test "the averages come last, and cover every log" with scenarios {
+  with_tool(() => {
+    expect run_command("deal.csv deal.csv").stdout.ends_with("""
+      Averages
+
+      Player  Games  Won  Deals  In doubt  Play   Hand  Crib
+      Ann         2    0      2         0  2.00   8.00     -
+      Bob         2    0      2         0  3.00  12.00  4.00
+
+      """)
+  })
+}

@@ -2,6 +2,7 @@
 import printf
 import time
 import unicode { Align }
+import ./averages { Player }
 import ./deal { Deal, Role, Stage }
 import ./doubts { Doubt }
 import ./games { Game }
@@ -47,6 +48,20 @@ pub fn doubt(sheet: Sheet, stretch: Doubt) -> Text {
   (first, last) = (stretch.first_deal + 1, stretch.first_deal + stretch.chosen.deals.size)
   subject = if first == last { "Deal {first} has" } else { "Deals {first} to {last} have" }
   "{subject} several plausible readings. The sheet shows the first.\n{indent(format_deals(rows))}"
+}
+
+pub fn averages_table(players: [Player]) -> Text {
+  var rows: List<List<Text>> = [
+    ["Player", "Games", "Won", "Deals", "In doubt", "Play", "Hand", "Crib"],
+  ]
+  for player in players {
+    numbers = [player.games, player.wins, player.deals, player.doubtful_deals].map(n => "{n}")
+    means = [player.play, player.hand, player.crib].map(average => average.text())
+    rows.push([player.name] + numbers + means)
+  }
+
+  alignments = [Align.left] + List.filled(rows[0].size, Align.right)
+  "Averages\n\n{unicode.format_table(rows, alignments)}"
 }
 
 fn percent(chance: F64) -> Text {

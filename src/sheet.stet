@@ -58,5 +58,16 @@ pub fn Sheet.reaches(self, deal: Deal, stage: Stage) -> Bool {
   not @is_last(deal) or Int(stage) <= Int(deal.tally.stage)
 }
 
+// Whether a stage was scored in full, as far as the log shows.
+pub fn Sheet.completes(self, deal: Deal, stage: Stage) -> Bool {
+  if not @is_last(deal) or Int(stage) < Int(deal.tally.stage) { return true }
+  if stage == :play or stage != deal.tally.stage { return false }
+
+  // A winner may stop pegging at the last hole, or peg the rest of the count after the end.
+  winner = @game.winner else return true
+  @deals.sum(each => each.tally.total(winner)) > winning_score
+    and not @game.unscored.any(move => move.seat == winner)
+}
+
 // Whether a deal, from this sheet or from another reading of the game, has the game's last move.
 fn Sheet.is_last(self, deal: Deal) -> Bool { deal.moves.last() == @deals.last()?.moves.last() }

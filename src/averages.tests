@@ -1,0 +1,45 @@
+import ./reconstruct { reconstruct }
+import ./shorthand { game_of }
+
+// Describes each player by their games, wins, and averages in the play, the hand and the crib.
+fn summary(logs: [Str]) -> Text {
+  var league = League.new()
+  for log in logs { league.add(reconstruct(game_of(log)).sheet, 0) }
+  league.standings()
+    .map(player => {
+      averages = [player.play, player.hand, player.crib].map(average => average.text()).join(" ")
+      "{player.name} {player.games} {player.wins} {averages}"
+    })
+    .join("; ")
+}
+
+test "a count of zero is averaged, and a count that wasn't reached isn't" {
+  expect summary(["A2 B1 B12 60s B2 A3 B7"]) == "A 1 0 2.50 0.00 -; B 1 0 1.50 9.50 0.00"
+}
+
+test "a player is the same in every game, whatever the seat or the capitals" {
+  expect summary(["B2 A1 B8 A6 A4", "a2 C1 a7 C6 C2"])
+    == "A 2 0 1.50 6.50 4.00; B 1 0 2.00 8.00 -; C 1 0 1.00 6.00 2.00"
+}
+
+test "a winning count is averaged only if it was pegged in full" {
+  // B has 116 after four deals, and 118 before the last hand.
+  start = "A2 B1 A4 B24 B12 60s A1 B2 B24 A4 A2 60s A2 B1 A4 B24 B4 60s A1 B4 B20 A4 A2 60s A2 B2"
+  before_end = "B 1 1 2.00 23.00 8.00; A 1 0 1.60 4.00 2.00"
+  expect summary(["{start} A4 B8"]) == "B 1 1 2.00 20.00 8.00; A 1 0 1.60 4.00 2.00"
+  expect summary(["{start} A4 B3"]) == before_end
+  expect summary(["{start} A4 B4 2s B4"]) == before_end
+
+  // A game that's won in the play leaves both players' play unfinished.
+  expect summary(["{start} B4"]) == "B 1 1 2.00 23.00 8.00; A 1 0 1.50 4.00 2.00"
+}
+
+test "a hand that was pegged as 19 isn't averaged as nothing" {
+  expect summary(["A2 B1 A19 B6 B4 60s B2 A1 B8 A6 A2"])
+    == "A 1 0 1.00 6.00 2.00; B 1 0 1.50 7.00 4.00"
+}
+
+test "a mean is rounded half up" {
+  expect Average { sum: 1, count: 8 }.text() == "0.13"
+  expect Average { sum: 20, count: 3 }.text() == "6.67"
+}
