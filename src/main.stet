@@ -16,6 +16,7 @@ import ./report
 data Options {
   logs: List<cli.FileOrDash>,
   // list other readings where the sheet is less sure than this
+  moves: Bool,  // say what every move was for
   certainty: Certainty = usual_certainty,
 }
 
@@ -46,7 +47,9 @@ fn print_report(boards: [Board], options: Options, add: fn([u8]) fails io.Error)
       number += 1
       found = reconstruct(game, options.certainty)
       league.add(found.sheet, found.doubts.sum(doubt => doubt.chosen.deals.size))
-      add("{report.heading(number, board.log_name, game)}\n{report.score_sheet(found)}\n")
+      add(
+        "{report.heading(number, board.log_name, game)}\n{report.score_sheet(found, options.moves)}\n"
+      )
       for doubt in found.doubts { add("{report.doubt(found.sheet, doubt)}\n") }
     }
   }

@@ -71,3 +71,17 @@ test "the averages come last, and cover every log" with scenarios {
       """)
   })
 }
+
+test "--moves says what every move was for" with scenarios {
+  with_tool(() => {
+    expect run_command("--moves deal.csv").stdout.contains("""
+      Moves:
+        line 2  20:00:00  Ann   +2  play in deal 1
+        line 3  20:00:09  Bob   +2  play in deal 1
+        line 4  20:00:20  Bob   +1  play in deal 1
+        line 5  20:00:33  Ann   +8  nondealer's hand in deal 1
+        line 6  20:00:44  Bob  +12  dealer's hand in deal 1
+        line 7  20:00:57  Bob   +4  crib in deal 1
+      """)
+  })
+}

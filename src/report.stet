@@ -18,7 +18,7 @@ pub fn heading(number: Int, log_name: Str, game: Game) -> Text {
   printf.replace_control_chars("{title}, {time.date(start)} {clock(start)} ({log_name})") + "\n"
 }
 
-pub fn score_sheet(found: Reconstruction) -> Text {
+pub fn score_sheet(found: Reconstruction, every_move: Bool = false) -> Text {
   sheet = found.sheet
   layout = Layout.of(sheet.deals, has_scores: true)
   var rows = layout.header(sheet.game, "Deal"), scores = [0, 0]
@@ -28,7 +28,7 @@ pub fn score_sheet(found: Reconstruction) -> Text {
     rows.push(layout.row(sheet, "{mark}{at + 1}", deal, scores))
   }
 
-  "{format_deals(rows)}\n{outcome(sheet.game, scores)}\n{corrections(sheet)}"
+  "{format_deals(rows)}\n{outcome(sheet.game, scores)}\n{moves_table(sheet, every_move)}"
 }
 
 // Lists the readings of a stretch, beginning with the one on the sheet.
@@ -118,12 +118,12 @@ fn outcome(game: Game, scores: [Int; 2]) -> Text {
   "{name} won, {scores[winner]} to {scores[opponent(winner)]}."
 }
 
-// Lists every move that isn't simply a score.
-fn corrections(sheet: Sheet) -> Text {
+// Lists what each move was for. Plain scores are left out unless `every_move` is set.
+fn moves_table(sheet: Sheet, every_move: Bool) -> Text {
   var notes = List<(Move, Text)>()
   for number, deal in sheet.deals {
     for at, role in deal.roles {
-      if role is not :score(_) {
+      if every_move or role is not :score(_) {
         notes.push((deal.moves[at], "{purpose(role)} in deal {number + 1}"))
       }
     }
@@ -131,6 +131,7 @@ fn corrections(sheet: Sheet) -> Text {
 
   for slip in sheet.slips {
     notes.push((slip.move, "taken back on line {slip.undo.line}"))
+    notes.push((slip.undo, "takes back line {slip.move.line}"))
   }
 
   for move in sheet.game.unscored { notes.push((move, "not scored, as the game had ended")) }
@@ -138,7 +139,8 @@ fn corrections(sheet: Sheet) -> Text {
 
   notes.sort_by(note => note.0.line)
   rows = notes.map(((move, note)) => move_cells(sheet.game, move) + [note])
-  "\nCorrections and other moves:\n{indent(unicode.format_table(rows, [:left, :left, :left, :right]))}"
+  caption = if every_move { "Moves" } else { "Corrections and other moves" }
+  "\n{caption}:\n{indent(unicode.format_table(rows, [:left, :left, :left, :right]))}"
 }
 
 fn move_cells(game: Game, move: Move) -> List<Text> {

@@ -14,6 +14,7 @@ test "a sheet has a row for each deal, and lists the corrections" {
     Corrections and other moves:
       line 6   20:00:34  A  -2  corrects the nondealer's hand in deal 1
       line 10  20:02:04  A  +7  taken back on line 11
+      line 11  20:02:07  A  -7  takes back line 10
 
     """
 }
