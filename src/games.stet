@@ -3,8 +3,11 @@ import unicode
 import ./log { Row, winning_score }
 import ./pegs { Move, Seat, net }
 
-// Gathering the cards, cutting and dealing for a new game takes at least this long.
-const shortest_break = 30s
+// Gathering the cards, cutting and dealing for a new game usually takes at least this long.
+const usual_break = 30s
+
+// Players may go on pegging their counts for this long after a win.
+const longest_counting_out = 45s
 
 // A game that's left for this long has been abandoned.
 const longest_pause = 1h
@@ -40,16 +43,14 @@ pub fn split(rows: [Row]) -> List<Game> {
 
 // Returns how many rows belong to the first game. `names` has a key for each row's player.
 fn first_game_size(rows: [Row], names: [Text]) -> Size {
-  var scores = Map<Text, Int>()
+  // `won_before` is the first forward move since the game was won.
+  var scores = Map<Text, Int>(), won_before: Size? = none
   for at, row in rows {
-    if at > 0 {
-      pause = pause_before(rows, at)
-      if pause >= longest_pause { return at }
-      if pause >= shortest_break
-          and row.points > 0
-          and scores.any((name, score) => has_won(name, score, rows[at..], names[at..])) {
-        return at
-      }
+    if at > 0 and pause_before(rows, at) >= longest_pause { return at }
+    if row.points > 0 {
+      is_over = scores.any((name, score) => has_won(name, score, rows[at..], names[at..]))
+      won_before = if is_over { won_before else at } else { none }
+      if won_before is some(first) and next_game(rows, first, at) is some(start) { return start }
     }
 
     if scores.size == 2 and not scores.has(names[at]) { return change_of_players(rows, names, at) }
@@ -57,6 +58,21 @@ fn first_game_size(rows: [Row], names: [Text]) -> Size {
   }
 
   rows.size
+}
+
+// Returns where the next game began, if the moves from `first` to `latest` are enough to tell.
+// They all came after a win, when players often finish counting.
+fn next_game(rows: [Row], first: Size, latest: Size) -> Size? {
+  if pause_before(rows, latest) >= usual_break { return latest }
+  if rows[latest].time.at - rows[first - 1].time.at <= longest_counting_out { return none }
+
+  // This has gone on too long, so it's a quick rematch.
+  var start = first
+  for at in first..=latest {
+    if rows[at].points > 0 and pause_before(rows, at) > pause_before(rows, start) { start = at }
+  }
+
+  start
 }
 
 fn pause_before(rows: [Row], at: Size) -> Duration { rows[at].time.at - rows[at - 1].time.at }

@@ -1,6 +1,7 @@
 import ./deal { Deal }
-import ./shorthand { game_of }
+import ./shorthand { game_of, rows_of }
 import ./timing { usual_pace }
+import ./games
 
 test "the obvious deal is the likeliest candidate that covers its moves" {
   found = find_deals(game_of("A2 B1 A8 B12 B4").moves, usual_pace, :all_counted)
@@ -19,14 +20,15 @@ test "every candidate keeps the rules, and even the narrowest beam gets to the e
   is_narrow: Bool,
 ) {
   words = pegged.first_items(12).map(((is_a, points)) => "{if is_a { "A" } else { "B" }}{points}")
-  moves = game_of("A1 {words.join(" ")}").moves
-  found =
-    find_deals(moves, usual_pace, :log_stopped, if is_narrow { Beam { width: 1 } } else { Beam {} })
-  for candidate in found.candidates {
-    roles = trails.items(found.roles, candidate.roles)
-    deal = Deal.of(candidate.tally.dealer, moves[candidate.start..candidate.end], roles)
-    expect deal?.tally == candidate.tally
-  }
+  beam = if is_narrow { Beam { width: 1 } } else { Beam {} }
+  for game in games.split(rows_of("A1 {words.join(" ")}")) {
+    found = find_deals(game.moves, usual_pace, :log_stopped, beam)
+    for candidate in found.candidates {
+      roles = trails.items(found.roles, candidate.roles)
+      deal = Deal.of(candidate.tally.dealer, game.moves[candidate.start..candidate.end], roles)
+      expect deal?.tally == candidate.tally
+    }
 
-  expect found.odds_before[moves.size].any(odds => odds > no_chance)
+    expect found.odds_before[game.moves.size].any(odds => odds > no_chance)
+  }
 }
