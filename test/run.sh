@@ -1,10 +1,33 @@
 #!/bin/sh
-# Tests the output and exit codes of the built program, $PROGRAM. It runs in an empty folder.
+# Tests the built program, $PROGRAM, on the sample log and on a whole season. It runs in an empty
+# folder.
 set -eu
 
-printf 'time,player,points\n2027-01-07 20:00:00,Ann,2\n' > log.csv
-"$PROGRAM" log.csv | grep -q 'Unfinished at 2 to 0'
-"$PROGRAM" --help | grep -q usage
+cp -R "$(dirname "$0")/../samples" samples
+"$PROGRAM" samples/thursday.csv > out
+diff samples/thursday.txt out
+
+# The sample game is played on 1,000 different days.
+awk 'NR == 1 { print; next }
+  { moves[NR] = substr($0, 11) }
+  END {
+    for (day = 0; day < 1000; day++)
+      for (line = 2; line <= NR; line++)
+        printf "%d-%02d-%02d%s\n", 2027 + day / 300, 1 + day % 300 / 25, 1 + day % 25, moves[line]
+  }' samples/thursday.csv > season.csv
+"$PROGRAM" < season.csv > out
+test "$(grep -c '^Ann won, 121 to 111' out)" = 1000
+grep -Eq '^Ann +1000 +1000 +8000 ' out
+
+# A board that has gone wrong: one game of 5,000 moves, in which nobody gets anywhere.
+awk 'BEGIN {
+  print "time,player,points"
+  split("3 -1 -2", points)
+  for (i = 0; i < 5000; i++)
+    printf "2027-01-07 %02d:%02d:%02d,%s,%d\n", i / 720, i / 12 % 60, i % 12 * 5,
+      int(i / 3) % 2 ? "Bob" : "Ann", points[1 + i % 3]
+}' | "$PROGRAM" > out
+grep -q '^Unfinished at 2 to 0' out
 
 code=0
 "$PROGRAM" missing.csv 2> err || code=$?
