@@ -21,3 +21,41 @@ SPEC.md is a short brief, so these were decided here. The owner may want them ot
 5. The game ends as soon as someone's standing score reaches 121, and no sooner.
 6. A guess is never passed off as certain: a deal with several plausible readings is reported.
 7. My averages aren't dragged down by a hand that the game ended before I could count.
+
+## Other rules
+Logs
+- A move is at most 121 holes either way, and a move of 0 is ignored. A mistake in any log stops the
+  run before anything is printed.
+- Names that differ only in capitals are one player, shown as first spelled. An opponent who never
+  moved a peg is shown as "(opponent)", and has no averages.
+
+Games
+- Each log begins with both pegs at 0, and a game never continues into another log.
+- After a win, the next game begins with the first forward move that follows a pause of 30 seconds.
+  If pegging goes on for over 45 seconds without one, it begins at the longest pause.
+- What's pegged between a win and the next game is listed but not scored. A backward move there takes
+  from that first, and then corrects the finished game.
+- A winner's score may be over 121, if the winning move went past it.
+- A game is unfinished if the board is idle for an hour, a third player pegs or the log ends.
+- Each game's first dealer is worked out from its own moves.
+
+Deals
+- The dealer's 2 for cutting a jack counts as play.
+- A move is struck out if its player's next move undoes it exactly. The exception is a move within
+  30 seconds of a larger one by the same player, since the correction may be for that.
+- Any other correction changes one score that the player has already pegged in the same deal. It may
+  come after later counts, and may add points. One that can't be placed so goes under Other.
+- Every deal has at least one move.
+
+Doubts
+- Neighboring deals are one stretch if the break between them, or who dealt there, is in doubt.
+- A stretch lists the sheet's reading, the runner-up, and up to two more that have a 5% chance.
+
+Averages
+- They follow the sheets, doubtful deals included. Play is per deal, and Hand covers both the
+  dealer's and the nondealer's.
+- They leave out a count that the game didn't reach, and the play of a deal that ended in it.
+- They leave out a winning count that may have been cut short: one that stops at exactly 121, or
+  after which the winner pegged on.
+- They leave out a player's scores in a deal where that player has points under Other.
+- Players are listed by wins, and then by name.

@@ -1,3 +1,86 @@
 # Deals From the Pegboard
 
-`pegboard` reconstructs cribbage deals from the log of an electronic board. SPEC.md describes it.
+`pegboard` reconstructs two-player cribbage deals from the log of an electronic board, which only
+says who moved a peg, how far and when. It prints a score sheet for each game, the stretches that
+have several plausible readings, and each player's averages.
+
+    stet build -o tmp/pegboard
+    tmp/pegboard samples/thursday.csv
+    tmp/pegboard --moves --certainty 99 < samples/thursday.csv
+
+Name any number of logs, or none to read standard input. `--moves` says what every move was for.
+`--certainty` is how probable a reading has to be, in percent, to go unquestioned (90 by default).
+The exit code is 1 for a mistake in a log, 2 for a wrong option or a file that can't be read, and 3
+if the output can't be written.
+
+## The log
+A log is one board's CSV, in order of time, and may hold many games. A peg that moves back has
+negative points. Times may also be RFC 3339 timestamps, and other columns are ignored.
+
+    time,player,points
+    2027-01-07 20:01:14,Bob,2
+    2027-01-07 20:01:21,Bob,1
+    2027-01-07 20:01:38,Ann,8
+
+## The report
+    Game 1: Bob v Ann, 2027-01-07 20:01:14 (samples/thursday.csv)
+
+                         |   Bob                     |   Ann
+    Deal  Lines  Dealer  |  Play  Hand  Crib  Score  |  Play  Hand  Crib  Score
+       1  2-6    Bob     |     3     6     8     17  |     0     8            8
+     ? 2  7-20   Ann     |     3     8           28  |     4     9     5     26
+       3  21-30  Bob     |     5     3     2     38  |     3    12           41
+       4  31-43  Ann     |     3    17           58  |     4    10     5     60
+       5  44-48  Bob     |     3    16     6     83  |     1     4           65
+       6  49-54  Ann     |     0     4           87  |     6    14     9     94
+       7  55-60  Bob     |     3     4     4     98  |     4    14          112
+       8  61-66  Ann     |     5     8          111  |     1     8     -    121
+
+    Ann won, 121 to 111.
+
+    Corrections and other moves:
+      line 20  20:04:01  Ann  -2  corrects the crib in deal 2
+      line 23  20:05:21  Ann  +2  taken back on line 24
+      line 24  20:05:23  Ann  -2  takes back line 23
+
+    Deal 2 has several plausible readings. The sheet shows the first.
+                              |   Bob              |   Ann
+      Chance  Lines   Dealer  |  Play  Hand  Crib  |  Play  Hand  Crib
+         78%  7-20    Ann     |     3     8        |     4     9     5
+         12%  7-20    Ann     |     3     8        |     4     7     7
+          7%  7-20    Ann     |     3     8        |     4    14     0
+          3%  others
+
+    Averages
+
+    Player  Games  Won  Deals  In doubt  Play   Hand  Crib
+    Ann         1    1      8         1  2.88  10.14  6.33
+    Bob         1    0      8         1  3.13   8.25  5.00
+
+`?` marks a deal that's in doubt, and `-` a count that the game didn't reach. Hands and cribs are
+shown after their corrections. A move that fits no score, such as a 19 that nobody corrected, goes in
+an extra column, Other.
+
+The sheet is the likeliest reading, going by how often each score comes up and how long each pause
+was. The odds of scores come from simulated deals, and those of pauses and mistakes are estimates,
+so the percentages are a guide. NOTES.md has the finer rules.
+
+## What's proved, and what's tested
+**Proved,** for all the moves that a game could have:
+- The game is won by the first move that takes a standing score to 121. Nobody gains a point after
+  it, and only the winner ends with 121 or more.
+- On a sheet the dealer alternates, and each player's points, with any that were pegged after the
+  end, add up to their net peg movement.
+
+**Checked on every run,** by a check that's proved to let nothing else onto a sheet. If the search
+ever proposed a reading that failed it, the program would stop and not print it.
+- The play, the nondealer's hand, the dealer's hand and the crib come in that order, apart from
+  corrections. Each count is pegged by its owner, and comes to the moves that were given to it.
+- No hand or crib is 19, or more than 29.
+- Every move but those that were undone is in a deal, and no deal begins once somebody has 121.
+
+**Only tested:** reading a log, dividing it into games, that the search always finds a reading, which
+one it picks, the doubts, the averages and the printing. On short logs the search is compared with
+trying every reading. On simulated games with real cards, about 97% of deals come out exactly right,
+about 10% are marked as in doubt, and under 1% are wrong without being marked. It hasn't been tried
+on a real board's log. A season of 2,000 games takes about ten seconds.
