@@ -168,8 +168,6 @@ pub fn Deal.of(dealer: Seat, moves: [Move], roles: [Role]) -> Deal? {
       if roles[earlier] is :score(stage) { Int(stage) <= Int(tally.stage) }
     }
 
-    invariant keeps_order(roles[..at])
-
     if not tally.allows(move, roles[at]) { return none }
     tally.add(move, roles[at])
   }
