@@ -28,10 +28,16 @@ spec fn score_after(deals: [Deal], seat: Seat) -> Int { deals.sum(deal => deal.t
 pub fn Sheet.of(game: Game, first_dealer: Seat, reading: [List<Role>]) -> Sheet? {
   claim if result is some(sheet) { sheet.game == game }
 
+  // Every move that isn't a slip is in exactly one deal, in the order that it was made.
+  claim if result is some(sheet) {
+    sheet.deals.flat_map(deal => deal.moves) == slips.set_aside(game.moves).0
+  }
+
   (moves, set_aside) = slips.set_aside(game.moves)
   var deals = List<Deal>(), dealer = first_dealer, start = 0, scores = [0, 0]
   for roles in reading {
     invariant 0 <= start <= moves.size
+    invariant deals.flat_map(deal => deal.moves) == moves[..start]
     invariant every seat: Seat { scores[seat] == score_after(deals, seat) }
     invariant every seat: Seat { scores[seat] == net(moves[..start], seat) }
     invariant every seat: Seat {
