@@ -36,7 +36,6 @@ pub fn Sheet.of(game: Game, first_dealer: Seat, reading: [List<Role>]) -> Sheet?
   (moves, set_aside) = slips.set_aside(game.moves)
   var deals = List<Deal>(), dealer = first_dealer, start = 0, scores = [0, 0]
   for roles in reading {
-    invariant 0 <= start <= moves.size
     invariant deals.flat_map(deal => deal.moves) == moves[..start]
     invariant every seat: Seat { scores[seat] == score_after(deals, seat) }
     invariant every seat: Seat { scores[seat] == net(moves[..start], seat) }
