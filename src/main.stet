@@ -15,9 +15,8 @@ import ./report
 // points. Reads standard input if no log is named.
 data Options {
   logs: List<cli.FileOrDash>,
-  // list other readings where the sheet is less sure than this
-  moves: Bool,  // say what every move was for
-  certainty: Certainty = usual_certainty,
+  moves: Bool,                             // say what every move was for
+  certainty: Certainty = usual_certainty,  // question any reading that's less sure than this
 }
 
 Options is cli.Cli { logs as "LOG", certainty as "--certainty PERCENT" }
@@ -47,9 +46,8 @@ fn print_report(boards: [Board], options: Options, add: fn([u8]) fails io.Error)
       number += 1
       found = reconstruct(game, options.certainty)
       league.add(found.sheet, found.doubts.sum(doubt => doubt.chosen.deals.size))
-      add(
-        "{report.heading(number, board.log_name, game)}\n{report.score_sheet(found, options.moves)}\n"
-      )
+      add("{report.heading(number, board.log_name, game)}\n")
+      add("{report.score_sheet(found, options.moves)}\n")
       for doubt in found.doubts { add("{report.doubt(found.sheet, doubt)}\n") }
     }
   }

@@ -85,3 +85,11 @@ test "--moves says what every move was for" with scenarios {
       """)
   })
 }
+
+test "--help describes each option" with scenarios {
+  with_tool(() => {
+    help = run_command("--help").stdout.lines().map(line => line.words().list().join(" "))
+    expect help.has("--moves say what every move was for")
+    expect help.any(line => line.starts_with("--certainty PERCENT question any reading"))
+  })
+}
