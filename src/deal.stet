@@ -119,20 +119,55 @@ pub type Deal {
   // Each player's points match the net movement of their peg.
   claim every seat: Seat { @tally.total(seat) == net(@moves, seat) }
 
-  // The play and each count come to what was pegged for them.
-  claim every stage: Stage {
-    @tally.count(stage) == pegged_for(stage, @moves, @roles, @moves.size)
+  // Each player's play and each count come to what was pegged for them.
+  claim every seat: Seat {
+    every stage: Stage {
+      @tally.points(seat, stage) == pegged_for(seat, stage, @moves, @roles, @moves.size)
+    }
   }
 
   // The counts keep their order, and each is pegged by its owner.
   claim keeps_order(@roles)
   claim every at in 0..@moves.size { is_own_count(@roles[at], @moves[at].seat == @tally.dealer) }
 
-// Adds up those of the first `size` moves that score in a stage or correct it.
-spec fn pegged_for(stage: Stage, moves: [Move], roles: [Role], size: Int) -> Int {
+  // Scores go forward, and corrections come only when there's something to correct.
+  claim every at in 0..@moves.size { is_timely(@moves, @roles, at) }
+
+  // Nobody's play ends below zero.
+  claim @tally.play[0] >= 0 and @tally.play[1] >= 0
+
+  // The deal got as far as its stage, and a later count has no points that a sheet could hide.
+  claim @tally.stage == :play or @roles.has(:score(@tally.stage))
+  claim every stage: Stage {
+    if Int(stage) > Int(@tally.stage) { @tally.count(stage) == 0 and not @roles.has(:score(stage)) }
+  }
+
+// Adds up those of the first `size` moves with which a player scores in a stage or corrects it.
+spec fn pegged_for(seat: Seat, stage: Stage, moves: [Move], roles: [Role], size: Int) -> Int {
   if size <= 0 or size > moves.size or size > roles.size { return 0 }
-  is_for_stage = roles[size - 1] == :score(stage) or roles[size - 1] == :correction(stage)
-  pegged_for(stage, moves, roles, size - 1) + if is_for_stage { moves[size - 1].points } else { 0 }
+  (move, role) = (moves[size - 1], roles[size - 1])
+  is_for_stage = move.seat == seat and (role == :score(stage) or role == :correction(stage))
+  pegged_for(seat, stage, moves, roles, size - 1) + if is_for_stage { move.points } else { 0 }
+}
+
+// A correction is to a score that its player has pegged, and takes back no more than that. It only
+// adds points once somebody has gone on to a later count.
+spec fn is_timely(moves: [Move], roles: [Role], at: Int) -> Bool {
+  if not (0 <= at < moves.size and at < roles.size) { return false }
+  move = moves[at]
+  match roles[at] {
+    :score(_) => move.points > 0
+    :correction(stage) => {
+      pegged = pegged_for(move.seat, stage, moves, roles, at)
+      is_scored = any earlier in 0..at {
+        roles[earlier] == :score(stage) and moves[earlier].seat == move.seat
+      }
+
+      is_past = any earlier in 0..at { roles[earlier] is :score(later) and Int(later) > Int(stage) }
+      is_scored and pegged > 0 and pegged + move.points >= 0 and (move.points < 0 or is_past)
+    }
+    :unexplained => true
+  }
 }
 
 spec fn keeps_order(roles: [Role]) -> Bool {
@@ -153,17 +188,55 @@ spec fn is_own_count(role: Role, is_dealer: Bool) -> Bool {
   }
 }
 
+spec fn keeps_rules(dealer: Seat, moves: [Move], roles: [Role]) -> Bool {
+  if moves.size == 0 or moves.size != roles.size { return false }
+  counts = [
+    pegged_for(1 - dealer, :nondealer_hand, moves, roles, moves.size),
+    pegged_for(dealer, :dealer_hand, moves, roles, moves.size),
+    pegged_for(dealer, :crib, moves, roles, moves.size),
+  ]
+
+  keeps_order(roles)
+    and (every points in counts { 0 <= points <= 29 and points != 19 })
+    and every at in 0..moves.size {
+      is_own_count(roles[at], moves[at].seat == dealer) and is_timely(moves, roles, at)
+    }
+}
+
 // Returns the deal in which each move has the given role, or none if that would break a rule.
 pub fn Deal.of(dealer: Seat, moves: [Move], roles: [Role]) -> Deal? {
   claim if result is some(deal) {
     deal.tally.dealer == dealer and deal.moves == moves and deal.roles == roles
   }
 
+  // No reading that keeps the rules is refused.
+  claim if keeps_rules(dealer, moves, roles) { result is not none }
+
   if moves.is_empty() or moves.size != roles.size { return none }
   var tally = Tally.new(dealer)
   for at, move in moves {
     invariant every seat: Seat { tally.total(seat) == net(moves[..at], seat) }
-    invariant every stage: Stage { tally.count(stage) == pegged_for(stage, moves, roles, at) }
+    invariant every seat: Seat {
+      every stage: Stage {
+        tally.points(seat, stage) == pegged_for(seat, stage, moves, roles, at)
+      }
+    }
+
+    invariant every seat: Seat {
+      every stage: Stage {
+        tally.points(seat, stage) == 0 or any earlier in 0..at {
+          roles[earlier] == :score(stage) and moves[earlier].seat == seat
+        }
+      }
+    }
+
+    invariant tally.play[0] >= 0 and tally.play[1] >= 0
+    invariant every stage: Stage {
+      if Int(stage) > Int(tally.stage) { tally.count(stage) == 0 }
+    }
+
+    invariant tally.stage == :play or any earlier in 0..at { roles[earlier] == :score(tally.stage) }
+    invariant every earlier in 0..at { is_timely(moves, roles, earlier) }
     invariant every earlier in 0..at {
       if roles[earlier] is :score(stage) { Int(stage) <= Int(tally.stage) }
     }

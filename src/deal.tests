@@ -42,6 +42,14 @@ test "a correction changes a score that has been pegged, even after the next cou
   expect scores("A4 A-2", [first_hand, first_hand]) is none
 }
 
+test "a correction can't come before its score, or leave a player's play below zero" {
+  expect scores("A2 A-2 A8", [play, :correction(:nondealer_hand), first_hand]) is none
+  expect scores("A2 B6 B-2 B4", [play, second_hand, :correction(:crib), crib]) is none
+  expect scores("A2 B-1", [play, :correction(:play)]) is none
+  expect scores("A2 B4 A-3", [play, play, :correction(:play)]) is none
+  expect scores("A2 B4 A-2", [play, play, :correction(:play)]) == [0, 4, 0, 0, 0]
+}
+
 test "any move may be left unexplained" {
   expect scores("A-3 B40", [:unexplained, :unexplained]) == [0, 0, 0, 0, 0]
 }
