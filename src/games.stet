@@ -2,6 +2,7 @@
 import unicode
 import ./log { Row, winning_score }
 import ./pegs { Move, Seat, net }
+import ./race { Race, winning_move }
 
 // Gathering the cards, cutting and dealing for a new game usually takes at least this long.
 const usual_break = 30s
@@ -12,12 +13,14 @@ const longest_counting_out = 45s
 // A game that's left for this long has been abandoned.
 const longest_pause = 1h
 
-pub data Game {
-  players: List<Text>,   // By seat. There's only one if the other never moved a peg.
-  moves: List<Move>,     // Up to the winning move, and then any corrections to those.
-  unscored: List<Move>,  // What was pegged after the game had ended.
-  winner: Seat?,
+pub type Game {
+  pub readonly players: List<Text>,   // By seat. There's only one if the other never moved a peg.
+  pub readonly moves: List<Move>,     // Up to the winning move, and then any corrections to those.
+  pub readonly unscored: List<Move>,  // What was pegged after the game had ended.
+  pub readonly winner: Seat?,
 }
+  // The winner, and nobody else, ends with 121 or more.
+  claim every seat: Seat { (net(@moves, seat) >= 121) == (@winner == seat) }
 
 pub fn Game.name(self, seat: Seat) -> Str { @players.get(seat) else "(opponent)" }
 
@@ -103,66 +106,23 @@ fn change_of_players(rows: [Row], names: [Text], newcomer: Size) -> Size {
   start
 }
 
-// Whether the first `count` moves take a peg to 121, and no later correction brings it back.
-spec fn stands_at_121(moves: [Move], seat: Seat, count: Int) -> Bool {
-  0 <= count <= moves.size and every end in count..=moves.size { net(moves[..end], seat) >= 121 }
-}
-
-// Returns the position of the move with which a player's standing score reaches 121.
-fn going_out(moves: [Move], seat: Seat) -> Size? {
-  claim (result is none) == (net(moves, seat) < 121)
-  claim if result is some(at) {
-    at < moves.size
-      and moves[at].seat == seat
-      and net(moves[..at], seat) < 121
-      and stands_at_121(moves, seat, at + 1)
-  }
-
-  var score = 0, reached: Size? = none
-  for at, move in moves {
-    if move.seat != seat { continue }
-    score += move.points
-    reached = if score < winning_score { none } else { reached else at }
-  }
-
-  reached
-}
-
-// Returns the position of the move that ends the game.
-fn winning_move(moves: [Move]) -> Size? {
-  claim (result is none) == (net(moves, 0) < 121 and net(moves, 1) < 121)
-  claim if result is some(at) {
-    at < moves.size
-      and stands_at_121(moves, moves[at].seat, at + 1)
-      and not stands_at_121(moves, 0, at)
-      and not stands_at_121(moves, 1, at)
-  }
-
-  match (going_out(moves, 0), going_out(moves, 1)) {
-    (some(first), some(second)) => min(first, second)
-    (first, second) => first else second
-  }
-}
-
 pub fn Game.of(take players: List<Text>, moves: [Move]) -> Game {
   // No movement is lost.
   claim every seat: Seat {
     net(result.moves, seat) + net(result.unscored, seat) == net(moves, seat)
   }
 
-  // The winner, and nobody else, ends with 121 or more.
-  claim every seat: Seat { (net(result.moves, seat) >= 121) == (result.winner == seat) }
-
   // All is scored up to the winning move, and after it nobody gains a point.
   claim if winning_move(moves) is some(last) {
-    result.moves.size > last
+    result.winner == moves[last].seat
+      and result.moves.size > last
       and result.moves[..=last] == moves[..=last]
       and every at in last + 1..result.moves.size { result.moves[at].points < 0 }
   } else {
-    result.moves == moves
+    result.winner is none and result.moves == moves
   }
 
-  last = winning_move(moves) else return Game { players, moves, unscored: [], winner: none }
+  last = Race.of(moves).won_at() else return Game { players, moves, unscored: [], winner: none }
   var scored = copy moves[..=last], unscored = List<Move>(), surplus = [0, 0]
   for at in last + 1..moves.size {
     // What's scored is the lowest that each peg has been since the winning move.
