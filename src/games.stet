@@ -28,39 +28,76 @@ pub fn split(rows: [Row]) -> List<Game> {
   names = rows.map(row => unicode.name_key(row.player))
   var games = List<Game>(), start = 0
   while start < rows.size {
-    end = start + first_game_size(rows[start..], names[start..])
-    var players = List<Text>(), moves = List<Move>()
-    for at in start..end {
-      row = rows[at]
-      seat: Seat = if names[at] == names[start] { 0 } else { 1 }
-      if seat == players.size { players.push(row.player) }
-      moves.push(Move { seat, points: row.points, line: row.line, time: row.time })
+    moves = first_game(rows[start..], names[start..])
+    var players = List<Text>()
+    for at, move in moves {
+      if move.seat == players.size { players.push(rows[start + at].player) }
     }
 
     games.push(Game.of(players, moves))
-    start = end
+    start += moves.size
   }
 
   games
 }
 
-// Returns how many rows belong to the first game. `names` has a key for each row's player.
-fn first_game_size(rows: [Row], names: [Text]) -> Size {
+// Returns the moves of the first game. `names` has a key for each row's player.
+fn first_game(rows: [Row], names: [Text]) -> List<Move> {
   // `won_before` is the first forward move since the game was won.
-  var scores = Map<Text, Int>(), won_before: Size? = none
+  var so_far = Race.of([]), opponent_joined: Size? = none, won_before: Size? = none
   for at, row in rows {
-    if at > 0 and pause_before(rows, at) >= longest_pause { return at }
-    if row.points > 0 {
-      is_over = scores.any((name, score) => has_won(name, score, rows[at..], names[at..]))
-      won_before = if is_over { won_before else at } else { none }
-      if won_before is some(first) and next_game(rows, first, at) is some(start) { return start }
+    if at > 0 and pause_before(rows, at) >= longest_pause { break }
+    if names[at] != names[0] {
+      joined = opponent_joined else at
+      if names[at] != names[joined] {
+        return so_far.moves[..change_of_players(rows, names, so_far.won_at() else 0, at)]
+      }
+
+      opponent_joined = joined
     }
 
-    if scores.size == 2 and not scores.has(names[at]) { return change_of_players(rows, names, at) }
-    scores.get_or_insert(names[at], 0) += row.points
+    if row.points > 0 {
+      won_before = if is_over(so_far, rows, names) { won_before else at } else { none }
+      if won_before is some(first) and next_game(rows, first, at) is some(start) {
+        return so_far.moves[..start]
+      }
+    }
+
+    so_far.push(move_at(rows, names, at))
   }
 
-  rows.size
+  so_far.moves
+}
+
+fn move_at(rows: [Row], names: [Text], at: Size) -> Move {
+  row = rows[at]
+  seat = if names[at] == names[0] { 0 } else { 1 }
+  Move { seat, points: row.points, line: row.line, time: row.time }
+}
+
+// Whether the game has a winner, who isn't about to pull the peg back below 121.
+fn is_over(so_far: Race, rows: [Row], names: [Text]) -> Bool {
+  last = so_far.won_at() else return false
+  next = so_far.moves.size
+  pulled_back = about_to_take_back(names[last], rows[next..], names[next..])
+  so_far.scores[so_far.moves[last].seat] - pulled_back >= winning_score
+}
+
+// Returns how far a player moves back before pegging forward again. The first of the rows is by
+// one of the game's two players, and what follows a third player or an idle hour is another game.
+fn about_to_take_back(name: Str, rows: [Row], names: [Text]) -> Int {
+  var holes = 0
+  for at, row in rows {
+    if at > 0 and pause_before(rows, at) >= longest_pause { break }
+    if names[at] == name {
+      if row.points > 0 { break }
+      holes -= row.points
+    } else if names[at] != names[0] {
+      break
+    }
+  }
+
+  holes
 }
 
 // Returns where the next game began, if the moves from `first` to `latest` are enough to tell.
@@ -80,27 +117,14 @@ fn next_game(rows: [Row], first: Size, latest: Size) -> Size? {
 
 fn pause_before(rows: [Row], at: Size) -> Duration { rows[at].time.at - rows[at - 1].time.at }
 
-// Whether a score is enough to win, after any corrections that its player is about to make.
-fn has_won(name: Str, score: Int, rows: [Row], names: [Text]) -> Bool {
-  var standing = score
-  for at, row in rows {
-    if standing < winning_score { break }
-    if at > 0 and pause_before(rows, at) >= longest_pause { break }
-    if names[at] != name { continue }
-    if row.points > 0 { break }
-    standing += row.points
-  }
-
-  standing >= winning_score
-}
-
 // Returns where a third player's game began. Whoever pegged just before the newcomer may have
-// stayed on to play it, so it began at the longest pause in that player's last run of moves.
-fn change_of_players(rows: [Row], names: [Text], newcomer: Size) -> Size {
+// stayed on to play it, so it began with the forward move after the longest pause in that player's
+// last run of moves. The old game keeps its moves up to and including `last_kept`.
+fn change_of_players(rows: [Row], names: [Text], last_kept: Size, newcomer: Size) -> Size {
   var start = newcomer
-  for at in reverse 1..newcomer {
+  for at in reverse last_kept + 1..newcomer {
     if names[at] != names[newcomer - 1] { break }
-    if pause_before(rows, at) > pause_before(rows, start) { start = at }
+    if rows[at].points > 0 and pause_before(rows, at) > pause_before(rows, start) { start = at }
   }
 
   start

@@ -41,6 +41,17 @@ test describe {
   "A2 B1 A8 5m C2 D1"                => "A2 B1 A8 | C2 D1"
   "A2 B1 A8 5m A2 A1 C2"             => "A2 B1 A8 | A2 A1 C2"
   "A2 B1 a8 b2"                      => "A2 B1 A8 B2"
+
+  // New players neither take the winning move away, nor the correction that undoes it.
+  "A119 B9 60s A2 25s C2 D1"         => "A119 B9 A2 A won | C2 D1"
+  "A119 B9 60s A2 20s A2 C1"         => "A119 B9 A2 A won | A2 C1"
+  "A119 B9 A4 60s A-3 C2"            => "A119 B9 A4 A-3 | C2"
+
+  // A backward move in a third player's game doesn't hold the last one open.
+  "A119 B9 A4 60s B2 B3 5m C1 A-3"   => "A119 B9 A4 A won | B2 B3 | C1 A-3"
+
+  // The game isn't cut off between a peg's touching 121 and its being pulled back.
+  "A119 B119 A4 60s B4 60s B2 A-3"   => "A119 B119 A4 B4 A-3 B won (B2)"
 }
 
 type Player = a | b | c
@@ -82,4 +93,49 @@ test "games of real cards that follow each other closely are told apart" {
   found = split(rows_of(played.map(game => game.shorthand).join(" ")))
   expect found.map(game => game.moves.size + game.unscored.size)
     == played.map(game => rows_of(game.shorthand).size)
+}
+
+table Step | points: Int {
+  far_back | -5
+  back     | -2
+  forward  | 2
+}
+
+// Whether a player's next moves are backward ones that leave the peg short of 121.
+fn is_pulled_back(game: Game, winner: Seat, later: [Row]) -> Bool {
+  var score =
+    (game.moves + game.unscored).sum(move => if move.seat == winner { move.points } else { 0 })
+  for row in later {
+    if not game.players.has(row.player) { break }
+    if row.player != game.name(winner) { continue }
+    if row.points > 0 { break }
+    score += row.points
+  }
+
+  score < 121
+}
+
+test "in a close finish, the log is cut where the game's own winner has won" {
+  var words = List<Text>()
+  for _ in 0..3 {
+    words.push("{each("2s", "20s", "60s")} {each("A", "B")}{each(Step.all).points}")
+  }
+
+  for start in ["A119 B119", "A119 B119 A4"] {
+    for end in ["", "B2 A-5", "C2 A-5"] {
+      rows = rows_of("{start} {words.join(" ")} {end}")
+      game = split(rows)[0]
+      later = rows.filter(row => (game.moves + game.unscored).all(move => move.line < row.line))
+      if game.winner is some(winner) {
+        expect not is_pulled_back(game, winner, later)
+      } else {
+        // Only a third player can have stopped it, at a time when nobody had 121.
+        expect later.is_empty() or later.any(row => row.player == "C")
+        before = rows.split_where(row => row.player == "C")[0]
+        for name in ["A", "B"] {
+          expect before.filter(row => row.player == name).sum(row => row.points) < 121
+        }
+      }
+    }
+  }
 }
