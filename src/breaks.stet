@@ -1,0 +1,235 @@
+// Finds where the first game of a log ends, and the next begins.
+import ./log { Row, winning_score }
+import ./pegs { Move, Seat, net }
+import ./race { Race, winning_move }
+
+// Gathering the cards, cutting and dealing for a new game usually takes at least this long.
+const usual_break = 30s
+
+// Players may go on pegging their counts for this long after a win.
+const longest_counting_out = 45s
+
+// A game that's left for this long has been abandoned.
+const longest_pause = 1h
+
+// Returns the moves of the first game. `names` has a key for each row's player.
+pub fn first_game(rows: [Row], names: [Text]) -> List<Move> {
+  require rows.size > 0 and names.size == rows.size
+  claim 0 < result.size <= rows.size and result == first_moves(rows, names, result.size)
+
+  // A game has two players, and no idle hour.
+  claim every at in 0..result.size {
+    not is_third_player(names, at) and not follows_pause(rows, at, 1h)
+  }
+
+  // It ends no sooner than it's won, unless the log ends, the board is left or the players change.
+  claim is_settled(rows, names, result.size)
+    or result.size == rows.size
+    or follows_pause(rows, result.size, 1h)
+    or any newcomer in 0..rows.size { gives_way(rows, names, result.size, newcomer) }
+
+  // Once it's won, it doesn't swallow the next game.
+  claim every at in 0..result.size {
+    if rows[at].points > 0 and follows_pause(rows, at, 30s) { not is_settled(rows, names, at) }
+  }
+
+  // `won_before` is the first forward move since the game was won.
+  var so_far = Race.of([]), opponent_joined: Size? = none, won_before: Size? = none
+  for at, row in rows {
+    invariant so_far.moves.size == at and so_far.moves == first_moves(rows, names, at)
+    invariant every earlier in 0..at {
+      names[earlier] == names[0]
+        or (opponent_joined is some(joined) and names[earlier] == names[joined])
+    }
+
+    invariant if opponent_joined is some(joined) { joined < at and names[joined] != names[0] }
+    invariant every earlier in 0..at { not follows_pause(rows, earlier, 1h) }
+    invariant every earlier in 0..at {
+      if rows[earlier].points > 0 and follows_pause(rows, earlier, 30s) {
+        not is_settled(rows, names, earlier)
+      }
+    }
+
+    invariant if won_before is some(first) {
+      0 < first < at and rows[first].points > 0 and every since in first..at {
+        if rows[since].points > 0 { is_settled(rows, names, since) }
+      }
+    }
+
+    if at > 0 and pause_before(rows, at) >= longest_pause { break }
+    if names[at] != names[0] {
+      joined = opponent_joined else at
+      if names[at] != names[joined] {
+        start = change_of_players(rows, names, so_far.won_at() else 0, at)
+        proof first_moves_prefix(rows, names, start, at)
+        prove gives_way(rows, names, start, at)
+        return so_far.moves[..start]
+      }
+
+      opponent_joined = joined
+    }
+
+    if row.points > 0 {
+      won_before = if is_over(so_far, rows, names) { won_before else at } else { none }
+      if won_before is some(first) and next_game(rows, first, at) is some(start) {
+        proof first_moves_prefix(rows, names, start, at)
+        prove so_far.moves[..start] == first_moves(rows, names, start)
+        prove is_settled(rows, names, start)
+        return so_far.moves[..start]
+      }
+    }
+
+    so_far.push(move_at(rows, names, at))
+  }
+
+  so_far.moves
+}
+
+fn move_at(rows: [Row], names: [Text], at: Size) -> Move {
+  row = rows[at]
+  seat = if names[at] == names[0] { 0 } else { 1 }
+  Move { seat, points: row.points, line: row.line, time: row.time }
+}
+
+// Whether the game has a winner, who isn't about to pull the peg back below 121.
+fn is_over(so_far: Race, rows: [Row], names: [Text]) -> Bool {
+  claim if so_far.moves.size < rows.size == names.size
+      and so_far.moves == first_moves(rows, names, so_far.moves.size) {
+    result == is_settled(rows, names, so_far.moves.size)
+  }
+
+  last = so_far.won_at() else return false
+  next = so_far.moves.size
+  pulled_back = about_to_take_back(names[last], rows, names, next)
+  so_far.scores[so_far.moves[last].seat] - pulled_back >= winning_score
+}
+
+// Returns how far a player moves back, from `next` on, before pegging forward again. Row `next` is
+// by one of the game's two players, and what follows a third player or an idle hour is another
+// game.
+fn about_to_take_back(name: Str, rows: [Row], names: [Text], next: Size) -> Int {
+  require 0 < next < rows.size and names.size == rows.size
+  claim result == taken_back(name, names[next], rows, names, next)
+
+  var holes = 0
+  for at in next..rows.size {
+    invariant holes + taken_back(name, names[next], rows, names, at)
+      == taken_back(name, names[next], rows, names, next)
+
+    if pause_before(rows, at) >= longest_pause { break }
+    if names[at] == name {
+      if rows[at].points > 0 { break }
+      holes -= rows[at].points
+    } else if names[at] != names[next] {
+      break
+    }
+  }
+
+  holes
+}
+
+// Returns where the next game began, if the moves from `first` to `latest` are enough to tell.
+// They all came after a win, when players often finish counting.
+fn next_game(rows: [Row], first: Size, latest: Size) -> Size? {
+  claim if follows_pause(rows, latest, 30s) { result == latest }
+  claim if result is some(start) and first <= latest {
+    first <= start <= latest and (start == first or start == latest or rows[start].points > 0)
+  }
+
+  if pause_before(rows, latest) >= usual_break { return latest }
+  if rows[latest].time.at - rows[first - 1].time.at <= longest_counting_out { return none }
+
+  // This has gone on too long, so it's a quick rematch.
+  var start = first
+  for at in first..=latest {
+    if rows[at].points > 0 and pause_before(rows, at) > pause_before(rows, start) { start = at }
+  }
+
+  start
+}
+
+fn pause_before(rows: [Row], at: Size) -> Duration { rows[at].time.at - rows[at - 1].time.at }
+
+// Returns where a third player's game began. Whoever pegged just before the newcomer may have
+// stayed on to play it, so it began with the forward move after the longest pause in that player's
+// last run of moves. The old game keeps its moves up to and including `last_kept`.
+fn change_of_players(rows: [Row], names: [Text], last_kept: Size, newcomer: Size) -> Size {
+  claim result == newcomer or (last_kept < result < newcomer and rows[result].points > 0)
+  claim every at in result..newcomer { names[at] == names[newcomer - 1] }
+
+  var start = newcomer
+  for at in reverse last_kept + 1..newcomer {
+    if names[at] != names[newcomer - 1] { break }
+    if rows[at].points > 0 and pause_before(rows, at) > pause_before(rows, start) { start = at }
+  }
+
+  start
+}
+
+// Returns the first `size` rows as the moves of one game.
+spec fn first_moves(rows: [Row], names: [Text], size: Int) -> [Move] {
+  claim if 0 <= size <= rows.size and size <= names.size { result.size == size }
+
+  if size <= 0 or size > rows.size or size > names.size { return [] }
+  row = rows[size - 1]
+  seat: Seat = if names[size - 1] == names[0] { 0 } else { 1 }
+  first_moves(rows, names, size - 1)
+    + [Move { seat, points: row.points, line: row.line, time: row.time }]
+}
+
+proof fn first_moves_prefix(rows: [Row], names: [Text], shorter: Int, size: Int) {
+  require 0 <= shorter <= size <= rows.size and names.size == rows.size
+  claim first_moves(rows, names, size)[..shorter] == first_moves(rows, names, shorter)
+
+  if shorter < size { first_moves_prefix(rows, names, shorter, size - 1) }
+}
+
+spec fn has_winner(rows: [Row], names: [Text], size: Int) -> Bool {
+  winning_move(first_moves(rows, names, size)) is not none
+}
+
+// Whether the first `size` rows have a winner, who isn't about to pull the peg back below 121.
+spec fn is_settled(rows: [Row], names: [Text], size: Int) -> Bool {
+  if not (0 <= size < rows.size and rows.size == names.size) { return false }
+  moves = first_moves(rows, names, size)
+  last = winning_move(moves) else return false
+  net(moves, moves[last].seat) - taken_back(names[last], names[size], rows, names, size) >= 121
+}
+
+// Adds up a player's backward moves from `at` until their next forward one, while the same two
+// play.
+spec fn taken_back(name: Str, other: Str, rows: [Row], names: [Text], at: Int) -> Int {
+  decreases rows.size - at
+
+  if at < 0 or at >= rows.size or at >= names.size or follows_pause(rows, at, 1h) { return 0 }
+  if names[at] == name {
+    if rows[at].points > 0 {
+      0
+    } else {
+      taken_back(name, other, rows, names, at + 1) - rows[at].points
+    }
+  } else {
+    if names[at] == other { taken_back(name, other, rows, names, at + 1) } else { 0 }
+  }
+}
+
+spec fn follows_pause(rows: [Row], at: Int, length: Duration) -> Bool {
+  0 < at < rows.size and rows[at].time.at - rows[at - 1].time.at >= length
+}
+
+spec fn is_third_player(names: [Text], at: Int) -> Bool {
+  0 <= at < names.size
+    and names[at] != names[0]
+    and any earlier in 0..at { names[earlier] != names[0] and names[earlier] != names[at] }
+}
+
+// Whether a game that has `size` rows can have ended because of a third player's move. Any rows
+// between are by one player, who stayed on, and the game had its winner without them if it had one.
+spec fn gives_way(rows: [Row], names: [Text], size: Int, newcomer: Int) -> Bool {
+  0 <= size <= newcomer
+    and rows.size == names.size
+    and is_third_player(names, newcomer)
+    and (every at in size..newcomer { names[at] == names[size] })
+    and (size == newcomer or rows[size].points > 0)
+    and (has_winner(rows, names, size) or not has_winner(rows, names, newcomer))
+}
