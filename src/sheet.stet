@@ -31,6 +31,7 @@ pub fn Sheet.of(game: Game, first_dealer: Seat, reading: [List<Role>]) -> Sheet?
   // Every move that isn't a slip is in exactly one deal, in the order that it was made.
   claim if result is some(sheet) {
     sheet.deals.flat_map(deal => deal.moves) == slips.set_aside(game.moves).0
+      and sheet.slips == slips.set_aside(game.moves).1
   }
 
   (moves, set_aside) = slips.set_aside(game.moves)

@@ -2,17 +2,31 @@
 // It can come at any point of a deal, so it's set aside before the deals are looked for.
 import ./pegs { Move, Seat, net }
 
-pub data Slip { move: Move, undo: Move }
+pub type Slip { pub readonly move: Move, pub readonly undo: Move }
+  claim @move.points > 0 and @undo.points == -@move.points and @undo.seat == @move.seat
 
 // Two moves by one player may belong to the same deal if they're this close together.
 const same_turn = 30s
+
+spec fn times_in(slips: [Slip], move: Move) -> Int {
+  slips.count(slip => slip.move == move) + slips.count(slip => slip.undo == move)
+}
 
 // Returns the moves that remain, and the slips.
 pub fn set_aside(moves: [Move]) -> (List<Move>, List<Slip>) {
   claim every seat: Seat { net(result.0, seat) == net(moves, seat) }
 
+  // Each move either remains or is half of one slip.
+  claim every move: Move {
+    result.0.count_of(move) + times_in(result.1, move) == moves.count_of(move)
+  }
+
   var kept = List<Move>(), slips = List<Slip>()
-  for move in moves {
+  for done, move in moves {
+    invariant every other: Move {
+      kept.count_of(other) + times_in(slips, other) == moves[..done].count_of(other)
+    }
+
     if move.points < 0
         and kept.find_last_where(earlier => earlier.seat == move.seat) is some(at)
         and kept[at].points == -move.points
