@@ -1,7 +1,7 @@
 // Finds the stretches of a game that have several plausible readings.
 import ./deal { Deal }
-import ./pegs { Move }
 import ./readings { Reading, Readings }
+import ./sheet { Sheet }
 
 // How probable a stretch's reading has to be, in percent, to go unremarked.
 pub type Certainty = Int where 1 <= it <= 99
@@ -19,7 +19,18 @@ pub fn Doubt.covers(self, deal: Size) -> Bool {
   @first_deal <= deal < @first_deal + @chosen.deals.size
 }
 
-pub fn find(moves: [Move], all: Readings, best: Reading, certainty: Certainty) -> List<Doubt> {
+// Whether the first reading is the sheet's own, and each other one could take its place there.
+pub spec fn Doubt.fits(self, sheet: Sheet) -> Bool {
+  end = @first_deal + @chosen.deals.size
+  end <= sheet.deals.size
+    and @chosen.deals == sheet.deals[@first_deal..end]
+    and every rival in @rivals { sheet.could_have(@first_deal, end, rival.deals) }
+}
+
+// `best` is the reading that the sheet was made from.
+pub fn find(sheet: Sheet, all: Readings, best: Reading, certainty: Certainty) -> List<Doubt> {
+  claim every doubt in result { doubt.fits(sheet) }
+
   // A stretch only ends at a break that's firmer than `needed`, so that most of its doubt is about
   // its own moves, and can be shown as other readings of them.
   needed = F64(certainty) / 100.0
@@ -30,30 +41,32 @@ pub fn find(moves: [Move], all: Readings, best: Reading, certainty: Certainty) -
     if best.deals.get(at + 1) is some(next) and all.chance_of_start(next) < firm { continue }
 
     stretch = all.reading_of(best.deals[first_deal..=at])
-    if stretch.chance < needed {
-      others = rivals(all, stretch).map(rival => version_of(moves, all, rival))
-      doubts.push(Doubt { first_deal, chosen: version_of(moves, all, stretch), rivals: others })
-    }
-
+    if stretch.chance < needed { doubts.push(doubt_about(sheet, first_deal, all, stretch)) }
     first_deal = at + 1
   }
 
   doubts
 }
 
+fn doubt_about(sheet: Sheet, first_deal: Size, all: Readings, stretch: Reading) -> Doubt {
+  claim result.fits(sheet)
+
+  end = first_deal + stretch.deals.size
+  chosen = Version { deals: sheet.deals[first_deal..end], chance: stretch.chance }
+  var others = List<Version>()
+  for rival in rivals(all, stretch) {
+    roles = rival.deals.map(candidate => all.roles(candidate))
+    deals = sheet.reread(first_deal, end, rival.deals[0].tally.dealer, roles)
+      else panic("the search only proposes what the rules allow")
+    others.push(Version { deals, chance: rival.chance })
+  }
+
+  Doubt { first_deal, chosen, rivals: others }
+}
+
 fn rivals(all: Readings, chosen: Reading) -> List<Reading> {
-  (start, end) = (chosen.deals[0].start, chosen.deals[chosen.deals.size - 1].end)
-  var others = all.likeliest(start, end, most_rivals + 1)
+  var others = all.likeliest_in_place_of(chosen, most_rivals + 1)
   others.retain(other => other.deals != chosen.deals)
   others.truncate(others.count(other => other.chance >= plausible).clamp(1, most_rivals))
   others
-}
-
-fn version_of(moves: [Move], all: Readings, reading: Reading) -> Version {
-  deals = reading.deals.map(candidate => {
-    Deal.of(candidate.tally.dealer, moves[candidate.start..candidate.end], all.roles(candidate))
-      else panic("the search only proposes what the rules allow")
-  })
-
-  Version { deals, chance: reading.chance }
 }

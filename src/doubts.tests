@@ -36,6 +36,25 @@ test "deals that all depend on who dealt first are one stretch" {
   expect doubt.rivals[0].deals[0].tally.dealer != doubt.chosen.deals[0].tally.dealer
 }
 
+test "another reading never has somebody deal twice in a row" {
+  // In each of these, one of the likeliest readings has the same dealer as a deal beside it.
+  log = each(
+    "A4 B4 B2 A1 B8 3s B2 60s A2 B1 B2",
+    "B4 3s B1 A1 A4 3s A2 60s B1 B2 A2",
+    "A1 3s A1 60s B8 B8 60s A1 3s A2 B2",
+  )
+  found = reconstruct(game_of(log), certainty: 60)
+  expect not found.doubts.is_empty()
+  for doubt in found.doubts {
+    expect not doubt.rivals.is_empty()
+    end = doubt.first_deal + doubt.chosen.deals.size
+    for rival in doubt.rivals {
+      deals = found.sheet.deals[..doubt.first_deal] + rival.deals + found.sheet.deals[end..]
+      expect deals.chunks_by(deal => deal.tally.dealer).size == deals.size
+    }
+  }
+}
+
 test "with real cards, few deals are doubted, and hardly any other is wrong" {
   // Installments and corrections really are ambiguous, so more of them should raise more doubts.
   (habits, most_percent_doubted) = each(

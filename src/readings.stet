@@ -1,7 +1,7 @@
 // Chains candidate deals into readings, and says how probable each is.
 import ./deal { Role }
 import ./odds { no_chance }
-import ./pegs { opponent }
+import ./pegs { Seat, opponent }
 import ./search { Candidate, Found }
 import ./trails { Trail, Trails }
 
@@ -54,13 +54,36 @@ pub fn Readings.best(self) -> Reading {
   @likeliest(0, @odds_after.size - 1, 1).first() else panic("the search reaches the last move")
 }
 
+// Returns up to `count` readings of the same moves as `chosen`, the likeliest first. Each keeps the
+// turn of the deal on either side, if there's one there.
+pub fn Readings.likeliest_in_place_of(self, chosen: Reading, count: Size) -> List<Reading> {
+  (first, last) = (chosen.deals[0], chosen.deals[chosen.deals.size - 1])
+  first_dealer: Seat? = if first.start > 0 { first.tally.dealer } else { none }
+  next_dealer: Seat? = if last.end < @odds_after.size - 1 {
+    opponent(last.tally.dealer)
+  } else {
+    none
+  }
+
+  @likeliest(first.start, last.end, count, first_dealer, next_dealer)
+}
+
 data Chain { odds: F64, deals: Trail }
 
 // Returns up to `count` readings of the moves from `start` up to `end`, the likeliest first.
-pub fn Readings.likeliest(self, start: Size, end: Size, count: Size) -> List<Reading> {
+// If they're given, `first_dealer` deals at `start` and `next_dealer` at `end`.
+pub fn Readings.likeliest(
+  self,
+  start: Size,
+  end: Size,
+  count: Size,
+  first_dealer: Seat? = none,
+  next_dealer: Seat? = none,
+) -> List<Reading> {
   // For each position after `start` and each next dealer, the best chains that get there.
   var chains = List.filled(end - start + 1, [List<Chain>(), List<Chain>()])
   for dealer in 0..2 {
+    if first_dealer == opponent(dealer) { continue }
     chains[0][dealer].push(Chain { odds: @found.odds_before[start][dealer], deals: trails.empty })
   }
 
@@ -84,6 +107,7 @@ pub fn Readings.likeliest(self, start: Size, end: Size, count: Size) -> List<Rea
 
   var finished = List<Chain>()
   for dealer, arrivals in chains[end - start] {
+    if next_dealer == opponent(dealer) { continue }
     for chain in arrivals {
       finished.push(Chain { ..chain, odds: chain.odds + @odds_after[end][dealer] })
     }

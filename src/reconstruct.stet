@@ -11,9 +11,13 @@ import ./timing { Pace }
 
 pub const usual_certainty = 90
 
-pub data Reconstruction { sheet: Sheet, doubts: List<Doubt> }
+pub type Reconstruction { pub readonly sheet: Sheet, pub readonly doubts: List<Doubt> }
+  // The other readings that are listed keep the same rules as the sheet.
+  claim every doubt in @doubts { doubt.fits(@sheet) }
 
 pub fn reconstruct(game: Game, certainty: Certainty = usual_certainty) -> Reconstruction {
+  claim result.sheet.game == game
+
   (moves, _) = slips.set_aside(game.moves)
   ending: Ending = if game.winner is none { :log_stopped } else { :game_won }
   all = Readings.of(search.find_deals(moves, likeliest_pace(moves, ending), ending))
@@ -23,7 +27,7 @@ pub fn reconstruct(game: Game, certainty: Certainty = usual_certainty) -> Recons
   first_dealer = best.deals.first()?.tally.dealer else 0
   checked = Sheet.of(game, first_dealer, best.deals.map(deal => all.roles(deal)))
     else panic("the search only proposes what the rules allow")
-  Reconstruction { sheet: checked, doubts: doubts.find(moves, all, best, certainty) }
+  Reconstruction { sheet: checked, doubts: doubts.find(checked, all, best, certainty) }
 }
 
 // Returns the pace that explains the game best. A narrow search is enough to compare them.

@@ -2,7 +2,7 @@
 import ./deal { Deal, Role, Stage }
 import ./games { Game }
 import ./log { winning_score }
-import ./pegs { Seat, net, opponent }
+import ./pegs { Move, Seat, net, opponent }
 import ./slips { Slip }
 
 pub type Sheet {
@@ -11,17 +11,25 @@ pub type Sheet {
   pub readonly slips: List<Slip>,
 }
   // Nobody deals twice in a row.
-  claim every at in 1..@deals.size { @deals[at].tally.dealer != @deals[at - 1].tally.dealer }
+  claim takes_turns(@deals)
 
   // Each player's points match the net movement of their peg.
   claim every seat: Seat { score_after(@deals, seat) == net(@game.moves, seat) }
 
   // No deal begins once somebody has 121.
-  claim every seat: Seat {
-    every at in 0..@deals.size { score_after(@deals[..at], seat) < 121 }
-  }
+  claim every seat: Seat { begin_under_121(@deals, seat, 0) }
+
+spec fn takes_turns(deals: [Deal]) -> Bool {
+  every at in 1..deals.size { deals[at].tally.dealer != deals[at - 1].tally.dealer }
+}
 
 spec fn score_after(deals: [Deal], seat: Seat) -> Int { deals.sum(deal => deal.tally.total(seat)) }
+
+spec fn begin_under_121(deals: [Deal], seat: Seat, score_before: Int) -> Bool {
+  every at in 0..deals.size { score_before + score_after(deals[..at], seat) < 121 }
+}
+
+spec fn moves_of(deals: [Deal]) -> [Move] { deals.flat_map(deal => deal.moves) }
 
 // Returns none if the reading would break a rule. `reading` has a list for each deal, with a role
 // for each move that isn't a slip.
@@ -30,21 +38,83 @@ pub fn Sheet.of(game: Game, first_dealer: Seat, reading: [List<Role>]) -> Sheet?
 
   // Every move that isn't a slip is in exactly one deal, in the order that it was made.
   claim if result is some(sheet) {
-    sheet.deals.flat_map(deal => deal.moves) == slips.set_aside(game.moves).0
+    moves_of(sheet.deals) == slips.set_aside(game.moves).0
       and sheet.slips == slips.set_aside(game.moves).1
   }
 
   (moves, set_aside) = slips.set_aside(game.moves)
-  var deals = List<Deal>(), dealer = first_dealer, start = 0, scores = [0, 0]
+  Sheet { game, deals: try deals_of(moves, [0, 0], first_dealer, reading), slips: set_aside }
+}
+
+// Whether the sheet would still keep its rules with `other` in place of its deals from `first` up
+// to `end`.
+pub spec fn Sheet.could_have(self, first: Int, end: Int, other: [Deal]) -> Bool {
+  if not (0 <= first < end <= @deals.size) { return false }
+  (before, replaced, after) = (@deals[..first], @deals[first..end], @deals[end..])
+  takes_turns(before + other + after)
+    and moves_of(other) == moves_of(replaced)
+    and every seat: Seat {
+      score_after(other, seat) == score_after(replaced, seat)
+        and begin_under_121(other, seat, score_after(before, seat))
+    }
+}
+
+// Returns another reading of the deals from `first` up to `end`, or none if it would break a rule.
+pub fn Sheet.reread(
+  self,
+  first: Size,
+  end: Size,
+  first_dealer: Seat,
+  reading: [List<Role>],
+) -> List<Deal>? {
+  require first < end <= @deals.size
+  claim if result is some(other) { @could_have(first, end, other) }
+
+  (before, replaced) = (@deals[..first], @deals[first..end])
+  scores = [before.sum(deal => deal.tally.total(0)), before.sum(deal => deal.tally.total(1))]
+  proof scores_match_moves(replaced)
+  other = try deals_of(replaced.flat_map(deal => deal.moves), scores, first_dealer, reading)
+  last = try other.last()
+  if before.last()?.tally.dealer == first_dealer { return none }
+  if @deals.get(end)?.tally.dealer == last.tally.dealer { return none }
+  other
+}
+
+proof fn scores_match_moves(deals: [Deal]) {
+  claim every seat: Seat { score_after(deals, seat) == net(moves_of(deals), seat) }
+}
+
+// Divides the moves into deals as a reading says, or returns none if that would break a rule.
+fn deals_of(
+  moves: [Move],
+  scores_before: [Int; 2],
+  first_dealer: Seat,
+  reading: [List<Role>],
+) -> List<Deal>? {
+  claim if result is some(deals) {
+    moves_of(deals) == moves and takes_turns(deals) and every seat: Seat {
+      score_after(deals, seat) == net(moves, seat)
+        and begin_under_121(deals, seat, scores_before[seat])
+    }
+  }
+
+  claim if result is some(deals) and deals.size > 0 { deals[0].tally.dealer == first_dealer }
+
+  var deals = List<Deal>(), dealer = first_dealer, start = 0, scores = scores_before
   for roles in reading {
-    invariant deals.flat_map(deal => deal.moves) == moves[..start]
-    invariant every seat: Seat { scores[seat] == score_after(deals, seat) }
-    invariant every seat: Seat { scores[seat] == net(moves[..start], seat) }
+    invariant moves_of(deals) == moves[..start]
     invariant every seat: Seat {
-      every at in 0..deals.size { score_after(deals[..at], seat) < 121 }
+      scores[seat] == scores_before[seat] + score_after(deals, seat)
     }
 
-    invariant if deals.last() is some(last) { last.tally.dealer != dealer }
+    invariant every seat: Seat { score_after(deals, seat) == net(moves[..start], seat) }
+    invariant every seat: Seat { begin_under_121(deals, seat, scores_before[seat]) }
+    invariant takes_turns(deals)
+    invariant if deals.last() is some(last) {
+      last.tally.dealer != dealer and deals[0].tally.dealer == first_dealer
+    } else {
+      dealer == first_dealer
+    }
 
     if scores[0] >= winning_score or scores[1] >= winning_score { return none }
     if roles.size > moves.size - start { return none }
@@ -56,7 +126,7 @@ pub fn Sheet.of(game: Game, first_dealer: Seat, reading: [List<Role>]) -> Sheet?
   }
 
   if start < moves.size { return none }
-  Sheet { game, deals, slips: set_aside }
+  deals
 }
 
 // Whether a deal got as far as a stage. Only one that ends the game can stop before the crib.

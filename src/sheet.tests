@@ -23,3 +23,22 @@ test "no deal follows one that ends with 121" {
   expect Sheet.of(game_of("A120 B1 A-5"), 0, reading) is not none
   expect Sheet.of(game_of("A121 B1 A-5"), 0, reading) is none
 }
+
+test "another reading of some deals has to fit between the rest" {
+  sheet = Sheet.of(game_of("A1 B1 A1 B1 A1"), 0, [[play], [play, play, play], [play]])
+    else panic("it keeps the rules")
+  expect sheet.reread(1, 2, 1, [[play], [play], [play]])?.size == 3
+  expect sheet.reread(1, 2, 0, [[play], [play, play]]) is none
+  expect sheet.reread(1, 2, 1, [[play], [play, play]]) is none
+  expect sheet.reread(1, 2, 1, [[play, play]]) is none
+
+  // Either player may have dealt first, or last.
+  expect sheet.reread(0, 2, 1, [[play, play, play, play]])?.size == 1
+  expect sheet.reread(1, 3, 1, [[play, play, play, play]])?.size == 1
+}
+
+test "nor may another reading begin a deal after 121" {
+  sheet = Sheet.of(game_of("A120 A1 B1 A-5"), 0, [[:unexplained], [play, play, :unexplained]])
+    else panic("it keeps the rules")
+  expect sheet.reread(1, 2, 1, [[play], [play, :unexplained]]) is none
+}
