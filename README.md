@@ -58,8 +58,9 @@ negative points. Times may also be RFC 3339 timestamps, and other columns are ig
     Bob         1    0      8         1  3.13   8.25  5.00
 
 `?` marks a deal that's in doubt, and `-` a count that the game didn't reach. Hands and cribs are
-shown after their corrections. A move that fits no score, such as a 19 that nobody corrected, goes in
-an extra column, Other.
+shown after their corrections. A move that fits no score goes in an extra column, Other. So does
+one that leaves a count at 19 or over 29, unless it's likelier to be part of a legal count, and if
+that's a close call the deal is in doubt.
 
 The sheet is the likeliest reading, going by how often each score comes up and how long each pause
 was. The odds of scores come from simulated deals, and those of pauses and mistakes are estimates,

@@ -1,4 +1,4 @@
-import ./pegging { Habits }
+import ./pegging { Blunder, Habits }
 import ./reconstruct { reconstruct }
 import ./shorthand { game_of }
 
@@ -27,6 +27,12 @@ test "a middling pause may come before an installment or a crib" {
 test "a correction after the crib may be for the hand" {
   [doubt] = doubts_about("A2 B2 B1 A8 B10 B2 4s B-2") else panic("expected one doubt")
   expect hands_and_cribs(doubt) == [(8, 2), (10, 0)]
+}
+
+test "a 19 that may be an installment, or may have been corrected, is in doubt" {
+  [doubt] = doubts_about("A2 B2 B1 A8 B19 B4 4s B-2") else panic("expected one doubt")
+  expect hands_and_cribs(doubt).has((17, 4)) and hands_and_cribs(doubt).has((0, 2))
+  expect not doubts_about("A2 B2 B1 A8 B19 3s B2").is_empty()
 }
 
 test "deals that all depend on who dealt first are one stretch" {
@@ -78,4 +84,40 @@ test "with real cards, few deals are doubted, and hardly any other is wrong" {
 
   expect 100 * doubted <= most_percent_doubted * all
   expect 100 * wrong_and_undoubted <= all
+}
+
+// Of 60 games that each have one blunder, how many show it in each way.
+data Outcomes { under_other: Int = 0, not_at_all: Int = 0 }
+
+fn how_shown(habits: Habits) -> Outcomes {
+  var shown = Outcomes {}
+  for seed in 0..60 {
+    truth = pegging.play_game(seed, habits)
+    at = truth.blundered_deal else panic("every game has a large count")
+    found = reconstruct(game_of(truth.shorthand))
+    if found.sheet.deals.get(at) is some(deal) and deal.tally.unexplained != [0, 0] {
+      shown.under_other += 1
+    } else if not found.doubts.any(doubt => doubt.covers(at)) {
+      shown.not_at_all += 1
+    }
+  }
+
+  shown
+}
+
+test "a count that's left at 19 or 30 is seldom passed off as a legal one" {
+  set_time_limit(120s)
+  blunder = Blunder.miscount(each(19, 30))
+  habits = each(
+    Habits { blunder, installments: 0.0 },
+    Habits { blunder, installments: 1.0 },
+    Habits { blunder, installments: 0.0, percent_pace: 0 },
+  )
+  shown = how_shown(habits)
+  expect shown.under_other >= 50 and shown.not_at_all <= 2
+}
+
+test "a count that's left on the wrong peg is usually in doubt" {
+  // The rest look just like a fair deal with an empty hand.
+  expect how_shown(Habits { blunder: :wrong_peg }).not_at_all <= 15
 }

@@ -33,11 +33,14 @@ const usual_play_length = 3
 const dealer_forgets_to_peg = 0.03  // The dealer always scores in the play.
 const second_installment = 0.07
 const later_installment = 0.3
-const odd_point_first = 0.2  // The 1 for the jack is usually counted last.
+const odd_point_first = 0.2     // The 1 for the jack is usually counted last.
+const installment_of_19 = 0.05  // No usual way of counting a hand has such a step.
 const pegs_too_many = 0.03
 const pegs_too_few = 0.005
 const corrects_hand_after_crib = 0.15
 const corrects_play_after_count = 0.02
+const leaves_count_at_19 = 0.0005
+const leaves_count_over_29 = 0.00005
 const stops_count_at_121 = 0.2
 const stops_in_mid_deal = 0.2
 const unexplained_move = 1e-6
@@ -74,7 +77,8 @@ pub type Guess {
   pub readonly tally: Tally,
   pub readonly is_empty: Bool = true,
   play_length: Int = 0,
-  installments: Int = 0,  // How many moves the current count has had.
+  installments: Int = 0,      // How many moves the current count has had.
+  miscounted: Stage? = none,  // A count that was left at 19 or over 29, by an unexplained move.
   move_odds: F64 = 0.0,
 }
 
@@ -89,7 +93,8 @@ pub fn Guess.then(self, clue: Clue, role: Role) -> Guess {
   match role {
     :score(:play) => next.play_length += 1
     :score(stage) => next.installments = if stage == @tally.stage { @installments + 1 } else { 1 }
-    :correction(_) | :unexplained => {}
+    :correction(_) => {}
+    :unexplained => next.miscounted = @count_spoiled_by(clue.move) else @miscounted
   }
 
   next.tally.add(clue.move, role)
@@ -99,15 +104,58 @@ pub fn Guess.then(self, clue: Clue, role: Role) -> Guess {
 // Returns the chance of a move in this role, and the kind of pause that would come before it.
 // A count's size is left until the deal ends, since more moves may change it.
 fn Guess.explain(self, clue: Clue, role: Role) -> (F64, Pause) {
+  if @goes_back_on_miscount(role) { return (unexplained_move, :anything) }
   match role {
     :score(:play) => (@play_chance(clue), :play)
-    :score(stage) if stage != @tally.stage => (1.0, :count)
-    :score(_) if @installments > 1 => (later_installment, :installment)
-    :score(stage) if @tally.count(stage) == 1 =>
-      (second_installment * odd_point_first, :installment)
-    :score(_) => (second_installment, :installment)
+    :score(stage) => @explain_count(clue.move, stage)
     :correction(stage) => (@correction_chance(clue.move, stage), :correction)
-    :unexplained => (unexplained_move, :anything)
+    :unexplained => {
+      stage = @count_spoiled_by(clue.move) else return (unexplained_move, :anything)
+      (chance, pause) = @explain_count(clue.move, stage)
+      is_19 = @tally.count(stage) + clue.move.points == 19
+      (chance * if is_19 { leaves_count_at_19 } else { leaves_count_over_29 }, pause)
+    }
+  }
+}
+
+fn Guess.explain_count(self, move: Move, stage: Stage) -> (F64, Pause) {
+  if stage != @tally.stage { return (1.0, :count) }
+  chance = if @installments > 1 {
+    later_installment
+  } else if @tally.count(stage) == 1 {
+    second_installment * odd_point_first
+  } else {
+    second_installment
+  }
+
+  (if move.points == 19 { chance * installment_of_19 } else { chance }, :installment)
+}
+
+// Returns how far the deal has got. A miscount doesn't move the tally on, since it isn't a score.
+fn Guess.stage(self) -> Stage {
+  if @miscounted is some(stage) and Int(stage) > Int(@tally.stage) { stage } else { @tally.stage }
+}
+
+// Returns the count that this move would take to 19 or over 29, if it's its player's turn for one.
+// No count may stay there, so such a move goes unexplained, but it's far commoner than a stray one.
+fn Guess.count_spoiled_by(self, move: Move) -> Stage? {
+  if move.points < 0 { return none }
+  stage = @stage()
+  if not is_legal_count(move.points) {
+    return Stage.all[Int(stage) + 1..].first_where(next => @tally.can_score_in(move.seat, next))
+  }
+
+  is_counting = stage != :play and stage != @miscounted and @tally.can_score_in(move.seat, stage)
+  if is_counting and not is_legal_count(@tally.count(stage) + move.points) { stage } else { none }
+}
+
+// A miscount is only one if it's the last word on that count.
+fn Guess.goes_back_on_miscount(self, role: Role) -> Bool {
+  miscounted = @miscounted else return false
+  match role {
+    :score(stage) => Int(stage) <= Int(miscounted)
+    :correction(stage) => stage == miscounted
+    :unexplained => false
   }
 }
 
@@ -117,9 +165,9 @@ fn Guess.play_chance(self, clue: Clue) -> F64 {
 }
 
 fn Guess.correction_chance(self, move: Move, stage: Stage) -> F64 {
-  lateness = if stage == :play and @tally.stage != :play {
+  lateness = if stage == :play and @stage() != :play {
     corrects_play_after_count
-  } else if stage == :dealer_hand and @tally.stage == :crib {
+  } else if stage == :dealer_hand and @stage() == :crib {
     corrects_hand_after_crib
   } else {
     1.0
@@ -150,7 +198,7 @@ pub fn Guess.final_odds(self, ending: Ending) -> F64 {
 pub fn Guess.promise(self) -> F64 { @move_odds + @odds_if_cut_short() }
 
 fn Guess.odds_if_cut_short(self) -> F64 {
-  stage = @tally.stage
+  stage = @stage()
   if stage == :play {
     // A play that's cut short is only unlikely if it's already longer than most.
     return play_length_odds(max(@play_length, usual_play_length))
@@ -158,6 +206,7 @@ fn Guess.odds_if_cut_short(self) -> F64 {
   }
 
   finished = @odds_of_stages(Stage.all[..Int(stage)])
+  if stage == @miscounted { return finished }
   sizes = if stage == :crib { cribs } else { hands }
   larger = F64(sizes[(@tally.count(stage) + 1).clamp(0, sizes.size)..].sum()) / 1e6
   finished + (@count_chance(stage) + stops_count_at_121 * larger).ln()
@@ -184,6 +233,7 @@ fn play_length_odds(length: Int) -> F64 {
 
 // No deal ends with an illegal count, but a guess that has one may be about to correct it.
 fn Guess.count_chance(self, stage: Stage) -> F64 {
+  if stage == @miscounted { return 1.0 }  // Its chance came with the move that spoiled it.
   points = @tally.count(stage)
   if not is_legal_count(points) { return pegs_too_many * error_size_chance(points) }
   chance_in(if stage == :crib { cribs } else { hands }, points)

@@ -7,7 +7,11 @@ pub data Habits {
   percent_pace: Int = 100,   // Of the usual time for everything.
   installments: F64 = 0.25,  // The chance that a count is pegged in pieces.
   mistakes: F64 = 0.03,      // The chance that a score is pegged wrongly, and then corrected.
+  blunder: Blunder? = none,  // This happens to one large count in the game.
 }
+
+// A mistake that nobody puts right.
+pub type Blunder = miscount(Int) | wrong_peg
 
 // Each deal's dealer, then the nondealer's play, the dealer's play and the three counts.
 pub data TrueDeal { dealer: Text, scores: List<Int> }
@@ -21,7 +25,12 @@ pub fn deal_on(sheet: Sheet, at: Size) -> TrueDeal? {
 }
 
 // `shorthand` is the log, and `deals` leaves out the one in which the game was won.
-pub data PeggedGame { shorthand: Text = "", deals: List<TrueDeal> = [], winner: Text = "" }
+pub data PeggedGame {
+  shorthand: Text = "",
+  deals: List<TrueDeal> = [],
+  winner: Text = "",
+  blundered_deal: Size? = none,
+}
 
 const names = ["A", "B"]
 
@@ -56,18 +65,31 @@ fn Table.play_deal(edit self, dealer: Int) {
     play[if score.by_dealer { 1 } else { 0 }] += score.points
   }
 
-  for (player, points) in [
+  for (owner, points) in [
     (1 - dealer, deal.nondealer_hand),
     (dealer, deal.dealer_hand),
     (dealer, deal.crib),
   ] {
     @wait(4, 12 + points)
-    if points > 0 { @score(player, @pieces(points)) }
+    if points == 0 { continue }
+    (player, pegged) = @as_pegged(owner, points)
+    @score(player, @pieces(pegged))
   }
 
   if not @game.winner.is_empty() { return }
   scores: List<Int> = [play[0], play[1], deal.nondealer_hand, deal.dealer_hand, deal.crib]
   @game.deals.push(TrueDeal { dealer: names[dealer], scores })
+}
+
+// Returns whose peg a count moves, and how far.
+fn Table.as_pegged(edit self, owner: Int, points: Int) -> (Int, Int) {
+  blunder = @habits.blunder else return (owner, points)
+  if points < 10 or @game.blundered_deal is not none { return (owner, points) }
+  @game.blundered_deal = @game.deals.size
+  match blunder {
+    :miscount(pegged) => (owner, pegged)
+    :wrong_peg => (1 - owner, points)
+  }
 }
 
 // Fifteens and pairs are counted first, so a count's early pieces are even.

@@ -57,6 +57,15 @@ test middle_deal {
   "A2 B1 A19 B6 B4"                        => "B: 2 1 / 0 6 4 ? 19 0"
   "A2 B1 A30 B6 B4"                        => "B: 2 1 / 0 6 4 ? 30 0"
   "A2 B1 A29 B6 B4"                        => "B: 2 1 / 29 6 4"
+
+  // It isn't joined to the play or the crib to make a legal count, and the crib stays the crib.
+  "B1 A2 A19 B6 B4"                        => "B: 2 1 / 0 6 4 ? 19 0"
+  "A2 B1 A8 B19 B4"                        => "B: 2 1 / 8 0 4 ? 0 19"
+  "A2 B1 A8 B30 B4"                        => "B: 2 1 / 8 0 4 ? 0 30"
+  "A2 B1 A8 B4 B19"                        => "B: 2 1 / 8 4 0 ? 0 19"
+
+  // If it came in installments, the one that made it 19 is left over.
+  "A2 B1 A8 2s A11 B6 B4"                  => "B: 2 1 / 8 6 4 ? 11 0"
 }
 
 test deals_of {
