@@ -1,5 +1,9 @@
 // These tests run the real main on a simulated machine.
+import random
 import server/scenarios { CommandResult, run_command }
+import ./audit
+import ./pegging { Habits }
+import ./printed
 import ./shorthand
 
 const one_deal = """
@@ -92,4 +96,51 @@ test "--help describes each option" with scenarios {
     expect help.has("--moves say what every move was for")
     expect help.any(line => line.starts_with("--certainty PERCENT question any reading"))
   })
+}
+
+fn audit_report(log_text: Str, certainty: Certainty) {
+  with_tool(() => {
+    result = run_command("--moves --certainty {certainty}", input: shorthand.csv_of(log_text))
+    expect result.exit_code == 0 and result.stderr == ""
+    audit.check(printed.read(result.stdout), shorthand.rows_of(log_text))
+  })
+}
+
+// Returns a log of any moves at all. Most logs begin near 121, and some have a third player.
+fn wild_log(seed: Int) -> Text {
+  var rng = random.new(seed), words: List<Text> = [["A2", "A100 B105", "A112 B108"][rng.below(3)]]
+  for _ in 0..rng.below(16) {
+    pause = if rng.chance(0.01) {
+      "2h"
+    } else {
+      ["2s", "4s", "10s", "12s", "20s", "60s"][rng.below(6)]
+    }
+
+    player = if rng.chance(0.03) { "C" } else { ["A", "B"][rng.below(2)] }
+    points = if rng.chance(0.1) {
+      rng.below(45) - 12
+    } else {
+      [-2, 1, 1, 2, 2, 2, 4, 4, 6, 8][rng.below(10)]
+    }
+
+    words.push("{pause} {player}{points}")
+  }
+
+  words.join(" ")
+}
+
+test "what's printed for any log keeps the rules" (seed: u32, certainty: Certainty) with scenarios {
+  audit_report(List.filled_by(4, part => wild_log(4 * Int(seed) + part)).join(" 2h "), certainty)
+}
+
+test "so does what's printed for an evening of real cards" with scenarios {
+  habits = each(
+    Habits {},
+    Habits { installments: 0.9, mistakes: 0.2, blunder: :miscount(19) },
+    Habits { percent_pace: 0, blunder: :wrong_peg },
+  )
+  games_played = List.filled_by(10, seed => pegging.play_game(seed, habits).shorthand)
+
+  // The move of 0 is ignored, but the pause before it keeps the games apart.
+  audit_report(games_played.join(" 5m A0 "), usual_certainty)
 }

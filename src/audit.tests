@@ -1,0 +1,118 @@
+// Checks a printed report against the rules in NOTES.md, going only by its text and the log.
+import ./log
+import ./printed { Cell, Report, Row, Sheet, Side }
+
+// The report has to have been printed with --moves.
+pub fn check(report: Report, rows: [log.Row]) {
+  // Every hole in the log is listed once, for the player who pegged it.
+  notes = report.sheets.flat_map(sheet => sheet.notes)
+  expect notes.map(note => note.line).is_sorted()
+  listed = notes
+    .chunks_by(note => note.line)
+    .map(parts => (parts[0].line, parts[0].player, parts.sum(part => part.points)))
+  expect listed == rows.map(row => (Int(row.line), row.player, Int(row.points)))
+
+  for sheet in report.sheets {
+    check_deals(sheet.names, sheet.rows)
+    check_scores(sheet)
+    check_cells(sheet)
+    check_stretches(sheet)
+  }
+}
+
+// Rules 1 to 3.
+fn check_deals(names: [Text], rows: [Row]) {
+  for at, row in rows {
+    expect at == 0 or row.dealer != rows[at - 1].dealer
+    dealer = names.find(row.dealer) else panic("a player deals")
+    expect row.sides[1 - dealer].crib == :blank
+    expect row.sides.all(side => side.play is :number(points) and points >= 0)
+
+    // Only the last deal can stop short, and nothing is counted after that.
+    counts = [row.sides[1 - dealer].hand, row.sides[dealer].hand, row.sides[dealer].crib]
+    reached = if at == rows.size - 1 { counts.count(cell => cell != :dash) } else { 3 }
+    expect counts[..reached].all(cell => cell is :number(0..=18 | 20..=29))
+  }
+}
+
+// Rules 4 and 5.
+fn check_scores(sheet: Sheet) {
+  var scores = [0, 0]
+  for row in sheet.rows {
+    expect scores.all(score => score < 121)
+    for seat, side in row.sides {
+      scores[seat] += side.total()
+      expect side.score == :number(scores[seat])
+    }
+  }
+
+  for seat, name in sheet.names {
+    scored = sheet.notes.filter(note => note.player == name and not note.is_unscored())
+    expect scores[seat] == scored.sum(note => note.points)
+  }
+
+  if scores.find_where(score => score >= 121) is some(winner) {
+    expect scores[1 - winner] < 121
+    expect sheet.outcome == "{sheet.names[winner]} won, {scores[winner]} to {scores[1 - winner]}."
+  } else {
+    expect sheet.outcome == "Unfinished at {scores[0]} to {scores[1]}."
+    expect not sheet.notes.any(note => note.is_unscored())
+  }
+}
+
+// Each cell comes to the moves that are listed for it.
+fn check_cells(sheet: Sheet) {
+  for at, row in sheet.rows {
+    notes = sheet.notes.filter(note => note.purpose.ends_with(" in deal {at + 1}"))
+    (first, last) = (notes[0].line, notes[notes.size - 1].line)
+    expect row.lines == if first == last { "{first}" } else { "{first}-{last}" }
+    for seat, name in sheet.names {
+      side = row.sides[seat]
+      hand = if row.dealer == name { "dealer's hand" } else { "nondealer's hand" }
+      for (cell, title) in [
+        (side.play, "play"),
+        (side.hand, hand),
+        (side.crib, "crib"),
+        (side.other, "fits no score"),
+      ] {
+        own = notes.filter(note => note.player == name and note.is_for(title, at + 1))
+        expect cell.points() == own.sum(note => note.points)
+      }
+    }
+  }
+}
+
+// The marked deals are those whose readings are listed, and each reading could be on the sheet.
+fn check_stretches(sheet: Sheet) {
+  for at, row in sheet.rows {
+    times_listed = sheet.stretches.count(stretch => stretch.first <= at + 1 <= stretch.last)
+    expect times_listed <= 1
+      and row.label == if times_listed == 1 { "? {at + 1}" } else { "{at + 1}" }
+  }
+
+  for stretch in sheet.stretches {
+    chosen = sheet.rows[stretch.first - 1..stretch.last]
+    expect 2 <= stretch.readings.size <= 4
+    expect bare(stretch.readings[0]) == bare(chosen)
+    for at, reading in stretch.readings {
+      expect stretch.readings[..at].all(earlier => bare(earlier) != bare(reading))
+      check_deals(
+        sheet.names,
+        sheet.rows[..stretch.first - 1] + reading + sheet.rows[stretch.last..],
+      )
+      for seat in 0..2 {
+        expect reading.sum(row => row.sides[seat].total())
+          == chosen.sum(row => row.sides[seat].total())
+      }
+    }
+  }
+}
+
+// Leaves out what only one kind of table has.
+fn bare(rows: [Row]) -> List<Row> {
+  rows.map(row => Row {
+    ..row,
+    label: "",
+    sides: row.sides.map(side => Side { ..side, score: :blank }),
+  })
+}
