@@ -79,6 +79,7 @@ pub type Guess {
   play_length: Int = 0,
   installments: Int = 0,      // How many moves the current count has had.
   miscounted: Stage? = none,  // A count that was left at 19 or over 29, by an unexplained move.
+  miscount_odds: F64 = 0.0,   // What that added to `move_odds`, beyond a stray move's odds.
   move_odds: F64 = 0.0,
 }
 
@@ -86,25 +87,38 @@ pub fn Guess.new(dealer: Seat) -> Guess { Guess { tally: Tally.new(dealer) } }
 
 // Returns the guess that goes on by giving the next move this role, which the rules must allow.
 pub fn Guess.then(self, clue: Clue, role: Role) -> Guess {
-  (chance, pause) = @explain(clue, role)
-  var next = Guess { ..self, is_empty: false }
-  next.move_odds += chance.ln()
-    + clue.pause_odds[Int(if @is_empty { Pause.new_deal } else { pause })]
+  var next = self
+  if @goes_back_on_miscount(role) {
+    // So that move was a stray after all.
+    next.move_odds -= @miscount_odds
+    (next.miscounted, next.miscount_odds) = (none, 0.0)
+  }
+
+  (chance, pause) = next.explain(clue, role)
+  step_odds = @odds_of_move(clue, chance, pause)
+  next.move_odds += step_odds
   match role {
     :score(:play) => next.play_length += 1
     :score(stage) => next.installments = if stage == @tally.stage { @installments + 1 } else { 1 }
     :correction(_) => {}
-    :unexplained => next.miscounted = @count_spoiled_by(clue.move) else @miscounted
+    :unexplained => if @count_spoiled_by(clue.move) is some(stage) {
+      next.miscounted = stage
+      next.miscount_odds += step_odds - @odds_of_move(clue, unexplained_move, :anything)
+    }
   }
 
+  next.is_empty = false
   next.tally.add(clue.move, role)
   next
+}
+
+fn Guess.odds_of_move(self, clue: Clue, chance: F64, pause: Pause) -> F64 {
+  chance.ln() + clue.pause_odds[Int(if @is_empty { Pause.new_deal } else { pause })]
 }
 
 // Returns the chance of a move in this role, and the kind of pause that would come before it.
 // A count's size is left until the deal ends, since more moves may change it.
 fn Guess.explain(self, clue: Clue, role: Role) -> (F64, Pause) {
-  if @goes_back_on_miscount(role) { return (unexplained_move, :anything) }
   match role {
     :score(:play) => (@play_chance(clue), :play)
     :score(stage) => @explain_count(clue.move, stage)

@@ -64,6 +64,10 @@ test middle_deal {
   "A2 B1 A8 B30 B4"                        => "B: 2 1 / 8 0 4 ? 0 30"
   "A2 B1 A8 B4 B19"                        => "B: 2 1 / 8 4 0 ? 0 19"
 
+  // One in the middle of the play is just a stray, and spoils nothing else.
+  "A2 A19 B1 A2 B2 A8 B6 B4"               => "B: 4 3 / 8 6 4 ? 19 0"
+  "A2 B40 B1 A2 B2 A8 B6 B4"               => "B: 4 3 / 8 6 4 ? 0 40"
+
   // If it came in installments, the one that made it 19 is left over.
   "A2 B1 A8 2s A11 B6 B4"                  => "B: 2 1 / 8 6 4 ? 11 0"
 }
