@@ -18,6 +18,8 @@ pub fn check(report: Report, rows: [log.Row]) {
     check_cells(sheet)
     check_stretches(sheet)
   }
+
+  expect report.averages == averages_of(report.sheets)
 }
 
 // Rules 1 to 3.
@@ -115,4 +117,60 @@ fn bare(rows: [Row]) -> List<Row> {
     label: "",
     sides: row.sides.map(side => Side { ..side, score: :blank }),
   })
+}
+
+// Rule 7. Returns the words of each player's line, as worked out from the sheets.
+fn averages_of(sheets: [Sheet]) -> List<List<Text>> {
+  names = Set.of(sheets.flat_map(sheet => sheet.names)).keys().filter(name => name != "(opponent)")
+  names.sorted_by(name => (-sheets.count(sheet => is_winner(sheet, name)), name)).map(name => {
+    own = sheets.filter(sheet => sheet.names.has(name))
+    numbers = [
+      own.size,
+      own.count(sheet => is_winner(sheet, name)),
+      own.sum(sheet => sheet.rows.size),
+      own.sum(sheet => sheet.rows.count(row => row.label.starts_with("?"))),
+    ]
+
+    means = Column.all.map(column => mean(own.flat_map(sheet => averaged(sheet, name, column))))
+    [name] + numbers.map(number => "{number}") + means
+  })
+}
+
+type Column = play | hand | crib
+
+fn is_winner(sheet: Sheet, name: Str) -> Bool { sheet.outcome.starts_with("{name} won") }
+
+fn averaged(sheet: Sheet, name: Text, column: Column) -> List<Int> {
+  seat = sheet.names.find(name) else panic("it's this player's game")
+  var scores = List<Int>()
+  for at, row in sheet.rows {
+    side = row.sides[seat]
+    :number(points) = [side.play, side.hand, side.crib][Int(column)] else continue
+    if side.other != :blank { continue }
+    if column == :play and row.sides.all(either => either.hand == :dash) { continue }
+    if column != :play and at == sheet.rows.size - 1 and may_be_cut_short(sheet, seat, column) {
+      continue
+    }
+
+    scores.push(points)
+  }
+
+  scores
+}
+
+// Whether this count won the game, and then stopped at 121 or was followed by more pegging.
+fn may_be_cut_short(sheet: Sheet, seat: Size, column: Column) -> Bool {
+  name = sheet.names[seat]
+  if not is_winner(sheet, name) { return false }
+  own = sheet.notes.filter(note => note.player == name)
+  winning = own.last_where(note => note.points > 0 and note.purpose.contains(" in deal "))
+    else panic("the winner pegged")
+  winning.purpose.contains(column.name)
+    and (sheet.outcome.contains("won, 121 to") or own.any(note => note.is_unscored()))
+}
+
+fn mean(scores: [Int]) -> Text {
+  if scores.is_empty() { return "-" }
+  hundredths = (200 * scores.sum() + scores.size) / (2 * scores.size)
+  "{hundredths / 100}.{(hundredths % 100).zero_pad(2)}"
 }

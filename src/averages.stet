@@ -46,12 +46,12 @@ fn Player.add(edit self, sheet: Sheet, seat: Seat) {
   @games += 1
   if sheet.game.winner == seat { @wins += 1 }
   @deals += sheet.deals.size
-  for deal in sheet.deals {
+  for at, deal in sheet.deals {
     // Points that fit no score are probably missing from one, so the scores can't be trusted.
     if deal.tally.unexplained[seat] != 0 { continue }
 
     for stage in Stage.all {
-      if not deal.tally.can_score_in(seat, stage) or not sheet.completes(deal, stage) { continue }
+      if not deal.tally.can_score_in(seat, stage) or not sheet.completes(at, stage) { continue }
       points = deal.tally.points(seat, stage)
       match stage {
         :play => @play.add(points)

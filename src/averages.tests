@@ -34,6 +34,15 @@ test "a winning count is averaged only if it was pegged in full" {
   expect summary(["{start} B4"]) == "B 1 1 2.00 23.00 8.00; A 1 0 1.50 4.00 2.00"
 }
 
+test "the count that's left out is the one that won the game, and not just the latest" {
+  // A has 112 after four deals, and wins by correcting a hand of 6 after B has counted.
+  start = "A2 B1 A24 B4 B2 60s B2 A1 B4 A24 A4 60s A2 B1 A24 B4 B2 60s B2 A1 B4 A24 A6 60s A1 B1"
+  expect summary(["{start} A6 B9 4s A2"]) == "A 1 1 1.40 24.00 5.00; B 1 0 1.40 5.00 2.00"
+
+  // B wins with a move that fits no score, when A's hand is complete.
+  expect summary(["A2 B1 A8 B120"]) == "B 1 1 - - -; A 1 0 2.00 8.00 -"
+}
+
 test "a hand that was pegged as 19 isn't averaged as nothing" {
   expect summary(["A2 B1 A19 B6 B4 60s B2 A1 B8 A6 A2"])
     == "A 1 0 1.00 6.00 2.00; B 1 0 1.50 7.00 4.00"

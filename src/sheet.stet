@@ -134,13 +134,21 @@ pub fn Sheet.reaches(self, deal: Deal, stage: Stage) -> Bool {
   not @is_last(deal) or Int(stage) <= Int(deal.tally.stage)
 }
 
-// Whether a stage was scored in full, as far as the log shows.
-pub fn Sheet.completes(self, deal: Deal, stage: Stage) -> Bool {
-  if not @is_last(deal) or Int(stage) < Int(deal.tally.stage) { return true }
-  if stage == :play or stage != deal.tally.stage { return false }
+// Whether a stage of the deal at this position was scored in full, as far as the log shows.
+pub fn Sheet.completes(self, at: Size, stage: Stage) -> Bool {
+  deal = @deals[at]
+  if at < @deals.size - 1 { return true }
+  if stage == :play { return deal.tally.stage != :play }
+  if Int(stage) > Int(deal.tally.stage) { return false }
 
   // A winner may stop pegging at the last hole, or peg the rest of the count after the end.
   winner = @game.winner else return true
+  winning = deal.moves.find_last_where(move => move.points > 0)
+    else panic("the last deal has the winning move")
+  if deal.roles[winning] != :score(stage) and deal.roles[winning] != :correction(stage) {
+    return true
+  }
+
   @deals.sum(each => each.tally.total(winner)) > winning_score
     and not @game.unscored.any(move => move.seat == winner)
 }
