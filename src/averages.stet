@@ -6,9 +6,46 @@ import ./sheet { Sheet }
 
 pub data Average { sum: Int = 0, count: Int = 0 }
 
-fn Average.add(edit self, points: Int) {
-  @sum += points
-  @count += 1
+// Returns a player's score in one stage of a deal, or none if the averages leave it out.
+fn averaged_score(sheet: Sheet, at: Size, seat: Seat, stage: Stage) -> Int? {
+  require at < sheet.deals.size
+  spec deal = sheet.deals[at]
+
+  // It's the player's own score, as the sheet has it.
+  claim if result is some(points) {
+    deal.tally.can_score_in(seat, stage) and points == deal.tally.points(seat, stage)
+  }
+
+  // A count that the game ended before doesn't pass for a zero: it or a later one was pegged.
+  claim if at == sheet.deals.size - 1 and result is not none {
+    deal.roles.any(role => role is :score(pegged) and pegged != :play and Int(pegged) >= Int(stage))
+  }
+
+  // Before the last deal, only unexplained points keep a score out. A zero doesn't.
+  claim if at < sheet.deals.size - 1 and deal.tally.can_score_in(seat, stage) {
+    (result is none) == (deal.tally.unexplained[seat] != 0)
+  }
+
+  // Points that fit no score are probably missing from one, so the scores can't be trusted.
+  tally = sheet.deals[at].tally
+  if tally.unexplained[seat] != 0 { return none }
+  if not tally.can_score_in(seat, stage) or not sheet.completes(at, stage) { return none }
+  tally.points(seat, stage)
+}
+
+fn Average.add(edit self, sheet: Sheet, seat: Seat, stage: Stage) {
+  claim @count
+    == old @count + range_list(0, sheet.deals.size)
+      .count(at => averaged_score(sheet, at, seat, stage) is not none)
+  claim @sum
+    == old @sum
+      + range_list(0, sheet.deals.size).sum(at => averaged_score(sheet, at, seat, stage) else 0)
+
+  for at in 0..sheet.deals.size {
+    points = averaged_score(sheet, at, seat, stage) else continue
+    @sum += points
+    @count += 1
+  }
 }
 
 // Returns the mean to two places, or a dash if there's nothing to average.
@@ -46,20 +83,10 @@ fn Player.add(edit self, sheet: Sheet, seat: Seat) {
   @games += 1
   if sheet.game.winner == seat { @wins += 1 }
   @deals += sheet.deals.size
-  for at, deal in sheet.deals {
-    // Points that fit no score are probably missing from one, so the scores can't be trusted.
-    if deal.tally.unexplained[seat] != 0 { continue }
-
-    for stage in Stage.all {
-      if not deal.tally.can_score_in(seat, stage) or not sheet.completes(at, stage) { continue }
-      points = deal.tally.points(seat, stage)
-      match stage {
-        :play => @play.add(points)
-        :nondealer_hand | :dealer_hand => @hand.add(points)
-        :crib => @crib.add(points)
-      }
-    }
-  }
+  @play.add(sheet, seat, :play)
+  @hand.add(sheet, seat, :nondealer_hand)
+  @hand.add(sheet, seat, :dealer_hand)
+  @crib.add(sheet, seat, :crib)
 }
 
 // Returns the players with the most wins first, and otherwise by name.

@@ -131,6 +131,9 @@ fn deals_of(
 
 // Whether a deal got as far as a stage. Only one that ends the game can stop before the crib.
 pub fn Sheet.reaches(self, deal: Deal, stage: Stage) -> Bool {
+  // A dash never hides points.
+  claim result or deal.tally.count(stage) == 0
+
   not @is_last(deal) or Int(stage) <= Int(deal.tally.stage)
 }
 
