@@ -1,3 +1,4 @@
+import ./pegging { Habits }
 import ./reconstruct { reconstruct }
 import ./shorthand { game_of }
 
@@ -46,6 +47,25 @@ test "the count that's left out is the one that won the game, and not just the l
 test "a hand that was pegged as 19 isn't averaged as nothing" {
   expect summary(["A2 B1 A19 B6 B4 60s B2 A1 B8 A6 A2"])
     == "A 1 0 1.00 6.00 2.00; B 1 0 1.50 7.00 4.00"
+}
+
+test "with real cards, a count that the game ended before is seldom averaged" {
+  // It happens when a long run at the end of the play looks just like a hand.
+  var unreached = 0, averaged = 0
+  for seed in 0..100 {
+    truth = pegging.play_game(seed, Habits {})
+    found = reconstruct(game_of(truth.shorthand)).sheet
+    for stage in Stage.all[1 + truth.last_counts_reached..] {
+      unreached += 1
+      if [Seat(0), 1].any(
+        seat => averaged_score(found, found.deals.size - 1, seat, stage) is not none
+      ) {
+        averaged += 1
+      }
+    }
+  }
+
+  expect unreached > 100 and 100 * averaged <= 4 * unreached
 }
 
 test "a mean is rounded half up" {

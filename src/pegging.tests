@@ -30,6 +30,7 @@ pub data PeggedGame {
   deals: List<TrueDeal> = [],
   winner: Text = "",
   blundered_deal: Size? = none,
+  last_counts_reached: Int = 0,  // How many counts were begun in the deal in which it was won.
 }
 
 const names = ["A", "B"]
@@ -65,11 +66,13 @@ fn Table.play_deal(edit self, dealer: Int) {
     play[if score.by_dealer { 1 } else { 0 }] += score.points
   }
 
+  @game.last_counts_reached = 0
   for (owner, points) in [
     (1 - dealer, deal.nondealer_hand),
     (dealer, deal.dealer_hand),
     (dealer, deal.crib),
   ] {
+    if @game.winner.is_empty() { @game.last_counts_reached += 1 }
     @wait(4, 12 + points)
     if points == 0 { continue }
     (player, pegged) = @as_pegged(owner, points)

@@ -1,7 +1,10 @@
 import ./deal { Stage }
+import ./doubts { Certainty }
 import ./odds { Clue, Guess }
 import ./pegs { Move }
+import ./sheet { Sheet }
 import ./shorthand { game_of }
+import ./slips
 import ./timing { usual_pace }
 
 // Describes a deal by where it ends, its dealer and its scores.
@@ -62,14 +65,18 @@ table Wait | text: Str {
   long     | "60s"
 }
 
-test "the likeliest readings and their chances are those found by trying everything" (
-  pegged: [(Bool, Distance, Wait); 4],
-) {
+fn log_of(pegged: [(Bool, Distance, Wait)]) -> Text {
   words = pegged.map(((is_a, distance, wait)) => {
     "{wait.text} {if is_a { "A" } else { "B" }}{distance.points}"
   })
 
-  moves = game_of("A2 {words.join(" ")}").moves
+  "A2 {words.join(" ")}"
+}
+
+test "the likeliest readings and their chances are those found by trying everything" (
+  pegged: [(Bool, Distance, Wait); 4],
+) {
+  moves = game_of(log_of(pegged)).moves
   weights = weights_by_model(moves)
   total = weights.values().sum()
   top_chances = weights.values().sorted_by(weight => -weight).map(weight => weight / total)
@@ -84,6 +91,78 @@ test "the likeliest readings and their chances are those found by trying everyth
     expect (reading.chance - top_chances[rank]).abs() < 1e-9
     expect (reading.chance - weights[text] / total).abs() < 1e-9
   }
+}
+
+// Returns the share of the model's readings that have these deals, the first beginning at `start`.
+fn chance_by_model(weights: Map<Text, F64>, start: Int, deals: [deal.Deal]) -> F64 {
+  var wanted = List<Text>(), end = start
+  for one in deals {
+    end += one.moves.size
+    wanted.push(describe(end, one.tally))
+  }
+
+  var matching = 0.0
+  for text, weight in weights {
+    parts = text.split(';').map(part => "{part};")
+    first = if start == 0 {
+      0
+    } else {
+      1 + (parts.find_where(part => part.starts_with("{start} ")) else continue)
+    }
+
+    if parts[first..].first_items(wanted.size) == wanted { matching += weight }
+  }
+
+  matching / weights.values().sum()
+}
+
+// Returns how far the doubts about a log are from the model's at worst, and how many moves the
+// sheet leaves unexplained.
+fn worst_error(log: Str, certainty: Certainty, beam: search.Beam) -> (F64, Int) {
+  game = game_of(log)
+  (moves, _) = slips.set_aside(game.moves)
+  weights = weights_by_model(moves)
+  all = Readings.of(search.find_deals(moves, usual_pace, :all_counted, beam))
+  best = all.best()
+  checked = Sheet.of(game, best.deals[0].tally.dealer, best.deals.map(one => all.roles(one)))
+    else panic("it keeps the rules")
+  found = doubts.find(checked, all, best, certainty)
+
+  needed = F64(certainty) / 100.0
+  var worst = 0.0
+  for at, candidate in best.deals {
+    if found.any(doubt => doubt.covers(at)) { continue }
+    worst = max(worst, needed - chance_by_model(weights, candidate.start, checked.deals[at..=at]))
+  }
+
+  for doubt in found {
+    expect doubt.chosen.chance < needed and not doubt.rivals.is_empty()
+    for version in [doubt.chosen] + doubt.rivals {
+      chance = chance_by_model(weights, best.deals[doubt.first_deal].start, version.deals)
+      worst = max(worst, (version.chance - chance).abs())
+    }
+  }
+
+  (worst, checked.deals.sum(one => one.roles.count(role => role == :unexplained)))
+}
+
+test "a deal goes unquestioned only if trying everything finds it that certain" (
+  pegged: [(Bool, Distance, Wait); 4],
+  certainty: Certainty,
+) {
+  (exact_error, _) =
+    worst_error(log_of(pegged), certainty, search.Beam { width: 100_000, depth: 1000.0 })
+  expect exact_error < 1e-9
+
+  // The usual beam drops a reading that falls two unexplained moves behind, which can matter if
+  // the best one has that many too.
+  (error, unexplained) = worst_error(log_of(pegged), certainty, search.Beam {})
+  expect error < 0.02 or unexplained >= 2
+}
+
+test "readings that can't be finished don't crowd out all but one of those that can" {
+  (error, _) = worst_error("A2 2s A19 2s A19 2s A19 2s A19", 90, search.Beam {})
+  expect error < 0.02
 }
 
 test "a stretch's readings share out its chances, whatever comes before and after" {

@@ -9,6 +9,7 @@ import ./timing { Pace }
 import ./trails { Trail, Trails }
 
 // The beam keeps at most `width` unfinished deals, whose odds are within `depth` of the best.
+// It always keeps the best one that has legal counts, so that the game can be finished.
 pub data Beam { width: Size = 200, depth: F64 = 20.0 }
 
 // One way to read the moves from `start` up to `end` as a deal.
@@ -49,7 +50,7 @@ pub fn find_deals(moves: [Move], pace: Pace, ending: Ending, beam: Beam = Beam {
 }
 
 // A draft that has taken one more move, and hasn't yet earned its place in the beam.
-data Option { draft: Draft, role: Role, promise: F64 }
+data Option { draft: Draft, role: Role, promise: F64, is_legal: Bool }
 
 // Returns the most promising ways to go on from these drafts with one more move.
 fn Found.advance(edit self, drafts: [Draft], clue: Clue, beam: Beam) -> List<Draft> {
@@ -63,23 +64,27 @@ fn Found.advance(edit self, drafts: [Draft], clue: Clue, beam: Beam) -> List<Dra
         draft: Draft { ..draft, guess },
         role,
         promise: before + guess.promise(),
+        is_legal: guess.tally.has_legal_counts(),
       })
     }
   }
 
-  // One draft with legal counts is always kept, so that the game can be finished. There always is
-  // one, since the last one can leave this move unexplained.
-  lifeline = options
-      .filter(option => option.draft.guess.tally.has_legal_counts())
-      .max_by(option => option.promise)
-    else panic("a draft has legal counts")
-  best = options.max_by(option => option.promise)?.promise else panic("there's a draft")
-  options.retain(option => option.promise >= best - beam.depth)
-  options.sort_by(option => -option.promise)
-  options.truncate(beam.width)
-  if not options.any(option => option.draft.guess.tally.has_legal_counts()) {
-    options.push(lifeline)
+  // A draft with an illegal count promises much, but comes to nothing unless it's corrected. So the
+  // legal ones are only measured against each other, or the last one left would pass for certain.
+  // There always is one, since the last one can leave this move unexplained.
+  var best = no_chance, best_legal = no_chance
+  for option in options {
+    best = max(best, option.promise)
+    if option.is_legal { best_legal = max(best_legal, option.promise) }
   }
+
+  for edit option in options {
+    option.promise -= if option.is_legal { best_legal } else { best }
+  }
+
+  options.retain(option => option.promise >= -beam.depth)
+  options.sort_by(option => (-option.promise, not option.is_legal))
+  options.truncate(beam.width)
 
   options.map(option => Draft {
     ..option.draft,
