@@ -36,8 +36,15 @@ pub fn Problem.message(self) -> Text {
   }
 }
 
+spec fn are_moves_in_order(rows: [Row]) -> Bool {
+  (every row in rows { row.points != 0 })
+    and every at in 1..rows.size { rows[at - 1].time.at <= rows[at].time.at }
+}
+
 // Returns the rows in which a peg moved, in order of time.
 pub fn parse(bytes: [u8]) -> List<Row> {
+  claim if succeeds { are_moves_in_order(result) }
+
   text = bytes.utf8() else fail BadLine { line: first_damaged_line(bytes), problem: :not_utf8 }
   parse_rows(text) catch csv.ParseError(e) {
     fail BadLine { line: e.line, problem: :not_csv(e.kind) }
@@ -50,6 +57,8 @@ fn first_damaged_line(bytes: [u8]) -> Size {
 }
 
 fn parse_rows(text: Str) -> List<Row> {
+  claim if succeeds { are_moves_in_order(result) }
+
   if text.is_blank() { return [] }
 
   var reader = csv.named_reader(text, ',')

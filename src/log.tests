@@ -18,6 +18,34 @@ test "an empty log, and a move of nothing, have no rows" {
   expect parse_row_text("2027-01-07 20:00:05,Ann,0").is_empty()
 }
 
+table Name | cell: Str          | spelled: Str {
+  plain    | "Ann"              | "Ann"
+  padded   | " Zoë "            | "Zoë"
+  quoted   | `"Jones, ""Bob"""` | `Jones, "Bob"`
+}
+
+test "every move is read back with its line, time, player and points" (
+  moves: List<(u16, Name, Points)>,
+  is_crlf: Bool,
+) {
+  var lines: List<Text> = ["player,points,time"], expected = List<Row>()
+  var at = time.parse("2027-12-31T23:00:00Z") else panic("that's a time")
+  for (seconds, name, points) in moves {
+    at += 1s * Int(seconds)
+    lines.push("{name.cell},{points},{time.format(at)}")
+    if points != 0 {
+      expected.push(Row {
+        line: lines.size,
+        time: Time { at, local: at },
+        player: name.spelled,
+        points,
+      })
+    }
+  }
+
+  expect parse(lines.join(if is_crlf { "\r\n" } else { "\n" })) == expected
+}
+
 test "each mistake is reported with its line" {
   expect parse("2027-01-07 20:00:05,Ann,2") fails BadLine { line: 1, problem: :no_header }
   expect parse(concat(["time,player,points\nx", [0xff]])) fails BadLine {
