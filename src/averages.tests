@@ -23,6 +23,10 @@ test "a player is the same in every game, whatever the seat or the capitals" {
     == "A 2 0 1.50 6.50 4.00; B 1 0 2.00 8.00 -; C 1 0 1.00 6.00 2.00"
 }
 
+test "players with as many wins are in order of name, whatever the capitals" {
+  expect summary(["C2 b1 C8 b6 b4"]) == "b 1 0 1.00 6.00 4.00; C 1 0 2.00 8.00 -"
+}
+
 test "a winning count is averaged only if it was pegged in full" {
   // B has 116 after four deals, and 118 before the last hand.
   start = "A2 B1 A4 B24 B12 60s A1 B2 B24 A4 A2 60s A2 B1 A4 B24 B4 60s A1 B4 B20 A4 A2 60s A2 B2"

@@ -35,6 +35,13 @@ test "a 19 that may be an installment, or may have been corrected, is in doubt" 
   expect not doubts_about("A2 B2 B1 A8 B19 3s B2").is_empty()
 }
 
+test "the runner-up is listed, and up to two more that have a 5% chance" {
+  (log, listed) = each(("B8 60s B4 60s B2 A8", 1), ("A1 B8 B1 A4 B2", 2), ("A4 B8 B8 B2 B8", 3))
+  [doubt] = reconstruct(game_of(log), certainty: 99).doubts else panic("expected one doubt")
+  expect doubt.rivals.size == listed
+  expect doubt.rivals[1..].all(rival => rival.chance >= 0.05)
+}
+
 test "deals that all depend on who dealt first are one stretch" {
   found = reconstruct(game_of("A1 B1 A8 60s A1 B1 A8 60s A1 B1"))
   [doubt] = found.doubts else panic("expected one doubt")

@@ -23,6 +23,8 @@ test describe {
 
   // A quick rematch begins at the longest pause.
   "A119 B9 A2 2s A2 25s B2 A1 B8 A6" => "A119 B9 A2 A won (A2) | B2 A1 B8 A6"
+  "A119 B9 A2 25s B2 20s A1"         => "A119 B9 A2 A won (B2) (A1)"
+  "A119 B9 A2 25s B2 21s A1"         => "A119 B9 A2 A won | B2 A1"
 
   // The first to get there wins, however far the other then pegs.
   "A119 B119 A2 B24"                 => "A119 B119 A2 A won (B24)"

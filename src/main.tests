@@ -90,11 +90,21 @@ test "--moves says what every move was for" with scenarios {
   })
 }
 
+test "times are printed as the clock on the wall showed them" with scenarios {
+  with_tool(() => {
+    stdout =
+      run_command("--moves", input: "time,player,points\n2027-07-01T00:30:00+01:00,Ann,2").stdout
+    expect stdout.starts_with("Game 1: Ann v (opponent), 2027-07-01 00:30:00 ")
+    expect stdout.contains("line 2  00:30:00  Ann  +2")
+  })
+}
+
 test "--help describes each option" with scenarios {
   with_tool(() => {
     help = run_command("--help").stdout.lines().map(line => line.words().list().join(" "))
     expect help.has("--moves say what every move was for")
     expect help.any(line => line.starts_with("--certainty PERCENT question any reading"))
+    expect help.any(line => line.ends_with("(90 by default)"))
   })
 }
 

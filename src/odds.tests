@@ -33,6 +33,12 @@ test "a correction is likelier to be for the latest score" {
     > odds_of("B8 B6 B-2", [hand, crib, :correction(:dealer_hand)])
 }
 
+test "a miscount is likelier than a stray move, unless that count then goes on" {
+  expect odds_of("B19 B4", [:unexplained, crib]) > odds_of("B18 B4", [:unexplained, crib]) + 5.0
+  expect (odds_of("B19 B4", [:unexplained, hand]) - odds_of("B18 B4", [:unexplained, hand])).abs()
+    < 1e-9
+}
+
 test "each table of chances adds up to about one" {
   total = each(hands.sum(), cribs.sum(), nondealer_plays.sum() + dealer_plays.sum())
   expect 990_000 < total < 1_010_000

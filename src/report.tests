@@ -50,3 +50,15 @@ test "a doubtful deal is marked on the sheet, and its readings are listed" {
 
     """
 }
+
+// Returns the first column of a log's list of readings.
+fn chances(shorthand: Str) -> Text {
+  found = reconstruct(game_of(shorthand), certainty: 99)
+  lines = doubt(found.sheet, found.doubts[0]).lines()[3..].map(line => line.trim().cut(' ').0)
+  lines.join(" ")
+}
+
+test chances {
+  "B4 B8 A1 B2"         => "48% 27% 24%"
+  "B8 60s B4 60s B2 A8" => "99% <1%"
+}

@@ -14,4 +14,8 @@ test kept {
   "A-2 A2"           => "A-2 A2"
   "A10 A2 A-2"       => "A10 A2 A-2"
   "A10 60s A2 A-2"   => "A10"
+  "A10 29s A2 A-2"   => "A10 A2 A-2"
+  "A10 30s A2 A-2"   => "A10"
+  "A2 A2 A-2"        => "A2"
+  "B10 A2 A-2"       => "B10"
 }

@@ -33,3 +33,11 @@ code=0
 "$PROGRAM" missing.csv 2> err || code=$?
 test "$code" = 2
 grep -q 'no such file or folder' err
+
+# A report that can't be written isn't passed off as complete.
+if [ -w /dev/full ]; then
+  code=0
+  "$PROGRAM" samples/thursday.csv > /dev/full 2> err || code=$?
+  test "$code" = 3
+  grep -q 'the output is incomplete' err
+fi
