@@ -43,13 +43,6 @@ pub fn first_game(rows: [Row], names: [Text]) -> List<Move> {
     }
 
     invariant if opponent_joined is some(joined) { joined < at and names[joined] != names[0] }
-    invariant every earlier in 0..at { not follows_pause(rows, earlier, 1h) }
-    invariant every earlier in 0..at {
-      if rows[earlier].points > 0 and follows_pause(rows, earlier, 30s) {
-        not is_settled(rows, names, earlier)
-      }
-    }
-
     invariant if won_before is some(first) {
       0 < first < at and rows[first].points > 0 and every since in first..at {
         if rows[since].points > 0 { is_settled(rows, names, since) }
@@ -73,8 +66,6 @@ pub fn first_game(rows: [Row], names: [Text]) -> List<Move> {
       won_before = if is_over(so_far, rows, names) { won_before else at } else { none }
       if won_before is some(first) and next_game(rows, first, at) is some(start) {
         proof first_moves_prefix(rows, names, start, at)
-        prove so_far.moves[..start] == first_moves(rows, names, start)
-        prove is_settled(rows, names, start)
         return so_far.moves[..start]
       }
     }

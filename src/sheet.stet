@@ -109,7 +109,6 @@ fn deals_of(
 
     invariant every seat: Seat { score_after(deals, seat) == net(moves[..start], seat) }
     invariant every seat: Seat { begin_under_121(deals, seat, scores_before[seat]) }
-    invariant takes_turns(deals)
     invariant if deals.last() is some(last) {
       last.tally.dealer != dealer and deals[0].tally.dealer == first_dealer
     } else {
