@@ -126,6 +126,12 @@ pub type Deal {
     }
   }
 
+  claim every stage: Stage {
+    @tally.count(stage)
+      == pegged_for(0, stage, @moves, @roles, @moves.size)
+        + pegged_for(1, stage, @moves, @roles, @moves.size)
+  }
+
   // The counts keep their order, and each is pegged by its owner.
   claim keeps_order(@roles)
   claim every at in 0..@moves.size { is_own_count(@roles[at], @moves[at].seat == @tally.dealer) }
