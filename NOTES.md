@@ -11,6 +11,9 @@ SPEC.md is a short brief, so these were decided here. The owner may want them ot
   than 29. They're allowed, as very unlikely miscounts.
 - **May one move hold two scores,** such as a hand and a crib together? SPEC.md doesn't list that,
   so a move is never divided.
+- **How often is a count left at 19?** It's taken to be one count in 2,000, and one in 20,000 for
+  over 29. A move of 19 may still be an installment of a legal count, since SPEC.md doesn't rule
+  that out.
 
 ## Rules that must always hold
 1. Nobody deals twice in a row.
@@ -33,10 +36,15 @@ Games
 - Each log begins with both pegs at 0, and a game never continues into another log.
 - After a win, the next game begins with the first forward move that follows a pause of 30 seconds.
   If pegging goes on for over 45 seconds without one, it begins at the longest pause.
-- What's pegged between a win and the next game is listed but not scored. A backward move there takes
-  from that first, and then corrects the finished game.
+- What's pegged between a win and the next game is listed but not scored. A backward move there
+  takes from that first, and then corrects the finished game.
 - A winner's score may be over 121, if the winning move went past it.
-- A game is unfinished if the board is idle for an hour, a third player pegs or the log ends.
+- A game that nobody has won is unfinished if the board is idle for an hour, a third player pegs or
+  the log ends.
+- A third player's game may begin with a forward move in the last run by the player who pegged just
+  before, if that followed a longer pause. It never takes the last game's winning move.
+- The next game doesn't begin while the winner's next moves are about to pull the peg back below
+  121, unless a third player or an idle hour comes first.
 - Each game's first dealer is worked out from its own moves.
 
 Deals
@@ -45,17 +53,20 @@ Deals
   30 seconds of a larger one by the same player, since the correction may be for that.
 - Any other correction changes one score that the player has already pegged in the same deal. It may
   come after later counts, and may add points. One that can't be placed so goes under Other.
+- If a count is left at 19 or over 29, the move that took it there goes under Other, and any earlier
+  installments stay in the count.
 - Every deal has at least one move.
 
 Doubts
 - Neighboring deals are one stretch if the break between them, or who dealt there, is in doubt.
 - A stretch lists the sheet's reading, the runner-up, and up to two more that have a 5% chance.
+  Only readings that fit the dealers before and after it are listed. The rest count among "others".
 
 Averages
 - They follow the sheets, doubtful deals included. Play is per deal, and Hand covers both the
   dealer's and the nondealer's.
 - They leave out a count that the game didn't reach, and the play of a deal that ended in it.
 - They leave out a winning count that may have been cut short: one that stops at exactly 121, or
-  after which the winner pegged on.
+  after which the winner pegged on. It's the count that the winning move scored or corrected.
 - They leave out a player's scores in a deal where that player has points under Other.
 - Players are listed by wins, and then by name.

@@ -67,21 +67,51 @@ was. The odds of scores come from simulated deals, and those of pauses and mista
 so the percentages are a guide. NOTES.md has the finer rules.
 
 ## What's proved, and what's tested
-**Proved,** for all the moves that a game could have:
-- The game is won by the first move that takes a standing score to 121. Nobody gains a point after
+**Proved,** for every log:
+- The rows that are read are in order of time. That each is read rightly is only tested.
+- A game is won by the first move that takes a standing score to 121. Nobody gains a point after
   it, and only the winner ends with 121 or more.
+- A log is cut into games by that same standing score. A game goes on until it has a winner who
+  isn't about to pull the peg back, unless the log ends, the board is idle for an hour or a third
+  player comes. If somebody has 121 when a third player comes, the game has a winner. Once it has
+  such a winner, it takes in no forward move that follows a pause of 30 seconds. This is proved of
+  finding one game. Stepping on to the next, telling names apart, and which pause begins a quick
+  rematch or a third player's game are only tested.
 - On a sheet the dealer alternates, and each player's points, with any that were pegged after the
-  end, add up to their net peg movement.
+  end, add up to their net peg movement. A move is only struck out along with its exact reverse.
+- A score goes into an average as the sheet has it, and only for its owner. A count that the sheet's
+  last deal didn't reach is left out. In earlier deals only points under Other keep a score out, and
+  a zero doesn't. Leaving out a winning count that was cut short, and which column and player each
+  score is added to, are only tested.
 
-**Checked on every run,** by a check that's proved to let nothing else onto a sheet. If the search
-ever proposed a reading that failed it, the program would stop and not print it.
+**Checked on every run,** by a check that's proved to let nothing else onto a sheet, or into a list
+of other readings. If the search ever proposed a reading that failed it, the program would stop and
+not print it.
 - The play, the nondealer's hand, the dealer's hand and the crib come in that order, apart from
-  corrections. Each count is pegged by its owner, and comes to the moves that were given to it.
+  corrections. Each count is pegged by its owner. It and each player's play come to the moves that
+  were given to them.
+- A correction is to a score that its player has already pegged in that deal, and takes back no
+  more than that. It only adds points after a later count has begun.
 - No hand or crib is 19, or more than 29.
 - Every move but those that were undone is in a deal, and no deal begins once somebody has 121.
+- Another reading of a stretch has the same moves and gives each player the same total, and the
+  dealer would still alternate with it on the sheet.
 
-**Only tested:** reading a log, dividing it into games, that the search always finds a reading, which
-one it picks, the doubts, the averages and the printing. On short logs the search is compared with
-trying every reading. On simulated games with real cards, about 97% of deals come out exactly right,
-about 10% are marked as in doubt, and under 1% are wrong without being marked. It hasn't been tried
-on a real board's log. A season of 2,000 games takes about ten seconds.
+**Only tested:** that the search always finds a reading, which one it picks, which deals are in
+doubt, the chances, and the printing. The report is read back from its text on drawn logs, where
+each row has to add up to its Score, each cell to its moves, and the averages to the sheets. On
+short logs the search and the doubts are compared with trying every reading. The search keeps only
+its likeliest readings, so where two or more moves go under Other it may miss a better one, and be
+too sure.
+
+It hasn't been tried on a real board's log. On simulated games with real cards:
+- About 97% of deals come out exactly right, about 10% are marked as in doubt, and under 1% are
+  wrong without being marked. That's when every mistake is put right.
+- A count that's left at 19 goes under Other over 90% of the time. About 1% pass for a legal count
+  with no mark of doubt.
+- About 15% of large counts that are left on the wrong peg get no mark, since they look like a fair
+  deal with an empty hand. A count that's wrong but legal, or never pegged, can't be seen at all.
+- About 2% of the counts that a game ended before are averaged all the same, because the end of the
+  play looked like a hand.
+
+A season of 2,000 games takes about ten seconds.
