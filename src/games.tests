@@ -56,6 +56,14 @@ test describe {
   "A119 B119 A4 60s B4 60s B2 A-3"   => "A119 B119 A4 B4 A-3 B won (B2)"
 }
 
+test "counts that are pegged slowly after a win aren't a head start in the next game" {
+  counting_out = each("31s B12 B4", "25s B12 21s B4")
+  expect describe("A119 B9 A2 {counting_out} {each("60s", "3m")} B2 A1 B8")
+    == "A119 B9 A2 A won (B12) (B4) | B2 A1 B8"
+  expect describe("A119 B9 A2 {counting_out} 20s C2 B1 C8")
+    == "A119 B9 A2 A won (B12) (B4) | C2 B1 C8"
+}
+
 type Player = a | b | c
 type Pause = brief | long | overnight
 
