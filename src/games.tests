@@ -105,6 +105,19 @@ test "games of real cards that follow each other closely are told apart" {
     == played.map(game => rows_of(game.shorthand).size)
 }
 
+test "a rematch begins where it really did, at any pace, whether or not the players count out" {
+  habits = pegging.Habits { percent_pace: each(40, 100, 250), counts_out: each(false, true) }
+  played = List.filled_by(201, seed => pegging.play_game(seed, habits).shorthand)
+  var misplaced = 0
+  for at in 1..played.size {
+    starts = split(rows_of("{played[at - 1]} {played[at]}")).map(game => game.moves[0].line)
+    if starts != [2, 2 + rows_of(played[at - 1]).size] { misplaced += 1 }
+  }
+
+  // What's counted out after a win early in the play can look just like a new game's first deal.
+  expect misplaced <= if habits.counts_out { 6 } else { 1 }
+}
+
 table Step | points: Int {
   far_back | -5
   back     | -2

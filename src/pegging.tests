@@ -7,6 +7,7 @@ pub data Habits {
   percent_pace: Int = 100,   // Of the usual time for everything.
   installments: F64 = 0.25,  // The chance that a count is pegged in pieces.
   mistakes: F64 = 0.03,      // The chance that a score is pegged wrongly, and then corrected.
+  counts_out: Bool = false,  // Whether the rest of the last deal is pegged after the win.
   blunder: Blunder? = none,  // This happens to one large count in the game.
 }
 
@@ -110,7 +111,7 @@ fn Table.pieces(edit self, points: Int) -> List<Int> {
 }
 
 fn Table.score(edit self, player: Int, pieces: [Int]) {
-  if not @game.winner.is_empty() { return }
+  if not @game.winner.is_empty() and not @habits.counts_out { return }
 
   var excess = 0
   if @rng.chance(@habits.mistakes) {
@@ -131,7 +132,7 @@ fn Table.score(edit self, player: Int, pieces: [Int]) {
     @peg(player, -excess)
   }
 
-  if @scores[player] >= 121 { @game.winner = names[player] }
+  if @scores[player] >= 121 and @game.winner.is_empty() { @game.winner = names[player] }
 }
 
 fn Table.peg(edit self, player: Int, points: Int) {
