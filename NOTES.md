@@ -34,15 +34,16 @@ Logs
 
 Games
 - Each log begins with both pegs at 0, and a game never continues into another log.
-- After a win, the next game begins with the first forward move that follows a pause of 30 seconds.
-  If pegging goes on for over 45 seconds without one, it begins at the longest pause.
+- After a win, the next game begins with the forward move that looks most like a game's first, going
+  by its size, and by the pauses at the pace of the last game. It's no later than a pause of two
+  minutes, a third player's move, or 20 moves after the first forward one.
 - What's pegged between a win and the next game is listed but not scored. A backward move there
   takes from that first, and then corrects the finished game.
 - A winner's score may be over 121, if the winning move went past it.
 - A game that nobody has won is unfinished if the board is idle for an hour, a third player pegs or
   the log ends.
-- A third player's game may begin with a forward move in the last run by the player who pegged just
-  before, if that followed a longer pause. It never takes the last game's winning move.
+- After an unfinished game, a third player's game may begin with a forward move in the last run by
+  the player who pegged just before, if that followed a longer pause.
 - The next game doesn't begin while the winner's next moves are about to pull the peg back below
   121, unless a third player or an idle hour comes first.
 - Each game's first dealer is worked out from its own moves.

@@ -74,9 +74,9 @@ so the percentages are a guide. NOTES.md has the finer rules.
 - A log is cut into games by that same standing score. A game goes on until it has a winner who
   isn't about to pull the peg back, unless the log ends, the board is idle for an hour or a third
   player comes. If somebody has 121 when a third player comes, the game has a winner. Once it has
-  such a winner, it takes in no forward move that follows a pause of 30 seconds. This is proved of
-  finding one game. Stepping on to the next, telling names apart, and which pause begins a quick
-  rematch or a third player's game are only tested.
+  such a winner, it takes in no forward move after a pause of two minutes, or after 20 more moves.
+  This is proved of finding one game. Stepping on to the next, telling names apart, and just where
+  within those limits the next game begins are only tested.
 - On a sheet the dealer alternates, and each player's points, with any that were pegged after the
   end, add up to their net peg movement. A move is only struck out along with its exact reverse.
 - A score goes into an average as the sheet has it, and only for its owner. A count that the sheet's
@@ -113,5 +113,8 @@ It hasn't been tried on a real board's log. On simulated games with real cards:
   deal with an empty hand. A count that's wrong but legal, or never pegged, can't be seen at all.
 - About 2% of the counts that a game ended before are averaged all the same, because the end of the
   play looked like a hand.
+- If players count out their last deal after the win, about 1% of rematches begin on the wrong line,
+  and if they don't, hardly any. That shifts the scores and can change the winner, in that game and
+  the ones that follow. Nothing marks the cut as doubtful, though half of those first deals get a `?`.
 
 A season of 2,000 games takes about ten seconds.

@@ -2,12 +2,13 @@
 import ./log { Row, winning_score }
 import ./pegs { Move, Seat, net }
 import ./race { Race, winning_move }
+import ./rematch
+import ./timing
 
-// Gathering the cards, cutting and dealing for a new game usually takes at least this long.
-const usual_break = 30s
-
-// Players may go on pegging their counts for this long after a win.
-const longest_counting_out = 45s
+// Players may go on pegging their counts after a win, but not for more moves than this, nor with so
+// long a pause.
+const most_counted_out = 20
+const sure_break = 2m
 
 // A game that's left for this long has been abandoned.
 const longest_pause = 1h
@@ -30,11 +31,17 @@ pub fn first_game(rows: [Row], names: [Text]) -> List<Move> {
 
   // Once it's won, it doesn't swallow the next game.
   claim every at in 0..result.size {
-    if rows[at].points > 0 and follows_pause(rows, at, 30s) { not is_settled(rows, names, at) }
+    if rows[at].points > 0 and follows_pause(rows, at, 2m) { not is_settled(rows, names, at) }
   }
 
-  // `won_before` is the first forward move since the game was won.
-  var so_far = Race.of([]), opponent_joined: Size? = none, won_before: Size? = none
+  claim every first in 0..result.size {
+    every at in first + 20..result.size {
+      if rows[at].points > 0 { not stays_settled(rows, names, first, at + 1) }
+    }
+  }
+
+  // Once the game is won, `next_start` is where the next one is thought to begin.
+  var so_far = Race.of([]), opponent_joined: Size? = none, next_start: Size? = none
   for at, row in rows {
     invariant so_far.moves.size == at and so_far.moves == first_moves(rows, names, at)
     invariant every earlier in 0..at {
@@ -43,17 +50,16 @@ pub fn first_game(rows: [Row], names: [Text]) -> List<Move> {
     }
 
     invariant if opponent_joined is some(joined) { joined < at and names[joined] != names[0] }
-    invariant if won_before is some(first) {
-      0 < first < at and rows[first].points > 0 and every since in first..at {
-        if rows[since].points > 0 { is_settled(rows, names, since) }
-      }
+    invariant if next_start is some(start) { start <= at + 20 }
+    invariant every first in 0..at {
+      if stays_settled(rows, names, first, at) { next_start is some(start) and start <= first + 20 }
     }
 
     if at > 0 and pause_before(rows, at) >= longest_pause { break }
     if names[at] != names[0] {
       joined = opponent_joined else at
       if names[at] != names[joined] {
-        start = change_of_players(rows, names, so_far.won_at() else 0, at)
+        start = if so_far.won_at() is none { change_of_players(rows, names, at) } else { at }
         proof first_moves_prefix(rows, names, start, at)
         prove gives_way(rows, names, start, at)
         return so_far.moves[..start]
@@ -63,10 +69,14 @@ pub fn first_game(rows: [Row], names: [Text]) -> List<Move> {
     }
 
     if row.points > 0 {
-      won_before = if is_over(so_far, rows, names) { won_before else at } else { none }
-      if won_before is some(first) and next_game(rows, first, at) is some(start) {
-        proof first_moves_prefix(rows, names, start, at)
-        return so_far.moves[..start]
+      next_start = if is_over(so_far, rows, names) {
+        next_start else next_game(so_far, rows, names)
+      } else {
+        none
+      }
+
+      if next_start is some(start) and (at >= start or pause_before(rows, at) >= sure_break) {
+        break
       }
     }
 
@@ -119,37 +129,35 @@ fn about_to_take_back(name: Str, rows: [Row], names: [Text], next: Size) -> Int 
   holes
 }
 
-// Returns where the next game began, if the moves from `first` to `latest` are enough to tell.
-// They all came after a win, when players often finish counting.
-fn next_game(rows: [Row], first: Size, latest: Size) -> Size? {
-  claim if follows_pause(rows, latest, 30s) { result == latest }
-  claim if result is some(start) and first <= latest {
-    first <= start <= latest and (start == first or start == latest or rows[start].points > 0)
+// Returns where the next game likeliest begins, when this one is won and the next move is forward.
+// That's no later than a sure break or a third player's move.
+fn next_game(so_far: Race, rows: [Row], names: [Text]) -> Size {
+  claim result <= so_far.moves.size + most_counted_out
+
+  first = so_far.moves.size
+  end = min(rows.size, first + most_counted_out)
+  opponent = names[..end].first_where(name => name != names[0])
+  var limit = first
+  while limit < end {
+    if names[limit] != names[0] and names[limit] != opponent { break }
+    if rows[limit].points > 0 and pause_before(rows, limit) >= sure_break { break }
+    limit += 1
   }
 
-  if pause_before(rows, latest) >= usual_break { return latest }
-  if rows[latest].time.at - rows[first - 1].time.at <= longest_counting_out { return none }
-
-  // This has gone on too long, so it's a quick rematch.
-  var start = first
-  for at in first..=latest {
-    if rows[at].points > 0 and pause_before(rows, at) > pause_before(rows, start) { start = at }
-  }
-
-  start
+  rematch.likeliest_start(rows, first, limit, timing.rough_pace(so_far.moves))
 }
 
 fn pause_before(rows: [Row], at: Size) -> Duration { rows[at].time.at - rows[at - 1].time.at }
 
-// Returns where a third player's game began. Whoever pegged just before the newcomer may have
-// stayed on to play it, so it began with the forward move after the longest pause in that player's
-// last run of moves. The old game keeps its moves up to and including `last_kept`.
-fn change_of_players(rows: [Row], names: [Text], last_kept: Size, newcomer: Size) -> Size {
-  claim result == newcomer or (last_kept < result < newcomer and rows[result].points > 0)
+// Returns where a third player's game began, if nobody had won the last. Whoever pegged just before
+// the newcomer may have stayed on to play it, so it began with the forward move after the longest
+// pause in that player's last run of moves.
+fn change_of_players(rows: [Row], names: [Text], newcomer: Size) -> Size {
+  claim result == newcomer or (0 < result < newcomer and rows[result].points > 0)
   claim every at in result..newcomer { names[at] == names[newcomer - 1] }
 
   var start = newcomer
-  for at in reverse last_kept + 1..newcomer {
+  for at in reverse 1..newcomer {
     if names[at] != names[newcomer - 1] { break }
     if rows[at].points > 0 and pause_before(rows, at) > pause_before(rows, start) { start = at }
   }
@@ -185,6 +193,13 @@ spec fn is_settled(rows: [Row], names: [Text], size: Int) -> Bool {
   moves = first_moves(rows, names, size)
   last = winning_move(moves) else return false
   net(moves, moves[last].seat) - taken_back(names[last], names[size], rows, names, size) >= 121
+}
+
+// Whether row `first` is a forward move, and the game is settled before each one up to `end`.
+spec fn stays_settled(rows: [Row], names: [Text], first: Int, end: Int) -> Bool {
+  0 <= first < end <= rows.size and rows[first].points > 0 and every at in first..end {
+    if rows[at].points > 0 { is_settled(rows, names, at) }
+  }
 }
 
 // Adds up a player's backward moves from `at` until their next forward one, while the same two

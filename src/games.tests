@@ -19,12 +19,17 @@ test describe {
   // A game ends at 121 exactly, and the next begins after a break.
   "A119 B9 A1 60s B2"                => "A119 B9 A1 B2"
   "A119 B9 A2 60s B2 A1"             => "A119 B9 A2 A won | B2 A1"
-  "A119 B9 A2 29s B2 30s A1"         => "A119 B9 A2 A won (B2) | A1"
 
-  // A quick rematch begins at the longest pause.
-  "A119 B9 A2 2s A2 25s B2 A1 B8 A6" => "A119 B9 A2 A won (A2) | B2 A1 B8 A6"
-  "A119 B9 A2 25s B2 20s A1"         => "A119 B9 A2 A won (B2) (A1)"
+  // Small scores after a middling pause open a rematch, and a large one is a count.
+  "A119 B9 A2 29s B2 30s A1"         => "A119 B9 A2 A won | B2 A1"
+  "A119 B9 A2 29s B12 30s A1 B2 A8"  => "A119 B9 A2 A won (B12) | A1 B2 A8"
+  "A119 B9 A2 2s A2 30s B2 A1 B8 A6" => "A119 B9 A2 A won (A2) | B2 A1 B8 A6"
   "A119 B9 A2 25s B2 21s A1"         => "A119 B9 A2 A won | B2 A1"
+
+  // What follows a win closely is counting out, and nothing is after two minutes.
+  "A119 B9 A2 B2 A1 B8 A6"           => "A119 B9 A2 A won (B2) (A1) (B8) (A6)"
+  "A119 B9 A2 119s B24"              => "A119 B9 A2 A won (B24)"
+  "A119 B9 A2 2m B24"                => "A119 B9 A2 A won | B24"
 
   // The first to get there wins, however far the other then pegs.
   "A119 B119 A2 B24"                 => "A119 B119 A2 A won (B24)"

@@ -1,0 +1,57 @@
+// Weighs which move after a win begins the next game. Players often finish counting first, and some
+// take longer over a count than others take to deal, so no fixed pause can tell.
+// Each move's chance is measured against its chance as any move at all, so that cuts which look at
+// different moves can be compared.
+import ./log { Row }
+import ./timing { Pace, share_of_new_deals }
+
+// These are estimates of how people peg.
+const counts_out = 0.3   // The chance that anything is pegged after a win.
+const counts_on = 0.65   // The chance that each such move is followed by another.
+const shortest_deal = 3  // A deal seldom has fewer moves.
+
+// Returns the likeliest position for the next game's first move, from `first`, which is the first
+// forward move after the win, up to `limit`. It's the end of the log if there's no next game.
+pub fn likeliest_start(rows: [Row], first: Size, limit: Size, pace: Pace) -> Size {
+  require 0 < first <= limit <= rows.size
+  claim first <= result <= limit
+
+  var best = first, best_chance = 0.0, counted_out = 1.0
+  for at in first..=limit {
+    if at < rows.size and rows[at].points < 0 { continue }
+
+    goes_on = if at == first { counts_out } else { counts_on }
+    chance = counted_out * (1.0 - goes_on) * as_new_game(rows, at, pace)
+    if chance > best_chance { (best, best_chance) = (at, chance) }
+    if at < limit { counted_out *= goes_on * as_mid_deal(rows, at, pace) }
+  }
+
+  best
+}
+
+// Weighs the moves from `start` on as the first of a game. The log's end is a perfect break.
+fn as_new_game(rows: [Row], start: Size, pace: Pace) -> F64 {
+  if start == rows.size { return 1.0 / share_of_new_deals }
+
+  var chance = opening_ratio(rows, start, pace)
+  for at in start..min(start + shortest_deal, rows.size) { chance *= as_mid_deal(rows, at, pace) }
+  chance
+}
+
+// Weighs a move as one that doesn't begin a deal.
+fn as_mid_deal(rows: [Row], at: Size, pace: Pace) -> F64 {
+  1.0 / (1.0 - share_of_new_deals + share_of_new_deals * opening_ratio(rows, at, pace))
+}
+
+// Returns how many times likelier a move is as the first of a game than in the middle of a deal.
+fn opening_ratio(rows: [Row], at: Size, pace: Pace) -> F64 {
+  size_ratio(rows[at].points) * pace.break_ratio(rows[at].time.at - rows[at - 1].time.at)
+}
+
+// A game opens with the play, whose scores are small.
+table size_ratio(points: Int) -> F64 {
+  1..=3 => 1.5
+  4..=6 => 0.25
+  7..=8 => 0.05
+  else  => 0.015
+}
