@@ -50,6 +50,12 @@ test middle_deal {
   "A2 B1 B8 3s B-8 2s A8 B6 B4"            => "B: 2 1 / 8 6 4"
   "A2 B1 A8 A6 3s B6 2s A-6 B4"            => "B: 2 1 / 8 6 4"
 
+  // A count that's taken back in full and pegged again, after a later count
+  "A2 B1 A10 B6 4s A-10 2s A8 B4"          => "B: 2 1 / 8 6 4"
+  "A2 B1 A10 B6 B4 4s A-10 2s A8"          => "B: 2 1 / 8 6 4"
+  "A2 B1 A8 B10 B4 4s B-10 2s B8"          => "B: 2 1 / 8 8 4"
+  "A2 B1 B8 B6 4s B-8 2s A8 B4"            => "B: 2 1 / 8 6 4"
+
   // A hand can't be 19, so the correction is for the hand and not the crib.
   "A2 B1 A8 B19 B4 4s B-2"                 => "B: 2 1 / 8 17 4"
 
