@@ -128,3 +128,48 @@ test "a count that's left on the wrong peg is usually in doubt" {
   // The rest look just like a fair deal with an empty hand.
   expect how_shown(Habits { blunder: :wrong_peg }).not_at_all <= 15
 }
+
+// The ways to put a count right, when it was pegged as 2 too many, or on the wrong peg.
+type Mending = difference | back_and_forward | forward_and_back | off_wrong_peg | onto_right_peg
+
+// Returns the move that was wrong, and then the moves that put it right.
+fn Mending.moves(self, owner: Str, other: Str, points: Int) -> (Text, Text) {
+  wrong = points + 2
+  match self {
+    :difference => ("{owner}{wrong}", "{owner}-2")
+    :back_and_forward => ("{owner}{wrong}", "{owner}-{wrong} 2s {owner}{points}")
+    :forward_and_back => ("{owner}{wrong}", "{owner}{points} 2s {owner}-{wrong}")
+    :off_wrong_peg => ("{other}{points}", "{other}-{points} 2s {owner}{points}")
+    :onto_right_peg => ("{other}{points}", "{owner}{points} 2s {other}-{points}")
+  }
+}
+
+// Whether the middle deal's real scores are on the sheet, or else among the readings listed for it.
+fn shows_counts(middle: Str, counts: [Int]) -> Bool {
+  plain = "B2 A2 A1 B7 A9 A4"
+  found = reconstruct(game_of("{plain} 60s A2 B1 {middle} 60s {plain}"), certainty: 99)
+  listed = found.doubts.flat_map(doubt => doubt.rivals).flat_map(rival => rival.deals)
+  (found.sheet.deals + listed).any(deal => {
+    tally = deal.tally
+    tally.play == [1, 2] and [tally.nondealer_hand, tally.dealer_hand, tally.crib] == counts
+  })
+}
+
+test "however and whenever in its deal a count is put right, what really happened is shown" {
+  counts = each([8, 6, 4], [4, 12, 2], [14, 7, 8], [6, 2, 5])
+  mending = each(Mending.all)
+  for wrong in 0..3 {
+    for noticed in wrong..3 {
+      // Going forward first after the crib looks like more of the crib, and then a correction to
+      // it.
+      if mending == :forward_and_back and (wrong, noticed) == (1, 2) { continue }
+
+      (owner, other) = if wrong == 0 { ("A", "B") } else { ("B", "A") }
+      (mistake, mend) = mending.moves(owner, other, counts[wrong])
+      var words: List<Text> = ["A{counts[0]}", "B{counts[1]}", "B{counts[2]}"]
+      words[wrong] = mistake
+      words[noticed] += " 4s {mend}"
+      expect shows_counts(words.join(" "), counts)
+    }
+  }
+}
