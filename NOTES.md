@@ -54,6 +54,9 @@ Deals
   30 seconds of a larger one by the same player, since the correction may be for that.
 - Any other correction changes one score that the player has already pegged in the same deal. It may
   come after later counts, and may add points. One that can't be placed so goes under Other.
+- A score whose turn has passed may also be pegged again from nothing, within 30 seconds of a late
+  backward move: after the player's own, or on either side of the same points coming off the other
+  peg. That's listed as a correction.
 - If a count is left at 19 or over 29, the move that took it there goes under Other, and any earlier
   installments stay in the count.
 - Every deal has at least one move.

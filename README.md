@@ -90,8 +90,9 @@ not print it.
 - The play, the nondealer's hand, the dealer's hand and the crib come in that order, apart from
   corrections. Each count is pegged by its owner. It and each player's play come to the moves that
   were given to them.
-- A correction is to a score that its player has already pegged in that deal, and takes back no
-  more than that. It only adds points after a later count has begun.
+- A correction takes back no more than its player has pegged for that score. It only adds points
+  after a later count has begun, and then to a score that has some, unless it's next to a backward
+  move. Which of those moves peg a score again is only tested.
 - No hand or crib is 19, or more than 29.
 - Every move but those that were undone is in a deal, and no deal begins once somebody has 121.
 - Another reading of a stretch has the same moves and gives each player the same total, and the

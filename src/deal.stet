@@ -7,7 +7,7 @@ pub type Stage = play | nondealer_hand | dealer_hand | crib
 // What a move was for.
 pub type Role =
   | score(Stage)       // All of a score, or one installment of it.
-  | correction(Stage)  // A change to a score that the player has already pegged in this deal.
+  | correction(Stage)  // A change to a score that has been pegged in this deal, or its replacement.
   | unexplained        // A move that's counted in the player's total, but in none of the scores.
 
 pub fn is_legal_count(points: Int) -> Bool { 0 <= points <= 29 and points != 19 }
@@ -75,7 +75,9 @@ pub fn Tally.allows(self, move: Move, role: Role) -> Bool {
     :correction(stage) => {
       // Points that are added to the current stage are an installment, and not a correction.
       pegged = @points(move.seat, stage)
-      pegged > 0 and pegged + move.points >= 0 and (move.points < 0 or Int(stage) < Int(@stage))
+      (pegged > 0 or (move.may_peg_again and @can_score_in(move.seat, stage)))
+        and pegged + move.points >= 0
+        and (move.points < 0 or Int(stage) < Int(@stage))
     }
     :unexplained => true
   }
@@ -156,8 +158,8 @@ spec fn pegged_for(seat: Seat, stage: Stage, moves: [Move], roles: [Role], size:
   pegged_for(seat, stage, moves, roles, size - 1) + if is_for_stage { move.points } else { 0 }
 }
 
-// A correction is to a score that its player has pegged, and takes back no more than that. It only
-// adds points once somebody has gone on to a later count.
+// A correction is to a score that its player has pegged, unless it pegs one again, and takes back
+// no more than is there. It only adds points once somebody has gone on to a later count.
 spec fn is_timely(moves: [Move], roles: [Role], at: Int) -> Bool {
   if not (0 <= at < moves.size and at < roles.size) { return false }
   move = moves[at]
@@ -165,12 +167,10 @@ spec fn is_timely(moves: [Move], roles: [Role], at: Int) -> Bool {
     :score(_) => move.points > 0
     :correction(stage) => {
       pegged = pegged_for(move.seat, stage, moves, roles, at)
-      is_scored = any earlier in 0..at {
-        roles[earlier] == :score(stage) and moves[earlier].seat == move.seat
-      }
-
       is_past = any earlier in 0..at { roles[earlier] is :score(later) and Int(later) > Int(stage) }
-      is_scored and pegged > 0 and pegged + move.points >= 0 and (move.points < 0 or is_past)
+      (pegged > 0 or move.may_peg_again)
+        and pegged + move.points >= 0
+        and (move.points < 0 or is_past)
     }
     :unexplained => true
   }
@@ -225,14 +225,6 @@ pub fn Deal.of(dealer: Seat, moves: [Move], roles: [Role]) -> Deal? {
     invariant every seat: Seat {
       every stage: Stage {
         tally.points(seat, stage) == pegged_for(seat, stage, moves, roles, at)
-      }
-    }
-
-    invariant every seat: Seat {
-      every stage: Stage {
-        tally.points(seat, stage) == 0 or any earlier in 0..at {
-          roles[earlier] == :score(stage) and moves[earlier].seat == seat
-        }
       }
     }
 

@@ -42,6 +42,14 @@ test "a correction changes a score that has been pegged, even after the next cou
   expect scores("A4 A-2", [first_hand, first_hand]) is none
 }
 
+test "a count that was taken back in full may be pegged again, by its owner, after the next one" {
+  mend = Role.correction(:nondealer_hand)
+  expect scores("A10 B6 A-10 A8", [first_hand, second_hand, mend, mend]) == [0, 0, 8, 6, 0]
+  expect scores("A10 B6 A-10 60s A8", [first_hand, second_hand, mend, mend]) is none
+  expect scores("A10 B6 A-10 B10", [first_hand, second_hand, mend, mend]) is none
+  expect scores("A10 B6 A-10 A8", [first_hand, second_hand, mend, first_hand]) is none
+}
+
 test "a correction can't come before its score, or leave a player's play below zero" {
   expect scores("A2 A-2 A8", [play, :correction(:nondealer_hand), first_hand]) is none
   expect scores("A2 B6 B-2 B4", [play, second_hand, :correction(:crib), crib]) is none

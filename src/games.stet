@@ -4,6 +4,7 @@ import ./breaks { first_game }
 import ./log { Row }
 import ./pegs { Move, Seat, net }
 import ./race { Race, winning_move }
+import ./repegs
 
 pub type Game {
   pub readonly players: List<Text>,   // By seat. There's only one if the other never moved a peg.
@@ -26,7 +27,7 @@ pub fn split(rows: [Row]) -> List<Game> {
       if move.seat == players.size { players.push(rows[start + at].player) }
     }
 
-    games.push(Game.of(players, moves))
+    games.push(Game.of(players, repegs.mark(moves)))
     start += moves.size
   }
 

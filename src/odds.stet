@@ -37,6 +37,7 @@ const odd_point_first = 0.2     // The 1 for the jack is usually counted last.
 const installment_of_19 = 0.05  // No usual way of counting a hand has such a step.
 const pegs_too_many = 0.03
 const pegs_too_few = 0.005
+const pegs_count_again = 0.5  // Given that something has just been taken back late.
 const corrects_hand_after_crib = 0.15
 const corrects_play_after_count = 0.02
 const leaves_count_at_19 = 0.0005
@@ -179,6 +180,8 @@ fn Guess.play_chance(self, clue: Clue) -> F64 {
 }
 
 fn Guess.correction_chance(self, move: Move, stage: Stage) -> F64 {
+  if stage != :play and @tally.count(stage) == 0 { return pegs_count_again }
+
   lateness = if stage == :play and @stage() != :play {
     corrects_play_after_count
   } else if stage == :dealer_hand and @stage() == :crib {

@@ -6,7 +6,13 @@ pub type Seat = Int where 0 <= it <= 1
 
 pub fn opponent(seat: Seat) -> Seat { 1 - seat }
 
-pub data Move { seat: Seat, points: Points, line: Size, time: Time }
+pub data Move {
+  seat: Seat,
+  points: Points,
+  line: Size,
+  time: Time,
+  may_peg_again: Bool = false,  // In place of a score that was taken back late.
+}
 
 // Returns how far these moves take a player's peg.
 pub spec fn net(moves: [Move], seat: Seat) -> Int {
