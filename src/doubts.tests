@@ -29,6 +29,12 @@ test "a correction after the crib may be for the hand" {
   expect hands_and_cribs(doubt) == [(8, 2), (10, 0)]
 }
 
+test "so it may if the hand came in installments, or the crib was slow" {
+  [doubt] = doubts_about("A2 B2 B1 A8 {each("B8 1s B1 B2", "B9 31s B2")} 4s B-2")
+    else panic("expected one doubt")
+  expect hands_and_cribs(doubt).has((7, 2)) and hands_and_cribs(doubt).has((9, 0))
+}
+
 test "a 19 that may be an installment, or may have been corrected, is in doubt" {
   [doubt] = doubts_about("A2 B2 B1 A8 B19 B4 4s B-2") else panic("expected one doubt")
   expect hands_and_cribs(doubt).has((17, 4)) and hands_and_cribs(doubt).has((0, 2))
