@@ -179,3 +179,13 @@ test "however and whenever in its deal a count is put right, what really happene
     }
   }
 }
+
+test "a hand that's put right after the crib is shown, however the two were pegged" {
+  (hand, crib) = (each(7, 8, 12), each(2, 4))
+  last_installment = each(0, 1, 2, 4)
+  first = hand + crib - last_installment
+  expect shows_counts(
+    "A8 B{first} 1s B{last_installment} {each("10s", "20s", "35s")} B{crib} 4s B-{crib}",
+    [8, hand, crib],
+  )
+}
