@@ -50,8 +50,8 @@ Games
 
 Deals
 - The dealer's 2 for cutting a jack counts as play.
-- A move is struck out if its player's next move undoes it exactly. The exception is a move within
-  30 seconds of a larger one by the same player, since the correction may be for that.
+- A move is struck out if its player's next move undoes it exactly. The exception is a move that
+  comes straight after more points by the same player, since the correction may be for those.
 - Any other correction changes one score that the player has already pegged in the same deal. It may
   come after later counts, and may add points. One that can't be placed so goes under Other.
 - A score whose turn has passed may also be pegged again from nothing, within 30 seconds of a late

@@ -5,9 +5,6 @@ import ./pegs { Move, Seat, net }
 pub type Slip { pub readonly move: Move, pub readonly undo: Move }
   claim @move.points > 0 and @undo.points == -@move.points and @undo.seat == @move.seat
 
-// Two moves by one player may belong to the same deal if they're this close together.
-const same_turn = 30s
-
 spec fn times_in(slips: [Slip], move: Move) -> Int {
   slips.count(slip => slip.move == move) + slips.count(slip => slip.undo == move)
 }
@@ -41,9 +38,14 @@ pub fn set_aside(moves: [Move]) -> (List<Move>, List<Slip>) {
 }
 
 // After 10, 2 and -2 by one player, it may be the 10 that was wrong, so the search has to decide.
+// That's so however long the 2 took, and if the 10 came in installments.
 fn follows_larger_score(moves: [Move], at: Size) -> Bool {
-  before = moves.get(at - 1) else return false
-  before.seat == moves[at].seat
-    and before.points > moves[at].points
-    and moves[at].time.at - before.time.at < same_turn
+  var score = 0
+  for _, earlier in reverse moves[..at] {
+    if earlier.seat != moves[at].seat { break }
+    score += earlier.points
+    if score > moves[at].points { return true }
+  }
+
+  false
 }

@@ -13,9 +13,11 @@ test kept {
   "A8 B-8"           => "A8 B-8"
   "A-2 A2"           => "A-2 A2"
   "A10 A2 A-2"       => "A10 A2 A-2"
-  "A10 60s A2 A-2"   => "A10"
+  "A10 60s A2 A-2"   => "A10 A2 A-2"
   "A10 29s A2 A-2"   => "A10 A2 A-2"
-  "A10 30s A2 A-2"   => "A10"
+  "A10 30s A2 A-2"   => "A10 A2 A-2"
+  "A2 A1 A2 A-2"     => "A2 A1 A2 A-2"
+  "A8 B1 A1 A2 A-2"  => "A8 B1 A1"
   "A2 A2 A-2"        => "A2"
   "B10 A2 A-2"       => "B10"
 }
