@@ -17,6 +17,10 @@ fn hands_and_cribs(doubt: Doubt) -> List<(Int, Int)> {
 
 test "a plain deal raises no doubt" { expect doubts_about("A2 B2 B1 A8 B12 B4").is_empty() }
 
+test "nor does a hand that's corrected before the crib" {
+  expect doubts_about("A2 B2 B1 A8 B11 8s B-2 B8").is_empty()
+}
+
 test "a middling pause may come before an installment or a crib" {
   [doubt] = doubts_about("A2 B2 B1 A8 B4 3s B2") else panic("expected one doubt")
   expect doubt.first_deal == 1 and hands_and_cribs(doubt) == [(4, 2), (6, 0)]
