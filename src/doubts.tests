@@ -193,3 +193,14 @@ test "a hand that's put right after the crib is shown, however the two were pegg
     [8, hand, crib],
   )
 }
+
+test "a correction that's made at once is never read as a count out of its turn" {
+  (hand, crib, excess) = (each(3, 6, 9, 14), each(4, 7, 14), each(1, 2, 3))
+  middle = "A2 B2 B1 A8 B{hand + excess} 5s B-{excess} {each("5s", "10s", "20s")} B{crib}"
+  for doubt in doubts_about(middle, certainty: 99) {
+    for version in [doubt.chosen] + doubt.rivals.filter(rival => rival.chance >= 0.01) {
+      expect version.deals.all(deal => (deal.tally.dealer_hand, deal.tally.crib) != (crib, hand))
+        or hand == crib
+    }
+  }
+}
