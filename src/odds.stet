@@ -78,9 +78,10 @@ pub type Guess {
   pub readonly tally: Tally,
   pub readonly is_empty: Bool = true,
   play_length: Int = 0,
-  installments: Int = 0,      // How many moves the current count has had.
+  installments: Int = 0,  // How many moves the current count has had.
   miscounted: Stage? = none,  // A count that was left at 19 or over 29, by an unexplained move.
-  miscount_odds: F64 = 0.0,   // What that added to `move_odds`, beyond a stray move's odds.
+  miscount_odds: F64 = 0.0,  // What that added to `move_odds`, beyond a stray move's odds.
+  just_corrected: (Seat, Stage)? = none,  // The score that the latest move corrected.
   move_odds: F64 = 0.0,
 }
 
@@ -108,6 +109,7 @@ pub fn Guess.then(self, clue: Clue, role: Role) -> Guess {
     }
   }
 
+  next.just_corrected = if role is :correction(stage) { (clue.move.seat, stage) } else { none }
   next.is_empty = false
   next.tally.add(clue.move, role)
   next
@@ -180,7 +182,11 @@ fn Guess.play_chance(self, clue: Clue) -> F64 {
 }
 
 fn Guess.correction_chance(self, move: Move, stage: Stage) -> F64 {
-  if stage != :play and @tally.count(stage) == 0 { return pegs_count_again }
+  if stage != :play and @tally.count(stage) == 0 {
+    // A player who takes back part of one score isn't pegging a different one again.
+    is_unrelated = @just_corrected is some((seat, other)) and seat == move.seat and other != stage
+    return if is_unrelated { unexplained_move } else { pegs_count_again }
+  }
 
   lateness = if stage == :play and @stage() != :play {
     corrects_play_after_count
