@@ -14,6 +14,18 @@ SPEC.md is a short brief, so these were decided here. The owner may want them ot
 - **How often is a count left at 19?** It's taken to be one count in 2,000, and one in 20,000 for
   over 29. A move of 19 may still be an installment of a legal count, since SPEC.md doesn't rule
   that out.
+- **Does the winner always peg out?** It's taken that they do, and that the pegs are reset without
+  a row. If a game is conceded short of 121 and the same two start again within the hour, the next
+  game's first points finish it, and the games after it are shifted. If the board logs the pegs
+  going home, the win is undone. A long pause, or a move back to 0, could end a game instead.
+- **Should a doubtful cut between games be reported?** Only deals are marked now. README.md says how
+  often a rematch begins on the wrong line.
+- **May a winning count of 19 be shown as a hand?** A winner who needs 19 and holds 20 may stop at
+  the last hole. SPEC.md rules out 19, so it goes under Other.
+- **May a correction come after its deal is over?** It's taken not to. Once the next deal has begun,
+  it changes that deal or goes under Other. After a win only backward moves count, so a loser's hand
+  that's then taken back in full and pegged again stays at 0, and is averaged so.
+- **Is a log that's named twice counted twice?** It is now, with no warning.
 
 ## Rules that must always hold
 1. Nobody deals twice in a row.
@@ -29,8 +41,9 @@ SPEC.md is a short brief, so these were decided here. The owner may want them ot
 Logs
 - A move is at most 121 holes either way, and a move of 0 is ignored. A mistake in any log stops the
   run before anything is printed.
-- Names that differ only in capitals are one player, shown as first spelled. An opponent who never
-  moved a peg is shown as "(opponent)", and has no averages.
+- Names that differ only in capitals are one player, shown as first spelled in each game, and in
+  the averages as in their first game. An opponent who never moved a peg is shown as "(opponent)",
+  and has no averages.
 
 Games
 - Each log begins with both pegs at 0, and a game never continues into another log.

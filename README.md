@@ -112,10 +112,13 @@ It hasn't been tried on a real board's log. On simulated games with real cards:
   with no mark of doubt.
 - About 15% of large counts that are left on the wrong peg get no mark, since they look like a fair
   deal with an empty hand. A count that's wrong but legal, or never pegged, can't be seen at all.
+- A count that's only put right after a later one can look like a correction to that later one, or
+  like more of it. Over a range of made-up deals, about 1 such in 9 was misread with no mark.
 - About 2% of the counts that a game ended before are averaged all the same, because the end of the
   play looked like a hand.
 - If players count out their last deal after the win, about 1% of rematches begin on the wrong line,
   and if they don't, hardly any. That shifts the scores and can change the winner, in that game and
-  the ones that follow. Nothing marks the cut as doubtful, though half of those first deals get a `?`.
+  the ones that follow. The cut isn't marked as doubtful, though half of those first deals get a
+  `?`. In a log whose times say nothing, leave two minutes between games.
 
 A season of 2,000 games takes about ten seconds.
