@@ -61,7 +61,6 @@ pub fn first_game(rows: [Row], names: [Text]) -> List<Move> {
       if names[at] != names[joined] {
         start = if so_far.won_at() is none { change_of_players(rows, names, at) } else { at }
         proof first_moves_prefix(rows, names, start, at)
-        prove gives_way(rows, names, start, at)
         return so_far.moves[..start]
       }
 

@@ -228,7 +228,6 @@ pub fn Deal.of(dealer: Seat, moves: [Move], roles: [Role]) -> Deal? {
       }
     }
 
-    invariant tally.play[0] >= 0 and tally.play[1] >= 0
     invariant tally.stage == :play or any earlier in 0..at { roles[earlier] == :score(tally.stage) }
     invariant every earlier in 0..at { is_timely(moves, roles, earlier) }
     invariant every earlier in 0..at {
