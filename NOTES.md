@@ -39,8 +39,8 @@ SPEC.md is a short brief, so these were decided here. The owner may want them ot
 
 ## Other rules
 Logs
-- A move is at most 121 holes either way, and a move of 0 is ignored. A mistake in any log stops the
-  run before anything is printed.
+- A move is at most 121 holes forward or 200 back, and a move of 0 is ignored. A mistake in any log
+  stops the run before anything is printed.
 - Names that differ only in capitals are one player, shown as first spelled in each game, and in
   the averages as in their first game. An opponent who never moved a peg is shown as "(opponent)",
   and has no averages.

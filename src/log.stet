@@ -5,8 +5,11 @@ import unicode
 
 pub const winning_score = 121
 
-// How far a peg moved, which is negative if it moved back. No move is longer than the board.
-pub type Points = Int where -winning_score <= it <= winning_score
+// A winner's peg may be past 121, and has to get home from there.
+const furthest_back = 200
+
+// How far a peg moved, which is negative if it moved back.
+pub type Points = Int where -furthest_back <= it <= winning_score
 
 // `at` orders moves and measures pauses, and `local` is what the clock on the wall showed.
 pub data Time { at: Moment, local: Moment }
@@ -32,7 +35,7 @@ pub fn Problem.message(self) -> Text {
     :bad_time => "expected a time such as 2027-01-07 20:15:04"
     :time_goes_back => "the time is earlier than the one before it"
     :no_player => "the player's name is blank"
-    :bad_points => "expected a whole number of points from -{winning_score} to {winning_score}"
+    :bad_points => "expected a whole number of points from -{furthest_back} to {winning_score}"
   }
 }
 

@@ -18,6 +18,11 @@ test "an empty log, and a move of nothing, have no rows" {
   expect parse_row_text("2027-01-07 20:00:05,Ann,0").is_empty()
 }
 
+test "a move may go back 200 holes, and forward 121" {
+  points = each(-200, -122, 121)
+  expect parse_row_text("2027-01-07 20:00:05,Ann,{points}")[0].points == points
+}
+
 table Name | cell: Str          | spelled: Str {
   plain    | "Ann"              | "Ann"
   padded   | " Zoë "            | "Zoë"
@@ -65,7 +70,7 @@ test "each mistake is reported with its line" {
 
   expect parse_row_text("2027-01-07 20:00:05, ,2") fails BadLine { line: 2, problem: :no_player }
   expect parse_row_text(
-    "2027-01-07 20:00:05,Ann,{each("", "two", "1.5", "122", "-122")}"
+    "2027-01-07 20:00:05,Ann,{each("", "two", "1.5", "122", "-201")}"
   ) fails BadLine { line: 2, problem: :bad_points }
   expect parse_row_text("2027-01-07 20:00:05,Ann,2\n2027-01-07 20:00:04,Bob,2") fails BadLine {
     line: 3,

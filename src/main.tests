@@ -54,6 +54,15 @@ test "a mistake in any log prints nothing but the mistake" with scenarios {
   })
 }
 
+test "a move that's too long is refused with the limits" with scenarios {
+  with_tool(() => {
+    stderr =
+      "pegboard: standard input, line 3: expected a whole number of points from -200 to 121\n"
+    expect run_command("", input: shorthand.csv_of("A2 B-201"))
+      == CommandResult { exit_code: 1, stderr }
+  })
+}
+
 test "--certainty sets how sure a deal has to be" with scenarios {
   with_tool(() => {
     input = shorthand.csv_of("A2 B2 B1 A8 B4 3s B2 60s B2 A2 A1 B7 A9 A4")
