@@ -163,3 +163,146 @@ test "so does what's printed for an evening of real cards" with scenarios {
   // The move of 0 is ignored, but the pause before it keeps the games apart.
   audit_report(games_played.join(" 5m A0 "), usual_certainty)
 }
+
+// Returns what's printed for a log in which A is Ann and B is Bob.
+fn report_on(log_text: Str, options: Str = "") -> Text {
+  input = shorthand.csv_of(log_text).replace(",A,", ",Ann,").replace(",B,", ",Bob,")
+  var stdout = ""
+  with_tool(() => {
+    result = run_command(options, input: input)
+    expect result.exit_code == 0 and result.stderr == ""
+    stdout = result.stdout
+  })
+
+  stdout
+}
+
+const three_deals = "A2 B1 A24 B8 B6 60s B2 A1 B12 A24 A12 60s A2 B1 A24 B8 B4 60s"
+const at_116_to_55 = "{three_deals} B2 A1 B10 A16 A8 60s A2 B1"
+const rematch = "A2 B1 A8 B6 B4 60s B2 A1 B8 A6 A4"
+
+test "a game keeps its winner when the pegs go home" with scenarios {
+  expect report_on("{at_116_to_55} A5 20s A-121 2s B-55 60s {rematch}") == """
+    Game 1: Ann v Bob, 2027-01-07 20:00:00 (standard input)
+
+                         |   Ann                     |   Bob
+    Deal  Lines  Dealer  |  Play  Hand  Crib  Score  |  Play  Hand  Crib  Score
+       1  2-6    Bob     |     2    24           26  |     1     8     6     15
+       2  7-11   Ann     |     1    24    12     63  |     2    12           29
+       3  12-16  Bob     |     2    24           89  |     1     8     4     42
+       4  17-21  Ann     |     1    16     8    114  |     2    10           54
+       5  22-24  Bob     |     2     5          121  |     1     -     -     55
+
+    Ann won, 121 to 55.
+
+    Corrections and other moves:
+      line 25  20:07:20  Ann  -121  sends the peg home
+      line 26  20:07:22  Bob   -55  sends the peg home
+
+    Game 2: Ann v Bob, 2027-01-07 20:08:22 (standard input)
+
+                         |   Ann                     |   Bob
+    Deal  Lines  Dealer  |  Play  Hand  Crib  Score  |  Play  Hand  Crib  Score
+       1  27-31  Bob     |     2     8           10  |     1     6     4     11
+       2  32-36  Ann     |     1     6     4     21  |     2     8           21
+
+    Unfinished at 21 to 21.
+
+    Averages
+
+    Player  Games  Won  Deals  In doubt  Play   Hand  Crib
+    Ann         2    1      7         0  1.57  17.00  8.00
+    Bob         2    0      7         0  1.43   8.67  4.67
+
+    """
+}
+
+test "a conceded game is unfinished when the pegs go home" with scenarios {
+  expect report_on("{at_116_to_55} 20s B-55 2s A-116 60s {rematch}") == """
+    Game 1: Ann v Bob, 2027-01-07 20:00:00 (standard input)
+
+                         |   Ann                     |   Bob
+    Deal  Lines  Dealer  |  Play  Hand  Crib  Score  |  Play  Hand  Crib  Score
+       1  2-6    Bob     |     2    24           26  |     1     8     6     15
+       2  7-11   Ann     |     1    24    12     63  |     2    12           29
+       3  12-16  Bob     |     2    24           89  |     1     8     4     42
+       4  17-21  Ann     |     1    16     8    114  |     2    10           54
+       5  22-23  Bob     |     2     -          116  |     1     -     -     55
+
+    Unfinished at 116 to 55.
+
+    Corrections and other moves:
+      line 24  20:07:10  Bob   -55  sends the peg home
+      line 25  20:07:12  Ann  -116  sends the peg home
+
+    Game 2: Ann v Bob, 2027-01-07 20:08:12 (standard input)
+
+                         |   Ann                     |   Bob
+    Deal  Lines  Dealer  |  Play  Hand  Crib  Score  |  Play  Hand  Crib  Score
+       1  26-30  Bob     |     2     8           10  |     1     6     4     11
+       2  31-35  Ann     |     1     6     4     21  |     2     8           21
+
+    Unfinished at 21 to 21.
+
+    Averages
+
+    Player  Games  Won  Deals  In doubt  Play   Hand  Crib
+    Ann         2    0      7         0  1.50  17.00  8.00
+    Bob         2    0      7         0  1.50   8.67  4.67
+
+    """
+}
+
+test "the pegs may go home after counting out, and after an idle hour" with scenarios {
+  expect report_on("{at_116_to_55} A8 50s B2 2h A-124 2s B-57") == """
+    Game 1: Ann v Bob, 2027-01-07 20:00:00 (standard input)
+
+                         |   Ann                     |   Bob
+    Deal  Lines  Dealer  |  Play  Hand  Crib  Score  |  Play  Hand  Crib  Score
+       1  2-6    Bob     |     2    24           26  |     1     8     6     15
+       2  7-11   Ann     |     1    24    12     63  |     2    12           29
+       3  12-16  Bob     |     2    24           89  |     1     8     4     42
+       4  17-21  Ann     |     1    16     8    114  |     2    10           54
+       5  22-24  Bob     |     2     8          124  |     1     -     -     55
+
+    Ann won, 124 to 55.
+
+    Corrections and other moves:
+      line 25  20:07:50  Bob    +2  not scored, as the game had ended
+      line 26  22:07:50  Ann  -124  sends the peg home
+      line 27  22:07:52  Bob   -57  sends the peg home
+
+    Averages
+
+    Player  Games  Won  Deals  In doubt  Play   Hand   Crib
+    Ann         1    1      5         0  1.60  19.20  10.00
+    Bob         1    0      5         0  1.40   9.50   5.00
+
+    """
+}
+
+test "small scores that are both taken back don't end a game" with scenarios {
+  expect report_on("A2 B1 A-2 2s B-1 60s {rematch}") == """
+    Game 1: Ann v Bob, 2027-01-07 20:00:00 (standard input)
+
+                         |   Ann                     |   Bob
+    Deal  Lines  Dealer  |  Play  Hand  Crib  Score  |  Play  Hand  Crib  Score
+       1  6-10   Bob     |     2     8           10  |     1     6     4     11
+       2  11-15  Ann     |     1     6     4     21  |     2     8           21
+
+    Unfinished at 21 to 21.
+
+    Corrections and other moves:
+      line 2  20:00:00  Ann  +2  taken back on line 4
+      line 3  20:00:10  Bob  +1  taken back on line 5
+      line 4  20:00:20  Ann  -2  takes back line 2
+      line 5  20:00:22  Bob  -1  takes back line 3
+
+    Averages
+
+    Player  Games  Won  Deals  In doubt  Play  Hand  Crib
+    Ann         1    0      2         0  1.50  7.00  4.00
+    Bob         1    0      2         0  1.50  7.00  4.00
+
+    """
+}
