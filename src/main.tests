@@ -306,3 +306,47 @@ test "small scores that are both taken back don't end a game" with scenarios {
 
     """
 }
+
+// Returns the moves that take the pegs back to 0 after these, with a pause before each.
+fn reset_after(log_text: Str, order: [Str], pause: Str) -> List<Text> {
+  rows = shorthand.rows_of(log_text)
+  order.filter_map(name => {
+    holes = rows.filter(row => row.player == name).sum(row => row.points)
+    if holes == 0 { none } else { "{pause} {name}{-holes}" }
+  })
+}
+
+table ResetPause | text: Str {
+  brief          | "2s"
+  middling       | "45s"
+  long           | "5m"
+  overnight      | "20h"
+}
+
+test "a reset changes nothing in the game that it ends, or in the next" (
+  seed: u16,
+  is_conceded: Bool,
+  a_goes_first: Bool,
+  pause: ResetPause,
+) with scenarios {
+  words = pegging.play_game(seed, Habits {}).shorthand.words().list()
+  game = words[..if is_conceded { words.size / 4 * 2 } else { words.size }].join(" ")
+  reset = reset_after(game, if a_goes_first { ["A", "B"] } else { ["B", "A"] }, pause.text)
+  var found = printed.read(report_on("{game} {reset.join(" ")} 2s {rematch}", "--moves"))
+  for _ in reset {
+    expect found.sheets[0].notes.pop()?.purpose == "sends the peg home"
+  }
+
+  // An idle board keeps games apart too. The moves of 0 are ignored, but take up the same lines.
+  idle = "2h A0 ".repeat(reset.size)
+  expect found == printed.read(report_on("{game} {idle} {rematch}", "--moves"))
+}
+
+test "nothing that's counted out before a reset is scored" (seed: u16, pause: ResetPause)
+    with scenarios {
+  game = pegging.play_game(seed, Habits { counts_out: true }).shorthand
+  reset = reset_after(game, ["A", "B"], pause.text).join(" ")
+  [found] = printed.read(report_on("{game} {reset}", "--moves")).sheets else panic("it's one game")
+  alone = printed.read(report_on(pegging.play_game(seed, Habits {}).shorthand, "--moves")).sheets[0]
+  expect found.rows == alone.rows and found.outcome == alone.outcome
+}
