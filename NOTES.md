@@ -1,44 +1,26 @@
 # Notes
 
 ## Open questions
-SPEC.md is a short brief, so these were decided here. The owner may want them otherwise.
-- **What does a board's log look like?** It's taken to be CSV with a time, a player and a number of
-  points, and with no row for resetting the pegs between games.
-- **Which cribbage?** Two players, six cards each, and no muggins.
-- **What's a standing score?** It's taken to be what remains after corrections. A peg that touches
-  121 and is pulled back hasn't won.
-- **May a hand be given 25, 26 or 27?** No cards make those, but SPEC.md only rules out 19 and more
-  than 29. They're allowed, as very unlikely miscounts.
-- **May one move hold two scores,** such as a hand and a crib together? SPEC.md doesn't list that,
-  so a move is never divided.
-- **How often is a count left at 19?** It's taken to be one count in 2,000, and one in 20,000 for
-  over 29. A move of 19 may still be an installment of a legal count, since SPEC.md doesn't rule
-  that out.
-- **Does the winner always peg out?** It's taken that they do, and that the pegs are reset without
-  a row. If a game is conceded short of 121 and the same two start again within the hour, the next
-  game's first points finish it, and the games after it are shifted. If the board logs the pegs
-  going home, the win is undone. A long pause, or a move back to 0, could end a game instead.
-- **Should a doubtful cut between games be reported?** Only deals are marked now. README.md says how
-  often a rematch begins on the wrong line.
-- **May a winning count of 19 be shown as a hand?** A winner who needs 19 and holds 20 may stop at
-  the last hole. SPEC.md rules out 19, so it goes under Other.
-- **May a correction come after its deal is over?** It's taken not to. Once the next deal has begun,
-  it changes that deal or goes under Other. After a win only backward moves count, so a loser's hand
-  that's then taken back in full and pegged again stays at 0, and is averaged so.
-- **Is a log that's named twice counted twice?** It is now, with no warning.
+- **What if counting out goes past its limits, and the pegs are then reset?** The limits win, even
+  if only the loser pegged. After a win, a pause of two minutes and a move of 2, that move begins the
+  next game. The reset then doesn't bring that game's pegs to 0, so it goes under Other there, and
+  the scores stay out until the board is idle or the players change.
 
 ## Rules that must always hold
 1. Nobody deals twice in a row.
 2. In each deal the play comes first, then the nondealer's hand, the dealer's hand and the crib, and
    nobody gets the other player's count.
 3. No hand or crib is given 19, or more than 29.
-4. Every hole that I pegged is accounted for once: my points add up to my net peg movement.
+4. Every hole that I pegged is accounted for once: scored, not scored, or sent home.
 5. The game ends as soon as someone's standing score reaches 121, and no sooner.
 6. A guess is never passed off as certain: a deal with several plausible readings is reported.
 7. My averages aren't dragged down by a hand that the game ended before I could count.
+8. Sending the pegs home changes no score, winner or average of the game that it ends, and carries
+   nothing into the next.
 
 ## Other rules
 Logs
+- A log that's named twice is counted twice, with no warning.
 - A move is at most 121 holes forward or 200 back, and a move of 0 is ignored. A mistake in any log
   stops the run before anything is printed.
 - Names that differ only in capitals are one player, shown as first spelled in each game, and in
@@ -46,15 +28,24 @@ Logs
   and has no averages.
 
 Games
+- A game has two players, six cards each, and no muggins.
+- A standing score is what remains after corrections. A peg that touches 121 and is pulled back
+  hasn't won.
 - Each log begins with both pegs at 0, and a game never continues into another log.
+- The pegs go home when two backward moves in a row, one by each player, take each one's net
+  movement since the game began to exactly 0, and at least one is over 29 holes. Unscored points
+  count toward that movement, and a peg that's already at 0 needs no move.
+- That ends the game, however long the pauses before those moves, and the next move begins a new
+  one. They're in no deal, score or average, and aren't the winner pegging on or pulling back.
 - After a win, the next game begins with the forward move that looks most like a game's first, going
   by its size, and by the pauses at the pace of the last game. It's no later than a pause of two
-  minutes, a third player's move, or 20 moves after the first forward one.
+  minutes, a third player's move, or 20 moves after the first forward one. If the pegs go home
+  within those limits, all that comes before stays with the finished game.
 - What's pegged between a win and the next game is listed but not scored. A backward move there
   takes from that first, and then corrects the finished game.
 - A winner's score may be over 121, if the winning move went past it.
-- A game that nobody has won is unfinished if the board is idle for an hour, a third player pegs or
-  the log ends.
+- A game that nobody has won is unfinished if the pegs go home, the board is idle for an hour, a
+  third player pegs or the log ends.
 - After an unfinished game, a third player's game may begin with a forward move in the last run by
   the player who pegged just before, if that followed a longer pause.
 - The next game doesn't begin while the winner's next moves are about to pull the peg back below
@@ -63,15 +54,19 @@ Games
 
 Deals
 - The dealer's 2 for cutting a jack counts as play.
+- A hand or crib may be given 25, 26 or 27, as a very unlikely miscount.
 - A move is struck out if its player's next move undoes it exactly. The exception is a move that
   comes straight after more points by the same player, since the correction may be for those.
 - Any other correction changes one score that the player has already pegged in the same deal. It may
   come after later counts, and may add points. One that can't be placed so goes under Other.
+  Once the next deal has begun, it changes that deal or goes under Other.
 - A score whose turn has passed may also be pegged again from nothing, within 30 seconds of a late
   backward move: after the player's own, or on either side of the same points coming off the other
   peg. That's listed as a correction.
 - If a count is left at 19 or over 29, the move that took it there goes under Other, and any earlier
-  installments stay in the count.
+  installments stay in the count. That includes a winning count that stops at 19.
+- One count in 2,000 is taken to be left at 19, and one in 20,000 at over 29. A move of 19 may still
+  be an installment of a legal count.
 - Every deal has at least one move.
 
 Doubts

@@ -22,6 +22,13 @@ negative points. Times may also be RFC 3339 timestamps, and other columns are ig
     2027-01-07 20:01:21,Bob,1
     2027-01-07 20:01:38,Ann,8
 
+If the board logs the pegs being reset to 0, that ends the game, and each of those moves is listed
+as "sends the peg home". If a game is conceded and no reset is logged, the log can't tell, and the
+next game's points will finish it.
+
+A move that holds two scores, such as a hand and a crib pegged together, isn't divided between them.
+It's read as one score, or goes under Other.
+
 ## The report
     Game 1: Bob v Ann, 2027-01-07 20:01:14 (samples/thursday.csv)
 

@@ -49,8 +49,10 @@ fn check_scores(sheet: Sheet) {
   }
 
   for seat, name in sheet.names {
-    scored = sheet.notes.filter(note => note.player == name and not note.is_unscored())
+    own = sheet.notes.filter(note => note.player == name)
+    scored = own.filter(note => not note.is_unscored() and not note.is_home())
     expect scores[seat] == scored.sum(note => note.points)
+    if sheet.notes.any(note => note.is_home()) { expect own.sum(note => note.points) == 0 }
   }
 
   if scores.find_where(score => score >= 121) is some(winner) {

@@ -13,29 +13,47 @@ const sure_break = 2m
 // A game that's left for this long has been abandoned.
 const longest_pause = 1h
 
-// Returns the moves of the first game. `names` has a key for each row's player.
-pub fn first_game(rows: [Row], names: [Text]) -> List<Move> {
+// No count is larger, so a longer move back to 0 isn't a correction.
+const largest_count = 29
+
+// One game's share of a log. `home` has the moves that reset the pegs after it, if they're logged.
+pub data Cut { moves: List<Move>, home: List<Move> = [] }
+
+// Returns the first game. `names` has a key for each row's player.
+pub fn first_game(rows: [Row], names: [Text]) -> Cut {
   require rows.size > 0 and names.size == rows.size
-  claim 0 < result.size <= rows.size and result == first_moves(rows, names, result.size)
+  spec size = result.moves.size
+  claim 0 < size <= rows.size and result.moves == first_moves(rows, names, size)
 
   // A game has two players, and no idle hour.
-  claim every at in 0..result.size {
+  claim every at in 0..size {
     not is_third_player(names, at) and not follows_pause(rows, at, 1h)
   }
 
-  // It ends no sooner than it's won, unless the log ends, the board is left or the players change.
-  claim is_settled(rows, names, result.size)
-    or result.size == rows.size
-    or follows_pause(rows, result.size, 1h)
-    or any newcomer in 0..rows.size { gives_way(rows, names, result.size, newcomer) }
+  // The moves that send the pegs home come straight after it, and are never part of it.
+  claim result.moves + result.home == first_moves(rows, names, size + sent_home(rows, names, size))
+  claim every at in 0..size { sent_home(rows, names, at) == 0 }
+
+  // It lasts until the pegs go home, if all that comes between a win and that is counting out.
+  claim every home in 0..rows.size {
+    if lasts_until_home(rows, names, home) { size == home }
+  }
+
+  // It ends no sooner than it's won, unless the pegs go home, the log ends, the board is left or
+  // the players change.
+  claim is_settled(rows, names, size)
+    or sent_home(rows, names, size) > 0
+    or size == rows.size
+    or follows_pause(rows, size, 1h)
+    or any newcomer in 0..rows.size { gives_way(rows, names, size, newcomer) }
 
   // Once it's won, it doesn't swallow the next game.
-  claim every at in 0..result.size {
+  claim every at in 0..size {
     if rows[at].points > 0 and follows_pause(rows, at, 2m) { not is_settled(rows, names, at) }
   }
 
-  claim every first in 0..result.size {
-    every at in first + 20..result.size {
+  claim every first in 0..size {
+    every at in first + 20..size {
       if rows[at].points > 0 { not stays_settled(rows, names, first, at + 1) }
     }
   }
@@ -55,13 +73,16 @@ pub fn first_game(rows: [Row], names: [Text]) -> List<Move> {
       if stays_settled(rows, names, first, at) { next_start is some(start) and start <= first + 20 }
     }
 
+    home = moves_home(rows, names, at, so_far.scores)
+    if not home.is_empty() { return Cut { moves: so_far.moves, home } }
+
     if at > 0 and pause_before(rows, at) >= longest_pause { break }
     if names[at] != names[0] {
       joined = opponent_joined else at
       if names[at] != names[joined] {
         start = if so_far.won_at() is none { change_of_players(rows, names, at) } else { at }
         proof first_moves_prefix(rows, names, start, at)
-        return so_far.moves[..start]
+        return Cut { moves: so_far.moves[..start] }
       }
 
       opponent_joined = joined
@@ -82,13 +103,44 @@ pub fn first_game(rows: [Row], names: [Text]) -> List<Move> {
     so_far.push(move_at(rows, names, at))
   }
 
-  so_far.moves
+  Cut { moves: so_far.moves }
 }
 
 fn move_at(rows: [Row], names: [Text], at: Size) -> Move {
   row = rows[at]
   seat = if names[at] == names[0] { 0 } else { 1 }
   Move { seat, points: row.points, line: row.line, time: row.time }
+}
+
+// Returns the moves that send the pegs home, if row `at` is the first of them. `scores` has each
+// peg's net movement before that row.
+fn moves_home(rows: [Row], names: [Text], at: Size, scores: [Int; 2]) -> List<Move> {
+  require at < rows.size and names.size == rows.size
+  claim if has_scores(rows, names, at, scores) {
+    first_moves(rows, names, at) + result
+      == first_moves(rows, names, at + sent_home(rows, names, at))
+  }
+
+  if scores[0] <= largest_count and scores[1] <= largest_count { return [] }
+  var home = List<Move>(), left = scores
+  while left != [0, 0] {
+    next = at + home.size
+    if next == rows.size { return [] }
+    move = move_at(rows, names, next)
+    if move.points >= 0 or move.points != -left[move.seat] or is_newcomer(names, next) { return [] }
+    left[move.seat] = 0
+    home.push(move)
+  }
+
+  home
+}
+
+// Whether a row is by neither of the first two players.
+fn is_newcomer(names: [Text], at: Size) -> Bool {
+  require at < names.size
+  claim result == is_third_player(names, at)
+
+  names[at] != names[0] and names[at] != names.first_where(name => name != names[0])
 }
 
 // Whether the game has a winner, who isn't about to pull the peg back below 121.
@@ -100,23 +152,30 @@ fn is_over(so_far: Race, rows: [Row], names: [Text]) -> Bool {
 
   last = so_far.won_at() else return false
   next = so_far.moves.size
-  pulled_back = about_to_take_back(names[last], rows, names, next)
+  pulled_back = about_to_take_back(names[last], rows, names, next, so_far.scores)
   so_far.scores[so_far.moves[last].seat] - pulled_back >= winning_score
 }
 
 // Returns how far a player moves back, from `next` on, before pegging forward again. Row `next` is
 // by one of the game's two players, and what follows a third player or an idle hour is another
-// game.
-fn about_to_take_back(name: Str, rows: [Row], names: [Text], next: Size) -> Int {
+// game. Sending a peg home takes nothing back.
+fn about_to_take_back(name: Str, rows: [Row], names: [Text], next: Size, scores: [Int; 2]) -> Int {
   require 0 < next < rows.size and names.size == rows.size
-  claim result == taken_back(name, names[next], rows, names, next)
+  claim if has_scores(rows, names, next, scores) {
+    result == taken_back(name, names[next], rows, names, next)
+  }
 
-  var holes = 0
+  var holes = 0, pegs = scores
   for at in next..rows.size {
-    invariant holes + taken_back(name, names[next], rows, names, at)
-      == taken_back(name, names[next], rows, names, next)
+    invariant if has_scores(rows, names, next, scores) {
+      has_scores(rows, names, at, pegs)
+        and holes + taken_back(name, names[next], rows, names, at)
+          == taken_back(name, names[next], rows, names, next)
+    }
 
     if pause_before(rows, at) >= longest_pause { break }
+    if not moves_home(rows, names, at, pegs).is_empty() { break }
+    pegs[move_at(rows, names, at).seat] += rows[at].points
     if names[at] == name {
       if rows[at].points > 0 { break }
       holes -= rows[at].points
@@ -143,7 +202,22 @@ fn next_game(so_far: Race, rows: [Row], names: [Text]) -> Size {
     limit += 1
   }
 
+  // If the pegs go home in time, there's nothing to weigh, since all before that is counting out.
+  if goes_home_in_time(so_far, rows, names, limit) { return limit }
   rematch.likeliest_start(rows, first, limit, timing.rough_pace(so_far.moves))
+}
+
+// Whether the pegs go home before an idle hour, a third player or a forward move from `limit` on.
+fn goes_home_in_time(so_far: Race, rows: [Row], names: [Text], limit: Size) -> Bool {
+  var pegs = so_far.scores
+  for at in so_far.moves.size..rows.size {
+    if not moves_home(rows, names, at, pegs).is_empty() { return true }
+    if pause_before(rows, at) >= longest_pause or is_newcomer(names, at) { return false }
+    if at >= limit and rows[at].points > 0 { return false }
+    pegs[move_at(rows, names, at).seat] += rows[at].points
+  }
+
+  false
 }
 
 fn pause_before(rows: [Row], at: Size) -> Duration { rows[at].time.at - rows[at - 1].time.at }
@@ -182,6 +256,44 @@ proof fn first_moves_prefix(rows: [Row], names: [Text], shorter: Int, size: Int)
   if shorter < size { first_moves_prefix(rows, names, shorter, size - 1) }
 }
 
+spec fn has_scores(rows: [Row], names: [Text], size: Int, scores: [Int; 2]) -> Bool {
+  scores[0] == net(first_moves(rows, names, size), 0)
+    and scores[1] == net(first_moves(rows, names, size), 1)
+}
+
+// Returns how many rows send the pegs home, if the first of them is at `at`, and otherwise 0.
+spec fn sent_home(rows: [Row], names: [Text], at: Int) -> Int {
+  if not is_move_back(rows, names, at) { return 0 }
+  if rows[at].points < -29 and has_scores(rows, names, at + 1, [0, 0]) { return 1 }
+  is_pair = is_move_back(rows, names, at + 1)
+    and names[at] != names[at + 1]
+    and (rows[at].points < -29 or rows[at + 1].points < -29)
+  if is_pair and has_scores(rows, names, at + 2, [0, 0]) { 2 } else { 0 }
+}
+
+spec fn is_move_back(rows: [Row], names: [Text], at: Int) -> Bool {
+  0 <= at < rows.size == names.size and rows[at].points < 0 and not is_third_player(names, at)
+}
+
+// Whether the pegs first go home at this row, with the same two players and no idle hour before it,
+// and any counting out is within its limits.
+spec fn lasts_until_home(rows: [Row], names: [Text], home: Int) -> Bool {
+  home < rows.size and sent_home(rows, names, home) > 0 and every at in 0..home {
+    sent_home(rows, names, at) == 0
+      and not is_third_player(names, at)
+      and not follows_pause(rows, at, 1h)
+      and if rows[at].points > 0 and is_settled(rows, names, at) { counts_out(rows, at, home) }
+  }
+}
+
+// Whether each forward move from `first` up to `end` is among the first 20, and after no long
+// pause.
+spec fn counts_out(rows: [Row], first: Int, end: Int) -> Bool {
+  0 <= first and end <= rows.size and every at in first..end {
+    if rows[at].points > 0 { at < first + 20 and not follows_pause(rows, at, 2m) }
+  }
+}
+
 spec fn has_winner(rows: [Row], names: [Text], size: Int) -> Bool {
   winning_move(first_moves(rows, names, size)) is not none
 }
@@ -202,11 +314,12 @@ spec fn stays_settled(rows: [Row], names: [Text], first: Int, end: Int) -> Bool 
 }
 
 // Adds up a player's backward moves from `at` until their next forward one, while the same two
-// play.
+// play and the pegs don't go home.
 spec fn taken_back(name: Str, other: Str, rows: [Row], names: [Text], at: Int) -> Int {
   decreases rows.size - at
 
   if at < 0 or at >= rows.size or at >= names.size or follows_pause(rows, at, 1h) { return 0 }
+  if sent_home(rows, names, at) > 0 { return 0 }
   if names[at] == name {
     if rows[at].points > 0 {
       0

@@ -1,6 +1,6 @@
 // Divides a log into games, and finds where each one was won.
 import unicode
-import ./breaks { first_game }
+import ./breaks { Cut, first_game }
 import ./log { Row }
 import ./pegs { Move, Seat, net }
 import ./race { Race, winning_move }
@@ -10,6 +10,7 @@ pub type Game {
   pub readonly players: List<Text>,   // By seat. There's only one if the other never moved a peg.
   pub readonly moves: List<Move>,     // Up to the winning move, and then any corrections to those.
   pub readonly unscored: List<Move>,  // What was pegged after the game had ended.
+  pub readonly home: List<Move>,      // The moves that then reset the pegs, if they were logged.
   pub readonly winner: Seat?,
 }
   // The winner, and nobody else, ends with 121 or more.
@@ -21,21 +22,22 @@ pub fn split(rows: [Row]) -> List<Game> {
   names = rows.map(row => unicode.name_key(row.player))
   var games = List<Game>(), start = 0
   while start < rows.size {
-    moves = first_game(rows[start..], names[start..])
+    Cut { moves, home } = first_game(rows[start..], names[start..])
     var players = List<Text>()
     for at, move in moves {
       if move.seat == players.size { players.push(rows[start + at].player) }
     }
 
-    games.push(Game.of(players, repegs.mark(moves)))
-    start += moves.size
+    games.push(Game.of(players, repegs.mark(moves), home))
+    start += moves.size + home.size
   }
 
   games
 }
 
-pub fn Game.of(take players: List<Text>, moves: [Move]) -> Game {
+pub fn Game.of(take players: List<Text>, moves: [Move], home: [Move]) -> Game {
   // No movement is lost.
+  claim result.home == home
   claim every seat: Seat {
     net(result.moves, seat) + net(result.unscored, seat) == net(moves, seat)
   }
@@ -50,7 +52,8 @@ pub fn Game.of(take players: List<Text>, moves: [Move]) -> Game {
     result.winner is none and result.moves == moves
   }
 
-  last = Race.of(moves).won_at() else return Game { players, moves, unscored: [], winner: none }
+  last = Race.of(moves).won_at()
+    else return Game { players, moves, unscored: [], home, winner: none }
   var scored = copy moves[..=last], unscored = List<Move>(), surplus = [0, 0]
   for at in last + 1..moves.size {
     // What's scored is the lowest that each peg has been since the winning move.
@@ -72,5 +75,5 @@ pub fn Game.of(take players: List<Text>, moves: [Move]) -> Game {
     if ignored != move.points { scored.push(Move { ..move, points: move.points - ignored }) }
   }
 
-  Game { players, moves: scored, unscored, winner: moves[last].seat }
+  Game { players, moves: scored, unscored, home, winner: moves[last].seat }
 }

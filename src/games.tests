@@ -1,13 +1,14 @@
 import ./shorthand { rows_of }
 import ./pegging
 
-// Describes each game by its moves, then its winner and whatever wasn't scored.
+// Describes each game by its moves, then its winner, whatever wasn't scored and any reset.
 fn describe(shorthand: Str) -> Text {
   split(rows_of(shorthand))
     .map(game => {
       var words = game.moves.map(move => "{game.name(move.seat)}{move.points}")
       if game.winner is some(seat) { words.push("{game.name(seat)} won") }
       for move in game.unscored { words.push("({game.name(move.seat)}{move.points})") }
+      for move in game.home { words.push("[{game.name(move.seat)}{move.points}]") }
       words.join(" ")
     })
     .join(" | ")
@@ -61,6 +62,48 @@ test describe {
   "A119 B119 A4 60s B4 60s B2 A-3"   => "A119 B119 A4 B4 A-3 B won (B2)"
 }
 
+test "the pegs go home with a move back to 0 by each player, one of which is over 29" {
+  expect describe("A30 B9 A-30 B-9 A2") == "A30 B9 [A-30] [B-9] | A2"
+  expect describe("A30 B9 2h B-9 2h A-30 B-2") == "A30 B9 [B-9] [A-30] | B-2"
+  expect describe("A119 B9 A4 B2 A-123 B-11 B2") == "A119 B9 A4 A won (B2) [A-123] [B-11] | B2"
+
+  // A peg that's at 0 needs no move.
+  expect describe("A30 A-30 B2") == "A30 [A-30] | B2"
+  expect describe("A121 B2 B-2 A1 A-122") == "A121 A won (B2) (B-2) (A1) [A-122]"
+
+  // A win that's pulled back first doesn't stand.
+  expect describe("A119 B9 A4 A-3 A-120 B-9") == "A119 B9 A4 A-3 [A-120] [B-9]"
+}
+
+test "other backward moves don't end a game" {
+  moves = each(
+    "A29 B29 A-29 B-29 A2",
+    "A29 A-29 B2",
+    "A30 B9 A-30 B-8 A2",
+    "A30 B9 A-31 B-9 A2",
+    "A30 B9 A-30 A2 B-9",
+    "A30 B9 A-30",
+    "A30 B-9 A-30 B9",
+    "A30 A-10 A-20",
+  )
+  expect describe(moves) == moves
+  expect describe("A30 B9 A-30 C-9") == "A30 B9 A-30 | C-9"
+}
+
+test "counting out before the pegs go home has the usual limits" {
+  // Without the reset, this would be a rematch.
+  expect describe("A121 B9 119s B2 A1 B8 A-122 B-19")
+    == "A121 A won (B9) (B2) (A1) (B8) [A-122] [B-19]"
+  expect describe("A119 B9 A2 2m B2 A-121 B-11") == "A119 B9 A2 A won | B2 A-121 B-11"
+  expect describe("A119 B9 A2 60s B2 A1 C2 A-122 B-13")
+    == "A119 B9 A2 A won | B2 A1 | C2 A-122 | B-13"
+
+  twenty = "60s {"B1 A1 ".repeat(10)}"
+  expect describe("A119 B9 A2 {twenty} B-1 A-131 B-18")
+    == "A119 B9 A2 A won {"(B1) (A1) ".repeat(10)}(B-1) [A-131] [B-18]"
+  expect describe("A119 B9 A2 {twenty} B1 A-131 B-20").starts_with("A119 B9 A2 A won | B1 A1")
+}
+
 test "counts that are pegged slowly after a win aren't a head start in the next game" {
   counting_out = each("31s B12 B4", "25s B12 21s B4")
   expect describe("A119 B9 A2 {counting_out} {each("60s", "3m")} B2 A1 B8")
@@ -92,7 +135,7 @@ test "every hole is in one game, for the player who pegged it" (
   var found = List<(Size, Text, Int)>()
   for game in split(rows) {
     expect game.players.size <= 2 and not game.moves.is_empty()
-    for move in game.moves + game.unscored {
+    for move in game.moves + game.unscored + game.home {
       found.push((move.line, game.name(move.seat), move.points))
     }
   }

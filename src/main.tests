@@ -152,6 +152,12 @@ test "what's printed for any log keeps the rules" (seed: u32, certainty: Certain
   audit_report(List.filled_by(4, part => wild_log(4 * Int(seed) + part)).join(" 2h "), certainty)
 }
 
+test "so does what's printed if the pegs are reset after each" (seed: u32) with scenarios {
+  logs = List.filled_by(4, part => wild_log(4 * Int(seed) + part))
+  with_resets = logs.flat_map(moves => [moves] + reset_after(moves, ["A", "B"], "20s"))
+  audit_report(with_resets.join(" "), usual_certainty)
+}
+
 test "so does what's printed for an evening of real cards" with scenarios {
   habits = each(
     Habits {},
@@ -307,12 +313,13 @@ test "small scores that are both taken back don't end a game" with scenarios {
     """
 }
 
-// Returns the moves that take the pegs back to 0 after these, with a pause before each.
+// Returns the moves that take the pegs back to 0 after these, with a pause before each. A log can't
+// have one of more than 200 holes.
 fn reset_after(log_text: Str, order: [Str], pause: Str) -> List<Text> {
   rows = shorthand.rows_of(log_text)
   order.filter_map(name => {
     holes = rows.filter(row => row.player == name).sum(row => row.points)
-    if holes == 0 { none } else { "{pause} {name}{-holes}" }
+    if holes == 0 or holes > 200 { none } else { "{pause} {name}{-holes}" }
   })
 }
 

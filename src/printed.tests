@@ -20,6 +20,8 @@ pub data Note { line: Int, player: Text, points: Int, purpose: Text }
 
 pub fn Note.is_unscored(self) -> Bool { @purpose == "not scored, as the game had ended" }
 
+pub fn Note.is_home(self) -> Bool { @purpose == "sends the peg home" }
+
 // Whether the move scores in this part of a deal, or corrects it.
 pub fn Note.is_for(self, title: Str, deal: Int) -> Bool {
   @purpose.trim_prefix("corrects the ") == "{title} in deal {deal}"

@@ -135,6 +135,7 @@ fn moves_table(sheet: Sheet, every_move: Bool) -> Text {
   }
 
   for move in sheet.game.unscored { notes.push((move, "not scored, as the game had ended")) }
+  for move in sheet.game.home { notes.push((move, "sends the peg home")) }
   if notes.is_empty() { return "" }
 
   notes.sort_by(note => note.0.line)
