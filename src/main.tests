@@ -357,3 +357,58 @@ test "nothing that's counted out before a reset is scored" (seed: u16, pause: Re
   alone = printed.read(report_on(pegging.play_game(seed, Habits {}).shorthand, "--moves")).sheets[0]
   expect found.rows == alone.rows and found.outcome == alone.outcome
 }
+
+test "a loser's hand may be put right after the win" with scenarios {
+  expect report_on("{three_deals} B2 A1 B10 A16 A16 B-10 3s B8") == """
+    Game 1: Ann v Bob, 2027-01-07 20:00:00 (standard input)
+
+                         |   Ann                     |   Bob
+    Deal  Lines  Dealer  |  Play  Hand  Crib  Score  |  Play  Hand  Crib  Score
+       1  2-6    Bob     |     2    24           26  |     1     8     6     15
+       2  7-11   Ann     |     1    24    12     63  |     2    12           29
+       3  12-16  Bob     |     2    24           89  |     1     8     4     42
+       4  17-23  Ann     |     1    16    16    122  |     2     8           52
+
+    Ann won, 122 to 52.
+
+    Corrections and other moves:
+      line 19  20:05:20  Bob  +10  taken back on line 22
+      line 22  20:05:50  Bob  -10  takes back line 19
+      line 23  20:05:53  Bob   +8  corrects the nondealer's hand in deal 4
+
+    Averages
+
+    Player  Games  Won  Deals  In doubt  Play   Hand   Crib
+    Ann         1    1      4         0  1.50  22.00  14.00
+    Bob         1    0      4         0  1.50   9.00   5.00
+
+    """
+}
+
+test "no more is put back after the win than was taken off" with scenarios {
+  expect report_on("{three_deals} B2 A1 B10 A16 A16 B-10 3s B12") == """
+    Game 1: Ann v Bob, 2027-01-07 20:00:00 (standard input)
+
+                         |   Ann                     |   Bob
+    Deal  Lines  Dealer  |  Play  Hand  Crib  Score  |  Play  Hand  Crib  Score
+       1  2-6    Bob     |     2    24           26  |     1     8     6     15
+       2  7-11   Ann     |     1    24    12     63  |     2    12           29
+       3  12-16  Bob     |     2    24           89  |     1     8     4     42
+       4  17-23  Ann     |     1    16    16    122  |     2    10           54
+
+    Ann won, 122 to 54.
+
+    Corrections and other moves:
+      line 19  20:05:20  Bob  +10  taken back on line 22
+      line 22  20:05:50  Bob  -10  takes back line 19
+      line 23  20:05:53  Bob  +10  corrects the nondealer's hand in deal 4
+      line 23  20:05:53  Bob   +2  not scored, as the game had ended
+
+    Averages
+
+    Player  Games  Won  Deals  In doubt  Play   Hand   Crib
+    Ann         1    1      4         0  1.50  22.00  14.00
+    Bob         1    0      4         0  1.50   9.50   5.00
+
+    """
+}
