@@ -412,3 +412,19 @@ test "no more is put back after the win than was taken off" with scenarios {
 
     """
 }
+
+test "a score is put right after the win just as it would be before" with scenarios {
+  (hand, back) = each((10, 10), (10, 4), (14, 14), (7, 3))
+  put_right = "{each("3s", "20s")} B-{back} {each("2s", "8s")} B{each(back, back - 2)}"
+
+  // Ann's crib is the same in both, and only wins the game after a first hand of 24.
+  [won, unfinished] = [24, 20].map(first_hand => {
+    start = three_deals.replace("A24 B8 B6", "A{first_hand} B8 B6")
+    printed.read(report_on("{start} B2 A1 B{hand} A16 A16 {put_right}", "--moves"))
+  }) else panic("there are two reports")
+
+  expect won.sheets[0].outcome.starts_with("Ann won")
+  expect won.sheets[0].rows[3].sides[1] == unfinished.sheets[0].rows[3].sides[1]
+  expect won.sheets[0].notes[15..] == unfinished.sheets[0].notes[15..]
+  expect won.averages[1][5..] == unfinished.averages[1][5..]
+}
