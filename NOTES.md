@@ -5,6 +5,9 @@
   if only the loser pegged. After a win, a pause of two minutes and a move of 2, that move begins the
   next game. The reset then doesn't bring that game's pegs to 0, so it goes under Other there, and
   the scores stay out until the board is idle or the players change.
+- **May a loser put points back up to 121?** A peg that touched 121 and was only pulled back after
+  the other player's win could. Rule 5 outranks that, so the score stops at 120, and the rest isn't
+  scored.
 
 ## Rules that must always hold
 1. Nobody deals twice in a row.
@@ -17,6 +20,7 @@
 7. My averages aren't dragged down by a hand that the game ended before I could count.
 8. Sending the pegs home changes no score, winner or average of the game that it ends, and carries
    nothing into the next.
+9. Once a game is won, nobody's score rises above what it was at the win.
 
 ## Other rules
 Logs
@@ -43,6 +47,9 @@ Games
   within those limits, all that comes before stays with the finished game.
 - What's pegged between a win and the next game is listed but not scored. A backward move there
   takes from that first, and then corrects the finished game.
+- A forward move there, on the very next row after its player's backward move and under 30 seconds
+  later, puts back up to as many points as that took off the sheet. That part is read as it would be
+  before a win. Any more isn't scored, and is listed after it.
 - A winner's score may be over 121, if the winning move went past it.
 - A game that nobody has won is unfinished if the pegs go home, the board is idle for an hour, a
   third player pegs or the log ends.

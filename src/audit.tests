@@ -165,10 +165,20 @@ fn may_be_cut_short(sheet: Sheet, seat: Size, column: Column) -> Bool {
   name = sheet.names[seat]
   if not is_winner(sheet, name) { return false }
   own = sheet.notes.filter(note => note.player == name)
-  winning = own.last_where(note => note.points > 0 and note.purpose.contains(" in deal "))
-    else panic("the winner pegged")
-  winning.purpose.contains(column.name)
+  sheet.notes[winning_note(sheet, name)].purpose.contains(column.name)
     and (sheet.outcome.contains("won, 121 to") or own.any(note => note.is_unscored()))
+}
+
+// Returns the position of the last move that took the winner's score up to 121.
+fn winning_note(sheet: Sheet, winner: Str) -> Size {
+  var score = 0, found = 0
+  for at, note in sheet.notes {
+    if note.player != winner or note.is_unscored() or note.is_home() { continue }
+    if score < 121 { found = at }
+    score += note.points
+  }
+
+  found
 }
 
 fn mean(scores: [Int]) -> Text {

@@ -35,6 +35,11 @@ test "a winning count is averaged only if it was pegged in full" {
   expect summary(["{start} A4 B3"]) == before_end
   expect summary(["{start} A4 B4 2s B4"]) == before_end
 
+  // Points that are put back after the win aren't the winning move, and aren't pegging on.
+  expect summary(["{start.replace("B20", "B15")} A6 B8 4s A-6 2s A4"])
+    == before_end.replace("23.00", "21.75")
+  expect summary(["{start} A4 B8 4s B-4 2s B4"]) == summary(["{start} A4 B8"])
+
   // A game that's won in the play leaves both players' play unfinished.
   expect summary(["{start} B4"]) == "B 1 1 2.00 23.00 8.00; A 1 0 1.50 4.00 2.00"
 }

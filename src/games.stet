@@ -1,7 +1,7 @@
 // Divides a log into games, and finds where each one was won.
 import unicode
 import ./breaks { Cut, first_game }
-import ./log { Row }
+import ./log { Row, winning_score }
 import ./pegs { Move, Seat, net }
 import ./race { Race, winning_move }
 import ./repegs
@@ -42,38 +42,74 @@ pub fn Game.of(take players: List<Text>, moves: [Move], home: [Move]) -> Game {
     net(result.moves, seat) + net(result.unscored, seat) == net(moves, seat)
   }
 
-  // All is scored up to the winning move, and after it nobody gains a point.
+  // All is scored up to the winning move, and after it points are only taken off or put back.
   claim if winning_move(moves) is some(last) {
     result.winner == moves[last].seat
       and result.moves.size > last
       and result.moves[..=last] == moves[..=last]
-      and every at in last + 1..result.moves.size { result.moves[at].points < 0 }
+      and every at in last + 1..result.moves.size {
+        result.moves[at].points < 0 or puts_back(result.moves[at], result.moves[at - 1])
+      }
   } else {
     result.winner is none and result.moves == moves
   }
 
-  last = Race.of(moves).won_at()
-    else return Game { players, moves, unscored: [], home, winner: none }
-  var scored = copy moves[..=last], unscored = List<Move>(), surplus = [0, 0]
-  for at in last + 1..moves.size {
-    // What's scored is the lowest that each peg has been since the winning move.
-    invariant every seat: Seat {
-      surplus[seat] >= 0 and net(scored, seat) + surplus[seat] == net(moves[..at], seat)
+  // Nobody's score ever rises above what it was at the win.
+  claim if winning_move(moves) is some(last) {
+    every seat: Seat {
+      stays_within(result.moves, seat, last + 1, net(moves[..=last], seat))
     }
-
-    invariant every seat: Seat {
-      every end in last + 1..=at { net(scored, seat) <= net(moves[..end], seat) }
-    }
-
-    invariant net(scored, moves[last].seat) >= 121
-
-    // A backward move takes from what was pegged after the end, before it corrects the game.
-    move = moves[at]
-    ignored = max(move.points, -surplus[move.seat])
-    surplus[move.seat] += ignored
-    if ignored != 0 { unscored.push(Move { ..move, points: ignored }) }
-    if ignored != move.points { scored.push(Move { ..move, points: move.points - ignored }) }
   }
 
-  Game { players, moves: scored, unscored, home, winner: moves[last].seat }
+  last = Race.of(moves).won_at()
+    else return Game { players, moves, unscored: [], home, winner: none }
+  winner = moves[last].seat
+  var scored = Race.of(moves[..=last]), unscored = List<Move>(), surplus = [0, 0]
+  var taken_off = 0  // What the move before took off the sheet.
+  for at in last + 1..moves.size {
+    invariant every seat: Seat {
+      surplus[seat] >= 0 and net(scored.moves, seat) + surplus[seat] == net(moves[..at], seat)
+    }
+
+    invariant net(scored.moves, winner) >= 121
+    invariant every end in last + 1..=at {
+      if net(moves[..end], 1 - winner) < 121 { net(scored.moves, 1 - winner) < 121 }
+    }
+
+    (before, move) = (moves[at - 1], moves[at])
+    points = if move.points < 0 {
+      // A backward move takes from what was pegged after the end, before it corrects the game.
+      min(move.points + surplus[move.seat], 0)
+    } else if move.seat != before.seat or move.time.at - before.time.at >= repegs.same_correction {
+      0
+    } else if move.seat == winner {
+      min(move.points, taken_off)
+    } else {
+      // A loser whose peg was pulled back from 121 can't return there.
+      min(min(move.points, taken_off), max(winning_score - 1 - scored.scores[move.seat], 0))
+    }
+
+    if points != 0 {
+      scored.push(Move { ..move, points, is_put_back: points > 0 })
+    }
+
+    if points != move.points { unscored.push(Move { ..move, points: move.points - points }) }
+    surplus[move.seat] += move.points - points
+    taken_off = max(-points, 0)
+  }
+
+  Game { players, moves: scored.moves, unscored, home, winner }
+}
+
+// Whether a move promptly restores some or all of what its player took back with the one before.
+spec fn puts_back(move: Move, back: Move) -> Bool {
+  move.is_put_back
+    and move.seat == back.seat
+    and 0 < move.points <= -back.points
+    and move.time.at - back.time.at < 30s
+}
+
+// Whether a player's score is never above `most`, once the first `size` moves have been made.
+spec fn stays_within(moves: [Move], seat: Seat, size: Int, most: Int) -> Bool {
+  0 <= size and every end in size..=moves.size { net(moves[..end], seat) <= most }
 }

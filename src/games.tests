@@ -44,6 +44,19 @@ test describe {
   // A backward move after the end first takes back what wasn't scored.
   "A119 B9 A4 A2 A-3"                => "A119 B9 A4 A-1 A won (A2) (A-2)"
 
+  // The very next move may put back what that took off the sheet, if it comes within 30 seconds.
+  "A119 B9 A4 B-9 29s B12 2s B1"     => "A119 B9 A4 B-9 B9 A won (B3) (B1)"
+  "A119 B9 A4 B-9 30s B12"           => "A119 B9 A4 B-9 A won (B12)"
+  "A119 B9 A4 B-9 B4 2s B4"          => "A119 B9 A4 B-9 B4 A won (B4)"
+  "A119 B9 A4 B-4 B-5 B8"            => "A119 B9 A4 B-4 B-5 B5 A won (B3)"
+  "A119 B9 A4 B-9 A8 B8"             => "A119 B9 A4 B-9 A won (A8) (B8)"
+  "A119 B9 A4 B4 B-6 B8"             => "A119 B9 A4 B-2 B2 A won (B4) (B-4) (B6)"
+  "A119 B9 A4 A-2 2s A4"             => "A119 B9 A4 A-2 A2 A won (A2)"
+  "A119 B9 A4 B-9 25s B2 A1 B8"      => "A119 B9 A4 B-9 A won | B2 A1 B8"
+
+  // That never gives the loser 121.
+  "A119 B119 A4 B2 A-5 2s A4"        => "A119 B119 A4 B2 A-5 A2 B won (A2)"
+
   // A game is left unfinished when the board is idle for an hour, or the players change.
   "A2 B1 59m A2 1h B2"               => "A2 B1 A2 | B2"
   "A2 B1 A8 5m C2 D1"                => "A2 B1 A8 | C2 D1"

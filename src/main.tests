@@ -143,6 +143,7 @@ fn wild_log(seed: Int) -> Text {
     }
 
     words.push("{pause} {player}{points}")
+    if points < 0 and rng.chance(0.5) { words.push("3s {player}{1 + rng.below(8)}") }
   }
 
   words.join(" ")
@@ -415,16 +416,15 @@ test "no more is put back after the win than was taken off" with scenarios {
 
 test "a score is put right after the win just as it would be before" with scenarios {
   (hand, back) = each((10, 10), (10, 4), (14, 14), (7, 3))
-  put_right = "{each("3s", "20s")} B-{back} {each("2s", "8s")} B{each(back, back - 2)}"
-
-  // Ann's crib is the same in both, and only wins the game after a first hand of 24.
-  [won, unfinished] = [24, 20].map(first_hand => {
-    start = three_deals.replace("A24 B8 B6", "A{first_hand} B8 B6")
-    printed.read(report_on("{start} B2 A1 B{hand} A16 A16 {put_right}", "--moves"))
-  }) else panic("there are two reports")
-
+  again = each(back, back - 2)
+  deal = "B2 A1 B{hand} A16 A16 {each("3s", "20s")} B-{back} {each("2s", "8s")} B{again}"
+  won = printed.read(report_on("{three_deals} {deal}", "--moves"))
   expect won.sheets[0].outcome.starts_with("Ann won")
-  expect won.sheets[0].rows[3].sides[1] == unfinished.sheets[0].rows[3].sides[1]
-  expect won.sheets[0].notes[15..] == unfinished.sheets[0].notes[15..]
-  expect won.averages[1][5..] == unfinished.averages[1][5..]
+
+  // With a smaller first hand, Ann's crib doesn't win the game, and there's another deal.
+  start = three_deals.replace("A24 B8 B6", "A20 B8 B6")
+  longer = printed.read(report_on("{start} {deal} 60s A2 B1", "--moves"))
+  expect won.sheets[0].rows[3].sides[1] == longer.sheets[0].rows[3].sides[1]
+  expect won.sheets[0].notes[15..] == longer.sheets[0].notes[15..22]
+  expect won.averages[1][6] == (F64(8 + 12 + 8 + hand - back + again) / 4.0).to_fixed(2)
 }

@@ -12,6 +12,7 @@ pub data Move {
   line: Size,
   time: Time,
   may_peg_again: Bool = false,  // In place of a score that was taken back late.
+  is_put_back: Bool = false,    // After the win, in place of points that had just come off.
 }
 
 // Returns how far these moves take a player's peg.

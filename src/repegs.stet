@@ -3,7 +3,7 @@
 import ./pegs { Move }
 
 // Taking a score back and pegging it again are no further apart than this.
-const same_correction = 30s
+pub const same_correction = 30s
 
 // Returns the same moves, with those that may peg a score again marked.
 pub fn mark(moves: [Move]) -> List<Move> {

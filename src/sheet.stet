@@ -145,7 +145,7 @@ pub fn Sheet.completes(self, at: Size, stage: Stage) -> Bool {
 
   // A winner may stop pegging at the last hole, or peg the rest of the count after the end.
   winner = @game.winner else return true
-  winning = deal.moves.find_last_where(move => move.points > 0)
+  winning = deal.moves.find_last_where(move => move.points > 0 and not move.is_put_back)
     else panic("the last deal has the winning move")
   if deal.roles[winning] != :score(stage) and deal.roles[winning] != :correction(stage) {
     return true
