@@ -8,6 +8,10 @@
 - **May a loser put points back up to 121?** A peg that touched 121 and was only pulled back after
   the other player's win could. Rule 5 outranks that, so the score stops at 120, and the rest isn't
   scored.
+- **Should points that are put back be read as a count that the game didn't reach?** They're read as
+  before a win, so the sheet may show them as one. If the game ended during the counts, rule 7 keeps
+  any later count out of the averages. If it seems to have ended in the play, the count is averaged,
+  since a small winning hand can look like play.
 
 ## Rules that must always hold
 1. Nobody deals twice in a row.

@@ -150,8 +150,8 @@ fn averaged(sheet: Sheet, name: Text, column: Column) -> List<Int> {
     :number(points) = [side.play, side.hand, side.crib][Int(column)] else continue
     if side.other != :blank { continue }
     if column == :play and row.sides.all(either => either.hand == :dash) { continue }
-    if column != :play and at == sheet.rows.size - 1 and may_be_cut_short(sheet, seat, column) {
-      continue
+    if column != :play and at == sheet.rows.size - 1 {
+      if may_be_cut_short(sheet, seat, column) or follows_win(sheet, name, column) { continue }
     }
 
     scores.push(points)
@@ -167,6 +167,19 @@ fn may_be_cut_short(sheet: Sheet, seat: Size, column: Column) -> Bool {
   own = sheet.notes.filter(note => note.player == name)
   sheet.notes[winning_note(sheet, name)].purpose.contains(column.name)
     and (sheet.outcome.contains("won, 121 to") or own.any(note => note.is_unscored()))
+}
+
+// Whether the last deal's counts had begun when the game was won, but hadn't got to this one.
+fn follows_win(sheet: Sheet, name: Str, column: Column) -> Bool {
+  winner = sheet.names.first_where(either => is_winner(sheet, either)) else return false
+  counts = ["nondealer's hand", "dealer's hand", "crib"]
+  until_win = sheet.notes[..=winning_note(sheet, winner)]
+  reached = counts.find_last_where(count => {
+    until_win.any(note => note.purpose == "{count} in deal {sheet.rows.size}")
+  }) else return false
+
+  is_dealer = sheet.rows[sheet.rows.size - 1].dealer == name
+  reached < if column == :crib { 2 } else if is_dealer { 1 } else { 0 }
 }
 
 // Returns the position of the last move that took the winner's score up to 121.

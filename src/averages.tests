@@ -53,6 +53,13 @@ test "the count that's left out is the one that won the game, and not just the l
   expect summary(["A2 B1 A8 B120"]) == "B 1 1 - - -; A 1 0 2.00 8.00 -"
 }
 
+test "points that are put back after a winning count aren't averaged as a later count" {
+  // A wins with the first hand, and B's 4 from the play then looks like the second.
+  start = "A2 B1 A24 B8 B6 60s B2 A1 B12 A24 A12 60s A2 B1 A24 B8 B4 60s B2 A1 B10 A16 A8 60s"
+  expect summary(["{start} A2 B4 A12 4s B-4 2s B4"])
+    == "A 1 1 1.60 20.00 10.00; B 1 0 1.20 9.50 5.00"
+}
+
 test "a hand that was pegged as 19 isn't averaged as nothing" {
   expect summary(["A2 B1 A19 B6 B4 60s B2 A1 B8 A6 A2"])
     == "A 1 0 1.00 6.00 2.00; B 1 0 1.50 7.00 4.00"

@@ -143,10 +143,18 @@ pub fn Sheet.completes(self, at: Size, stage: Stage) -> Bool {
   if stage == :play { return deal.tally.stage != :play }
   if Int(stage) > Int(deal.tally.stage) { return false }
 
-  // A winner may stop pegging at the last hole, or peg the rest of the count after the end.
   winner = @game.winner else return true
   winning = deal.moves.find_last_where(move => move.points > 0 and not move.is_put_back)
     else panic("the last deal has the winning move")
+
+  // Points that were put back may be read as a later count than the one that the game ended in.
+  if deal.roles[..=winning].last_where(role => role is :score(_)) is some(:score(reached))
+      and reached != :play
+      and Int(stage) > Int(reached) {
+    return false
+  }
+
+  // A winner may stop pegging at the last hole, or peg the rest of the count after the end.
   if deal.roles[winning] != :score(stage) and deal.roles[winning] != :correction(stage) {
     return true
   }
