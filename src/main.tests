@@ -428,3 +428,36 @@ test "a score is put right after the win just as it would be before" with scenar
   expect won.sheets[0].notes[15..] == longer.sheets[0].notes[15..22]
   expect won.averages[1][6] == (F64(8 + 12 + 8 + hand - back + again) / 4.0).to_fixed(2)
 }
+
+test "a guess at where the rematch begins is pointed out" with scenarios {
+  expect report_on("{at_116_to_55} A8 30s B2 40s {rematch}") == """
+    Game 1: Ann v Bob, 2027-01-07 20:00:00 (standard input)
+
+                         |   Ann                     |   Bob
+    Deal  Lines  Dealer  |  Play  Hand  Crib  Score  |  Play  Hand  Crib  Score
+       1  2-6    Bob     |     2    24           26  |     1     8     6     15
+       2  7-11   Ann     |     1    24    12     63  |     2    12           29
+       3  12-16  Bob     |     2    24           89  |     1     8     4     42
+       4  17-21  Ann     |     1    16     8    114  |     2    10           54
+       5  22-24  Bob     |     2     8          124  |     1     -     -     55
+
+    Ann won, 124 to 55.
+    Line 25 may belong to this game or to the next.
+
+    Game 2: Bob v Ann, 2027-01-07 20:07:30 (standard input)
+
+                         |   Bob                     |   Ann
+    Deal  Lines  Dealer  |  Play  Hand  Crib  Score  |  Play  Hand  Crib  Score
+       1  25-30  Bob     |     3     6     4     13  |     2     8           10
+       2  31-35  Ann     |     2     8           23  |     1     6     4     21
+
+    Unfinished at 23 to 21.
+
+    Averages
+
+    Player  Games  Won  Deals  In doubt  Play   Hand  Crib
+    Ann         2    1      7         0  1.57  15.71  8.00
+    Bob         2    0      7         0  1.71   8.67  4.67
+
+    """
+}
