@@ -461,3 +461,23 @@ test "a guess at where the rematch begins is pointed out" with scenarios {
 
     """
 }
+
+test "a cut that one second would move isn't passed off as certain" with scenarios {
+  (after_win, before_rematch) = each(("B2", 40), ("B4", 70), ("B2 A1 B2", 30), ("B6 B2", 50))
+  sheets = List.filled_by(60, seconds => {
+    log_text = "A119 B9 A2 {seconds}s {after_win} {before_rematch}s A2 B1 A8"
+    printed.read(report_on(log_text, "--moves")).sheets
+  })
+
+  starts = sheets.map(games => games[1].notes[0].line)
+  expect starts[0] != starts[59]
+  for at in 1..60 {
+    if starts[at - 1] == starts[at] { continue }
+    (first, last) = (min(starts[at - 1], starts[at]), max(starts[at - 1], starts[at]) - 1)
+    moves = if first == last { "Line {first}" } else { "Lines {first} to {last}" }
+    for games in sheets[at - 1..=at] {
+      expect games[0].outcome
+        == "Ann won, 121 to 9.\n{moves} may belong to this game or to the next."
+    }
+  }
+}
