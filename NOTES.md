@@ -20,7 +20,8 @@
 3. No hand or crib is given 19, or more than 29.
 4. Every hole that I pegged is accounted for once: scored, not scored, or sent home.
 5. The game ends as soon as someone's standing score reaches 121, and no sooner.
-6. A guess is never passed off as certain: a deal with several plausible readings is reported.
+6. A guess is never passed off as certain: a deal with several plausible readings is reported, and
+   so is a doubtful start to the next game.
 7. My averages aren't dragged down by a hand that the game ended before I could count.
 8. Sending the pegs home changes no score, winner or average of the game that it ends, and carries
    nothing into the next.
@@ -84,6 +85,10 @@ Doubts
 - Neighboring deals are one stretch if the break between them, or who dealt there, is in doubt.
 - A stretch lists the sheet's reading, the runner-up, and up to two more that have a 5% chance.
   Only readings that fit the dealers before and after it are listed. The rest count among "others".
+- If the start that's chosen after a win is less probable than `--certainty`, a line under the won
+  game's result names the moves on which the two likeliest starts disagree. One of those may be that
+  there's no next game. The line doesn't change the `?` marks or In doubt, and a game that's ended
+  by the pegs going home never has it. It names no move that follows an idle hour.
 
 Averages
 - They follow the sheets, doubtful deals included. Play is per deal, and Hand covers both the

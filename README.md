@@ -69,6 +69,9 @@ shown after their corrections. A move that fits no score goes in an extra column
 one that leaves a count at 19 or over 29, unless it's likelier to be part of a legal count, and if
 that's a close call the deal is in doubt.
 
+If it's a close call where the next game begins after a win, a line under the result says so, as in
+"Lines 25 to 27 may belong to this game or to the next." `--certainty` sets how close.
+
 The sheet is the likeliest reading, going by how often each score comes up and how long each pause
 was. The odds of scores come from simulated deals, and those of pauses and mistakes are estimates,
 so the percentages are a guide. NOTES.md has the finer rules.
@@ -125,7 +128,8 @@ It hasn't been tried on a real board's log. On simulated games with real cards:
   play looked like a hand.
 - If players count out their last deal after the win, about 1% of rematches begin on the wrong line,
   and if they don't, hardly any. That shifts the scores and can change the winner, in that game and
-  the ones that follow. The cut isn't marked as doubtful, though half of those first deals get a
-  `?`. In a log whose times say nothing, leave two minutes between games.
+  the ones that follow. All 10 such cuts in 1,000 were reported as doubtful. So were about 11% of
+  the right ones, or 1% if players don't count out. In a log whose times say nothing, leave two
+  minutes between games.
 
 A season of 2,000 games takes about ten seconds.

@@ -60,8 +60,10 @@ fn check_scores(sheet: Sheet) {
     expect sheet.outcome == "{sheet.names[winner]} won, {scores[winner]} to {scores[1 - winner]}."
   } else {
     expect sheet.outcome == "Unfinished at {scores[0]} to {scores[1]}."
-    expect not sheet.notes.any(note => note.is_unscored())
+    expect not sheet.notes.any(note => note.is_unscored()) and sheet.warning.is_empty()
   }
+
+  if sheet.notes.any(note => note.is_home()) { expect sheet.warning.is_empty() }
 }
 
 // Each cell comes to the moves that are listed for it.

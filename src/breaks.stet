@@ -2,7 +2,7 @@
 import ./log { Row, winning_score }
 import ./pegs { Move, Seat, net }
 import ./race { Race, winning_move }
-import ./rematch
+import ./rematch { Choice, Start }
 import ./timing
 
 // Players may go on pegging their counts after a win, but not for more moves than this, nor with so
@@ -16,8 +16,12 @@ const longest_pause = 1h
 // No count is larger, so a longer move back to 0 isn't a correction.
 const largest_count = 29
 
-// One game's share of a log. `home` has the moves that reset the pegs after it, if they're logged.
-pub data Cut { moves: List<Move>, home: List<Move> = [] }
+// One game's share of a log.
+pub data Cut {
+  moves: List<Move>,
+  home: List<Move> = [],   // The moves that then reset the pegs, if they were logged.
+  choice: Choice? = none,  // Of where it ends, if that had to be guessed after a win.
+}
 
 // Returns the first game. `names` has a key for each row's player.
 pub fn first_game(rows: [Row], names: [Text]) -> Cut {
@@ -33,6 +37,9 @@ pub fn first_game(rows: [Row], names: [Text]) -> Cut {
   // The moves that send the pegs home come straight after it, and are never part of it.
   claim result.moves + result.home == first_moves(rows, names, size + sent_home(rows, names, size))
   claim every at in 0..size { sent_home(rows, names, at) == 0 }
+
+  // That leaves nothing to guess.
+  claim result.home.is_empty() or result.choice is none
 
   // It lasts until the pegs go home, if all that comes between a win and that is counting out.
   claim every home in 0..rows.size {
@@ -59,7 +66,7 @@ pub fn first_game(rows: [Row], names: [Text]) -> Cut {
   }
 
   // Once the game is won, `next_start` is where the next one is thought to begin.
-  var so_far = Race.of([]), opponent_joined: Size? = none, next_start: Size? = none
+  var so_far = Race.of([]), opponent_joined: Size? = none, next_start: Start? = none
   for at, row in rows {
     invariant so_far.moves.size == at and so_far.moves == first_moves(rows, names, at)
     invariant every earlier in 0..at {
@@ -68,9 +75,11 @@ pub fn first_game(rows: [Row], names: [Text]) -> Cut {
     }
 
     invariant if opponent_joined is some(joined) { joined < at and names[joined] != names[0] }
-    invariant if next_start is some(start) { start <= at + 20 }
+    invariant if next_start is some(start) { start.at <= at + 20 }
     invariant every first in 0..at {
-      if stays_settled(rows, names, first, at) { next_start is some(start) and start <= first + 20 }
+      if stays_settled(rows, names, first, at) {
+        next_start is some(start) and start.at <= first + 20
+      }
     }
 
     home = moves_home(rows, names, at, so_far.scores)
@@ -80,7 +89,8 @@ pub fn first_game(rows: [Row], names: [Text]) -> Cut {
     if names[at] != names[0] {
       joined = opponent_joined else at
       if names[at] != names[joined] {
-        start = if so_far.won_at() is none { change_of_players(rows, names, at) } else { at }
+        if so_far.won_at() is not none { break }
+        start = change_of_players(rows, names, at)
         proof first_moves_prefix(rows, names, start, at)
         return Cut { moves: so_far.moves[..start] }
       }
@@ -95,7 +105,7 @@ pub fn first_game(rows: [Row], names: [Text]) -> Cut {
         none
       }
 
-      if next_start is some(start) and (at >= start or pause_before(rows, at) >= sure_break) {
+      if next_start is some(start) and (at >= start.at or pause_before(rows, at) >= sure_break) {
         break
       }
     }
@@ -103,7 +113,7 @@ pub fn first_game(rows: [Row], names: [Text]) -> Cut {
     so_far.push(move_at(rows, names, at))
   }
 
-  Cut { moves: so_far.moves }
+  Cut { moves: so_far.moves, choice: next_start?.choice }
 }
 
 fn move_at(rows: [Row], names: [Text], at: Size) -> Move {
@@ -189,8 +199,8 @@ fn about_to_take_back(name: Str, rows: [Row], names: [Text], next: Size, scores:
 
 // Returns where the next game likeliest begins, when this one is won and the next move is forward.
 // That's no later than a sure break or a third player's move.
-fn next_game(so_far: Race, rows: [Row], names: [Text]) -> Size {
-  claim result <= so_far.moves.size + most_counted_out
+fn next_game(so_far: Race, rows: [Row], names: [Text]) -> Start {
+  claim result.at <= so_far.moves.size + most_counted_out
 
   first = so_far.moves.size
   end = min(rows.size, first + most_counted_out)
@@ -203,8 +213,11 @@ fn next_game(so_far: Race, rows: [Row], names: [Text]) -> Size {
   }
 
   // If the pegs go home in time, there's nothing to weigh, since all before that is counting out.
-  if goes_home_in_time(so_far, rows, names, limit) { return limit }
-  rematch.likeliest_start(rows, first, limit, timing.rough_pace(so_far.moves))
+  if goes_home_in_time(so_far, rows, names, limit) { return Start { at: limit } }
+
+  var latest = first
+  while latest < limit and pause_before(rows, latest) < longest_pause { latest += 1 }
+  rematch.likeliest_start(rows, first, latest, limit, timing.rough_pace(so_far.moves))
 }
 
 // Whether the pegs go home before an idle hour, a third player or a forward move from `limit` on.

@@ -4,6 +4,7 @@ import ./breaks { Cut, first_game }
 import ./log { Row, winning_score }
 import ./pegs { Move, Seat, net }
 import ./race { Race, winning_move }
+import ./rematch { Choice }
 import ./repegs
 
 pub type Game {
@@ -12,6 +13,7 @@ pub type Game {
   pub readonly unscored: List<Move>,  // What was pegged after the game had ended.
   pub readonly home: List<Move>,      // The moves that then reset the pegs, if they were logged.
   pub readonly winner: Seat?,
+  pub readonly choice: Choice?,  // Of where a won game ends, if that had to be guessed.
 }
   // The winner, and nobody else, ends with 121 or more.
   claim every seat: Seat { (net(@moves, seat) >= 121) == (@winner == seat) }
@@ -22,20 +24,20 @@ pub fn split(rows: [Row]) -> List<Game> {
   names = rows.map(row => unicode.name_key(row.player))
   var games = List<Game>(), start = 0
   while start < rows.size {
-    Cut { moves, home } = first_game(rows[start..], names[start..])
+    Cut { moves, home, choice } = first_game(rows[start..], names[start..])
     var players = List<Text>()
     for at, move in moves {
       if move.seat == players.size { players.push(rows[start + at].player) }
     }
 
-    games.push(Game.of(players, repegs.mark(moves), home))
+    games.push(Game.of(players, repegs.mark(moves), home, choice))
     start += moves.size + home.size
   }
 
   games
 }
 
-pub fn Game.of(take players: List<Text>, moves: [Move], home: [Move]) -> Game {
+pub fn Game.of(take players: List<Text>, moves: [Move], home: [Move], choice: Choice?) -> Game {
   // No movement is lost.
   claim result.home == home
   claim every seat: Seat {
@@ -62,7 +64,7 @@ pub fn Game.of(take players: List<Text>, moves: [Move], home: [Move]) -> Game {
   }
 
   last = Race.of(moves).won_at()
-    else return Game { players, moves, unscored: [], home, winner: none }
+    else return Game { players, moves, unscored: [], home, winner: none, choice: none }
   winner = moves[last].seat
   var scored = Race.of(moves[..=last]), unscored = List<Move>(), surplus = [0, 0]
   var taken_off = 0  // What the move before took off the sheet.
@@ -98,7 +100,7 @@ pub fn Game.of(take players: List<Text>, moves: [Move], home: [Move]) -> Game {
     taken_off = max(-points, 0)
   }
 
-  Game { players, moves: scored.moves, unscored, home, winner }
+  Game { players, moves: scored.moves, unscored, home, winner, choice }
 }
 
 // Whether a move promptly restores some or all of what its player took back with the one before.

@@ -179,6 +179,24 @@ test "a rematch begins where it really did, at any pace, whether or not the play
   expect misplaced <= if habits.counts_out { 6 } else { 1 }
 }
 
+test "most rematches that begin on the wrong line are in doubt, and few others are" {
+  habits = pegging.Habits { counts_out: true }
+  played = List.filled_by(1001, seed => pegging.play_game(seed, habits).shorthand)
+  var wrong = 0, wrong_in_doubt = 0, right_in_doubt = 0
+  for at in 1..played.size {
+    found = split(rows_of("{played[at - 1]} {played[at]}"))
+    is_in_doubt = found[0].choice is some(choice) and choice.chance < 0.9
+    if found[1].moves[0].line != 2 + rows_of(played[at - 1]).size {
+      wrong += 1
+      if is_in_doubt { wrong_in_doubt += 1 }
+    } else if is_in_doubt {
+      right_in_doubt += 1
+    }
+  }
+
+  expect wrong >= 5 and wrong_in_doubt >= wrong - 1 and right_in_doubt <= 150
+}
+
 table Step | points: Int {
   far_back | -5
   back     | -2

@@ -463,21 +463,39 @@ test "a guess at where the rematch begins is pointed out" with scenarios {
 }
 
 test "a cut that one second would move isn't passed off as certain" with scenarios {
-  (after_win, before_rematch) = each(("B2", 40), ("B4", 70), ("B2 A1 B2", 30), ("B6 B2", 50))
+  (after_win, before_rematch) = each(("B2", 40), ("B4", 12), ("B2 A1 B2", 30), ("B6 B2", 12))
   sheets = List.filled_by(60, seconds => {
     log_text = "A119 B9 A2 {seconds}s {after_win} {before_rematch}s A2 B1 A8"
     printed.read(report_on(log_text, "--moves")).sheets
   })
 
-  starts = sheets.map(games => games[1].notes[0].line)
+  starts = sheets.map(games => games[0].notes[games[0].notes.size - 1].line + 1)
   expect starts[0] != starts[59]
   for at in 1..60 {
     if starts[at - 1] == starts[at] { continue }
     (first, last) = (min(starts[at - 1], starts[at]), max(starts[at - 1], starts[at]) - 1)
     moves = if first == last { "Line {first}" } else { "Lines {first} to {last}" }
     for games in sheets[at - 1..=at] {
-      expect games[0].outcome
-        == "Ann won, 121 to 9.\n{moves} may belong to this game or to the next."
+      expect games[0].outcome == "Ann won, 121 to 9."
+      expect games[0].warning == "{moves} may belong to this game or to the next."
     }
   }
+}
+
+test "--certainty sets how sure a cut has to be" with scenarios {
+  log_text = "{at_116_to_55} A8 30s B2 40s {rematch}"
+  expect not report_on(log_text, "--certainty 40").contains("may belong")
+  expect report_on(log_text, "--certainty 99").contains("\nLine 25 may belong")
+}
+
+test "a doubtful cut is reported whatever comes after it" with scenarios {
+  // That may be nothing, a new player, or an idle hour, after which no move is in question.
+  after = each("", "50s C2 B1 C8", "2h B-1 A-1 A2 B1")
+  expect report_on("A119 B9 A2 40s B2 {after}", "--certainty 99")
+    .contains("Ann won, 121 to 9.\nLine 5 may belong to this game or to the next.\n")
+}
+
+test "a cut isn't in doubt after a pause of two minutes, or a reset" with scenarios {
+  after = each("2m B2 40s", "30s B2 40s A-121 B-11")
+  expect not report_on("A119 B9 A2 {after} {rematch}", "--certainty 99").contains("may belong")
 }

@@ -31,6 +31,7 @@ pub data Sheet {
   names: List<Text>,
   rows: List<Row> = [],
   outcome: Text = "",
+  warning: Text = "",  // What's printed straight under the outcome.
   notes: List<Note> = [],
   stretches: List<Stretch> = [],
 }
@@ -72,7 +73,7 @@ fn Sheet.read_paragraph(edit self, lines: [Str]) {
       last = if words[0] == "Deal" { words[1] } else { words[3] }
       @stretches.push(Stretch { first: number(words[1]), last: number(last), readings })
     }
-    else => @outcome = lines.join("\n")
+    else => (@outcome, @warning) = (lines[0], lines[1..].join("\n"))
   }
 }
 

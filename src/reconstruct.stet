@@ -4,6 +4,7 @@ import ./games { Game }
 import ./odds { Ending }
 import ./pegs { Move }
 import ./readings { Readings }
+import ./rematch { Choice }
 import ./search { Beam }
 import ./sheet { Sheet }
 import ./slips
@@ -11,7 +12,11 @@ import ./timing { Pace }
 
 pub const usual_certainty = 90
 
-pub type Reconstruction { pub readonly sheet: Sheet, pub readonly doubts: List<Doubt> }
+pub type Reconstruction {
+  pub readonly sheet: Sheet,
+  pub readonly doubts: List<Doubt>,
+  pub readonly doubtful_end: Choice?,
+}
   // The other readings that are listed keep the same rules as the sheet.
   claim every doubt in @doubts { doubt.fits(@sheet) }
 
@@ -27,7 +32,12 @@ pub fn reconstruct(game: Game, certainty: Certainty = usual_certainty) -> Recons
   first_dealer = best.deals.first()?.tally.dealer else 0
   checked = Sheet.of(game, first_dealer, best.deals.map(deal => all.roles(deal)))
     else panic("the search only proposes what the rules allow")
-  Reconstruction { sheet: checked, doubts: doubts.find(checked, all, best, certainty) }
+  is_doubtful = game.choice is some(choice) and choice.chance < F64(certainty) / 100.0
+  Reconstruction {
+    sheet: checked,
+    doubts: doubts.find(checked, all, best, certainty),
+    doubtful_end: if is_doubtful { game.choice } else { none },
+  }
 }
 
 // Returns the pace that explains the game best. A narrow search is enough to compare them.

@@ -10,23 +10,48 @@ const counts_out = 0.3   // The chance that anything is pegged after a win.
 const counts_on = 0.65   // The chance that each such move is followed by another.
 const shortest_deal = 3  // A deal seldom has fewer moves.
 
-// Returns the likeliest position for the next game's first move, from `first`, which is the first
-// forward move after the win, up to `limit`. It's the end of the log if there's no next game.
-pub fn likeliest_start(rows: [Row], first: Size, limit: Size, pace: Pace) -> Size {
-  require 0 < first <= limit <= rows.size
-  claim first <= result <= limit
+// `at` is the position of the next game's first move, or the end of the log if there's no next
+// game. There's no choice if it couldn't be anywhere else.
+pub data Start { at: Size, choice: Choice? = none }
+
+// The chance that a start is right, and the moves on which it and the runner-up disagree.
+pub data Choice { chance: F64, first_line: Size, last_line: Size }
+
+// Returns the likeliest start from `first`, which is the first forward move after the win, up to
+// `limit`. An idle board ends the game at `latest` anyway, so the starts after that all come to it.
+pub fn likeliest_start(rows: [Row], first: Size, latest: Size, limit: Size, pace: Pace) -> Start {
+  require 0 < first <= latest <= limit <= rows.size
+  claim first <= result.at <= latest
 
   var best = first, best_chance = 0.0, counted_out = 1.0
+  var chances = List.filled(latest - first + 1, 0.0)
   for at in first..=limit {
     if at < rows.size and rows[at].points < 0 { continue }
 
     goes_on = if at == first { counts_out } else { counts_on }
     chance = counted_out * (1.0 - goes_on) * as_new_game(rows, at, pace)
-    if chance > best_chance { (best, best_chance) = (at, chance) }
+    cut = min(at, latest)
+    chances[cut - first] += chance
+    if chance > best_chance { (best, best_chance) = (cut, chance) }
     if at < limit { counted_out *= goes_on * as_mid_deal(rows, at, pace) }
   }
 
-  best
+  Start { at: best, choice: choice_among(rows[first..latest], chances, best - first) }
+}
+
+// `chances` weighs a start at each of the rows, and one after the last.
+fn choice_among(rows: [Row], chances: [F64], chosen: Size) -> Choice? {
+  var rival: Size? = none, rival_chance = 0.0
+  for at, chance in chances {
+    if at != chosen and chance > rival_chance { (rival, rival_chance) = (at, chance) }
+  }
+
+  runner_up = try rival
+  Choice {
+    chance: chances[chosen] / chances.sum(),
+    first_line: rows[min(chosen, runner_up)].line,
+    last_line: rows[max(chosen, runner_up) - 1].line,
+  }
 }
 
 // Weighs the moves from `start` on as the first of a game. The log's end is a perfect break.

@@ -8,6 +8,7 @@ import ./doubts { Doubt }
 import ./games { Game }
 import ./pegs { Move, Seat, opponent }
 import ./reconstruct { Reconstruction }
+import ./rematch { Choice }
 import ./sheet { Sheet }
 
 const seats: [Seat; 2] = [0, 1]
@@ -28,7 +29,8 @@ pub fn score_sheet(found: Reconstruction, every_move: Bool = false) -> Text {
     rows.push(layout.row(sheet, "{mark}{at + 1}", deal, scores))
   }
 
-  "{format_deals(rows)}\n{outcome(sheet.game, scores)}\n{moves_table(sheet, every_move)}"
+  warning = found.doubtful_end.map(choice => end_warning(choice)) else ""
+  "{format_deals(rows)}\n{outcome(sheet.game, scores)}\n{warning}{moves_table(sheet, every_move)}"
 }
 
 // Lists the readings of a stretch, beginning with the one on the sheet.
@@ -116,6 +118,12 @@ fn outcome(game: Game, scores: [Int; 2]) -> Text {
   winner = game.winner else return "Unfinished at {scores[0]} to {scores[1]}."
   name = printf.replace_control_chars(game.name(winner))
   "{name} won, {scores[winner]} to {scores[opponent(winner)]}."
+}
+
+fn end_warning(choice: Choice) -> Text {
+  (first, last) = (choice.first_line, choice.last_line)
+  subject = if first == last { "Line {first}" } else { "Lines {first} to {last}" }
+  "{subject} may belong to this game or to the next.\n"
 }
 
 // Lists what each move was for. Plain scores are left out unless `every_move` is set.
