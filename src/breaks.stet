@@ -82,6 +82,13 @@ pub fn first_game(rows: [Row], names: [Text]) -> Cut {
       }
     }
 
+    invariant every earlier in 0..at { sent_home(rows, names, earlier) == 0 }
+    invariant every end in at..rows.size {
+      if lasts_until_home(rows, names, end) and next_start is some(start) {
+        goes_only_back(rows, start.at, end)
+      }
+    }
+
     home = moves_home(rows, names, at, so_far.scores)
     if not home.is_empty() { return Cut { moves: so_far.moves, home } }
 
@@ -126,39 +133,37 @@ fn move_at(rows: [Row], names: [Text], at: Size) -> Move {
 // peg's net movement before that row.
 fn moves_home(rows: [Row], names: [Text], at: Size, scores: [Int; 2]) -> List<Move> {
   require at < rows.size and names.size == rows.size
+  claim if has_scores(rows, names, at, scores) { result.size == sent_home(rows, names, at) }
   claim if has_scores(rows, names, at, scores) {
     first_moves(rows, names, at) + result
       == first_moves(rows, names, at + sent_home(rows, names, at))
   }
 
   if scores[0] <= largest_count and scores[1] <= largest_count { return [] }
-  var home = List<Move>(), left = scores
-  while left != [0, 0] {
-    next = at + home.size
-    if next == rows.size { return [] }
-    move = move_at(rows, names, next)
-    if move.points >= 0 or move.points != -left[move.seat] or is_newcomer(names, next) { return [] }
-    left[move.seat] = 0
-    home.push(move)
-  }
+  first = move_to_zero(rows, names, at, scores) else return []
+  if scores[1 - first.seat] == 0 { return [first] }
+  second = move_to_zero(rows, names, at + 1, scores) else return []
+  if second.seat == first.seat { [] } else { [first, second] }
+}
 
-  home
+// Returns a row's move, if it takes one of the game's pegs back from its score to exactly 0.
+fn move_to_zero(rows: [Row], names: [Text], at: Size, scores: [Int; 2]) -> Move? {
+  if at == rows.size or rows[at].points >= 0 or is_newcomer(names, at) { return none }
+  move = move_at(rows, names, at)
+  if scores[move.seat] + move.points == 0 { move } else { none }
 }
 
 // Whether a row is by neither of the first two players.
 fn is_newcomer(names: [Text], at: Size) -> Bool {
   require at < names.size
-  claim result == is_third_player(names, at)
+  claim result == not is_in_first_pair(names, at)
 
   names[at] != names[0] and names[at] != names.first_where(name => name != names[0])
 }
 
 // Whether the game has a winner, who isn't about to pull the peg back below 121.
 fn is_over(so_far: Race, rows: [Row], names: [Text]) -> Bool {
-  claim if so_far.moves.size < rows.size == names.size
-      and so_far.moves == first_moves(rows, names, so_far.moves.size) {
-    result == is_settled(rows, names, so_far.moves.size)
-  }
+  claim if is_start_of(so_far, rows, names) { result == is_settled(rows, names, so_far.moves.size) }
 
   last = so_far.won_at() else return false
   next = so_far.moves.size
@@ -202,6 +207,15 @@ fn about_to_take_back(name: Str, rows: [Row], names: [Text], next: Size, scores:
 fn next_game(so_far: Race, rows: [Row], names: [Text]) -> Start {
   claim result.at <= so_far.moves.size + most_counted_out
 
+  // It doesn't come before any counting out that's followed by the pegs going home.
+  claim if is_start_of(so_far, rows, names) {
+    every home in so_far.moves.size..rows.size {
+      if lasts_until_home(rows, names, home) and counts_out(rows, so_far.moves.size, home) {
+        goes_only_back(rows, result.at, home)
+      }
+    }
+  }
+
   first = so_far.moves.size
   end = min(rows.size, first + most_counted_out)
   opponent = names[..end].first_where(name => name != names[0])
@@ -222,8 +236,19 @@ fn next_game(so_far: Race, rows: [Row], names: [Text]) -> Start {
 
 // Whether the pegs go home before an idle hour, a third player or a forward move from `limit` on.
 fn goes_home_in_time(so_far: Race, rows: [Row], names: [Text], limit: Size) -> Bool {
+  claim if is_start_of(so_far, rows, names) {
+    every home in so_far.moves.size..rows.size {
+      if lasts_until_home(rows, names, home) and goes_only_back(rows, limit, home) { result }
+    }
+  }
+
   var pegs = so_far.scores
   for at in so_far.moves.size..rows.size {
+    invariant if is_start_of(so_far, rows, names) {
+      has_scores(rows, names, at, pegs)
+        and every earlier in so_far.moves.size..at { sent_home(rows, names, earlier) == 0 }
+    }
+
     if not moves_home(rows, names, at, pegs).is_empty() { return true }
     if pause_before(rows, at) >= longest_pause or is_newcomer(names, at) { return false }
     if at >= limit and rows[at].points > 0 { return false }
@@ -269,6 +294,11 @@ proof fn first_moves_prefix(rows: [Row], names: [Text], shorter: Int, size: Int)
   if shorter < size { first_moves_prefix(rows, names, shorter, size - 1) }
 }
 
+spec fn is_start_of(so_far: Race, rows: [Row], names: [Text]) -> Bool {
+  so_far.moves.size < rows.size == names.size
+    and so_far.moves == first_moves(rows, names, so_far.moves.size)
+}
+
 spec fn has_scores(rows: [Row], names: [Text], size: Int, scores: [Int; 2]) -> Bool {
   scores[0] == net(first_moves(rows, names, size), 0)
     and scores[1] == net(first_moves(rows, names, size), 1)
@@ -285,7 +315,7 @@ spec fn sent_home(rows: [Row], names: [Text], at: Int) -> Int {
 }
 
 spec fn is_move_back(rows: [Row], names: [Text], at: Int) -> Bool {
-  0 <= at < rows.size == names.size and rows[at].points < 0 and not is_third_player(names, at)
+  0 <= at < rows.size == names.size and rows[at].points < 0 and is_in_first_pair(names, at)
 }
 
 // Whether the pegs first go home at this row, with the same two players and no idle hour before it,
@@ -305,6 +335,10 @@ spec fn counts_out(rows: [Row], first: Int, end: Int) -> Bool {
   0 <= first and end <= rows.size and every at in first..end {
     if rows[at].points > 0 { at < first + 20 and not follows_pause(rows, at, 2m) }
   }
+}
+
+spec fn goes_only_back(rows: [Row], first: Int, end: Int) -> Bool {
+  0 <= first and end <= rows.size and every at in first..end { rows[at].points <= 0 }
 }
 
 spec fn has_winner(rows: [Row], names: [Text], size: Int) -> Bool {
@@ -346,6 +380,12 @@ spec fn taken_back(name: Str, other: Str, rows: [Row], names: [Text], at: Int) -
 
 spec fn follows_pause(rows: [Row], at: Int, length: Duration) -> Bool {
   0 < at < rows.size and rows[at].time.at - rows[at - 1].time.at >= length
+}
+
+spec fn is_in_first_pair(names: [Text], at: Int) -> Bool {
+  if not (0 <= at < names.size) { return false }
+  names[at] == names[0]
+    or (names.find_where(name => name != names[0]) is some(second) and names[at] == names[second])
 }
 
 spec fn is_third_player(names: [Text], at: Int) -> Bool {

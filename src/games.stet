@@ -73,11 +73,34 @@ pub fn Game.of(take players: List<Text>, moves: [Move], home: [Move], choice: Ch
       surplus[seat] >= 0 and net(scored.moves, seat) + surplus[seat] == net(moves[..at], seat)
     }
 
+    invariant every seat: Seat { net(unscored, seat) == surplus[seat] }
     invariant net(scored.moves, winner) >= 121
     invariant every end in last + 1..=at {
       if net(moves[..end], 1 - winner) < 121 { net(scored.moves, 1 - winner) < 121 }
     }
 
+    invariant scored.moves.size > last and scored.moves[..=last] == moves[..=last]
+    invariant every later in last + 1..scored.moves.size {
+      scored.moves[later].points < 0 or puts_back(scored.moves[later], scored.moves[later - 1])
+    }
+
+    invariant taken_off >= 0
+    invariant taken_off == 0
+      or (scored.moves.last() is some(back)
+        and back.points == -taken_off
+        and back.seat == moves[at - 1].seat
+        and back.time == moves[at - 1].time)
+
+    invariant every seat: Seat {
+      net(scored.moves, seat) + (if seat == moves[at - 1].seat { taken_off } else { 0 })
+        <= net(moves[..=last], seat)
+    }
+
+    invariant every seat: Seat {
+      stays_within(scored.moves, seat, last + 1, net(moves[..=last], seat))
+    }
+
+    prove net(moves[..at + 1], winner) >= 121
     (before, move) = (moves[at - 1], moves[at])
     points = if move.points < 0 {
       // A backward move takes from what was pegged after the end, before it corrects the game.

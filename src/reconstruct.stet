@@ -21,7 +21,7 @@ pub type Reconstruction {
   claim every doubt in @doubts { doubt.fits(@sheet) }
 
 pub fn reconstruct(game: Game, certainty: Certainty = usual_certainty) -> Reconstruction {
-  claim result.sheet.game == game
+  claim identical(result.sheet.game, game)
 
   (moves, _) = slips.set_aside(game.moves)
   ending: Ending = if game.winner is none { :log_stopped } else { :game_won }

@@ -34,7 +34,7 @@ spec fn moves_of(deals: [Deal]) -> [Move] { deals.flat_map(deal => deal.moves) }
 // Returns none if the reading would break a rule. `reading` has a list for each deal, with a role
 // for each move that isn't a slip.
 pub fn Sheet.of(game: Game, first_dealer: Seat, reading: [List<Role>]) -> Sheet? {
-  claim if result is some(sheet) { sheet.game == game }
+  claim if result is some(sheet) { identical(sheet.game, game) }
 
   // Every move that isn't a slip is in exactly one deal, in the order that it was made.
   claim if result is some(sheet) {
