@@ -79,20 +79,27 @@ so the percentages are a guide. NOTES.md has the finer rules.
 ## What's proved, and what's tested
 **Proved,** for every log:
 - The rows that are read are in order of time. That each is read rightly is only tested.
-- A game is won by the first move that takes a standing score to 121. Nobody gains a point after
-  it, and only the winner ends with 121 or more.
+- A game is won by the first move that takes a standing score to 121. After it nobody's score rises
+  above what it was then, and only the winner ends with 121 or more. A point is only gained by
+  putting back what the same player took off with the sheet's last move, under 30 seconds before.
+  That all such points are put back, and only from the very next row, is only tested.
+- The moves that send the pegs home end their game, and aren't among the moves that it's scored from.
+  If all that comes between a win and them is counting out, within the limits below, the game lasts
+  until then. Its end is then never a guess.
 - A log is cut into games by that same standing score. A game goes on until it has a winner who
-  isn't about to pull the peg back, unless the log ends, the board is idle for an hour or a third
-  player comes. If somebody has 121 when a third player comes, the game has a winner. Once it has
-  such a winner, it takes in no forward move after a pause of two minutes, or after 20 more moves.
-  This is proved of finding one game. Stepping on to the next, telling names apart, and just where
-  within those limits the next game begins are only tested.
-- On a sheet the dealer alternates, and each player's points, with any that were pegged after the
-  end, add up to their net peg movement. A move is only struck out along with its exact reverse.
+  isn't about to pull the peg back, unless the pegs go home, the log ends, the board is idle for an
+  hour or a third player comes. If somebody has 121 when a third player comes, the game has a
+  winner. Once it has such a winner, it takes in no forward move after a pause of two minutes, or
+  after 20 more moves. This and the rule on going home are proved of finding one game. Stepping on
+  to the next, telling names apart, and just where within those limits the next game begins are only
+  tested.
+- On a sheet the dealer alternates, and each player's points, with any that weren't scored, add up
+  to their net peg movement before any reset. A move is only struck out along with its exact
+  reverse.
 - A score goes into an average as the sheet has it, and only for its owner. A count that the sheet's
   last deal didn't reach is left out. In earlier deals only points under Other keep a score out, and
-  a zero doesn't. Leaving out a winning count that was cut short, and which column and player each
-  score is added to, are only tested.
+  a zero doesn't. Leaving out a winning count that was cut short, or a count after it, and which
+  column and player each score is added to, are only tested.
 
 **Checked on every run,** by a check that's proved to let nothing else onto a sheet, or into a list
 of other readings. If the search ever proposed a reading that failed it, the program would stop and
@@ -108,12 +115,12 @@ not print it.
 - Another reading of a stretch has the same moves and gives each player the same total, and the
   dealer would still alternate with it on the sheet.
 
-**Only tested:** that the search always finds a reading, which one it picks, which deals are in
-doubt, the chances, and the printing. The report is read back from its text on drawn logs, where
-each row has to add up to its Score, each cell to its moves, and the averages to the sheets. On
-short logs the search and the doubts are compared with trying every reading. The search keeps only
-its likeliest readings, so where two or more moves go under Other it may miss a better one, and be
-too sure.
+**Only tested:** that the search always finds a reading, which one it picks, which deals and cuts
+are in doubt, the chances, and the printing. The report is read back from its text on drawn logs,
+where each row has to add up to its Score, each cell to its moves, and the averages to the sheets.
+On short logs the search and the doubts are compared with trying every reading. The search keeps
+only its likeliest readings, so where two or more moves go under Other it may miss a better one, and
+be too sure.
 
 It hasn't been tried on a real board's log. On simulated games with real cards:
 - About 97% of deals come out exactly right, about 10% are marked as in doubt, and under 1% are
@@ -126,10 +133,10 @@ It hasn't been tried on a real board's log. On simulated games with real cards:
   like more of it. Over a range of made-up deals, about 1 such in 9 was misread with no mark.
 - About 2% of the counts that a game ended before are averaged all the same, because the end of the
   play looked like a hand.
-- If players count out their last deal after the win, about 1% of rematches begin on the wrong line,
-  and if they don't, hardly any. That shifts the scores and can change the winner, in that game and
-  the ones that follow. All 10 such cuts in 1,000 were reported as doubtful. So were about 11% of
-  the right ones, or 1% if players don't count out. In a log whose times say nothing, leave two
-  minutes between games.
+- Where no reset is logged and players count out their last deal after the win, about 1% of
+  rematches begin on the wrong line, and if they don't count out, hardly any. That shifts the scores
+  and can change the winner, in that game and the ones that follow. All 10 such cuts in 1,000 were
+  reported as doubtful. So were about 11% of the right ones, or 1% if players don't count out. In a
+  log whose times say nothing, leave two minutes between games.
 
 A season of 2,000 games takes about ten seconds.

@@ -19,6 +19,12 @@ awk 'NR == 1 { print; next }
 test "$(grep -c '^Ann won, 121 to 111' out)" = 1000
 grep -Eq '^Ann +1000 +1000 +8000 ' out
 
+# A board that logs each reset gives the same season.
+awk -F, '{ print } NR > 1 && NR % 65 == 1 { print $1 ",Ann,-121"; print $1 ",Bob,-111" }' \
+  season.csv | "$PROGRAM" > reset
+test "$(grep -c 'sends the peg home$' reset)" = 2000
+test "$(tail -n 3 reset)" = "$(tail -n 3 out)"
+
 # A board that has gone wrong: one game of 5,000 moves, in which nobody gets anywhere.
 awk 'BEGIN {
   print "time,player,points"
