@@ -74,14 +74,11 @@ pub fn Game.of(take players: List<Text>, moves: [Move], home: [Move], choice: Ch
     }
 
     invariant every seat: Seat { net(unscored, seat) == surplus[seat] }
+
+    // The winner stays at 121 or more, and a loser who has once been below it stays there.
     invariant net(scored.moves, winner) >= 121
     invariant every end in last + 1..=at {
       if net(moves[..end], 1 - winner) < 121 { net(scored.moves, 1 - winner) < 121 }
-    }
-
-    invariant scored.moves.size > last and scored.moves[..=last] == moves[..=last]
-    invariant every later in last + 1..scored.moves.size {
-      scored.moves[later].points < 0 or puts_back(scored.moves[later], scored.moves[later - 1])
     }
 
     invariant taken_off >= 0
@@ -91,13 +88,10 @@ pub fn Game.of(take players: List<Text>, moves: [Move], home: [Move], choice: Ch
         and back.seat == moves[at - 1].seat
         and back.time == moves[at - 1].time)
 
+    // Putting it all back wouldn't pass the score at the win.
     invariant every seat: Seat {
       net(scored.moves, seat) + (if seat == moves[at - 1].seat { taken_off } else { 0 })
         <= net(moves[..=last], seat)
-    }
-
-    invariant every seat: Seat {
-      stays_within(scored.moves, seat, last + 1, net(moves[..=last], seat))
     }
 
     prove net(moves[..at + 1], winner) >= 121
