@@ -2,9 +2,9 @@
 
 ## Open questions
 - **What if counting out goes past its limits, and the pegs are then reset?** The limits win, even
-  if only the loser pegged. After a win, a pause of two minutes and a move of 2, that move begins the
-  next game. The reset then doesn't bring that game's pegs to 0, so it goes under Other there, and
-  the scores stay out until the board is idle or the players change.
+  if only the loser pegged. After a win, a pause of two minutes and a move of 2, that move begins
+  the next game. The reset then doesn't bring that game's pegs to 0, so it goes under Other there,
+  and the scores stay out until the board is idle or the players change.
 - **May a loser put points back up to 121?** A peg that touched 121 and was only pulled back after
   the other player's win could. Rule 5 outranks that, so the score stops at 120, and the rest isn't
   scored.

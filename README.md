@@ -83,9 +83,9 @@ so the percentages are a guide. NOTES.md has the finer rules.
   above what it was then, and only the winner ends with 121 or more. A point is only gained by
   putting back what the same player took off with the sheet's last move, under 30 seconds before.
   That all such points are put back, and only from the very next row, is only tested.
-- The moves that send the pegs home end their game, and aren't among the moves that it's scored from.
-  If all that comes between a win and them is counting out, within the limits below, the game lasts
-  until then. Its end is then never a guess.
+- The moves that send the pegs home end their game, and aren't among its scored moves. If all that
+  comes between a win and them is counting out, within the limits below, the game lasts until then.
+  Its end is then never a guess.
 - A log is cut into games by that same standing score. A game goes on until it has a winner who
   isn't about to pull the peg back, unless the pegs go home, the log ends, the board is idle for an
   hour or a third player comes. If somebody has 121 when a third player comes, the game has a
