@@ -11,7 +11,8 @@
 - **Should points that are put back be read as a count that the game didn't reach?** They're read as
   before a win, so the sheet may show them as one. If the game ended during the counts, rule 7 keeps
   any later count out of the averages. If it seems to have ended in the play, the count is averaged,
-  since a small winning hand can look like play.
+  since a small winning hand can look like play. This also happens when a winner corrects the
+  winning hand, and counts out the crib within 30 seconds: part of the crib is scored.
 
 ## Rules that must always hold
 1. Nobody deals twice in a row.

@@ -350,13 +350,32 @@ test "a reset changes nothing in the game that it ends, or in the next" (
   expect found == printed.read(report_on("{game} {idle} {rematch}", "--moves"))
 }
 
-test "nothing that's counted out before a reset is scored" (seed: u16, pause: ResetPause)
-    with scenarios {
+test "nothing that's counted out before a reset is scored, unless it puts points back" (
+  seed: u16,
+  pause: ResetPause,
+) with scenarios {
   game = pegging.play_game(seed, Habits { counts_out: true }).shorthand
   reset = reset_after(game, ["A", "B"], pause.text).join(" ")
   [found] = printed.read(report_on("{game} {reset}", "--moves")).sheets else panic("it's one game")
   alone = printed.read(report_on(pegging.play_game(seed, Habits {}).shorthand, "--moves")).sheets[0]
-  expect found.rows == alone.rows and found.outcome == alone.outcome
+  if shorthand.rows_of(game)[alone.notes.size - 1..] is [back, next, ..]
+      and back.points < 0
+      and next.player == back.player
+      and next.time.at - back.time.at < 30s {
+    put_back = found.notes[alone.notes.size]
+    expect not put_back.is_unscored() and put_back.points == min(next.points, -back.points)
+    expect found.outcome.cut(',').0 == alone.outcome.cut(',').0
+    expect found.outcome.cut_last(' ').1 == alone.outcome.cut_last(' ').1
+  } else {
+    expect found.rows == alone.rows and found.outcome == alone.outcome
+  }
+}
+
+test "counting out just after a correction puts points back, but they aren't averaged"
+    with scenarios {
+  found = printed.read(report_on("{three_deals} A6 B2 A3 B10 A28 4s A-4 8s A8", "--moves"))
+  expect found.sheets[0].outcome == "Ann won, 126 to 54."
+  expect found.sheets[0].rows[3].sides[0].crib == :number(4) and found.averages[0][7] == "12.00"
 }
 
 test "a loser's hand may be put right after the win" with scenarios {
