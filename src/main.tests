@@ -350,10 +350,7 @@ test "a reset changes nothing in the game that it ends, or in the next" (
   expect found == printed.read(report_on("{game} {idle} {rematch}", "--moves"))
 }
 
-test "nothing that's counted out before a reset is scored, unless it puts points back" (
-  seed: u16,
-  pause: ResetPause,
-) with scenarios {
+fn check_counting_out(seed: Int, pause: ResetPause) {
   game = pegging.play_game(seed, Habits { counts_out: true }).shorthand
   reset = reset_after(game, ["A", "B"], pause.text).join(" ")
   [found] = printed.read(report_on("{game} {reset}", "--moves")).sheets else panic("it's one game")
@@ -369,6 +366,17 @@ test "nothing that's counted out before a reset is scored, unless it puts points
   } else {
     expect found.rows == alone.rows and found.outcome == alone.outcome
   }
+}
+
+test "nothing that's counted out before a reset is scored, unless it puts points back" (
+  seed: u16,
+  pause: ResetPause,
+) with scenarios {
+  check_counting_out(seed, pause)
+}
+
+test "the same holds of the rare games in which it does" with scenarios {
+  check_counting_out(each(41, 204, 472), :brief)
 }
 
 test "counting out just after a correction puts points back, but they aren't averaged"
