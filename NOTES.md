@@ -1,18 +1,12 @@
 # Notes
 
 ## Open questions
-- **What if counting out goes past its limits, and the pegs are then reset?** The limits win, even
-  if only the loser pegged. After a win, a pause of two minutes and a move of 2, that move begins
-  the next game. The reset then doesn't bring that game's pegs to 0, so it goes under Other there,
-  and the scores stay out until the board is idle or the players change.
-- **May a loser put points back up to 121?** A peg that touched 121 and was only pulled back after
-  the other player's win could. Rule 5 outranks that, so the score stops at 120, and the rest isn't
-  scored.
-- **Should points that are put back be read as a count that the game didn't reach?** They're read as
-  before a win, so the sheet may show them as one. If the game ended during the counts, rule 7 keeps
-  any later count out of the averages. If it seems to have ended in the play, the count is averaged,
-  since a small winning hand can look like play. This also happens when a winner corrects the
-  winning hand, and counts out the crib within 30 seconds: part of the crib is scored.
+- **Should a concession soon after a win show that a rematch had begun?** It doesn't move the cut.
+  If the conceded move looks like counting out, the log is refused, as conceding a game that's been
+  won. `game over` on the won game's last move settles it.
+- **Does an idle hour before a correction end a won game, if the pegs then go home?** It does, as it
+  always has. The ticket only names an idle hour before a forward move. The reset then goes under
+  Other in the next game.
 
 ## Rules that must always hold
 1. Nobody deals twice in a row.
@@ -20,13 +14,16 @@
    nobody gets the other player's count.
 3. No hand or crib is given 19, or more than 29.
 4. Every hole that I pegged is accounted for once: scored, not scored, or sent home.
-5. The game ends as soon as someone's standing score reaches 121, and no sooner.
+5. The game ends as soon as someone's standing score reaches 121, and only a concession wins it
+   with less.
 6. A guess is never passed off as certain: a deal with several plausible readings is reported, and
    so is a doubtful start to the next game.
 7. My averages aren't dragged down by a hand that the game ended before I could count.
 8. Sending the pegs home changes no score, winner or average of the game that it ends, and carries
    nothing into the next.
 9. Once a game is won, nobody's score rises above what it was at the win.
+10. My marks are never overruled. The sheet and every listed reading obey them, and they're refused
+    as impossible only when no legal reading does. No mark gets past the rules above.
 
 ## Other rules
 Logs
@@ -36,6 +33,21 @@ Logs
 - Names that differ only in capitals are one player, shown as first spelled in each game, and in
   the averages as in their first game. An opponent who never moved a peg is shown as "(opponent)",
   and has no averages.
+
+Marks
+- Nothing between two `;` is no mark, and a mark may be repeated. Two different divisions of one
+  move are a mistake.
+- A name is in a game only if that player moved a peg in it. That's checked on every move, scored or
+  not.
+- `play`, `hand`, `crib`, a division and `Ann dealt` have no say in where a game ends. A divided
+  move counts once toward the 20 moves, and is listed whole if none of it is scored.
+- If a divided move puts points back after a win, they go to its parts in order.
+- A move that only has `Ann dealt` may still go under Other.
+- Neither a move nor the one that undoes it is struck out if either has a mark on its deal.
+- If marks can't all be obeyed, the line that's named is the last that has to go for the rest of the
+  game to be read.
+- `game over` within the limits draws counting out into the won game even if the same move is
+  conceded, which is then a mistake. It doesn't reach back past an earlier mark that ends a game.
 
 Games
 - A game has two players, six cards each, and no muggins.
@@ -49,20 +61,23 @@ Games
   one. They're in no deal, score or average, and aren't the winner pegging on or pulling back.
 - After a win, the next game begins with the forward move that looks most like a game's first, going
   by its size, and by the pauses at the pace of the last game. It's no later than a pause of two
-  minutes, a third player's move, or 20 moves after the first forward one. If the pegs go home
-  within those limits, all that comes before stays with the finished game.
+  minutes, a third player's move, or 20 moves after the first forward one. If `game over` comes
+  within those limits, all up to it stays with the finished game. So does all that comes before the
+  pegs go home, and then the two minutes don't apply. An idle hour still ends the game.
 - What's pegged between a win and the next game is listed but not scored. A backward move there
   takes from that first, and then corrects the finished game.
 - A forward move there, on the very next row after its player's backward move and under 30 seconds
   later, puts back up to as many points as that took off the sheet. That part is read as it would be
   before a win. Any more isn't scored, and is listed after it.
+- A loser puts points back only up to 120. Points that are put back may be read as a count that the
+  game didn't reach, which is averaged only if the game seems to have ended in the play.
 - A winner's score may be over 121, if the winning move went past it.
 - A game that nobody has won is unfinished if the pegs go home, the board is idle for an hour, a
-  third player pegs or the log ends.
+  third player pegs, it's marked `game over` or the log ends.
 - After an unfinished game, a third player's game may begin with a forward move in the last run by
   the player who pegged just before, if that followed a longer pause.
 - The next game doesn't begin while the winner's next moves are about to pull the peg back below
-  121, unless a third player or an idle hour comes first.
+  121, unless a third player, an idle hour or a mark that ends the game comes first.
 - Each game's first dealer is worked out from its own moves.
 
 Deals
@@ -89,7 +104,8 @@ Doubts
 - If the start that's chosen after a win is less probable than `--certainty`, a line under the won
   game's result names the moves on which the two likeliest starts disagree. One of those may be that
   there's no next game. The line doesn't change the `?` marks or In doubt, and a game that's ended
-  by the pegs going home never has it. It names no move that follows an idle hour.
+  by the pegs going home or by `game over` never has it. It names no move that follows an idle hour,
+  and none from a concession on.
 
 Averages
 - They follow the sheets, doubtful deals included. Play is per deal, and Hand covers both the
