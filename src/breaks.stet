@@ -5,8 +5,8 @@ import ./race { Race, winning_move }
 import ./rematch { Choice, Start }
 import ./timing
 
-// Players may go on pegging their counts after a win, but not for more moves than this, nor with so
-// long a pause.
+// Players may go on pegging their counts after a win, but not for more moves than this. Nor do they
+// pause for so long, unless the pegs then go home.
 const most_counted_out = 20
 const sure_break = 2m
 
@@ -56,7 +56,9 @@ pub fn first_game(rows: [Row], names: [Text]) -> Cut {
 
   // Once it's won, it doesn't swallow the next game.
   claim every at in 0..size {
-    if rows[at].points > 0 and follows_pause(rows, at, 2m) { not is_settled(rows, names, at) }
+    if rows[at].points > 0 and follows_pause(rows, at, 2m) and is_settled(rows, names, at) {
+      not result.home.is_empty()
+    }
   }
 
   claim every first in 0..size {
@@ -112,9 +114,7 @@ pub fn first_game(rows: [Row], names: [Text]) -> Cut {
         none
       }
 
-      if next_start is some(start) and (at >= start.at or pause_before(rows, at) >= sure_break) {
-        break
-      }
+      if next_start is some(start) and at >= start.at { break }
     }
 
     so_far.push(move_at(rows, names, at))
@@ -203,7 +203,7 @@ fn about_to_take_back(name: Str, rows: [Row], names: [Text], next: Size, scores:
 }
 
 // Returns where the next game likeliest begins, when this one is won and the next move is forward.
-// That's no later than a sure break or a third player's move.
+// That's no later than a third player's move, or than a sure break unless the pegs go home.
 fn next_game(so_far: Race, rows: [Row], names: [Text]) -> Start {
   claim result.at <= so_far.moves.size + most_counted_out
 
@@ -218,6 +218,10 @@ fn next_game(so_far: Race, rows: [Row], names: [Text]) -> Start {
 
   first = so_far.moves.size
   end = min(rows.size, first + most_counted_out)
+
+  // If the pegs go home in time, there's nothing to weigh, since all before that is counting out.
+  if goes_home_in_time(so_far, rows, names, end) { return Start { at: end } }
+
   opponent = names[..end].first_where(name => name != names[0])
   var limit = first
   while limit < end {
@@ -225,9 +229,6 @@ fn next_game(so_far: Race, rows: [Row], names: [Text]) -> Start {
     if rows[limit].points > 0 and pause_before(rows, limit) >= sure_break { break }
     limit += 1
   }
-
-  // If the pegs go home in time, there's nothing to weigh, since all before that is counting out.
-  if goes_home_in_time(so_far, rows, names, limit) { return Start { at: limit } }
 
   var latest = first
   while latest < limit and pause_before(rows, latest) < longest_pause { latest += 1 }
@@ -329,11 +330,10 @@ spec fn lasts_until_home(rows: [Row], names: [Text], home: Int) -> Bool {
   }
 }
 
-// Whether each forward move from `first` up to `end` is among the first 20, and after no long
-// pause.
+// Whether each forward move from `first` up to `end` is among the first 20.
 spec fn counts_out(rows: [Row], first: Int, end: Int) -> Bool {
   0 <= first and end <= rows.size and every at in first..end {
-    if rows[at].points > 0 { at < first + 20 and not follows_pause(rows, at, 2m) }
+    if rows[at].points > 0 { at < first + 20 }
   }
 }
 

@@ -103,15 +103,19 @@ test "other backward moves don't end a game" {
   expect describe("A30 B9 A-30 C-9") == "A30 B9 A-30 | C-9"
 }
 
-test "counting out before the pegs go home has the usual limits" {
+test "counting out before the pegs go home may be slow, but has the other limits" {
   // Without the reset, this would be a rematch.
   expect describe("A121 B9 119s B2 A1 B8 A-122 B-19")
     == "A121 A won (B9) (B2) (A1) (B8) [A-122] [B-19]"
-  expect describe("A119 B9 A2 2m B2 A-121 B-11") == "A119 B9 A2 A won | B2 A-121 B-11"
+  expect describe("A119 B9 A2 {each("2m", "59m")} B2 5m A4 A-125 B-11")
+    == "A119 B9 A2 A won (B2) (A4) [A-125] [B-11]"
+  expect describe("A119 B9 A2 2m B2 A1 A-122 B-10") == "A119 B9 A2 A won | B2 A1 A-122 B-10"
+  expect describe("A119 B9 A2 1h B2 A-121 B-11") == "A119 B9 A2 A won | B2 A-121 B-11"
+  expect describe("A119 B9 A2 2m B2 1h B2 A-121 B-13") == "A119 B9 A2 A won | B2 | B2 A-121 B-13"
   expect describe("A119 B9 A2 60s B2 A1 C2 A-122 B-13")
     == "A119 B9 A2 A won | B2 A1 | C2 A-122 | B-13"
 
-  twenty = "60s {"B1 A1 ".repeat(10)}"
+  twenty = "{each("60s", "5m")} {"B1 A1 ".repeat(10)}"
   expect describe("A119 B9 A2 {twenty} B-1 A-131 B-18")
     == "A119 B9 A2 A won {"(B1) (A1) ".repeat(10)}(B-1) [A-131] [B-18]"
   expect describe("A119 B9 A2 {twenty} B1 A-131 B-20").starts_with("A119 B9 A2 A won | B1 A1")

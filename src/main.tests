@@ -288,6 +288,43 @@ test "the pegs may go home after counting out, and after an idle hour" with scen
     """
 }
 
+test "counting out before the pegs go home stays with the won game, however slow" with scenarios {
+  expect report_on("{at_116_to_55} A8 3m B6 A-124 2s B-61 60s {rematch}") == """
+    Game 1: Ann v Bob, 2027-01-07 20:00:00 (standard input)
+
+                         |   Ann                     |   Bob
+    Deal  Lines  Dealer  |  Play  Hand  Crib  Score  |  Play  Hand  Crib  Score
+       1  2-6    Bob     |     2    24           26  |     1     8     6     15
+       2  7-11   Ann     |     1    24    12     63  |     2    12           29
+       3  12-16  Bob     |     2    24           89  |     1     8     4     42
+       4  17-21  Ann     |     1    16     8    114  |     2    10           54
+       5  22-24  Bob     |     2     8          124  |     1     -     -     55
+
+    Ann won, 124 to 55.
+
+    Corrections and other moves:
+      line 25  20:10:00  Bob    +6  not scored, as the game had ended
+      line 26  20:10:10  Ann  -124  sends the peg home
+      line 27  20:10:12  Bob   -61  sends the peg home
+
+    Game 2: Ann v Bob, 2027-01-07 20:11:12 (standard input)
+
+                         |   Ann                     |   Bob
+    Deal  Lines  Dealer  |  Play  Hand  Crib  Score  |  Play  Hand  Crib  Score
+       1  28-32  Bob     |     2     8           10  |     1     6     4     11
+       2  33-37  Ann     |     1     6     4     21  |     2     8           21
+
+    Unfinished at 21 to 21.
+
+    Averages
+
+    Player  Games  Won  Deals  In doubt  Play   Hand  Crib
+    Ann         2    1      7         0  1.57  15.71  8.00
+    Bob         2    0      7         0  1.43   8.67  4.67
+
+    """
+}
+
 test "small scores that are both taken back don't end a game" with scenarios {
   expect report_on("A2 B1 A-2 2s B-1 60s {rematch}") == """
     Game 1: Ann v Bob, 2027-01-07 20:00:00 (standard input)
