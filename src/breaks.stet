@@ -38,17 +38,21 @@ pub fn first_game(rows: [Row], names: [Text]) -> Cut {
   claim result.moves + result.home == first_moves(rows, names, size + sent_home(rows, names, size))
   claim every at in 0..size { sent_home(rows, names, at) == 0 }
 
-  // That leaves nothing to guess.
-  claim result.home.is_empty() or result.choice is none
+  // It never goes past a mark that ends it.
+  claim every at in 0..size { not follows_end_mark(rows, at) }
+
+  // Such a mark leaves nothing to guess, and nor do the pegs going home.
+  claim if follows_end_mark(rows, size) or not result.home.is_empty() { result.choice is none }
 
   // It lasts until the pegs go home, if all that comes between a win and that is counting out.
   claim every home in 0..rows.size {
     if lasts_until_home(rows, names, home) { size == home }
   }
 
-  // It ends no sooner than it's won, unless the pegs go home, the log ends, the board is left or
-  // the players change.
+  // It ends no sooner than it's won, unless a mark says so, the pegs go home, the log ends, the
+  // board is left or the players change.
   claim is_settled(rows, names, size)
+    or follows_end_mark(rows, size)
     or sent_home(rows, names, size) > 0
     or size == rows.size
     or follows_pause(rows, size, 1h)
@@ -94,7 +98,10 @@ pub fn first_game(rows: [Row], names: [Text]) -> Cut {
     home = moves_home(rows, names, at, so_far.scores)
     if not home.is_empty() { return Cut { moves: so_far.moves, home } }
 
-    if at > 0 and pause_before(rows, at) >= longest_pause { break }
+    if at > 0 and (rows[at - 1].known.ends_game() or pause_before(rows, at) >= longest_pause) {
+      break
+    }
+
     if names[at] != names[0] {
       joined = opponent_joined else at
       if names[at] != names[joined] {
@@ -172,8 +179,8 @@ fn is_over(so_far: Race, rows: [Row], names: [Text]) -> Bool {
 }
 
 // Returns how far a player moves back, from `next` on, before pegging forward again. Row `next` is
-// by one of the game's two players, and what follows a third player or an idle hour is another
-// game. Sending a peg home takes nothing back.
+// by one of the game's two players, and what follows a third player, an idle hour or a mark that
+// ends the game is another game. Sending a peg home takes nothing back.
 fn about_to_take_back(name: Str, rows: [Row], names: [Text], next: Size, scores: [Int; 2]) -> Int {
   require 0 < next < rows.size and names.size == rows.size
   claim if has_scores(rows, names, next, scores) {
@@ -188,7 +195,7 @@ fn about_to_take_back(name: Str, rows: [Row], names: [Text], next: Size, scores:
           == taken_back(name, names[next], rows, names, next)
     }
 
-    if pause_before(rows, at) >= longest_pause { break }
+    if rows[at - 1].known.ends_game() or pause_before(rows, at) >= longest_pause { break }
     if not moves_home(rows, names, at, pegs).is_empty() { break }
     pegs[move_at(rows, names, at).seat] += rows[at].points
     if names[at] == name {
@@ -219,8 +226,8 @@ fn next_game(so_far: Race, rows: [Row], names: [Text]) -> Start {
   first = so_far.moves.size
   end = min(rows.size, first + most_counted_out)
 
-  // If the pegs go home in time, there's nothing to weigh, since all before that is counting out.
-  if goes_home_in_time(so_far, rows, names, end) { return Start { at: end } }
+  // If the log shows the end in time, there's nothing to weigh: all before that is counting out.
+  if ends_in_time(so_far, rows, names, end) { return Start { at: end } }
 
   opponent = names[..end].first_where(name => name != names[0])
   var limit = first
@@ -235,15 +242,16 @@ fn next_game(so_far: Race, rows: [Row], names: [Text]) -> Start {
   rematch.likeliest_start(rows, first, latest, limit, timing.rough_pace(so_far.moves))
 }
 
-// Whether the pegs go home before an idle hour, a third player or a forward move from `limit` on.
-fn goes_home_in_time(so_far: Race, rows: [Row], names: [Text], limit: Size) -> Bool {
+// Whether the pegs go home or `game over` comes, before an idle hour, a third player or a forward
+// move from `limit` on. The mark also has to come before a sure break.
+fn ends_in_time(so_far: Race, rows: [Row], names: [Text], limit: Size) -> Bool {
   claim if is_start_of(so_far, rows, names) {
     every home in so_far.moves.size..rows.size {
       if lasts_until_home(rows, names, home) and goes_only_back(rows, limit, home) { result }
     }
   }
 
-  var pegs = so_far.scores
+  var pegs = so_far.scores, is_prompt = true
   for at in so_far.moves.size..rows.size {
     invariant if is_start_of(so_far, rows, names) {
       has_scores(rows, names, at, pegs)
@@ -251,8 +259,14 @@ fn goes_home_in_time(so_far: Race, rows: [Row], names: [Text], limit: Size) -> B
     }
 
     if not moves_home(rows, names, at, pegs).is_empty() { return true }
+    if rows[at - 1].known.ends_game() { return false }
     if pause_before(rows, at) >= longest_pause or is_newcomer(names, at) { return false }
-    if at >= limit and rows[at].points > 0 { return false }
+    if rows[at].points > 0 {
+      if at >= limit { return false }
+      if pause_before(rows, at) >= sure_break { is_prompt = false }
+    }
+
+    if rows[at].known.is_game_over and is_prompt { return true }
     pegs[move_at(rows, names, at).seat] += rows[at].points
   }
 
@@ -319,13 +333,14 @@ spec fn is_move_back(rows: [Row], names: [Text], at: Int) -> Bool {
   0 <= at < rows.size == names.size and rows[at].points < 0 and is_in_first_pair(names, at)
 }
 
-// Whether the pegs first go home at this row, with the same two players and no idle hour before it,
-// and any counting out is within its limits.
+// Whether the pegs first go home at this row, with the same two players and no idle hour or marked
+// end before it, and any counting out is within its limits.
 spec fn lasts_until_home(rows: [Row], names: [Text], home: Int) -> Bool {
   home < rows.size and sent_home(rows, names, home) > 0 and every at in 0..home {
     sent_home(rows, names, at) == 0
       and not is_third_player(names, at)
       and not follows_pause(rows, at, 1h)
+      and not follows_end_mark(rows, at)
       and if rows[at].points > 0 and is_settled(rows, names, at) { counts_out(rows, at, home) }
   }
 }
@@ -361,12 +376,12 @@ spec fn stays_settled(rows: [Row], names: [Text], first: Int, end: Int) -> Bool 
 }
 
 // Adds up a player's backward moves from `at` until their next forward one, while the same two
-// play and the pegs don't go home.
+// play, the pegs don't go home and no mark ends the game.
 spec fn taken_back(name: Str, other: Str, rows: [Row], names: [Text], at: Int) -> Int {
   decreases rows.size - at
 
   if at < 0 or at >= rows.size or at >= names.size or follows_pause(rows, at, 1h) { return 0 }
-  if sent_home(rows, names, at) > 0 { return 0 }
+  if sent_home(rows, names, at) > 0 or follows_end_mark(rows, at) { return 0 }
   if names[at] == name {
     if rows[at].points > 0 {
       0
@@ -380,6 +395,10 @@ spec fn taken_back(name: Str, other: Str, rows: [Row], names: [Text], at: Int) -
 
 spec fn follows_pause(rows: [Row], at: Int, length: Duration) -> Bool {
   0 < at < rows.size and rows[at].time.at - rows[at - 1].time.at >= length
+}
+
+spec fn follows_end_mark(rows: [Row], at: Int) -> Bool {
+  0 < at <= rows.size and rows[at - 1].known.is_game_over
 }
 
 spec fn is_in_first_pair(names: [Text], at: Int) -> Bool {

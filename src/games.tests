@@ -121,6 +121,44 @@ test "counting out before the pegs go home may be slow, but has the other limits
   expect describe("A119 B9 A2 {twenty} B1 A-131 B-20").starts_with("A119 B9 A2 A won | B1 A1")
 }
 
+test "game over ends a game with that move" {
+  expect describe("A2 B1:game_over A2 B1:game_over") == "A2 B1 | A2 B1"
+  expect describe("A119 B9 A2:game_over 2s B12") == "A119 B9 A2 A won | B12"
+
+  // What follows can't pull a win back, and a third player doesn't take the move away.
+  expect describe("A119 B9 A4:game_over A-3") == "A119 B9 A4 A won | A-3"
+  expect describe("A119 B9 A4 3m B2:game_over A-3") == "A119 B9 A4 A won | B2 | A-3"
+  expect describe("A2 B1 5m A2:game_over C2") == "A2 B1 A2 | C2"
+}
+
+test "game over keeps counting out with the won game, within two minutes and 20 moves" {
+  expect describe("A119 B9 A2 119s B2 A1:game_over B8") == "A119 B9 A2 A won (B2) (A1) | B8"
+  expect describe("A119 B9 A2 2m B2 A1:game_over B8") == "A119 B9 A2 A won | B2 A1 | B8"
+  expect describe("A119 B9 A2 60s B2 A1 C2:game_over") == "A119 B9 A2 A won | B2 A1 | C2"
+
+  // A backward move isn't held to either limit.
+  nineteen = "60s {"B1 A1 ".repeat(9)} B1"
+  counted_out = "A119 B9 A2 A won {"(B1) (A1) ".repeat(9)}(B1) (A1)"
+  expect describe("A119 B9 A2 {nineteen} A1:game_over B2") == "{counted_out} | B2"
+  expect describe("A119 B9 A2 {nineteen} A1 5m B-1:game_over B2") == "{counted_out} (B-1) | B2"
+  expect describe("A119 B9 A2 {nineteen} A1 B1:game_over").starts_with("A119 B9 A2 A won | B1 A1")
+}
+
+test "the pegs may go home straight after game over, or with it" {
+  moves = each(
+    "B2:game_over A-121 B-11",
+    "B2 A-121:game_over B-11",
+    "B2 A-121 B-11:game_over",
+    "5m B2:game_over A-121 B-11",
+  )
+  expect describe("A119 B9 A2 {moves} A2") == "A119 B9 A2 A won (B2) [A-121] [B-11] | A2"
+  expect describe("A30 B9:game_over 2h A-30 B-9 A2") == "A30 B9 [A-30] [B-9] | A2"
+
+  // A later reset doesn't reach back past the mark.
+  expect describe("A119 B9 A2 5m B2:game_over A1 A-122 B-11")
+    == "A119 B9 A2 A won | B2 | A1 A-122 B-11"
+}
+
 test "counts that are pegged slowly after a win aren't a head start in the next game" {
   counting_out = each("31s B12 B4", "25s B12 21s B4")
   expect describe("A119 B9 A2 {counting_out} {each("60s", "3m")} B2 A1 B8")

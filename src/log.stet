@@ -1,7 +1,8 @@
-// Reads a board's log, which is CSV with the columns time, player and points.
+// Reads a board's log, which is CSV with the columns time, player and points, and perhaps known.
 import csv
 import time
 import unicode
+import ./known { Known }
 
 pub const winning_score = 121
 
@@ -14,7 +15,7 @@ pub type Points = Int where -furthest_back <= it <= winning_score
 // `at` orders moves and measures pauses, and `local` is what the clock on the wall showed.
 pub data Time { at: Moment, local: Moment }
 
-pub data Row { line: Size, time: Time, player: Text, points: Points }
+pub data Row { line: Size, time: Time, player: Text, points: Points, known: Known = Known {} }
 
 pub type Problem =
   | not_csv(csv.ErrorKind)
@@ -24,6 +25,8 @@ pub type Problem =
   | time_goes_back
   | no_player
   | bad_points
+  | unknown_mark
+  | mark_on_zero
 
 pub data BadLine { line: Size, problem: Problem }
 
@@ -36,6 +39,8 @@ pub fn Problem.message(self) -> Text {
     :time_goes_back => "the time is earlier than the one before it"
     :no_player => "the player's name is blank"
     :bad_points => "expected a whole number of points from -{furthest_back} to {winning_score}"
+    :unknown_mark => "expected a mark such as game over"
+    :mark_on_zero => "a move of 0 can't have a mark"
   }
 }
 
@@ -90,7 +95,8 @@ fn parse_row(reader: csv.Reader) -> Row {
   if player.is_empty() { fail Problem.no_player }
   number = cell(reader, "points").to_int() else fail Problem.bad_points
   points = Points.of(number) else fail Problem.bad_points
-  Row { line: reader.line, time: when, player, points }
+  marks = reader.get("known") else ""
+  Row { line: reader.line, time: when, player, points, known: known.parse(marks, points) }
 }
 
 fn cell(reader: csv.Reader, column: Str) -> Text {

@@ -72,6 +72,11 @@ test "each mistake is reported with its line" {
   expect parse_row_text(
     "2027-01-07 20:00:05,Ann,{each("", "two", "1.5", "122", "-201")}"
   ) fails BadLine { line: 2, problem: :bad_points }
+  expect parse("time,player,points, Known\n2027-01-07 20:00:05,Ann,0,game over") fails BadLine {
+    line: 2,
+    problem: :mark_on_zero,
+  }
+
   expect parse_row_text("2027-01-07 20:00:05,Ann,2\n2027-01-07 20:00:04,Bob,2") fails BadLine {
     line: 3,
     problem: :time_goes_back,

@@ -563,3 +563,40 @@ test "a cut isn't in doubt after a pause of two minutes, or a reset" with scenar
   after = each("2m B2 40s", "30s B2 40s A-121 B-11")
   expect not report_on("A119 B9 A2 {after} {rematch}", "--certainty 99").contains("may belong")
 }
+
+test "game over settles where the rematch begins" with scenarios {
+  log_text = "{at_116_to_55} A8 30s B2:game_over 40s {rematch}"
+  expect not report_on(log_text, "--certainty 99").contains("may belong")
+  expect report_on(log_text) == """
+    Game 1: Ann v Bob, 2027-01-07 20:00:00 (standard input)
+
+                         |   Ann                     |   Bob
+    Deal  Lines  Dealer  |  Play  Hand  Crib  Score  |  Play  Hand  Crib  Score
+       1  2-6    Bob     |     2    24           26  |     1     8     6     15
+       2  7-11   Ann     |     1    24    12     63  |     2    12           29
+       3  12-16  Bob     |     2    24           89  |     1     8     4     42
+       4  17-21  Ann     |     1    16     8    114  |     2    10           54
+       5  22-24  Bob     |     2     8          124  |     1     -     -     55
+
+    Ann won, 124 to 55.
+
+    Corrections and other moves:
+      line 25  20:07:30  Bob  +2  not scored, as the game had ended
+
+    Game 2: Ann v Bob, 2027-01-07 20:08:10 (standard input)
+
+                         |   Ann                     |   Bob
+    Deal  Lines  Dealer  |  Play  Hand  Crib  Score  |  Play  Hand  Crib  Score
+       1  26-30  Bob     |     2     8           10  |     1     6     4     11
+       2  31-35  Ann     |     1     6     4     21  |     2     8           21
+
+    Unfinished at 21 to 21.
+
+    Averages
+
+    Player  Games  Won  Deals  In doubt  Play   Hand  Crib
+    Ann         2    1      7         0  1.57  15.71  8.00
+    Bob         2    0      7         0  1.43   8.67  4.67
+
+    """
+}

@@ -5,8 +5,10 @@ import ./log { Row }
 
 // Reads a log such as "A2 9s B1 60s B-1", in which A moves 2, B moves 1 nine seconds later, and so
 // on. Where no pause is given, it's ten seconds. The first move is on line 2.
+// A move's marks follow a colon, with _ for a space, as in "B19:hand_12_crib_7;game_over".
 pub fn csv_of(shorthand: Str) -> Text {
-  var csv = "time,player,points\n", pause = 0s
+  has_marks = shorthand.contains(":")
+  var csv = "time,player,points{if has_marks { ",known" } else { "" }}\n", pause = 0s
   var at = time.parse("2027-01-07T20:00:00Z") else panic("that's a time")
   for word in shorthand.words() {
     if time.parse_duration(word) is some(given) {
@@ -16,7 +18,9 @@ pub fn csv_of(shorthand: Str) -> Text {
 
     at += pause
     pause = 10s
-    csv.add("{time.format(at)},{word[..1]},{word[1..]}\n")
+    (move, marks) = word.cut(':')
+    known = if has_marks { ",{(marks else "").replace("_", " ")}" } else { "" }
+    csv.add("{time.format(at)},{move[..1]},{move[1..]}{known}\n")
   }
 
   csv

@@ -1,0 +1,10 @@
+test "a cell is blank or has marks, whatever its capitals and spaces" {
+  expect parse(each("", " ", ";"), each(0, 2)) == Known {}
+  expect parse(each("game over", " Game \u{a0} OVER ", "game over;game over;"), 2)
+    == Known { is_game_over: true }
+}
+
+test "anything else is a mistake, and so is a mark on a move of 0" {
+  expect parse(each("over", "gameover", "game over now", "game over; x"), 2) fails :unknown_mark
+  expect parse("game over", 0) fails :mark_on_zero
+}
