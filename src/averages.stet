@@ -81,7 +81,7 @@ pub fn League.add(edit self, sheet: Sheet, doubtful_deals: Int) {
 
 fn Player.add(edit self, sheet: Sheet, seat: Seat) {
   @games += 1
-  if sheet.game.winner == seat { @wins += 1 }
+  if sheet.game.victor() == seat { @wins += 1 }
   @deals += sheet.deals.size
   @play.add(sheet, seat, :play)
   @hand.add(sheet, seat, :nondealer_hand)

@@ -41,8 +41,8 @@ pub fn first_game(rows: [Row], names: [Text]) -> Cut {
   // It never goes past a mark that ends it.
   claim every at in 0..size { not follows_end_mark(rows, at) }
 
-  // Such a mark leaves nothing to guess, and nor do the pegs going home.
-  claim if follows_end_mark(rows, size) or not result.home.is_empty() { result.choice is none }
+  // Nothing is left to guess if it's marked `game over`, or the pegs go home.
+  claim if rows[size - 1].known.is_game_over or not result.home.is_empty() { result.choice is none }
 
   // It lasts until the pegs go home, if all that comes between a win and that is counting out.
   claim every home in 0..rows.size {
@@ -398,7 +398,8 @@ spec fn follows_pause(rows: [Row], at: Int, length: Duration) -> Bool {
 }
 
 spec fn follows_end_mark(rows: [Row], at: Int) -> Bool {
-  0 < at <= rows.size and rows[at - 1].known.is_game_over
+  0 < at <= rows.size
+    and (rows[at - 1].known.is_game_over or rows[at - 1].known.conceder is not none)
 }
 
 spec fn is_in_first_pair(names: [Text], at: Int) -> Bool {

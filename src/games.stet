@@ -1,8 +1,9 @@
 // Divides a log into games, and finds where each one was won.
 import unicode
 import ./breaks { Cut, first_game }
-import ./log { Row, winning_score }
-import ./pegs { Move, Seat, net }
+import ./known
+import ./log { BadLine, Row, winning_score }
+import ./pegs { Move, Seat, net, opponent }
 import ./race { Race, winning_move }
 import ./rematch { Choice }
 import ./repegs
@@ -12,14 +13,28 @@ pub type Game {
   pub readonly moves: List<Move>,     // Up to the winning move, and then any corrections to those.
   pub readonly unscored: List<Move>,  // What was pegged after the game had ended.
   pub readonly home: List<Move>,      // The moves that then reset the pegs, if they were logged.
-  pub readonly winner: Seat?,
+  pub readonly winner: Seat?,         // Whoever got to 121.
+  pub readonly conceder: Seat? = none,
   pub readonly choice: Choice?,  // Of where a won game ends, if that had to be guessed.
 }
   // The winner, and nobody else, ends with 121 or more.
   claim every seat: Seat { (net(@moves, seat) >= 121) == (@winner == seat) }
 
+  // A game that's been won isn't conceded.
+  claim @winner is none or @conceder is none
+
 pub fn Game.name(self, seat: Seat) -> Str { @players.get(seat) else "(opponent)" }
 
+// Returns who gets the win, by getting to 121 or by a concession.
+pub fn Game.victor(self) -> Seat? {
+  claim every seat: Seat {
+    (result == seat) == (net(@moves, seat) >= 121 or @conceder == 1 - seat)
+  }
+
+  @winner else @conceder.map(seat => opponent(seat))
+}
+
+// Fails if a mark names the wrong player, or concedes a game that's been won.
 pub fn split(rows: [Row]) -> List<Game> {
   names = rows.map(row => unicode.name_key(row.player))
   var games = List<Game>(), start = 0
@@ -30,11 +45,31 @@ pub fn split(rows: [Row]) -> List<Game> {
       if move.seat == players.size { players.push(rows[start + at].player) }
     }
 
-    games.push(Game.of(players, repegs.mark(moves), home, choice))
-    start += moves.size + home.size
+    end = start + moves.size + home.size
+    var game = Game.of(players, repegs.mark(moves), home, choice)
+    for row in rows[start..end] {
+      if row.known.conceder is some(name) { game.concede(seat_of(name, players, row), row) }
+    }
+
+    games.push(game)
+    start = end
   }
 
   games
+}
+
+// Returns the seat of a player whom a mark in this row names.
+fn seat_of(name: Str, players: [Text], row: Row) -> Seat {
+  Seat(players.find_where(player => known.key(player) == name)
+    else fail BadLine { line: row.line, problem: :not_in_game })
+}
+
+fn Game.concede(edit self, seat: Seat, row: Row) {
+  claim if succeeds { identical(self, Game { ..old self, conceder: seat }) }
+
+  if @winner is not none { fail BadLine { line: row.line, problem: :concedes_won_game } }
+  if @conceder == opponent(seat) { fail BadLine { line: row.line, problem: :both_concede } }
+  @conceder = seat
 }
 
 pub fn Game.of(take players: List<Text>, moves: [Move], home: [Move], choice: Choice?) -> Game {

@@ -7,6 +7,7 @@ fn describe(shorthand: Str) -> Text {
     .map(game => {
       var words = game.moves.map(move => "{game.name(move.seat)}{move.points}")
       if game.winner is some(seat) { words.push("{game.name(seat)} won") }
+      if game.conceder is some(seat) { words.push("{game.name(seat)} conceded") }
       for move in game.unscored { words.push("({game.name(move.seat)}{move.points})") }
       for move in game.home { words.push("[{game.name(move.seat)}{move.points}]") }
       words.join(" ")
@@ -157,6 +158,42 @@ test "the pegs may go home straight after game over, or with it" {
   // A later reset doesn't reach back past the mark.
   expect describe("A119 B9 A2 5m B2:game_over A1 A-122 B-11")
     == "A119 B9 A2 A won | B2 | A1 A-122 B-11"
+}
+
+test "a concession ends a game, on either player's move or as the pegs go home" {
+  expect describe("A9 B1:b_concedes A2") == "A9 B1 B conceded | A2"
+  expect describe("A9 B1:A_concedes;game_over A2") == "A9 B1 A conceded | A2"
+
+  moves = each("B9:B_concedes A-30 B-9", "B9 A-30:B_concedes B-9", "B9 A-30 B-9:B_concedes")
+  expect describe("A30 {moves} A2") == "A30 B9 B conceded [A-30] [B-9] | A2"
+
+  // A peg that was pulled back in time hasn't won.
+  expect describe("A119 B9 A4 A-3:B_concedes") == "A119 B9 A4 A-3 B conceded"
+}
+
+test "a concession draws nothing into the game before, and nor does a mark after it" {
+  expect describe("A119 B9 A2 60s B2 A1:A_concedes B2{each("", ":game_over")}")
+    == "A119 B9 A2 A won | B2 A1 A conceded | B2"
+
+  // With no concession, the runner-up is that all of it was counting out.
+  last_in_question = ["", ":A_concedes"].map(mark => {
+    split(rows_of("A119 B9 A2 30s B2 A1{mark}"))[0].choice?.last_line
+  })
+
+  expect last_in_question == [6, 5]
+}
+
+test "only one of a game's players can concede it, and only if nobody has won" {
+  (shorthand, line, problem) = each(
+    ("A2 B1:C_concedes C2", 3, log.Problem.not_in_game),
+    ("A2:B_concedes B1", 2, :not_in_game),
+    ("A30 B9:B_concedes A-30:A_concedes B-9", 4, :both_concede),
+    ("A119 B9 A2:B_concedes", 4, :concedes_won_game),
+    ("A119 B9 A4:B_concedes A-3", 4, :concedes_won_game),
+    ("A119 B9 A2 B12:A_concedes", 5, :concedes_won_game),
+    ("A119 B9 A2 A-121 B-9:B_concedes", 6, :concedes_won_game),
+  )
+  expect (describe(shorthand) catch e { "{e}" }) == "{BadLine { line, problem }}"
 }
 
 test "counts that are pegged slowly after a win aren't a head start in the next game" {

@@ -2,25 +2,33 @@
 import unicode
 import ./log { Points, Problem }
 
-pub data Known { is_game_over: Bool = false }
+// Players are named by their `key`.
+pub data Known { is_game_over: Bool = false, conceder: Text? = none }
 
-pub fn Known.ends_game(self) -> Bool { @is_game_over }
+pub fn Known.ends_game(self) -> Bool { @is_game_over or @conceder is not none }
+
+// Returns a name or a mark without its capitals and extra spaces.
+pub fn key(text: Str) -> Text { unicode.name_key(unicode.words(text).join(" ")) }
 
 pub fn parse(cell: Str, points: Points) -> Known {
   var known = Known {}
   for mark in cell.split(';') {
-    words = unicode.words(mark).map(word => unicode.name_key(word))
-    if words.is_empty() { continue }
+    text = key(mark)
+    if text.is_empty() { continue }
     if points == 0 { fail Problem.mark_on_zero }
-    known.add(words)
+    known.add(text)
   }
 
   known
 }
 
-fn Known.add(edit self, words: [Text]) {
-  match words {
-    ["game", "over"] => @is_game_over = true
-    else => fail Problem.unknown_mark
+fn Known.add(edit self, mark: Str) {
+  if mark == "game over" {
+    @is_game_over = true
+  } else if mark.strip_suffix(" concedes") is some(name) {
+    if @conceder is some(other) and other != name { fail Problem.both_concede }
+    @conceder = name
+  } else {
+    fail Problem.unknown_mark
   }
 }

@@ -4,7 +4,16 @@ test "a cell is blank or has marks, whatever its capitals and spaces" {
     == Known { is_game_over: true }
 }
 
+test "a name may have several words" {
+  expect parse(each("Mary Zoë concedes", "MARY  ZOË Concedes; mary zoë concedes"), -2)
+    == Known { conceder: key("Mary Zoë") }
+  expect parse("Ann concedes; Bob concedes", 2) fails :both_concede
+}
+
 test "anything else is a mistake, and so is a mark on a move of 0" {
-  expect parse(each("over", "gameover", "game over now", "game over; x"), 2) fails :unknown_mark
+  expect parse(
+    each("over", "concedes", "gameover", "game over now", "game over; x"),
+    2,
+  ) fails :unknown_mark
   expect parse("game over", 0) fails :mark_on_zero
 }

@@ -27,6 +27,9 @@ pub type Problem =
   | bad_points
   | unknown_mark
   | mark_on_zero
+  | not_in_game
+  | both_concede
+  | concedes_won_game
 
 pub data BadLine { line: Size, problem: Problem }
 
@@ -39,8 +42,11 @@ pub fn Problem.message(self) -> Text {
     :time_goes_back => "the time is earlier than the one before it"
     :no_player => "the player's name is blank"
     :bad_points => "expected a whole number of points from -{furthest_back} to {winning_score}"
-    :unknown_mark => "expected a mark such as game over"
+    :unknown_mark => "expected a mark such as game over or Bob concedes"
     :mark_on_zero => "a move of 0 can't have a mark"
+    :not_in_game => "a mark names somebody who isn't in this game"
+    :both_concede => "only one player can concede a game"
+    :concedes_won_game => "a game that's been won can't be conceded"
   }
 }
 

@@ -32,11 +32,12 @@ fn read_board(file: cli.File?) -> Board {
     fail Failure { exit_code: 2, message: "{e}" }
   }
 
-  rows = log.parse(bytes) catch e {
-    fail Failure { exit_code: 1, message: "{log_name}, line {e.line}: {e.problem.message()}" }
-  }
+  found = games.split(log.parse(bytes)) catch e { fail mistake(log_name, e) }
+  Board { log_name, games: found }
+}
 
-  Board { log_name, games: games.split(rows) }
+fn mistake(log_name: Str, bad: log.BadLine) -> Failure {
+  Failure { exit_code: 1, message: "{log_name}, line {bad.line}: {bad.problem.message()}" }
 }
 
 fn print_report(boards: [Board], options: Options, add: fn([u8]) fails io.Error) {

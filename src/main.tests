@@ -600,3 +600,40 @@ test "game over settles where the rematch begins" with scenarios {
 
     """
 }
+
+test "a concession is a win, in a game that's otherwise read as unfinished" with scenarios {
+  expect report_on("{at_116_to_55}:Bob_concedes 60s {rematch}") == """
+    Game 1: Ann v Bob, 2027-01-07 20:00:00 (standard input)
+
+                         |   Ann                     |   Bob
+    Deal  Lines  Dealer  |  Play  Hand  Crib  Score  |  Play  Hand  Crib  Score
+       1  2-6    Bob     |     2    24           26  |     1     8     6     15
+       2  7-11   Ann     |     1    24    12     63  |     2    12           29
+       3  12-16  Bob     |     2    24           89  |     1     8     4     42
+       4  17-21  Ann     |     1    16     8    114  |     2    10           54
+       5  22-23  Bob     |     2     -          116  |     1     -     -     55
+
+    Ann won, 116 to 55. Bob conceded.
+
+    Game 2: Ann v Bob, 2027-01-07 20:07:50 (standard input)
+
+                         |   Ann                     |   Bob
+    Deal  Lines  Dealer  |  Play  Hand  Crib  Score  |  Play  Hand  Crib  Score
+       1  24-28  Bob     |     2     8           10  |     1     6     4     11
+       2  29-33  Ann     |     1     6     4     21  |     2     8           21
+
+    Unfinished at 21 to 21.
+
+    Averages
+
+    Player  Games  Won  Deals  In doubt  Play   Hand  Crib
+    Ann         2    1      7         0  1.50  17.00  8.00
+    Bob         2    0      7         0  1.50   8.67  4.67
+
+    """
+
+  // The leader may be the one who concedes.
+  stdout = report_on("{at_116_to_55}:Ann_concedes")
+  expect stdout.contains("\nBob won, 55 to 116. Ann conceded.\n")
+  expect stdout.contains("\nBob         1    1 ") and stdout.contains("\nAnn         1    0 ")
+}

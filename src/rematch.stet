@@ -36,6 +36,11 @@ pub fn likeliest_start(rows: [Row], first: Size, latest: Size, limit: Size, pace
     if at < limit { counted_out *= goes_on * as_mid_deal(rows, at, pace) }
   }
 
+  // A move that concedes the next game can't belong to this one.
+  if rows[best..latest].find_where(row => row.known.conceder is not none) is some(conceded) {
+    chances.truncate(best - first + conceded + 1)
+  }
+
   Start { at: best, choice: choice_among(rows[first..latest], chances, best - first) }
 }
 

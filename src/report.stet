@@ -115,9 +115,10 @@ fn format_deals(rows: [List<Text>]) -> Text {
 }
 
 fn outcome(game: Game, scores: [Int; 2]) -> Text {
-  winner = game.winner else return "Unfinished at {scores[0]} to {scores[1]}."
-  name = printf.replace_control_chars(game.name(winner))
-  "{name} won, {scores[winner]} to {scores[opponent(winner)]}."
+  winner = game.victor() else return "Unfinished at {scores[0]} to {scores[1]}."
+  result = "{game.name(winner)} won, {scores[winner]} to {scores[opponent(winner)]}."
+  concession = game.conceder.map(seat => " {game.name(seat)} conceded.") else ""
+  printf.replace_control_chars(result + concession)
 }
 
 fn end_warning(choice: Choice) -> Text {

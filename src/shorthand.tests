@@ -31,6 +31,7 @@ pub fn rows_of(shorthand: Str) -> List<Row> {
 }
 
 pub fn game_of(shorthand: Str) -> Game {
-  [game] = games.split(rows_of(shorthand)) else panic("expected one game")
+  found = games.split(rows_of(shorthand)) catch e { panic("bad mark: {e.problem.message()}") }
+  [game] = found else panic("expected one game")
   game
 }
