@@ -1,4 +1,5 @@
 // The rules of one deal: which scores it has, in what order, and what they may come to.
+import ./marks { Score }
 import ./pegs { Move, Seat, net, opponent }
 
 // The parts of a deal, in the order that they're scored. All but the play are called counts.
@@ -69,7 +70,7 @@ pub fn Tally.has_legal_counts(self) -> Bool {
 }
 
 pub fn Tally.allows(self, move: Move, role: Role) -> Bool {
-  match role {
+  move.marks.allow(@dealer, role) and match role {
     :score(stage) =>
       move.points > 0 and @can_score_in(move.seat, stage) and Int(stage) >= Int(@stage)
     :correction(stage) => {
@@ -141,6 +142,9 @@ pub type Deal {
   // Scores go forward, and corrections come only when there's something to correct.
   claim every at in 0..@moves.size { is_timely(@moves, @roles, at) }
 
+  // No mark is overruled.
+  claim every at in 0..@moves.size { obeys_marks(@moves[at], @roles[at], @tally.dealer) }
+
   // Nobody's play ends below zero.
   claim @tally.play[0] >= 0 and @tally.play[1] >= 0
 
@@ -194,6 +198,22 @@ spec fn is_own_count(role: Role, is_dealer: Bool) -> Bool {
   }
 }
 
+spec fn obeys_marks(move: Move, role: Role, dealer: Seat) -> Bool {
+  is_marked = move.marks.scores
+  (if is_marked[Int(Score.play)] { is_for(role, :play) })
+    and (if is_marked[Int(Score.hand)] {
+      is_for(role, :nondealer_hand) or is_for(role, :dealer_hand)
+    })
+    and (if is_marked[Int(Score.crib)] { is_for(role, :crib) })
+    and every seat: Seat {
+      if move.marks.dealers[seat] { seat == dealer }
+    }
+}
+
+spec fn is_for(role: Role, stage: Stage) -> Bool {
+  role == :score(stage) or role == :correction(stage)
+}
+
 spec fn keeps_rules(dealer: Seat, moves: [Move], roles: [Role]) -> Bool {
   if moves.size == 0 or moves.size != roles.size { return false }
   counts = [
@@ -205,7 +225,9 @@ spec fn keeps_rules(dealer: Seat, moves: [Move], roles: [Role]) -> Bool {
   keeps_order(roles)
     and (every points in counts { 0 <= points <= 29 and points != 19 })
     and every at in 0..moves.size {
-      is_own_count(roles[at], moves[at].seat == dealer) and is_timely(moves, roles, at)
+      is_own_count(roles[at], moves[at].seat == dealer)
+        and is_timely(moves, roles, at)
+        and obeys_marks(moves[at], roles[at], dealer)
     }
 }
 

@@ -61,3 +61,14 @@ test "a correction can't come before its score, or leave a player's play below z
 test "any move may be left unexplained" {
   expect scores("A-3 B40", [:unexplained, :unexplained]) == [0, 0, 0, 0, 0]
 }
+
+test "a marked move scores or corrects that score, and no other" {
+  role = each(play, second_hand, crib, :unexplained)
+  expect (scores("A2 B2:play", [play, role]) is not none) == (role == play)
+  expect (scores("A2 B2:hand", [play, role]) is not none) == (role == second_hand)
+  expect (scores("A2 B2:crib", [play, role]) is not none) == (role == crib)
+  expect scores("A2 B2:hand;crib", [play, role]) is none
+  expect scores("A2 B2:A_dealt", [play, role]) is none
+  expect scores("A2 B2:B_dealt", [play, role]) is not none
+  expect scores("A8:hand A-2:hand", [first_hand, :correction(:nondealer_hand)]) == [0, 0, 6, 0, 0]
+}

@@ -3,6 +3,7 @@ import unicode
 import ./breaks { Cut, first_game }
 import ./known
 import ./log { BadLine, Row, winning_score }
+import ./marks { Marks }
 import ./pegs { Move, Seat, net, opponent }
 import ./race { Race, winning_move }
 import ./rematch { Choice }
@@ -46,8 +47,11 @@ pub fn split(rows: [Row]) -> List<Game> {
     }
 
     end = start + moves.size + home.size
-    var game = Game.of(players, repegs.mark(moves), home, choice)
-    for row in rows[start..end] {
+    own_rows = rows[start..end]
+    marks = own_rows.map(row => marks_of(row, players))
+    marked = List.filled_by(moves.size, at => Move { ..moves[at], marks: marks[at] })
+    var game = Game.of(players, repegs.mark(marked), home, choice)
+    for row in own_rows {
       if row.known.conceder is some(name) { game.concede(seat_of(name, players, row), row) }
     }
 
@@ -56,6 +60,13 @@ pub fn split(rows: [Row]) -> List<Game> {
   }
 
   games
+}
+
+fn marks_of(row: Row, players: [Text]) -> Marks {
+  var marks = Marks {}
+  for score in row.known.scores { marks.scores[Int(score)] = true }
+  for name in row.known.dealers { marks.dealers[seat_of(name, players, row)] = true }
+  marks
 }
 
 // Returns the seat of a player whom a mark in this row names.

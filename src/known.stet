@@ -1,9 +1,15 @@
 // Reads a cell of a log's column `known`, whose marks say what the players remember of a move.
 import unicode
 import ./log { Points, Problem }
+import ./marks { Score }
 
 // Players are named by their `key`.
-pub data Known { is_game_over: Bool = false, conceder: Text? = none }
+pub data Known {
+  scores: List<Score> = [],
+  dealers: List<Text> = [],
+  is_game_over: Bool = false,
+  conceder: Text? = none,
+}
 
 pub fn Known.ends_game(self) -> Bool { @is_game_over or @conceder is not none }
 
@@ -23,7 +29,11 @@ pub fn parse(cell: Str, points: Points) -> Known {
 }
 
 fn Known.add(edit self, mark: Str) {
-  if mark == "game over" {
+  if Score.from_name(mark) is some(score) {
+    @scores.push(score)
+  } else if mark.strip_suffix(" dealt") is some(name) {
+    @dealers.push(name)
+  } else if mark == "game over" {
     @is_game_over = true
   } else if mark.strip_suffix(" concedes") is some(name) {
     if @conceder is some(other) and other != name { fail Problem.both_concede }

@@ -4,6 +4,11 @@ test "a cell is blank or has marks, whatever its capitals and spaces" {
     == Known { is_game_over: true }
 }
 
+test "a move may have several marks" {
+  expect parse(" play ;  ann DEALT", 2) == Known { scores: [:play], dealers: ["ann"] }
+  expect parse("Hand dealt;crib;Hand", -2) == Known { scores: [:crib, :hand], dealers: ["hand"] }
+}
+
 test "a name may have several words" {
   expect parse(each("Mary Zoë concedes", "MARY  ZOË Concedes; mary zoë concedes"), -2)
     == Known { conceder: key("Mary Zoë") }
@@ -12,7 +17,7 @@ test "a name may have several words" {
 
 test "anything else is a mistake, and so is a mark on a move of 0" {
   expect parse(
-    each("over", "concedes", "gameover", "game over now", "game over; x"),
+    each("over", "concedes", "dealt", "play hand", "gameover", "game over now", "game over; x"),
     2,
   ) fails :unknown_mark
   expect parse("game over", 0) fails :mark_on_zero

@@ -30,6 +30,7 @@ pub type Problem =
   | not_in_game
   | both_concede
   | concedes_won_game
+  | impossible_mark
 
 pub data BadLine { line: Size, problem: Problem }
 
@@ -42,11 +43,13 @@ pub fn Problem.message(self) -> Text {
     :time_goes_back => "the time is earlier than the one before it"
     :no_player => "the player's name is blank"
     :bad_points => "expected a whole number of points from -{furthest_back} to {winning_score}"
-    :unknown_mark => "expected a mark such as game over or Bob concedes"
+    :unknown_mark =>
+      "expected a mark such as play, hand, crib, Ann dealt, game over or Bob concedes"
     :mark_on_zero => "a move of 0 can't have a mark"
     :not_in_game => "a mark names somebody who isn't in this game"
     :both_concede => "only one player can concede a game"
     :concedes_won_game => "a game that's been won can't be conceded"
+    :impossible_mark => "no legal reading of the game obeys this mark along with any others"
   }
 }
 

@@ -12,7 +12,7 @@ import ./reconstruct { reconstruct, usual_certainty }
 import ./report
 
 // Reconstructs cribbage deals from boards' logs, which are CSV with the columns time, player and
-// points. Reads standard input if no log is named.
+// points, and perhaps known. Reads standard input if no log is named.
 data Options {
   logs: List<cli.FileOrDash>,
   moves: Bool,                             // say what every move was for
@@ -40,29 +40,34 @@ fn mistake(log_name: Str, bad: log.BadLine) -> Failure {
   Failure { exit_code: 1, message: "{log_name}, line {bad.line}: {bad.problem.message()}" }
 }
 
-fn print_report(boards: [Board], options: Options, add: fn([u8]) fails io.Error) {
-  var league = League.new(), number = 0
+fn whole_report(boards: [Board], options: Options) -> Text {
+  var text = "", league = League.new(), number = 0
   for board in boards {
     for game in board.games {
       number += 1
-      found = reconstruct(game, options.certainty)
+      found = reconstruct(game, options.certainty) catch e { fail mistake(board.log_name, e) }
       league.add(found.sheet, found.doubts.sum(doubt => doubt.chosen.deals.size))
-      add("{report.heading(number, board.log_name, game)}\n")
-      add("{report.score_sheet(found, options.moves)}\n")
-      for doubt in found.doubts { add("{report.doubt(found.sheet, doubt)}\n") }
+      text.add("{report.heading(number, board.log_name, game)}\n")
+      text.add("{report.score_sheet(found, options.moves)}\n")
+      for doubt in found.doubts { text.add("{report.doubt(found.sheet, doubt)}\n") }
     }
   }
 
-  add(if number == 0 { "No pegs were moved.\n" } else { report.averages_table(league.standings()) })
+  if number == 0 {
+    "No pegs were moved.\n"
+  } else {
+    text + report.averages_table(league.standings())
+  }
 }
 
 fn run(options: Options) {
-  // Every log is read first, so that a mistake in one doesn't leave half a report.
   var boards = List<Board>()
   if options.logs.is_empty() { boards.push(read_board(none)) }
   for file in options.logs { boards.push(read_board(file.file())) }
 
-  io.with_stdout(add => print_report(boards, options, add)) catch e {
+  // Every game is read first, so that a mistake in one doesn't leave half a report.
+  text = whole_report(boards, options)
+  io.with_stdout(add => add(text)) catch e {
     fail Failure { exit_code: 3, message: "the output is incomplete: {e}" }
   }
 }

@@ -637,3 +637,68 @@ test "a concession is a win, in a game that's otherwise read as unfinished" with
   expect stdout.contains("\nBob won, 55 to 116. Ann conceded.\n")
   expect stdout.contains("\nBob         1    1 ") and stdout.contains("\nAnn         1    0 ")
 }
+
+test "marks say which score a move was for, and who dealt" with scenarios {
+  expect report_on("A2 B1 A8 B6:hand 3s B2:hand 60s B2 A1 B8 A6 A4") == """
+    Game 1: Ann v Bob, 2027-01-07 20:00:00 (standard input)
+
+                         |   Ann                     |   Bob
+    Deal  Lines  Dealer  |  Play  Hand  Crib  Score  |  Play  Hand  Crib  Score
+       1  2-6    Bob     |     2     8           10  |     1     8     0      9
+       2  7-11   Ann     |     1     6     4     21  |     2     8           19
+
+    Unfinished at 21 to 19.
+
+    Corrections and other moves:
+      line 5  20:00:30  Bob  +6  dealer's hand in deal 1 (marked)
+      line 6  20:00:33  Bob  +2  dealer's hand in deal 1 (marked)
+
+    Averages
+
+    Player  Games  Won  Deals  In doubt  Play  Hand  Crib
+    Ann         1    0      2         0  1.50  7.00  4.00
+    Bob         1    0      2         0  1.50  8.00  0.00
+
+    """
+
+  expect report_on("A2 B1 A2:Play B2:_play_;__ann_DEALT") == """
+    Game 1: Ann v Bob, 2027-01-07 20:00:00 (standard input)
+
+                         |   Ann                     |   Bob
+    Deal  Lines  Dealer  |  Play  Hand  Crib  Score  |  Play  Hand  Crib  Score
+       1  2-5    Ann     |     4     -     -      4  |     3     -            3
+
+    Unfinished at 4 to 3.
+
+    Corrections and other moves:
+      line 4  20:00:20  Ann  +2  play in deal 1 (marked)
+      line 5  20:00:30  Bob  +2  play in deal 1 (marked)
+
+    Averages
+
+    Player  Games  Won  Deals  In doubt  Play  Hand  Crib
+    Ann         1    0      1         0     -     -     -
+    Bob         1    0      1         0     -     -     -
+
+    """
+}
+
+test "marks do nothing to points that aren't scored, or that send a peg home" with scenarios {
+  mark = each("play", "crib;Ann_dealt", "hand;crib;Ann_dealt;Bob_dealt")
+  expect report_on("{at_116_to_55} A8 B6:{mark} A-124:{mark} B-61:{mark}")
+    == report_on("{at_116_to_55} A8 B6 A-124 B-61")
+}
+
+test "a mistaken mark stops the whole report, and its line is named" with scenarios {
+  (mark, message) = each(
+    ("hand", "no legal reading of the game obeys this mark along with any others"),
+    ("Cy_dealt", "a mark names somebody who isn't in this game"),
+    ("muggins", "expected a mark such as play, hand, crib, Ann dealt, game over or Bob concedes"),
+  )
+  with_tool(() => {
+    scenarios.write_file("a.csv", shorthand.csv_of("{rematch}:"))
+    scenarios.write_file("b.csv", shorthand.csv_of("A2 B1 A8 B30:{mark}"))
+    expect run_command("a.csv b.csv")
+      == CommandResult { exit_code: 1, stderr: "pegboard: b.csv, line 5: {message}\n" }
+  })
+}

@@ -1,5 +1,6 @@
 // The movements of the two pegs in one game.
 import ./log { Points, Time }
+import ./marks { Marks }
 
 // One of the two players. Whoever moves a peg first has seat 0.
 pub type Seat = Int where 0 <= it <= 1
@@ -11,6 +12,7 @@ pub data Move {
   points: Points,
   line: Size,
   time: Time,
+  marks: Marks = Marks {},
   may_peg_again: Bool = false,  // In place of a score that was taken back late.
   is_put_back: Bool = false,    // After the win, in place of points that had just come off.
 }

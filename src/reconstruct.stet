@@ -1,6 +1,7 @@
 // Takes a game from its moves to its score sheet, and to the doubts about it.
 import ./doubts { Certainty, Doubt }
 import ./games { Game }
+import ./log { BadLine }
 import ./odds { Ending }
 import ./pegs { Move }
 import ./readings { Readings }
@@ -20,12 +21,19 @@ pub type Reconstruction {
   // The other readings that are listed keep the same rules as the sheet.
   claim every doubt in @doubts { doubt.fits(@sheet) }
 
+// Fails if it finds no reading that obeys the marks.
 pub fn reconstruct(game: Game, certainty: Certainty = usual_certainty) -> Reconstruction {
-  claim identical(result.sheet.game, game)
+  claim if succeeds { identical(result.sheet.game, game) }
 
   (moves, _) = slips.set_aside(game.moves)
   ending: Ending = if game.winner is none { :log_stopped } else { :game_won }
-  all = Readings.of(search.find_deals(moves, likeliest_pace(moves, ending), ending))
+  found = search.find_deals(moves, likeliest_pace(moves, ending), ending)
+  if not found.reaches_end() {
+    marked = moves.last_where(move => not move.marks.is_empty()) else panic("only marks can fail")
+    fail BadLine { line: marked.line, problem: :impossible_mark }
+  }
+
+  all = Readings.of(found)
   best = all.best()
 
   // A game of nothing but slips has no deals, so either seat will do for its dealer.

@@ -127,13 +127,16 @@ fn end_warning(choice: Choice) -> Text {
   "{subject} may belong to this game or to the next.\n"
 }
 
-// Lists what each move was for. Plain scores are left out unless `every_move` is set.
+// Lists what each move was for. Plain scores with no mark are left out unless `every_move` is set.
 fn moves_table(sheet: Sheet, every_move: Bool) -> Text {
   var notes = List<(Move, Text)>()
   for number, deal in sheet.deals {
     for at, role in deal.roles {
-      if every_move or role is not :score(_) {
-        notes.push((deal.moves[at], "{purpose(role)} in deal {number + 1}"))
+      (move, note) = (deal.moves[at], "{purpose(role)} in deal {number + 1}")
+      if move.marks.names_score() {
+        notes.push((move, "{note} (marked)"))
+      } else if every_move or role is not :score(_) {
+        notes.push((move, note))
       }
     }
   }

@@ -29,7 +29,8 @@ const all_roles: List<Role> = Stage.all.map(stage => Role.score(stage))
   + Stage.all.map(stage => Role.correction(stage))
   + [Role.unexplained]
 
-// Some chain of the candidates covers all of the moves. `ending` is how the last deal ended.
+// Unless marks stand in the way, some chain of the candidates covers all of the moves. `ending` is
+// how the last deal ended.
 pub fn find_deals(moves: [Move], pace: Pace, ending: Ending, beam: Beam = Beam {}) -> Found {
   var found = Found { candidates: [], roles: Trails<Role>(), odds_before: [[0.0, 0.0]] }
   var drafts = List<Draft>(), scores = [0, 0]
@@ -128,6 +129,10 @@ fn Found.finish(edit self, drafts: [Draft], end: Size, ending: Ending, beam: Bea
 
   @candidates.append(merged)
   @odds_before.push(odds_here)
+}
+
+pub fn Found.reaches_end(self) -> Bool {
+  @odds_before[@odds_before.size - 1].any(total => total > no_chance)
 }
 
 // Returns the odds of all the readings of the game so far that end with this deal.

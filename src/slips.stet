@@ -1,9 +1,13 @@
 // A slip is a move that its player takes back in full, most often because it was the wrong peg.
 // It can come at any point of a deal, so it's set aside before the deals are looked for.
+import ./marks { Marks }
 import ./pegs { Move, Seat, net }
 
 pub type Slip { pub readonly move: Move, pub readonly undo: Move }
   claim @move.points > 0 and @undo.points == -@move.points and @undo.seat == @move.seat
+
+  // A move that's marked as part of a deal is never struck out.
+  claim @move.marks == Marks {} and @undo.marks == Marks {}
 
 spec fn times_in(slips: [Slip], move: Move) -> Int {
   slips.count(slip => slip.move == move) + slips.count(slip => slip.undo == move)
@@ -27,6 +31,8 @@ pub fn set_aside(moves: [Move]) -> (List<Move>, List<Slip>) {
     if move.points < 0
         and kept.find_last_where(earlier => earlier.seat == move.seat) is some(at)
         and kept[at].points == -move.points
+        and move.marks.is_empty()
+        and kept[at].marks.is_empty()
         and not follows_larger_score(kept, at) {
       slips.push(Slip { move: kept.remove(at), undo: move })
     } else {

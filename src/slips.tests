@@ -20,4 +20,9 @@ test kept {
   "A8 B1 A1 A2 A-2"  => "A8 B1 A1"
   "A2 A2 A-2"        => "A2"
   "B10 A2 A-2"       => "B10"
+
+  // Only a mark on its deal keeps a move.
+  "A8:hand A-8"      => "A8 A-8"
+  "A8 A-8:A_dealt"   => "A8 A-8"
+  "A8 A-8:game_over" => ""
 }
