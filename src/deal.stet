@@ -1,4 +1,5 @@
 // The rules of one deal: which scores it has, in what order, and what they may come to.
+import ./log { winning_score }
 import ./marks { Score }
 import ./pegs { Move, Seat, net, opponent }
 
@@ -12,6 +13,17 @@ pub type Role =
   | unexplained        // A move that's counted in the player's total, but in none of the scores.
 
 pub fn is_legal_count(points: Int) -> Bool { 0 <= points <= 29 and points != 19 }
+
+// Returns whether a deal may begin with each of a game's moves.
+pub fn possible_starts(moves: [Move]) -> List<Bool> {
+  var starts = List<Bool>(), scores = [0, 0]
+  for move in moves {
+    starts.push(scores.all(score => score < winning_score))
+    scores[move.seat] += move.points
+  }
+
+  starts
+}
 
 // A deal's scores so far, after corrections.
 pub type Tally {

@@ -1,12 +1,12 @@
 // Takes a game from its moves to its score sheet, and to the doubts about it.
 import ./doubts { Certainty, Doubt }
 import ./games { Game }
-import ./log { BadLine }
+import ./lookahead { Lookahead, Precision }
 import ./odds { Ending }
 import ./pegs { Move }
 import ./readings { Readings }
 import ./rematch { Choice }
-import ./search { Beam }
+import ./search { Beam, Found }
 import ./sheet { Sheet }
 import ./slips
 import ./timing { Pace }
@@ -21,19 +21,13 @@ pub type Reconstruction {
   // The other readings that are listed keep the same rules as the sheet.
   claim every doubt in @doubts { doubt.fits(@sheet) }
 
-// Fails if it finds no reading that obeys the marks.
+// Fails if no legal reading obeys the marks.
 pub fn reconstruct(game: Game, certainty: Certainty = usual_certainty) -> Reconstruction {
   claim if succeeds { identical(result.sheet.game, game) }
 
   (moves, _) = slips.set_aside(game.moves)
   ending: Ending = if game.winner is none { :log_stopped } else { :game_won }
-  found = search.find_deals(moves, likeliest_pace(moves, ending), ending)
-  if not found.reaches_end() {
-    marked = moves.last_where(move => not move.marks.is_empty()) else panic("only marks can fail")
-    fail BadLine { line: marked.line, problem: :impossible_mark }
-  }
-
-  all = Readings.of(found)
+  all = Readings.of(search_to_end(moves, ending))
   best = all.best()
 
   // A game of nothing but slips has no deals, so either seat will do for its dealer.
@@ -48,10 +42,21 @@ pub fn reconstruct(game: Game, certainty: Certainty = usual_certainty) -> Recons
   }
 }
 
+// A rough lookahead nearly always gets the search to the last move.
+fn search_to_end(moves: [Move], ending: Ending) -> Found {
+  for precision in Precision.all {
+    ahead = Lookahead.of(moves, precision)
+    found = search.find_deals(moves, likeliest_pace(moves, ending, ahead), ending, Beam {}, ahead)
+    if found.reaches_end() { return found }
+  }
+
+  panic("an exact lookahead leaves only deals that can be finished")
+}
+
 // Returns the pace that explains the game best. A narrow search is enough to compare them.
-fn likeliest_pace(moves: [Move], ending: Ending) -> Pace {
+fn likeliest_pace(moves: [Move], ending: Ending, ahead: Lookahead) -> Pace {
   (best, _) = timing.paces(moves).max_by(((pace, chance)) => {
-    found = search.find_deals(moves, pace, ending, Beam { width: 16, depth: 10.0 })
+    found = search.find_deals(moves, pace, ending, Beam { width: 16, depth: 10.0 }, ahead)
     chance.ln() + Readings.of(found).total_odds
   }) else panic("there are several paces")
 

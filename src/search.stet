@@ -1,8 +1,8 @@
 // Finds the deals that a game's moves might hold, in one sweep from the first move to the last.
 // It carries a beam of unfinished deals. At each move, those that could end there become
 // candidates, a new deal may begin, and then each takes the move in every role that's allowed.
-import ./deal { Role, Stage, Tally }
-import ./log { winning_score }
+import ./deal { Role, Stage, Tally, possible_starts }
+import ./lookahead { Lookahead, no_marks }
 import ./odds { Clue, Ending, Guess, no_chance }
 import ./pegs { Move, Seat, opponent }
 import ./timing { Pace }
@@ -29,22 +29,28 @@ const all_roles: List<Role> = Stage.all.map(stage => Role.score(stage))
   + Stage.all.map(stage => Role.correction(stage))
   + [Role.unexplained]
 
-// Unless marks stand in the way, some chain of the candidates covers all of the moves. `ending` is
-// how the last deal ended.
-pub fn find_deals(moves: [Move], pace: Pace, ending: Ending, beam: Beam = Beam {}) -> Found {
+// Some chain of the candidates covers all of the moves, if they have no marks or `ahead` is exact.
+// `ending` is how the last deal ended.
+pub fn find_deals(
+  moves: [Move],
+  pace: Pace,
+  ending: Ending,
+  beam: Beam = Beam {},
+  ahead: Lookahead = no_marks,
+) -> Found {
   var found = Found { candidates: [], roles: Trails<Role>(), odds_before: [[0.0, 0.0]] }
-  var drafts = List<Draft>(), scores = [0, 0]
+  var drafts = List<Draft>()
+  starts = possible_starts(moves)
   for at, clue in odds.clues(moves, pace) {
-    if scores.all(score => score < winning_score) {
+    if starts[at] {
       for dealer in 0..2 {
         if found.odds_before[at][dealer] == no_chance { continue }
         drafts.push(Draft { start: at, guess: Guess.new(dealer), roles: trails.empty })
       }
     }
 
-    drafts = found.advance(drafts, clue, beam)
+    drafts = found.advance(drafts, clue, beam, tally => ahead.allows(at + 1, tally))
     found.finish(drafts, at + 1, if at + 1 == moves.size { ending } else { :all_counted }, beam)
-    scores[clue.move.seat] += clue.move.points
   }
 
   found
@@ -54,13 +60,20 @@ pub fn find_deals(moves: [Move], pace: Pace, ending: Ending, beam: Beam = Beam {
 data Option { draft: Draft, role: Role, promise: F64, is_legal: Bool }
 
 // Returns the most promising ways to go on from these drafts with one more move.
-fn Found.advance(edit self, drafts: [Draft], clue: Clue, beam: Beam) -> List<Draft> {
+fn Found.advance(
+  edit self,
+  drafts: [Draft],
+  clue: Clue,
+  beam: Beam,
+  can_finish: fn(Tally) -> Bool,
+) -> List<Draft> {
   var options = List<Option>()
   for draft in drafts {
     before = @odds_before[draft.start][draft.guess.tally.dealer]
     for role in all_roles {
       if not draft.guess.tally.allows(clue.move, role) { continue }
       guess = draft.guess.then(clue, role)
+      if not can_finish(guess.tally) { continue }
       options.push(Option {
         draft: Draft { ..draft, guess },
         role,
@@ -72,7 +85,7 @@ fn Found.advance(edit self, drafts: [Draft], clue: Clue, beam: Beam) -> List<Dra
 
   // A draft with an illegal count promises much, but comes to nothing unless it's corrected. So the
   // legal ones are only measured against each other, or the last one left would pass for certain.
-  // There always is one, since the last one can leave this move unexplained.
+  // With no marks there always is one, since the last one can leave this move unexplained.
   var best = no_chance, best_legal = no_chance
   for option in options {
     best = max(best, option.promise)
