@@ -10,20 +10,20 @@ import ./spans { Spans }
 pub type Precision = rough | exact
 
 // For each position, a deal that has got there can be finished if it meets any of these needs.
-pub type Lookahead { needs: List<List<Need>> = [] }
+pub type Lookahead { needs: List<List<Need>> = [], last_mark: Size = 0 }
 
 // A game with no marks can always be finished, so nothing is ruled out.
 pub const no_marks = Lookahead {}
 
 // Fails if no legal reading obeys the marks. A rough lookahead may not notice.
 pub fn Lookahead.of(moves: [Move], precision: Precision) -> Lookahead {
-  if moves.all(move => move.marks.is_empty()) { return no_marks }
+  marked = List.filled_by(moves.size, at => at).filter(at => not moves[at].marks.is_empty())
+  last_mark = marked.last() else return no_marks
   whole = sweep(moves, moves.size, precision)
-  if whole.has_reading() { return whole }
+  if whole.has_reading() { return Lookahead { ..whole, last_mark } }
 
   // The mark at fault is the first that can't be obeyed along with those before it.
-  sizes = List.filled_by(moves.size, at => at + 1)
-  fault = sizes.partition_point(size => sweep(moves, size, precision).has_reading())
+  fault = marked[marked.partition_point(at => sweep(moves, at + 1, precision).has_reading())]
   fail BadLine { line: moves[fault].line, problem: :impossible_mark }
 }
 
@@ -31,6 +31,8 @@ pub fn Lookahead.of(moves: [Move], precision: Precision) -> Lookahead {
 pub fn Lookahead.allows(self, at: Size, tally: Tally) -> Bool {
   @needs.is_empty() or @needs[at].any(need => need.is_met_by(tally))
 }
+
+pub fn Lookahead.has_mark_after(self, at: Size) -> Bool { at < @last_mark }
 
 fn Lookahead.has_reading(self) -> Bool { @allows(0, Tally.new(0)) or @allows(0, Tally.new(1)) }
 

@@ -1,6 +1,9 @@
+import random
 import ./deal { Stage }
 import ./doubts { Certainty }
+import ./lookahead { Lookahead }
 import ./odds { Clue, Guess }
+import ./pegging
 import ./pegs { Move }
 import ./sheet { Sheet }
 import ./shorthand { game_of }
@@ -122,7 +125,8 @@ fn worst_error(log: Str, certainty: Certainty, beam: search.Beam) -> (F64, Int) 
   game = game_of(log)
   (moves, _) = slips.set_aside(game.moves)
   weights = weights_by_model(moves)
-  all = Readings.of(search.find_deals(moves, usual_pace, :all_counted, beam))
+  ahead = Lookahead.of(moves, :rough)
+  all = Readings.of(search.find_deals(moves, usual_pace, :all_counted, beam, ahead))
   best = all.best()
   checked = Sheet.of(game, best.deals[0].tally.dealer, best.deals.map(one => all.roles(one)))
     else panic("it keeps the rules")
@@ -158,6 +162,40 @@ test "a deal goes unquestioned only if trying everything finds it that certain" 
   // the best one has that many too.
   (error, unexplained) = worst_error(log_of(pegged), certainty, search.Beam {})
   expect error < 0.02 or unexplained >= 2
+}
+
+test "with marks, the chances are shared among the readings that obey them" (
+  pegged: [(Bool, Distance, Wait); 3],
+  certainty: Certainty,
+) {
+  marks = each("play", "hand", "crib", "A_dealt", "hand;B_dealt")
+  log = "{log_of(pegged[..1])} B2:{marks} {log_of(pegged[1..]).trim_prefix("A2")}"
+  (error, unexplained) = worst_error(log, certainty, search.Beam {})
+  expect error < 0.02 or unexplained >= 2
+}
+
+// Returns the start of a game of real cards, with marks that are as likely to be wrong as right.
+fn misremembered(seed: Int) -> List<Move> {
+  var rng = random.new(seed)
+  words = pegging.play_game(seed, pegging.Habits {}).shorthand.words().list()[..50].map(word => {
+    mark = ["play", "hand", "crib", "A_dealt", "B_dealt"][rng.below(5)]
+    if word.ends_with("s") or rng.chance(0.8) { "{word}" } else { "{word}:{mark}" }
+  })
+
+  slips.set_aside(game_of(words.join(" ")).moves).0
+}
+
+test "a far wider search finds no likelier reading, even if the marks are surprising" {
+  set_time_limit(120s)
+  moves = misremembered(each(0..8))
+  ahead = Lookahead.of(moves, :rough)
+  [usual, wide] = [search.Beam {}, search.Beam { width: 1000, depth: 50.0 }].map(beam => {
+    Readings.of(search.find_deals(moves, usual_pace, :log_stopped, beam, ahead))
+  }) else panic("there are two")
+
+  expect usual.best().deals.map(deal => (deal.end, deal.tally))
+    == wide.best().deals.map(deal => (deal.end, deal.tally))
+  expect (usual.total_odds - wide.total_odds).abs() < 0.01
 }
 
 test "readings that can't be finished don't crowd out all but one of those that can" {

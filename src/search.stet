@@ -49,7 +49,7 @@ pub fn find_deals(
       }
     }
 
-    drafts = found.advance(drafts, clue, beam, tally => ahead.allows(at + 1, tally))
+    drafts = found.advance(drafts, at, clue, beam, ahead)
     found.finish(drafts, at + 1, if at + 1 == moves.size { ending } else { :all_counted }, beam)
   }
 
@@ -59,30 +59,46 @@ pub fn find_deals(
 // A draft that has taken one more move, and hasn't yet earned its place in the beam.
 data Option { draft: Draft, role: Role, promise: F64, is_legal: Bool }
 
-// Returns the most promising ways to go on from these drafts with one more move.
+// Returns the most promising ways to go on from these drafts with the move at `at`.
 fn Found.advance(
   edit self,
   drafts: [Draft],
+  at: Size,
   clue: Clue,
   beam: Beam,
-  can_finish: fn(Tally) -> Bool,
+  ahead: Lookahead,
 ) -> List<Draft> {
-  var options = List<Option>()
+  // A later mark may favor any dealer and stage, so then each has a beam of its own.
+  var groups = List.filled(2 * Stage.all.size, List<Option>())
   for draft in drafts {
     before = @odds_before[draft.start][draft.guess.tally.dealer]
     for role in all_roles {
       if not draft.guess.tally.allows(clue.move, role) { continue }
       guess = draft.guess.then(clue, role)
-      if not can_finish(guess.tally) { continue }
-      options.push(Option {
+      tally = guess.tally
+      if not ahead.allows(at + 1, tally) { continue }
+      group = if ahead.has_mark_after(at) { 2 * Int(tally.stage) + tally.dealer } else { 0 }
+      groups[group].push(Option {
         draft: Draft { ..draft, guess },
         role,
         promise: before + guess.promise(),
-        is_legal: guess.tally.has_legal_counts(),
+        is_legal: tally.has_legal_counts(),
       })
     }
   }
 
+  var kept = List<Draft>()
+  for edit options in groups {
+    beam.narrow(edit options)
+    for option in options {
+      kept.push(Draft { ..option.draft, roles: @roles.extend(option.draft.roles, option.role) })
+    }
+  }
+
+  kept
+}
+
+fn Beam.narrow(self, edit options: List<Option>) {
   // A draft with an illegal count promises much, but comes to nothing unless it's corrected. So the
   // legal ones are only measured against each other, or the last one left would pass for certain.
   // With no marks there always is one, since the last one can leave this move unexplained.
@@ -96,14 +112,9 @@ fn Found.advance(
     option.promise -= if option.is_legal { best_legal } else { best }
   }
 
-  options.retain(option => option.promise >= -beam.depth)
+  options.retain(option => option.promise >= -@depth)
   options.sort_by(option => (-option.promise, not option.is_legal))
-  options.truncate(beam.width)
-
-  options.map(option => Draft {
-    ..option.draft,
-    roles: @roles.extend(option.draft.roles, option.role),
-  })
+  options.truncate(@width)
 }
 
 // Records the drafts that could end here as candidates. Those that give the same moves the same
