@@ -18,7 +18,7 @@ pub fn is_legal_count(points: Int) -> Bool { 0 <= points <= 29 and points != 19 
 pub fn possible_starts(moves: [Move]) -> List<Bool> {
   var starts = List<Bool>(), scores = [0, 0]
   for move in moves {
-    starts.push(scores.all(score => score < winning_score))
+    starts.push(not move.marks.is_later_part and scores.all(score => score < winning_score))
     scores[move.seat] += move.points
   }
 
@@ -157,6 +157,9 @@ pub type Deal {
   // No mark is overruled.
   claim every at in 0..@moves.size { obeys_marks(@moves[at], @roles[at], @tally.dealer) }
 
+  // The parts of a divided move stay in one deal.
+  claim not @moves[0].marks.is_later_part
+
   // Nobody's play ends below zero.
   claim @tally.play[0] >= 0 and @tally.play[1] >= 0
 
@@ -228,6 +231,7 @@ spec fn is_for(role: Role, stage: Stage) -> Bool {
 
 spec fn keeps_rules(dealer: Seat, moves: [Move], roles: [Role]) -> Bool {
   if moves.size == 0 or moves.size != roles.size { return false }
+  if moves[0].marks.is_later_part { return false }
   counts = [
     pegged_for(1 - dealer, :nondealer_hand, moves, roles, moves.size),
     pegged_for(dealer, :dealer_hand, moves, roles, moves.size),
@@ -253,6 +257,8 @@ pub fn Deal.of(dealer: Seat, moves: [Move], roles: [Role]) -> Deal? {
   claim if keeps_rules(dealer, moves, roles) { result is not none }
 
   if moves.is_empty() or moves.size != roles.size { return none }
+  if moves[0].marks.is_later_part { return none }
+
   var tally = Tally.new(dealer)
   for at, move in moves {
     invariant every seat: Seat { tally.total(seat) == net(moves[..at], seat) }

@@ -72,3 +72,9 @@ test "a marked move scores or corrects that score, and no other" {
   expect scores("A2 B2:B_dealt", [play, role]) is not none
   expect scores("A8:hand A-2:hand", [first_hand, :correction(:nondealer_hand)]) == [0, 0, 6, 0, 0]
 }
+
+test "no deal begins in the middle of a divided move" {
+  moves = game_of("A8:hand_6_crib_2").moves
+  expect Deal.of(0, moves, [second_hand, crib]) is not none
+  expect Deal.of(0, moves[1..], [crib]) is none
+}

@@ -3,7 +3,7 @@ import unicode
 import ./breaks { Cut, first_game }
 import ./known
 import ./log { BadLine, Row, winning_score }
-import ./marks { Marks }
+import ./marks { Marks, divide }
 import ./pegs { Move, Seat, net, opponent }
 import ./race { Race, winning_move }
 import ./rematch { Choice }
@@ -50,7 +50,8 @@ pub fn split(rows: [Row]) -> List<Game> {
     own_rows = rows[start..end]
     marks = own_rows.map(row => marks_of(row, players))
     marked = List.filled_by(moves.size, at => Move { ..moves[at], marks: marks[at] })
-    var game = Game.of(players, repegs.mark(marked), home, choice)
+    var game = Game.of(players, repegs.mark(divide_until_won(marked)), home, choice)
+    game.divide_put_back()
     for row in own_rows {
       if row.known.conceder is some(name) { game.concede(seat_of(name, players, row), row) }
     }
@@ -63,11 +64,22 @@ pub fn split(rows: [Row]) -> List<Game> {
 }
 
 fn marks_of(row: Row, players: [Text]) -> Marks {
-  var marks = Marks {}
+  var marks = Marks { parts: row.known.parts }
   for score in row.known.scores { marks.scores[Int(score)] = true }
   for name in row.known.dealers { marks.dealers[seat_of(name, players, row)] = true }
   marks
 }
+
+// It may be one part of a move that wins the game. The moves after that one are left whole, since
+// marks do nothing to points that aren't scored.
+fn divide_until_won(moves: [Move]) -> List<Move> {
+  claim every seat: Seat { net(result, seat) == net(moves, seat) }
+
+  end = Race.of(moves).won_at().map(last => last + 1) else moves.size
+  divide(moves[..end]) + moves[end..]
+}
+
+fn Game.divide_put_back(edit self) { @moves = divide(@moves) }
 
 // Returns the seat of a player whom a mark in this row names.
 fn seat_of(name: Str, players: [Text], row: Row) -> Seat {

@@ -196,6 +196,20 @@ test "only one of a game's players can concede it, and only if nobody has won" {
   expect (describe(shorthand) catch e { "{e}" }) == "{BadLine { line, problem }}"
 }
 
+test "a divided move is scored as far as the part that wins, and all in one game" {
+  expect describe("A2 B19:hand_12_crib_7") == "A2 B12 B7"
+  expect describe("A119 B9 A4:hand_2_crib_2 B1 A8") == "A119 B9 A2 A won (A2) (B1) (A8)"
+  expect describe("A119 B9 A9:play_2_hand_4_crib_3 60s B2") == "A119 B9 A2 A won (A4) (A3) | B2"
+  expect describe("A119 B9 A3:hand_1_crib_2") == "A119 B9 A1 A2 A won"
+  expect describe("A119 B9 A4:hand_2_crib_2 A-3") == "A119 B9 A2 A2 A-3"
+  expect describe("A2 B1 5m A4:play_2_hand_2 C2") == "A2 B1 | A2 A2 C2"
+
+  // After the win, only what it puts back is divided.
+  expect describe("A119 B9 A2 B9:hand_6_crib_3") == "A119 B9 A2 A won (B9)"
+  expect describe("A119 B9 A2 B-8 B9:hand_6_crib_3") == "A119 B9 A2 B-8 B6 B2 A won (B1)"
+  expect describe("A119 B9 A2 B-4 B9:hand_6_crib_3") == "A119 B9 A2 B-4 B4 A won (B5)"
+}
+
 test "counts that are pegged slowly after a win aren't a head start in the next game" {
   counting_out = each("31s B12 B4", "25s B12 21s B4")
   expect describe("A119 B9 A2 {counting_out} {each("60s", "3m")} B2 A1 B8")

@@ -26,6 +26,7 @@ pub type Problem =
   | no_player
   | bad_points
   | unknown_mark
+  | bad_parts
   | mark_on_zero
   | not_in_game
   | both_concede
@@ -44,7 +45,8 @@ pub fn Problem.message(self) -> Text {
     :no_player => "the player's name is blank"
     :bad_points => "expected a whole number of points from -{furthest_back} to {winning_score}"
     :unknown_mark =>
-      "expected a mark such as play, hand, crib, Ann dealt, game over or Bob concedes"
+      "expected a mark such as play, hand 12 crib 7, Ann dealt, game over or Bob concedes"
+    :bad_parts => "expected two or three parts in the order play, hand, crib, each at least 1, that add up to the move"
     :mark_on_zero => "a move of 0 can't have a mark"
     :not_in_game => "a mark names somebody who isn't in this game"
     :both_concede => "only one player can concede a game"

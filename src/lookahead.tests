@@ -11,6 +11,7 @@ import ./timing { usual_pace }
 fn can_finish(moves: [Move], at: Size, tally: Tally) -> Bool {
   if at == moves.size { return tally.has_legal_counts() }
   may_end = at > 0
+    and not moves[at].marks.is_later_part
     and tally.has_legal_counts()
     and [0, 1].all(
       seat => moves[..at].sum(move => if move.seat == seat { move.points } else { 0 }) < 121
@@ -34,7 +35,12 @@ fn awkward_log(seed: Int) -> Text {
   if rng.chance(0.2) { words.push("A115") }
   for _ in 0..2 + rng.below(6) {
     points = [-12, -5, -2, -2, 1, 2, 2, 4, 7, 10, 12, 17, 19, 19, 21, 31][rng.below(16)]
-    score = ["", "", "", "play", "hand", "hand", "crib"][rng.below(7)]
+    score = if points > 2 and rng.chance(0.15) {
+      ["play_2_hand_{points - 2}", "hand_{points - 2}_crib_2"][rng.below(2)]
+    } else {
+      ["", "", "", "play", "hand", "hand", "crib"][rng.below(7)]
+    }
+
     dealer = ["", "", "", "A_dealt", "A_dealt", "B_dealt"][rng.below(6)]
     words.push("{["A", "A", "B"][rng.below(3)]}{points}:{score};{dealer}")
   }
@@ -89,6 +95,11 @@ test fault_in {
   "A4:crib;A_dealt B8:hand;A_dealt"     => 3
   "A4:crib B8:hand"                     => none
   "A119 B9 A4:A_dealt B2:B_dealt A-3"   => 5
+
+  // The parts of a move are legal counts, in one deal.
+  "A2 B23:hand_19_crib_4"               => 3
+  "A2 B8:hand_4_crib_4;A_dealt"         => 3
+  "A2 B8:play_4_hand_4;A_dealt"         => none
 
   // A sound mark isn't blamed for coming before or after a wrong one.
   "A10:hand B30:hand A-2:hand B2:play"  => 3

@@ -693,7 +693,10 @@ test "a mistaken mark stops the whole report, and its line is named" with scenar
   (mark, message) = each(
     ("hand", "no legal reading of the game obeys this mark along with any others"),
     ("Cy_dealt", "a mark names somebody who isn't in this game"),
-    ("muggins", "expected a mark such as play, hand, crib, Ann dealt, game over or Bob concedes"),
+    (
+      "muggins",
+      "expected a mark such as play, hand 12 crib 7, Ann dealt, game over or Bob concedes",
+    ),
   )
   with_tool(() => {
     scenarios.write_file("a.csv", shorthand.csv_of("{rematch}:"))
@@ -701,4 +704,54 @@ test "a mistaken mark stops the whole report, and its line is named" with scenar
     expect run_command("a.csv b.csv")
       == CommandResult { exit_code: 1, stderr: "pegboard: b.csv, line 5: {message}\n" }
   })
+}
+
+test "a hand and a crib that were pegged together can be divided" with scenarios {
+  expect report_on("A2 B1 A8 B19:hand_12_crib_7 60s B2 A1 B8 A6 A4") == """
+    Game 1: Ann v Bob, 2027-01-07 20:00:00 (standard input)
+
+                         |   Ann                     |   Bob
+    Deal  Lines  Dealer  |  Play  Hand  Crib  Score  |  Play  Hand  Crib  Score
+       1  2-5    Bob     |     2     8           10  |     1    12     7     20
+       2  6-10   Ann     |     1     6     4     21  |     2     8           30
+
+    Unfinished at 21 to 30.
+
+    Corrections and other moves:
+      line 5  20:00:30  Bob  +12  dealer's hand in deal 1 (marked)
+      line 5  20:00:30  Bob   +7  crib in deal 1 (marked)
+
+    Averages
+
+    Player  Games  Won  Deals  In doubt  Play   Hand  Crib
+    Ann         1    0      2         0  1.50   7.00  4.00
+    Bob         1    0      2         0  1.50  10.00  7.00
+
+    """
+}
+
+test "if the hand part wins, the crib part isn't scored" with scenarios {
+  expect report_on("{three_deals.replace("A12", "A20")} B2 A1 B10 A28:hand_24_crib_4") == """
+    Game 1: Ann v Bob, 2027-01-07 20:00:00 (standard input)
+
+                         |   Ann                     |   Bob
+    Deal  Lines  Dealer  |  Play  Hand  Crib  Score  |  Play  Hand  Crib  Score
+       1  2-6    Bob     |     2    24           26  |     1     8     6     15
+       2  7-11   Ann     |     1    24    20     71  |     2    12           29
+       3  12-16  Bob     |     2    24           97  |     1     8     4     42
+       4  17-20  Ann     |     1    24     -    122  |     2    10           54
+
+    Ann won, 122 to 54.
+
+    Corrections and other moves:
+      line 20  20:05:30  Ann  +24  dealer's hand in deal 4 (marked)
+      line 20  20:05:30  Ann   +4  not scored, as the game had ended
+
+    Averages
+
+    Player  Games  Won  Deals  In doubt  Play   Hand   Crib
+    Ann         1    1      4         0  1.50  24.00  20.00
+    Bob         1    0      4         0  1.50   9.50   5.00
+
+    """
 }

@@ -1,6 +1,7 @@
 // What the players remember of one move's place in its deal.
 import ./deal { Role }
-import ./pegs { Seat }
+import ./log { Points }
+import ./pegs { Move, Seat, net }
 
 // One of a player's scores in a deal.
 pub type Score = play | hand | crib
@@ -8,8 +9,13 @@ pub type Score = play | hand | crib
 // Marks that contradict each other are kept, since they do no harm on a move that isn't scored.
 pub data Marks {
   scores: [Bool; 3] = [false, false, false],  // For each Score, whether the move is said to be it.
-  dealers: [Bool; 2] = [false, false],        // For each seat, whether it's said to have dealt.
+  dealers: [Bool; 2] = [false, false],  // For each seat, whether it's said to have dealt.
+  parts: Parts? = none,  // How the move is to be divided, until it has been.
+  is_later_part: Bool = false,  // Of a divided move, so it's in the same deal as the part before.
 }
+
+// How many of a move's points go to each Score.
+pub type Parts = [Points; 3]
 
 pub fn Marks.is_empty(self) -> Bool { self == Marks {} }
 
@@ -27,4 +33,40 @@ pub fn Marks.allow(self, dealer: Seat, role: Role) -> Bool {
     }
     :unexplained => false
   }
+}
+
+// Returns the same moves, with its parts in place of each that's to be divided.
+pub fn divide(moves: [Move]) -> List<Move> {
+  claim every seat: Seat { net(result, seat) == net(moves, seat) }
+
+  var divided = List<Move>()
+  for move in moves {
+    if move.marks.parts is some(parts) {
+      divided.append(parts_of(move, parts))
+    } else {
+      divided.push(move)
+    }
+  }
+
+  divided
+}
+
+// A move that only puts some of its points back fills its parts in order, as far as it goes.
+fn parts_of(move: Move, parts: Parts) -> List<Move> {
+  claim every seat: Seat {
+    net(result, seat) == if seat == move.seat { move.points } else { 0 }
+  }
+
+  var found = List<Move>(), left = move.points
+  for score in Score.all {
+    points = if score == :crib { left } else { min(parts[Int(score)], left) }
+    if points == 0 { continue }
+
+    var marks = Marks { ..move.marks, parts: none, is_later_part: not found.is_empty() }
+    marks.scores[Int(score)] = true
+    found.push(Move { ..move, points, marks })
+    left -= points
+  }
+
+  found
 }
