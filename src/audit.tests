@@ -14,7 +14,9 @@ pub fn check(report: Report, rows: [log.Row]) {
 
   for sheet in report.sheets {
     check_deals(sheet.names, sheet.rows)
-    check_scores(sheet)
+    own_rows = rows.filter(row => sheet.notes.any(note => note.line == row.line))
+    check_scores(sheet, own_rows.filter_map(row => row.known.conceder).first())
+    for row in own_rows { check_marks(sheet, row) }
     check_cells(sheet)
     check_stretches(sheet)
   }
@@ -38,7 +40,7 @@ fn check_deals(names: [Text], rows: [Row]) {
 }
 
 // Rules 4 and 5.
-fn check_scores(sheet: Sheet) {
+fn check_scores(sheet: Sheet, conceder: Text?) {
   var scores = [0, 0]
   for row in sheet.rows {
     expect scores.all(score => score < 121)
@@ -56,14 +58,52 @@ fn check_scores(sheet: Sheet) {
   }
 
   if scores.find_where(score => score >= 121) is some(winner) {
-    expect scores[1 - winner] < 121
+    expect scores[1 - winner] < 121 and conceder is none
     expect sheet.outcome == "{sheet.names[winner]} won, {scores[winner]} to {scores[1 - winner]}."
   } else {
-    expect sheet.outcome == "Unfinished at {scores[0]} to {scores[1]}."
+    expect sheet.outcome
+      == if sheet.names.find_where(name => name.lower_ascii() == conceder) is some(loser) {
+        won = "{sheet.names[1 - loser]} won, {scores[1 - loser]} to {scores[loser]}."
+        "{won} {sheet.names[loser]} conceded."
+      } else {
+        "Unfinished at {scores[0]} to {scores[1]}."
+      }
+
     expect not sheet.notes.any(note => note.is_unscored()) and sheet.warning.is_empty()
   }
 
   if sheet.notes.any(note => note.is_home()) { expect sheet.warning.is_empty() }
+}
+
+// Rule 10.
+fn check_marks(sheet: Sheet, row: log.Row) {
+  known = row.known
+  if known.is_game_over or known.conceder is not none {
+    expect sheet.notes.all(note => note.line <= row.line or note.is_home())
+    expect sheet.warning.is_empty()
+  }
+
+  notes = sheet.notes.filter(note => note.line == row.line)
+  scored = notes.filter(note => not note.is_unscored() and not note.is_home())
+  has_score = not known.scores.is_empty() or known.parts is not none
+  expect notes.all(note => note.is_marked == (has_score and scored.has(note)))
+  if not has_score and known.dealers.is_empty() { return }
+
+  // It isn't struck out, and all that's scored of it is in one deal.
+  first = scored.first() else return
+  number = first.purpose.cut_text(" in deal ").1?.to_int() else panic("it's in a deal")
+  expect scored.all(note => note.purpose.ends_with(" in deal {number}"))
+  expect known.dealers.all(name => name == sheet.rows[number - 1].dealer.lower_ascii())
+  for score in known.scores { expect scored.all(note => note.purpose.contains(score.name)) }
+  if known.parts is some(parts) {
+    given = Column.all.filter(column => parts[Int(column)] > 0)
+    for at, note in scored {
+      part = parts[Int(given[at])]
+      expect note.purpose.contains(given[at].name)
+      expect note.points == part
+        or (at == scored.size - 1 and note.points < part and scored != notes)
+    }
+  }
 }
 
 // Each cell comes to the moves that are listed for it.
@@ -144,6 +184,11 @@ type Column = play | hand | crib
 
 fn is_winner(sheet: Sheet, name: Str) -> Bool { sheet.outcome.starts_with("{name} won") }
 
+// A conceded game is averaged as an unfinished one.
+fn went_out(sheet: Sheet, name: Str) -> Bool {
+  is_winner(sheet, name) and not sheet.outcome.ends_with("conceded.")
+}
+
 fn averaged(sheet: Sheet, name: Text, column: Column) -> List<Int> {
   seat = sheet.names.find(name) else panic("it's this player's game")
   var scores = List<Int>()
@@ -165,7 +210,7 @@ fn averaged(sheet: Sheet, name: Text, column: Column) -> List<Int> {
 // Whether this count won the game, and then stopped at 121 or was followed by more pegging.
 fn may_be_cut_short(sheet: Sheet, seat: Size, column: Column) -> Bool {
   name = sheet.names[seat]
-  if not is_winner(sheet, name) { return false }
+  if not went_out(sheet, name) { return false }
   own = sheet.notes.filter(note => note.player == name)
   sheet.notes[winning_note(sheet, name)].purpose.contains(column.name)
     and (sheet.outcome.contains("won, 121 to") or own.any(note => note.is_unscored()))
@@ -173,7 +218,7 @@ fn may_be_cut_short(sheet: Sheet, seat: Size, column: Column) -> Bool {
 
 // Whether the last deal's counts had begun when the game was won, but hadn't got to this one.
 fn follows_win(sheet: Sheet, name: Str, column: Column) -> Bool {
-  winner = sheet.names.first_where(either => is_winner(sheet, either)) else return false
+  winner = sheet.names.first_where(either => went_out(sheet, either)) else return false
   counts = ["nondealer's hand", "dealer's hand", "crib"]
   until_win = sheet.notes[..=winning_note(sheet, winner)]
   reached = counts.find_last_where(count => {

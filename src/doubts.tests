@@ -1,3 +1,4 @@
+import ./deal { Role }
 import ./pegging { Blunder, Habits }
 import ./reconstruct { reconstruct }
 import ./shorthand { game_of }
@@ -203,4 +204,42 @@ test "a correction that's made at once is never read as a count out of its turn"
         or hand == crib
     }
   }
+}
+
+// Returns the marks that say all that a reading does about one of its moves.
+fn marks_for(role: Role, dealer: Str) -> Text {
+  match role {
+    :score(stage) | :correction(stage) =>
+      "{stage.name.cut_last('_').1 else stage.name};{dealer}_dealt"
+    :unexplained => "{dealer}_dealt"
+  }
+}
+
+test "any listed reading can be put on the sheet by marks, and is then in no doubt" {
+  set_time_limit(120s)
+  var settled = 0
+  for seed in 0..12 {
+    words = pegging.play_game(seed, Habits {}).shorthand.words().map(word => "{word}")
+    found = reconstruct(game_of(words.join(" ")))
+    doubt = found.doubts.first() else continue
+    wanted = doubt.rivals[0].deals
+    end = doubt.first_deal + doubt.chosen.deals.size
+    deals = found.sheet.deals[..doubt.first_deal] + wanted + found.sheet.deals[end..]
+
+    // Each move follows its pause, and the first is on line 2.
+    var marked = words
+    for deal in deals {
+      for at, move in deal.moves {
+        dealer = found.sheet.game.name(deal.tally.dealer)
+        marked[2 * move.line - 3] += ":{marks_for(deal.roles[at], dealer)}"
+      }
+    }
+
+    again = reconstruct(game_of(marked.join(" ")), certainty: 99)
+    expect again.sheet.deals.map(deal => deal.tally) == deals.map(deal => deal.tally)
+    expect again.doubts.is_empty()
+    settled += 1
+  }
+
+  expect settled >= 4
 }

@@ -2,6 +2,7 @@
 import random
 import server/scenarios { CommandResult, run_command }
 import ./audit
+import ./known { Known }
 import ./pegging { Habits }
 import ./printed
 import ./shorthand
@@ -754,4 +755,60 @@ test "if the hand part wins, the crib part isn't scored" with scenarios {
     Bob         1    0      4         0  1.50   9.50   5.00
 
     """
+}
+
+// Adds any marks at all to some of a log's moves.
+fn with_wild_marks(log_text: Str, seed: Int, share: F64) -> Text {
+  var rng = random.new(seed)
+  log_text.words()
+    .map(word => {
+      points = word[1..].to_int() else 0
+      if points == 0 or not rng.chance(share) { return "{word}" }
+      player = ["A", "B"][rng.below(2)]
+      mark = match rng.below(12) {
+        0 => "game_over"
+        1 => "{player}_concedes"
+        2 | 3 if points > 1 => "{["play_1_hand", "hand_1_crib"][rng.below(2)]}_{points - 1}"
+        4 | 5 => "{player}_dealt"
+        else => ["play", "hand", "crib"][rng.below(3)]
+      }
+
+      "{word}:{mark}"
+    })
+    .join(" ")
+}
+
+// Returns false if the log is refused, which has to be for a line that has a mark.
+fn audit_or_refusal(log_text: Str) -> Bool {
+  var is_read = false
+  with_tool(() => {
+    rows = shorthand.rows_of(log_text)
+    result = run_command("--moves", input: shorthand.csv_of(log_text))
+    is_read = result.exit_code == 0
+    if is_read {
+      audit.check(printed.read(result.stdout), rows)
+    } else {
+      expect result.exit_code == 1 and result.stdout == ""
+      expect rows.any(
+        row => row.known != Known {} and result.stderr.contains(", line {row.line}: ")
+      )
+    }
+  })
+
+  is_read
+}
+
+test "no mark is overruled or gets past the rules" (seed: u32) with scenarios {
+  _ = audit_or_refusal(with_wild_marks(wild_log(seed), seed, 0.25))
+}
+
+test "that's so of logs that are mostly accepted, and of whole games" with scenarios {
+  set_time_limit(120s)
+  logs = List.filled_by(60, seed => with_wild_marks(wild_log(seed), seed, 0.25))
+  expect logs.count(log_text => audit_or_refusal(log_text)) >= 30
+  games_played = List.filled_by(6, seed => {
+    with_wild_marks(pegging.play_game(seed, Habits { counts_out: true }).shorthand, seed, 0.1)
+  })
+
+  expect games_played.count(log_text => audit_or_refusal(log_text)) >= 4
 }

@@ -16,7 +16,7 @@ pub data Row { label: Text, lines: Text, dealer: Text, sides: List<Side> }
 
 pub data Stretch { first: Int, last: Int, readings: List<List<Row>> }
 
-pub data Note { line: Int, player: Text, points: Int, purpose: Text }
+pub data Note { line: Int, player: Text, points: Int, purpose: Text, is_marked: Bool }
 
 pub fn Note.is_unscored(self) -> Bool { @purpose == "not scored, as the game had ended" }
 
@@ -83,7 +83,8 @@ fn read_note(line: Str) -> Note {
     line: number(words[1]),
     player: words[3],
     points: number(words[4]),
-    purpose: words[5..].join(" "),
+    purpose: words[5..].join(" ").trim_suffix(" (marked)"),
+    is_marked: line.ends_with(" (marked)"),
   }
 }
 
