@@ -41,12 +41,12 @@ pub fn first_game(rows: [Row], names: [Text]) -> Cut {
   // It never goes past a mark that ends it.
   claim every at in 0..size { not follows_end_mark(rows, at) }
 
-  // Nothing is left to guess if it's marked `game over`, or the pegs go home.
-  claim if rows[size - 1].known.is_game_over or not result.home.is_empty() { result.choice is none }
+  // The pegs going home leave nothing to guess.
+  claim result.home.is_empty() or result.choice is none
 
-  // It lasts until the pegs go home, if all that comes between a win and that is counting out.
-  claim every home in 0..rows.size {
-    if lasts_until_home(rows, names, home) { size == home }
+  // It lasts until they do, or until `game over`, if all between a win and that is counting out.
+  claim every end in 0..=rows.size {
+    if lasts_until(rows, names, end) { size == end and result.choice is none }
   }
 
   // It ends no sooner than it's won, unless a mark says so, the pegs go home, the log ends, the
@@ -89,10 +89,8 @@ pub fn first_game(rows: [Row], names: [Text]) -> Cut {
     }
 
     invariant every earlier in 0..at { sent_home(rows, names, earlier) == 0 }
-    invariant every end in at..rows.size {
-      if lasts_until_home(rows, names, end) and next_start is some(start) {
-        goes_only_back(rows, start.at, end)
-      }
+    invariant every end in 0..=rows.size {
+      if lasts_until(rows, names, end) { at <= end and next_start is none }
     }
 
     home = moves_home(rows, names, at, so_far.scores)
@@ -115,13 +113,16 @@ pub fn first_game(rows: [Row], names: [Text]) -> Cut {
     }
 
     if row.points > 0 {
-      next_start = if is_over(so_far, rows, names) {
-        next_start else next_game(so_far, rows, names)
-      } else {
-        none
+      if not is_over(so_far, rows, names) {
+        next_start = none
+      } else if next_start is none {
+        if with_counting_out(so_far, rows, names) is some(cut) { return cut }
+        next_start = next_game(so_far, rows, names)
       }
 
-      if next_start is some(start) and at >= start.at { break }
+      if next_start is some(start) and (at >= start.at or pause_before(rows, at) >= sure_break) {
+        break
+      }
     }
 
     so_far.push(move_at(rows, names, at))
@@ -210,25 +211,12 @@ fn about_to_take_back(name: Str, rows: [Row], names: [Text], next: Size, scores:
 }
 
 // Returns where the next game likeliest begins, when this one is won and the next move is forward.
-// That's no later than a third player's move, or than a sure break unless the pegs go home.
+// That's no later than a sure break or a third player's move.
 fn next_game(so_far: Race, rows: [Row], names: [Text]) -> Start {
   claim result.at <= so_far.moves.size + most_counted_out
 
-  // It doesn't come before any counting out that's followed by the pegs going home.
-  claim if is_start_of(so_far, rows, names) {
-    every home in so_far.moves.size..rows.size {
-      if lasts_until_home(rows, names, home) and counts_out(rows, so_far.moves.size, home) {
-        goes_only_back(rows, result.at, home)
-      }
-    }
-  }
-
   first = so_far.moves.size
   end = min(rows.size, first + most_counted_out)
-
-  // If the log shows the end in time, there's nothing to weigh: all before that is counting out.
-  if ends_in_time(so_far, rows, names, end) { return Start { at: end } }
-
   opponent = names[..end].first_where(name => name != names[0])
   var limit = first
   while limit < end {
@@ -242,35 +230,57 @@ fn next_game(so_far: Race, rows: [Row], names: [Text]) -> Start {
   rematch.likeliest_start(rows, first, latest, limit, timing.rough_pace(so_far.moves))
 }
 
-// Whether the pegs go home or `game over` comes, before an idle hour, a third player or a forward
-// move from `limit` on. The mark also has to come before a sure break.
-fn ends_in_time(so_far: Race, rows: [Row], names: [Text], limit: Size) -> Bool {
-  claim if is_start_of(so_far, rows, names) {
-    every home in so_far.moves.size..rows.size {
-      if lasts_until_home(rows, names, home) and goes_only_back(rows, limit, home) { result }
+// Returns a won game with all that's counted out after it, if the log shows in time where that
+// ends. The pegs may go home after any pause short of an idle hour, but `game over` has to be
+// prompt.
+fn with_counting_out(so_far: Race, rows: [Row], names: [Text]) -> Cut? {
+  proved require is_start_of(so_far, rows, names) and so_far.moves.size > 0
+  proved require every at in 0..so_far.moves.size { not is_third_player(names, at) }
+  spec won = so_far.moves.size
+  claim if result is some(cut) {
+    size = cut.moves.size
+    won <= size <= rows.size
+      and cut.moves == first_moves(rows, names, size)
+      and cut.moves + cut.home == first_moves(rows, names, size + sent_home(rows, names, size))
+      and cut.choice is none
+      and (every at in won..size { goes_on(rows, names, at) })
+      and counts_out(rows, won, size)
+      and if sent_home(rows, names, size) > 0 {
+        not cut.home.is_empty()
+      } else {
+        rows[size - 1].known.is_game_over and is_prompt(rows, won, size)
+      }
+  }
+
+  claim every end in won + 1..=rows.size {
+    if (every at in won..end { goes_on(rows, names, at) })
+        and ends_counting_out(rows, names, won, end) {
+      result is some(cut) and cut.moves.size == end
     }
   }
 
-  var pegs = so_far.scores, is_prompt = true
+  var moves = so_far.moves, pegs = so_far.scores, has_break = false
   for at in so_far.moves.size..rows.size {
-    invariant if is_start_of(so_far, rows, names) {
-      has_scores(rows, names, at, pegs)
-        and every earlier in so_far.moves.size..at { sent_home(rows, names, earlier) == 0 }
-    }
+    invariant moves.size == at and moves == first_moves(rows, names, at)
+    invariant has_scores(rows, names, at, pegs)
+    invariant every earlier in won..at { goes_on(rows, names, earlier) }
+    invariant counts_out(rows, won, at) and has_break == not is_prompt(rows, won, at)
 
-    if not moves_home(rows, names, at, pegs).is_empty() { return true }
-    if rows[at - 1].known.ends_game() { return false }
-    if pause_before(rows, at) >= longest_pause or is_newcomer(names, at) { return false }
+    home = moves_home(rows, names, at, pegs)
+    if not home.is_empty() { return Cut { moves, home } }
+    if rows[at - 1].known.ends_game() { break }
+    if pause_before(rows, at) >= longest_pause or is_newcomer(names, at) { return none }
     if rows[at].points > 0 {
-      if at >= limit { return false }
-      if pause_before(rows, at) >= sure_break { is_prompt = false }
+      if at >= so_far.moves.size + most_counted_out { return none }
+      if pause_before(rows, at) >= sure_break { has_break = true }
     }
 
-    if rows[at].known.is_game_over and is_prompt { return true }
-    pegs[move_at(rows, names, at).seat] += rows[at].points
+    move = move_at(rows, names, at)
+    pegs[move.seat] += move.points
+    moves.push(move)
   }
 
-  false
+  if rows[moves.size - 1].known.is_game_over and not has_break { Cut { moves } } else { none }
 }
 
 fn pause_before(rows: [Row], at: Size) -> Duration { rows[at].time.at - rows[at - 1].time.at }
@@ -333,16 +343,34 @@ spec fn is_move_back(rows: [Row], names: [Text], at: Int) -> Bool {
   0 <= at < rows.size == names.size and rows[at].points < 0 and is_in_first_pair(names, at)
 }
 
-// Whether the pegs first go home at this row, with the same two players and no idle hour or marked
-// end before it, and any counting out is within its limits.
-spec fn lasts_until_home(rows: [Row], names: [Text], home: Int) -> Bool {
-  home < rows.size and sent_home(rows, names, home) > 0 and every at in 0..home {
-    sent_home(rows, names, at) == 0
-      and not is_third_player(names, at)
-      and not follows_pause(rows, at, 1h)
-      and not follows_end_mark(rows, at)
-      and if rows[at].points > 0 and is_settled(rows, names, at) { counts_out(rows, at, home) }
-  }
+// Whether nothing stops the game before `end`, where the pegs go home or it's marked as over, and
+// any counting out is within its limits.
+spec fn lasts_until(rows: [Row], names: [Text], end: Int) -> Bool {
+  0 < end <= rows.size
+    and (sent_home(rows, names, end) > 0 or rows[end - 1].known.is_game_over)
+    and every at in 0..end {
+      goes_on(rows, names, at)
+        and if rows[at].points > 0 and is_settled(rows, names, at) {
+          ends_counting_out(rows, names, at, end)
+        }
+    }
+}
+
+// Whether a row is by one of the same two players, and doesn't send a peg home or come after an
+// idle hour or a mark that ends the game.
+spec fn goes_on(rows: [Row], names: [Text], at: Int) -> Bool {
+  sent_home(rows, names, at) == 0
+    and not is_third_player(names, at)
+    and not follows_pause(rows, at, 1h)
+    and not follows_end_mark(rows, at)
+}
+
+// Whether counting out from `first` is stopped in time, by the pegs going home or by `game over`.
+spec fn ends_counting_out(rows: [Row], names: [Text], first: Int, end: Int) -> Bool {
+  0 < end
+    and counts_out(rows, first, end)
+    and (sent_home(rows, names, end) > 0
+      or (rows[end - 1].known.is_game_over and is_prompt(rows, first, end)))
 }
 
 // Whether each forward move from `first` up to `end` is among the first 20.
@@ -352,8 +380,11 @@ spec fn counts_out(rows: [Row], first: Int, end: Int) -> Bool {
   }
 }
 
-spec fn goes_only_back(rows: [Row], first: Int, end: Int) -> Bool {
-  0 <= first and end <= rows.size and every at in first..end { rows[at].points <= 0 }
+// Whether none of those follows a pause of two minutes.
+spec fn is_prompt(rows: [Row], first: Int, end: Int) -> Bool {
+  0 <= first and end <= rows.size and every at in first..end {
+    if rows[at].points > 0 { not follows_pause(rows, at, 2m) }
+  }
 }
 
 spec fn has_winner(rows: [Row], names: [Text], size: Int) -> Bool {
