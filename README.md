@@ -23,11 +23,11 @@ negative points. Times may also be RFC 3339 timestamps, and other columns are ig
     2027-01-07 20:01:38,Ann,8
 
 If the board logs the pegs being reset to 0, that ends the game, and each of those moves is listed
-as "sends the peg home". If a game is conceded and no reset is logged, the log can't tell, and the
-next game's points will finish it.
+as "sends the peg home". If a game is conceded, with no mark and no reset, the log can't tell, and
+the next game's points will finish it.
 
-A move that holds two scores, such as a hand and a crib pegged together, isn't divided between them.
-It's read as one score, or goes under Other.
+A move that holds two scores, such as a hand and a crib pegged together, is only divided if a mark
+says how. Otherwise it's read as one score, or goes under Other.
 
 ## The report
     Game 1: Bob v Ann, 2027-01-07 20:01:14 (samples/thursday.csv)
@@ -76,6 +76,39 @@ The sheet is the likeliest reading, going by how often each score comes up and h
 was. The odds of scores come from simulated deals, and those of pauses and mistakes are estimates,
 so the percentages are a guide. NOTES.md has the finer rules.
 
+## Marking what the players remember
+A log may have a column named `known`. Each cell is blank, or holds marks separated by `;`. Capitals
+and extra spaces don't matter.
+
+| Mark | What it says |
+|-|-|
+| `play`, `hand`, `crib` | The move scores or corrects that score of its player's. |
+| `hand 12 crib 7` | A forward move is two or three of those, in that order, in one deal. Each part is at least 1, and they add up to the move. |
+| `Ann dealt` | The move is in a deal that Ann dealt. |
+| `game over` | This is the game's last move, apart from sending the pegs home. After a win, it keeps up to 20 moves with the won game, if no forward one follows a pause of two minutes. |
+| `Bob concedes` | The game ends here, and Bob's opponent wins it. It's read and averaged as unfinished. |
+
+The sheet is the likeliest reading that obeys the marks. Deal 2 above is in doubt, but Ann remembers
+that her crib began with the 4 on line 17, and that the 2 came off her hand:
+
+    time,player,points,known
+    ...
+    2027-01-07 20:03:56,Ann,4,crib
+    2027-01-07 20:03:57,Ann,2,
+    2027-01-07 20:03:59,Ann,1,
+    2027-01-07 20:04:01,Ann,-2,hand
+
+The second reading is now on the sheet and in the averages, with no `?` and no list of others:
+
+       2  7-20   Ann     |     3     8           28  |     4     7     7     26
+    ...
+      line 17  20:03:56  Ann  +4  crib in deal 2 (marked)
+      line 20  20:04:01  Ann  -2  corrects the dealer's hand in deal 2 (marked)
+
+Marks on deals do nothing to points that aren't scored after a win, or that send a peg home. These
+are mistakes in the log: an unknown mark, wrong parts, a mark on a move of 0, a name that isn't in
+that game, conceding a game that's been won, and marks that no legal reading obeys.
+
 ## What's proved, and what's tested
 **Proved,** for every log:
 - The rows that are read are in order of time. That each is read rightly is only tested.
@@ -83,19 +116,23 @@ so the percentages are a guide. NOTES.md has the finer rules.
   above what it was then, and only the winner ends with 121 or more. A point is only gained by
   putting back what the same player took off with the sheet's last move, under 30 seconds before.
   That all such points are put back, and only from the very next row, is only tested.
+- Only a concession wins a game below 121, and a game that's been won is never conceded. Dividing a
+  move changes nobody's total. Which parts it gets, and who conceded, are only tested.
 - The moves that send the pegs home end their game, and aren't among its scored moves. If all that
-  comes between a win and them is counting out, within the limits below, the game lasts until then.
-  Its end is then never a guess.
+  comes between a win and them is up to 20 moves of counting out, with no idle hour, the game lasts
+  until then. Its end is then never a guess. The same goes for `game over`, if no forward move
+  follows a pause of two minutes. No game goes on past that mark or a concession, except to send the
+  pegs home.
 - A log is cut into games by that same standing score. A game goes on until it has a winner who
-  isn't about to pull the peg back, unless the pegs go home, the log ends, the board is idle for an
-  hour or a third player comes. If somebody has 121 when a third player comes, the game has a
-  winner. Once it has such a winner, it takes in no forward move after a pause of two minutes, or
-  after 20 more moves. This and the rule on going home are proved of finding one game. Stepping on
-  to the next, telling names apart, and just where within those limits the next game begins are only
-  tested.
+  isn't about to pull the peg back, unless a mark ends it, the pegs go home, the log ends, the board
+  is idle for an hour or a third player comes. If somebody has 121 when a third player comes, the
+  game has a winner. Once it has such a winner, it takes in no forward move after 20 more moves, nor
+  after a pause of two minutes unless the pegs then go home. This and the rules just above are
+  proved of finding one game. Stepping on to the next, telling names apart, and just where within
+  those limits the next game begins are only tested.
 - On a sheet the dealer alternates, and each player's points, with any that weren't scored, add up
   to their net peg movement before any reset. A move is only struck out along with its exact
-  reverse.
+  reverse, and only if neither has a mark on its deal.
 - A score goes into an average as the sheet has it, and only for its owner. A count that the sheet's
   last deal didn't reach is left out. In earlier deals only points under Other keep a score out, and
   a zero doesn't. Leaving out a winning count that was cut short, or a count after it, and which
@@ -111,16 +148,19 @@ not print it.
   after a later count has begun, and then to a score that has some, unless it's next to a backward
   move. Which of those moves peg a score again is only tested.
 - No hand or crib is 19, or more than 29.
+- A marked move goes to that score, in a deal by that dealer, and the parts of a move stay in one
+  deal. Reading the marks from the log and giving them to the right moves is only tested.
 - Every move but those that were undone is in a deal, and no deal begins once somebody has 121.
 - Another reading of a stretch has the same moves and gives each player the same total, and the
   dealer would still alternate with it on the sheet.
 
-**Only tested:** that the search always finds a reading, which one it picks, which deals and cuts
-are in doubt, the chances, and the printing. The report is read back from its text on drawn logs,
-where each row has to add up to its Score, each cell to its moves, and the averages to the sheets.
-On short logs the search and the doubts are compared with trying every reading. The search keeps
-only its likeliest readings, so where two or more moves go under Other it may miss a better one, and
-be too sure.
+**Only tested:** that the search finds a reading whenever a legal one obeys the marks, which one it
+picks, which mark is blamed if there's none, which deals and cuts are in doubt, the chances, and the
+printing. The report is read back from its text on drawn logs, where each row has to add up to its
+Score, each cell to its moves, and the averages to the sheets, and every mark has to be obeyed. On
+short logs the search, the doubts and the refusal of marks are compared with trying every reading.
+The search keeps only its likeliest readings, so where two or more moves go under Other, or many
+marks are wrong, it may miss a better one, and be too sure.
 
 It hasn't been tried on a real board's log. On simulated games with real cards:
 - About 97% of deals come out exactly right, about 10% are marked as in doubt, and under 1% are
@@ -139,4 +179,5 @@ It hasn't been tried on a real board's log. On simulated games with real cards:
   reported as doubtful. So were about 11% of the right ones, or 1% if players don't count out. In a
   log whose times say nothing, leave two minutes between games.
 
-A season of 2,000 games takes about ten seconds.
+A season of 2,000 games takes about ten seconds. A game with marks on its deals takes up to ten times
+as long. If it also has hundreds of backward moves, marks that are hard to obey can take minutes.

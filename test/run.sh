@@ -7,6 +7,12 @@ cp -R "$(dirname "$0")/../samples" samples
 "$PROGRAM" samples/thursday.csv > out
 diff samples/thursday.txt out
 
+# The two marks in README.md settle its doubt.
+awk '{ print $0 "," (NR == 1 ? "known" : NR == 17 ? "crib" : NR == 20 ? "hand" : "") }' \
+  samples/thursday.csv | "$PROGRAM" > out
+grep -Eq '^   2  7-20   Ann +\| +3 +8 +28  \| +4 +7 +7 +26$' out
+grep -Eq '^Ann +1 +1 +8 +0 +2.88 +9.86 +7.00$' out
+
 # The sample game is played on 1,000 different days.
 awk 'NR == 1 { print; next }
   { moves[NR] = substr($0, 11) }
@@ -32,8 +38,21 @@ awk 'BEGIN {
   for (i = 0; i < 5000; i++)
     printf "2027-01-07 %02d:%02d:%02d,%s,%d\n", i / 720, i / 12 % 60, i % 12 * 5,
       int(i / 3) % 2 ? "Bob" : "Ann", points[1 + i % 3]
-}' | "$PROGRAM" > out
+}' > broken.csv
+"$PROGRAM" broken.csv > out
 grep -q '^Unfinished at 2 to 0' out
+
+# Its marks are obeyed all the same, and an impossible one is found.
+awk '{ print $0 "," (NR == 1 ? "known" : NR % 100 == 0 ? "hand" : NR % 100 == 50 ? "crib" : "") }' \
+  broken.csv > marked.csv
+"$PROGRAM" marked.csv > out
+test "$(grep -c '(marked)$' out)" = 100
+
+code=0
+sed '2500s/$/;crib/' marked.csv | "$PROGRAM" > out 2> err || code=$?
+test "$code" = 1
+test ! -s out
+grep -q 'line 2500: no legal reading' err
 
 code=0
 "$PROGRAM" missing.csv 2> err || code=$?
