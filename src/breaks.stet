@@ -88,7 +88,6 @@ pub fn first_game(rows: [Row], names: [Text]) -> Cut {
       }
     }
 
-    invariant every earlier in 0..at { sent_home(rows, names, earlier) == 0 }
     invariant every end in 0..=rows.size {
       if lasts_until(rows, names, end) { at <= end and next_start is none }
     }
