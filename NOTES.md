@@ -45,7 +45,7 @@ Marks
 - A move that only has `Ann dealt` may still go under Other.
 - Neither a move nor the one that undoes it is struck out if either has a mark on its deal.
 - If marks can't all be obeyed, the line that's named is the first whose mark can't be, along with
-  those before it. A later marked move isn't used for another score to make it legal.
+  those before it.
 - A winning part that's followed by another is left out of the averages, since the winner pegged on.
 - `game over` within the limits draws counting out into the won game even if the same move is
   conceded, which is then a mistake. It doesn't reach back past an earlier mark that ends a game.

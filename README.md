@@ -179,5 +179,6 @@ It hasn't been tried on a real board's log. On simulated games with real cards:
   reported as doubtful. So were about 11% of the right ones, or 1% if players don't count out. In a
   log whose times say nothing, leave two minutes between games.
 
-A season of 2,000 games takes about ten seconds. A game with marks on its deals takes up to ten times
-as long. If it also has hundreds of backward moves, marks that are hard to obey can take minutes.
+A season of 2,000 games takes about ten seconds. A game with marks on its deals takes up to ten
+times as long. If it also has hundreds of backward moves, marks that are hard to obey can take
+minutes.

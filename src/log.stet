@@ -46,7 +46,8 @@ pub fn Problem.message(self) -> Text {
     :bad_points => "expected a whole number of points from -{furthest_back} to {winning_score}"
     :unknown_mark =>
       "expected a mark such as play, hand 12 crib 7, Ann dealt, game over or Bob concedes"
-    :bad_parts => "expected two or three parts in the order play, hand, crib, each at least 1, that add up to the move"
+    :bad_parts =>
+      "expected two or three parts in the order play, hand, crib, each 1 or more, that add up"
     :mark_on_zero => "a move of 0 can't have a mark"
     :not_in_game => "a mark names somebody who isn't in this game"
     :both_concede => "only one player can concede a game"

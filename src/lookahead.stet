@@ -118,6 +118,8 @@ fn Need.covers(self, other: Need) -> Bool {
 fn Need.before(self, move: Move, most: Int, is_binding: Bool, precision: Precision) -> List<Need> {
   may_be_left_out = not is_binding or move.marks.allow(@dealer, :unexplained)
   own = Slot.all.filter(slot => @owner(slot) == move.seat)
+
+  // Totals that the player can't have reached yet are dropped, which keeps the needs few.
   var left_out = self
   for slot in own {
     left_out.totals[Int(slot)] = @totals[Int(slot)].before(0, 0, most)
