@@ -1,12 +1,9 @@
 # Notes
 
 ## Open questions
-- **Should a concession soon after a win show that a rematch had begun?** It doesn't move the cut.
-  If the conceded move looks like counting out, the log is refused, as conceding a game that's been
-  won. `game over` on the won game's last move settles it.
-- **Does an idle hour before a correction end a won game, if the pegs then go home?** It does, as it
-  always has. The ticket only names an idle hour before a forward move. The reset then goes under
-  Other in the next game.
+- **Should `--results` still say when the start of the next game is a guess?** It does. The ticket
+  asks for one line a game, but doesn't lift rule 6, and a wrong cut can change a score or a winner.
+  So just those games get a second line, as in the full report. Marking `game over` removes it.
 
 ## Rules that must always hold
 1. Nobody deals twice in a row.
@@ -24,6 +21,7 @@
 9. Once a game is won, nobody's score rises above what it was at the win.
 10. My marks are never overruled. The sheet and every listed reading obey them, and they're refused
     as impossible only when no legal reading does. No mark gets past the rules above.
+11. With `--results`, every winner, score and average is the same as in the full report.
 
 ## Other rules
 Logs
@@ -49,6 +47,9 @@ Marks
 - A winning part that's followed by another is left out of the averages, since the winner pegged on.
 - `game over` within the limits draws counting out into the won game even if the same move is
   conceded, which is then a mistake. It doesn't reach back past an earlier mark that ends a game.
+- A concession soon after a win doesn't move the cut. If the conceded move looks like counting out,
+  the log is refused, as conceding a game that's been won. `game over` on the won game's last move
+  settles it.
 
 Games
 - A game has two players, six cards each, and no muggins.
@@ -64,7 +65,8 @@ Games
   by its size, and by the pauses at the pace of the last game. It's no later than a pause of two
   minutes, a third player's move, or 20 moves after the first forward one. If `game over` comes
   within those limits, all up to it stays with the finished game. So does all that comes before the
-  pegs go home, and then the two minutes don't apply. An idle hour still ends the game.
+  pegs go home, and then the two minutes don't apply. An idle hour still ends the game, even one before
+  a correction. A reset that follows then goes under Other in the next game.
 - What's pegged between a win and the next game is listed but not scored. A backward move there
   takes from that first, and then corrects the finished game.
 - A forward move there, on the very next row after its player's backward move and under 30 seconds
@@ -107,6 +109,7 @@ Doubts
   there's no next game. The line doesn't change the `?` marks or In doubt, and a game that's ended
   by the pegs going home or by `game over` never has it. It names no move that follows an idle hour,
   and none from a concession on.
+- `--results` keeps that line. It reports doubtful deals only by their number, under In doubt.
 
 Averages
 - They follow the sheets, doubtful deals included. Play is per deal, and Hand covers both the
