@@ -16,8 +16,9 @@ import ./report
 data Options {
   logs: List<cli.FileOrDash>,
   moves: Bool,                             // say what every move was for
+  results: Bool,                           // print only each game's result, and the averages
   certainty: Certainty = usual_certainty,  // question any reading that's less sure than this
-}
+} where not (results and moves), "--results can't be used with --moves"
 
 Options is cli.Cli { logs as "LOG", certainty as "--certainty PERCENT" }
 
@@ -47,17 +48,19 @@ fn whole_report(boards: [Board], options: Options) -> Text {
       number += 1
       found = reconstruct(game, options.certainty) catch e { fail mistake(board.log_name, e) }
       league.add(found.sheet, found.doubts.sum(doubt => doubt.chosen.deals.size))
-      text.add("{report.heading(number, board.log_name, game)}\n")
-      text.add("{report.score_sheet(found, options.moves)}\n")
-      for doubt in found.doubts { text.add("{report.doubt(found.sheet, doubt)}\n") }
+      heading = report.heading(number, board.log_name, game)
+      if options.results {
+        text.add("{heading}: {report.ending(found)}")
+      } else {
+        text.add("{heading}\n\n{report.score_sheet(found, options.moves)}\n")
+        for doubt in found.doubts { text.add("{report.doubt(found.sheet, doubt)}\n") }
+      }
     }
   }
 
-  if number == 0 {
-    "No pegs were moved.\n"
-  } else {
-    text + report.averages_table(league.standings())
-  }
+  if number == 0 { return "No pegs were moved.\n" }
+  if options.results { text.add("\n") }
+  text + report.averages_table(league.standings())
 }
 
 fn run(options: Options) {

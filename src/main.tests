@@ -113,6 +113,7 @@ test "--help describes each option" with scenarios {
   with_tool(() => {
     help = run_command("--help").stdout.lines().map(line => line.words().list().join(" "))
     expect help.has("--moves say what every move was for")
+    expect help.has("--results print only each game's result, and the averages")
     expect help.any(line => line.starts_with("--certainty PERCENT question any reading"))
     expect help.any(line => line.ends_with("(90 by default)"))
   })
@@ -172,12 +173,15 @@ test "so does what's printed for an evening of real cards" with scenarios {
   audit_report(games_played.join(" 5m A0 "), usual_certainty)
 }
 
+fn named_csv(log_text: Str, a: Str = "Ann", b: Str = "Bob") -> Text {
+  shorthand.csv_of(log_text).replace(",A,", ",{a},").replace(",B,", ",{b},")
+}
+
 // Returns what's printed for a log in which A is Ann and B is Bob.
 fn report_on(log_text: Str, options: Str = "") -> Text {
-  input = shorthand.csv_of(log_text).replace(",A,", ",Ann,").replace(",B,", ",Bob,")
   var stdout = ""
   with_tool(() => {
-    result = run_command(options, input: input)
+    result = run_command(options, input: named_csv(log_text))
     expect result.exit_code == 0 and result.stderr == ""
     stdout = result.stdout
   })
@@ -811,4 +815,105 @@ test "that's so of logs that are mostly accepted, and of whole games" with scena
   })
 
   expect games_played.count(log_text => audit_or_refusal(log_text)) >= 4
+}
+
+test "--results prints a game's result on one line, and then the averages" with scenarios {
+  expect report_on("{at_116_to_55} A8", "--results") == """
+    Game 1: Ann v Bob, 2027-01-07 20:00:00 (standard input): Ann won, 124 to 55.
+
+    Averages
+
+    Player  Games  Won  Deals  In doubt  Play   Hand   Crib
+    Ann         1    1      5         0  1.60  19.20  10.00
+    Bob         1    0      5         0  1.40   9.50   5.00
+
+    """
+}
+
+test "--results numbers won, conceded and unfinished games across logs" with scenarios {
+  with_tool(() => {
+    scenarios.write_file("a.csv", named_csv("{at_116_to_55} A8 2m {at_116_to_55}:Bob_concedes"))
+    scenarios.write_file("b.csv", named_csv(rematch, "Cy", "Dee"))
+    stdout = """
+      Game 1: Ann v Bob, 2027-01-07 20:00:00 (a.csv): Ann won, 124 to 55.
+      Game 2: Ann v Bob, 2027-01-07 20:09:00 (a.csv): Ann won, 116 to 55. Bob conceded.
+      Game 3: Cy v Dee, 2027-01-07 20:00:00 (b.csv): Unfinished at 21 to 21.
+
+      Averages
+
+      Player  Games  Won  Deals  In doubt  Play   Hand   Crib
+      Ann         2    2     10         0  1.56  20.44  10.00
+      Bob         2    0     10         0  1.44   9.50   5.00
+      Cy          1    0      2         0  1.50   7.00   4.00
+      Dee         1    0      2         0  1.50   7.00   4.00
+
+      """
+    expect run_command("--results a.csv b.csv") == CommandResult { stdout }
+  })
+}
+
+test "--results lists no corrections, counting out or reset" with scenarios {
+  corrected = at_116_to_55.replace("B12", "B14 3s B-2")
+  log_text = "{corrected} A8 B6 A-124 B-61 60s {rematch}"
+  expect report_on(log_text, "--certainty 50 --results") == """
+    Game 1: Ann v Bob, 2027-01-07 20:00:00 (standard input): Ann won, 124 to 55.
+    Game 2: Ann v Bob, 2027-01-07 20:08:33 (standard input): Unfinished at 21 to 21.
+
+    Averages
+
+    Player  Games  Won  Deals  In doubt  Play   Hand  Crib
+    Ann         2    1      7         0  1.57  15.71  8.00
+    Bob         2    0      7         0  1.43   8.67  4.67
+
+    """
+}
+
+test "--results obeys marks" with scenarios {
+  expect report_on("A2 B1 A8 B19:hand_12_crib_7 60s B2 A1 B8 A6 A4", "--results") == """
+    Game 1: Ann v Bob, 2027-01-07 20:00:00 (standard input): Unfinished at 21 to 30.
+
+    Averages
+
+    Player  Games  Won  Deals  In doubt  Play   Hand  Crib
+    Ann         1    0      2         0  1.50   7.00  4.00
+    Bob         1    0      2         0  1.50  10.00  7.00
+
+    """
+}
+
+test "--results says so if no pegs were moved" with scenarios {
+  expect report_on("", "--results") == "No pegs were moved.\n"
+}
+
+test "--results prints nothing if a later log has a mistake" with scenarios {
+  with_tool(() => {
+    scenarios.write_file("a.csv", named_csv(rematch))
+    scenarios.write_file("b.csv", named_csv("A2 B1 A8 B30:hand"))
+    (name, message) = each(
+      ("b.csv", "line 5: no legal reading of the game obeys this mark along with any others"),
+      ("bad.csv", "line 2: expected a time such as 2027-01-07 20:15:04"),
+    )
+    expect run_command("--results a.csv {name}")
+      == CommandResult { exit_code: 1, stderr: "pegboard: {name}, {message}\n" }
+  })
+}
+
+test "--results with --moves is a wrong option" with scenarios {
+  with_tool(() => {
+    options = each("--results --moves", "--moves --results", "--results bad.csv --moves")
+    stderr = "pegboard: --results can't be used with --moves (see --help)\n"
+    expect run_command(options, input: named_csv(rematch)) == CommandResult { exit_code: 2, stderr }
+  })
+}
+
+test "--results doesn't pass off a guess at where the rematch begins as certain" with scenarios {
+  first = "Game 1: Ann v Bob, 2027-01-07 20:00:00 (standard input): Ann won, 124 to 55.\n"
+  guessed = "{at_116_to_55} A8 30s B2 40s {rematch}"
+  expect report_on(guessed, "--results")
+    .starts_with("{first}Line 25 may belong to this game or to the next.\nGame 2: ")
+
+  // Once that's settled, or is sure enough, the game has just its one line.
+  expect report_on("{at_116_to_55} A8 30s B2:game_over 40s {rematch}", "--results")
+    .starts_with("{first}Game 2: ")
+  expect report_on(guessed, "--results --certainty 40").starts_with("{first}Game 2: ")
 }

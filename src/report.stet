@@ -16,7 +16,13 @@ const seats: [Seat; 2] = [0, 1]
 pub fn heading(number: Int, log_name: Str, game: Game) -> Text {
   start = game.moves[0].time.local
   title = "Game {number}: {game.name(0)} v {game.name(1)}"
-  printf.replace_control_chars("{title}, {time.date(start)} {clock(start)} ({log_name})") + "\n"
+  printf.replace_control_chars("{title}, {time.date(start)} {clock(start)} ({log_name})")
+}
+
+// Says how a game ended. If it's doubtful where the next one begins, a second line says so.
+pub fn ending(found: Reconstruction) -> Text {
+  warning = found.doubtful_end.map(choice => end_warning(choice)) else ""
+  "{outcome(found.sheet)}\n{warning}"
 }
 
 pub fn score_sheet(found: Reconstruction, every_move: Bool = false) -> Text {
@@ -29,8 +35,7 @@ pub fn score_sheet(found: Reconstruction, every_move: Bool = false) -> Text {
     rows.push(layout.row(sheet, "{mark}{at + 1}", deal, scores))
   }
 
-  warning = found.doubtful_end.map(choice => end_warning(choice)) else ""
-  "{format_deals(rows)}\n{outcome(sheet.game, scores)}\n{warning}{moves_table(sheet, every_move)}"
+  "{format_deals(rows)}\n{ending(found)}{moves_table(sheet, every_move)}"
 }
 
 // Lists the readings of a stretch, beginning with the one on the sheet.
@@ -114,7 +119,9 @@ fn format_deals(rows: [List<Text>]) -> Text {
   unicode.format_table(rows, alignments)
 }
 
-fn outcome(game: Game, scores: [Int; 2]) -> Text {
+fn outcome(sheet: Sheet) -> Text {
+  game = sheet.game
+  scores = seats.map(seat => sheet.deals.sum(deal => deal.tally.total(seat)))
   winner = game.victor() else return "Unfinished at {scores[0]} to {scores[1]}."
   result = "{game.name(winner)} won, {scores[winner]} to {scores[opponent(winner)]}."
   concession = game.conceder.map(seat => " {game.name(seat)} conceded.") else ""
