@@ -917,3 +917,47 @@ test "--results doesn't pass off a guess at where the rematch begins as certain"
     .starts_with("{first}Game 2: ")
   expect report_on(guessed, "--results --certainty 40").starts_with("{first}Game 2: ")
 }
+
+// Cuts the results and the averages out of a full report, as the owner did by hand.
+fn cut_out(full_report: Str) -> Text {
+  var kept = ""
+  for paragraph in full_report.split_text("\n\n") {
+    if paragraph.starts_with("Game ") {
+      kept.add("{paragraph}: ")
+    } else if ["A won, ", "B won, ", "C won, ", "(opponent) won, ", "Unfinished at "].any(
+      start => paragraph.starts_with(start)
+    ) {
+      kept.add("{paragraph}\n")
+    } else if paragraph == "Averages" {
+      kept.add("\nAverages\n\n")
+    } else if paragraph.starts_with("Player ") {
+      kept.add(paragraph)
+    }
+  }
+
+  kept
+}
+
+// A log that's refused has to be refused in the same words.
+fn compare_results(log_text: Str, certainty: Certainty) {
+  with_tool(() => {
+    input = shorthand.csv_of(log_text)
+    full = run_command("--certainty {certainty}", input: input)
+    expect run_command("--results --certainty {certainty}", input: input)
+      == CommandResult { ..full, stdout: cut_out(full.stdout) }
+  })
+}
+
+test "--results agrees with the full report on any log" (seed: u32, certainty: Certainty)
+    with scenarios {
+  log_text = List.filled_by(3, part => wild_log(3 * Int(seed) + part)).join(" 2h ")
+  compare_results(with_wild_marks(log_text, seed, 0.05), certainty)
+}
+
+test "it agrees on a league night of real cards too" with scenarios {
+  games_played = List.filled_by(24, seed => {
+    pegging.play_game(seed, Habits { counts_out: true }).shorthand
+  })
+
+  compare_results(games_played.join(" 40s A0 "), usual_certainty)
+}
