@@ -7,6 +7,7 @@ have several plausible readings, and each player's averages.
     stet build -o tmp/pegboard
     tmp/pegboard samples/thursday.csv
     tmp/pegboard --moves --certainty 99 < samples/thursday.csv
+    tmp/pegboard --results samples/thursday.csv
 
 Name any number of logs, or none to read standard input. `--moves` says what every move was for.
 `--certainty` is how probable a reading has to be, in percent, to go unquestioned (90 by default).
@@ -75,6 +76,22 @@ If it's a close call where the next game begins after a win, a line under the re
 The sheet is the likeliest reading, going by how often each score comes up and how long each pause
 was. The odds of scores come from simulated deals, and those of pauses and mistakes are estimates,
 so the percentages are a guide. NOTES.md has the finer rules.
+
+## Just the results
+For a noticeboard, `--results` gives each game one line, and then the same averages. It can't be
+used with `--moves`.
+
+    Game 1: Bob v Ann, 2027-01-07 20:01:14 (samples/thursday.csv): Ann won, 121 to 111.
+
+    Averages
+
+    Player  Games  Won  Deals  In doubt  Play   Hand  Crib
+    Ann         1    1      8         1  2.88  10.14  6.33
+    Bob         1    0      8         1  3.13   8.25  5.00
+
+If it's a close call where the next game begins, the line that says so is still printed under the
+result, since a score or a winner may depend on it. Marking the game's last move `game over` settles
+that, and removes the line.
 
 ## Marking what the players remember
 A log may have a column named `known`. Each cell is blank, or holds marks separated by `;`. Capitals
@@ -160,7 +177,8 @@ printing. The report is read back from its text on drawn logs, where each row ha
 Score, each cell to its moves, and the averages to the sheets, and every mark has to be obeyed. On
 short logs the search, the doubts and the refusal of marks are compared with trying every reading.
 The search keeps only its likeliest readings, so where two or more moves go under Other, or many
-marks are wrong, it may miss a better one, and be too sure.
+marks are wrong, it may miss a better one, and be too sure. What `--results` prints is compared with
+the full report on drawn logs.
 
 It hasn't been tried on a real board's log. On simulated games with real cards:
 - About 97% of deals come out exactly right, about 10% are marked as in doubt, and under 1% are

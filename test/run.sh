@@ -25,6 +25,11 @@ awk 'NR == 1 { print; next }
 test "$(grep -c '^Ann won, 121 to 111' out)" = 1000
 grep -Eq '^Ann +1000 +1000 +8000 ' out
 
+# The season's results take a line each, above the same averages.
+"$PROGRAM" --results season.csv > results
+test "$(head -n 1000 results | grep -c '^Game .* (season.csv): Ann won, 121 to 111\.$')" = 1000
+test "$(tail -n +1001 results)" = "$(tail -n 6 out)"
+
 # A board that logs each reset gives the same season.
 awk -F, '{ print } NR > 1 && NR % 65 == 1 { print $1 ",Ann,-121"; print $1 ",Bob,-111" }' \
   season.csv | "$PROGRAM" > reset
