@@ -65,8 +65,8 @@ Games
   by its size, and by the pauses at the pace of the last game. It's no later than a pause of two
   minutes, a third player's move, or 20 moves after the first forward one. If `game over` comes
   within those limits, all up to it stays with the finished game. So does all that comes before the
-  pegs go home, and then the two minutes don't apply. An idle hour still ends the game, even one before
-  a correction. A reset that follows then goes under Other in the next game.
+  pegs go home, and then the two minutes don't apply. An idle hour still ends the game, even one
+  before a correction. A reset that follows then goes under Other in the next game.
 - What's pegged between a win and the next game is listed but not scored. A backward move there
   takes from that first, and then corrects the finished game.
 - A forward move there, on the very next row after its player's backward move and under 30 seconds
