@@ -24,8 +24,12 @@ negative points. Times may also be RFC 3339 timestamps, and other columns are ig
     2027-01-07 20:01:38,Ann,8
 
 If the board logs the pegs being reset to 0, that ends the game, and each of those moves is listed
-as "sends the peg home". If a game is conceded, with no mark and no reset, the log can't tell, and
-the next game's points will finish it.
+as "sends the peg home". Each peg has to go back in one move, straight after the other, by exactly
+what it has moved in that game, and one of them by more than 29 holes. Any other reset is read as
+backward moves, and can spoil the results of that game and of the pair's later ones.
+
+If a game is conceded, with no mark and no reset, the log can't tell, and the next game's points
+will finish it.
 
 A move that holds two scores, such as a hand and a crib pegged together, is only divided if a mark
 says how. Otherwise it's read as one score, or goes under Other.
@@ -127,60 +131,68 @@ are mistakes in the log: an unknown mark, wrong parts, a mark on a move of 0, a 
 that game, conceding a game that's been won, and marks that no legal reading obeys.
 
 ## What's proved, and what's tested
+A standing score is what's left after corrections, so a peg that touches 121 and is pulled back
+hasn't won. Counting out is pegging the rest of a deal after the win.
+
 **Proved,** for every log:
-- The rows that are read are in order of time. That each is read rightly is only tested.
-- A game is won by the first move that takes a standing score to 121. After it nobody's score rises
-  above what it was then, and only the winner ends with 121 or more. A point is only gained by
-  putting back what the same player took off with the sheet's last move, under 30 seconds before.
-  That all such points are put back, and only from the very next row, is only tested.
-- Only a concession wins a game below 121, and a game that's been won is never conceded. Dividing a
-  move changes nobody's total. Which parts it gets, and who conceded, are only tested.
-- The moves that send the pegs home end their game, and aren't among its scored moves. If all that
-  comes between a win and them is up to 20 moves of counting out, with no idle hour, the game lasts
-  until then. Its end is then never a guess. The same goes for `game over`, if no forward move
-  follows a pause of two minutes. No game goes on past that mark or a concession, except to send the
-  pegs home.
-- A log is cut into games by that same standing score. A game goes on until it has a winner who
-  isn't about to pull the peg back, unless a mark ends it, the pegs go home, the log ends, the board
-  is idle for an hour or a third player comes. If somebody has 121 when a third player comes, the
-  game has a winner. Once it has such a winner, it takes in no forward move after 20 more moves, nor
-  after a pause of two minutes unless the pegs then go home. This and the rules just above are
-  proved of finding one game. Stepping on to the next, telling names apart, and just where within
-  those limits the next game begins are only tested.
-- On a sheet the dealer alternates, and each player's points, with any that weren't scored, add up
-  to their net peg movement before any reset. A move is only struck out along with its exact
-  reverse, and only if neither has a mark on its deal.
-- A score goes into an average as the sheet has it, and only for its owner. A count that the sheet's
-  last deal didn't reach is left out. In earlier deals only points under Other keep a score out, and
-  a zero doesn't. Leaving out a winning count that was cut short, or a count after it, and which
-  column and player each score is added to, are only tested.
+- The rows that are read are in order of time.
+- A game is won by the first move that takes a standing score to 121, and only the winner ends with
+  121 or more. Only a concession wins with less, and a game that's been won is never conceded.
+- After a win, nobody's score rises above what it was then. A player only gains points by putting
+  back what they've just taken off, within 30 seconds. That all such points are put back, and only
+  from the very next row, is only tested.
+- A game goes on until it has a winner who isn't about to pull the peg back. It only ends sooner if
+  a mark ends it, the pegs go home, the log ends, the board is idle for an hour or a third player
+  comes.
+- If somebody has 121 when a third player comes, the game has a winner. If nobody has, the last run
+  of moves by one player may go to the next game. That's a guess, and the report doesn't say so.
+- The moves that send the pegs home end their game, and aren't scored. No game goes on past
+  `game over` or a concession, except to send the pegs home.
+- A won game takes in no forward move after 20 moves of counting out. Nor does it after a pause of
+  two minutes, unless the pegs then go home. If the pegs go home or `game over` comes within those
+  limits, with no idle hour, all the counting out stays with the won game. Otherwise, just where the
+  next game begins is only tested.
+- On a sheet the dealer alternates. Each player's points, with any under Other or not scored, add up
+  to their net peg movement before the reset. Dividing a move changes nobody's total.
+- A move is only struck out along with its exact reverse, and only if neither has a mark on its
+  deal.
+- A score is averaged as the sheet has it. A count that the sheet's last deal didn't reach is left
+  out. In earlier deals every score is averaged, even a zero, unless its player has points under
+  Other there. Which of the last deal's other scores are averaged is only tested.
 
 **Checked on every run,** by a check that's proved to let nothing else onto a sheet, or into a list
 of other readings. If the search ever proposed a reading that failed it, the program would stop and
 not print it.
 - The play, the nondealer's hand, the dealer's hand and the crib come in that order, apart from
-  corrections. Each count is pegged by its owner. It and each player's play come to the moves that
-  were given to them.
+  corrections. Each count is pegged by its owner, and each score is the sum of its moves.
 - A correction takes back no more than its player has pegged for that score. It only adds points
-  after a later count has begun, and then to a score that has some, unless it's next to a backward
-  move. Which of those moves peg a score again is only tested.
+  after a later count has begun. It only adds them to a score of 0 if it's next to a backward move.
 - No hand or crib is 19, or more than 29.
-- A marked move goes to that score, in a deal by that dealer, and the parts of a move stay in one
-  deal. Reading the marks from the log and giving them to the right moves is only tested.
-- Every move but those that were undone is in a deal, and no deal begins once somebody has 121.
+- A marked move that's scored goes to the score and the dealer that its marks name. The parts of a
+  move stay in one deal.
+- Every scored move is in a deal, unless it's struck out. No deal begins while somebody has 121.
 - Another reading of a stretch has the same moves and gives each player the same total, and the
   dealer would still alternate with it on the sheet.
 
-**Only tested:** that the search finds a reading whenever a legal one obeys the marks, which one it
-picks, which mark is blamed if there's none, which deals and cuts are in doubt, the chances, and the
-printing. The report is read back from its text on drawn logs, where each row has to add up to its
-Score, each cell to its moves, and the averages to the sheets, and every mark has to be obeyed. On
-short logs the search, the doubts and the refusal of marks are compared with trying every reading.
-The search keeps only its likeliest readings, so where two or more moves go under Other, or many
-marks are wrong, it may miss a better one, and be too sure. What `--results` prints is compared with
-the full report on drawn logs.
+**Only tested:** the rules above are proved of one game at a time, once its moves and marks have
+been read. These jobs around them aren't proved:
+- Reading each row and its marks, telling names apart, and giving each mark to the right move and
+  player. That includes who conceded, and which parts a divided move gets.
+- Stepping from one game to the next, and handing each game's moves on to its sheet.
+- The search: that it finds a reading whenever a legal one obeys the marks, which one it picks, and
+  which mark is blamed if there's none. It keeps only its likeliest readings, so where two or more
+  moves go under Other, or many marks are wrong, it may miss a better one, and be too sure.
+- Which deals are in doubt, whether the start of the next game is, and the chances.
+- The table of averages: counting games and wins, adding each score to the right player and column,
+  and working out the means.
+- The printing, with or without `--results`.
 
-It hasn't been tried on a real board's log. On simulated games with real cards:
+The tests read the report back from its text, on random logs. Each row has to add up to its Score,
+each cell to its moves, and the averages to the sheets. Every mark has to be obeyed, and `--results`
+has to agree with the full report. On short logs the search, the doubts and the refusal of marks are
+compared with trying every reading.
+
+The program hasn't been tried on a real board's log. On simulated games with real cards:
 - About 97% of deals come out exactly right, about 10% are marked as in doubt, and under 1% are
   wrong without being marked. That's when every mistake is put right.
 - A count that's left at 19 goes under Other over 90% of the time. About 1% pass for a legal count
