@@ -961,3 +961,49 @@ test "it agrees on a league night of real cards too" with scenarios {
 
   compare_results(games_played.join(" 40s A0 "), usual_certainty)
 }
+
+const win = "{at_116_to_55} A8"
+
+const two_wins = """
+  Averages
+
+  Player  Games  Won  Deals  In doubt  Play   Hand   Crib
+  Ann         2    2     10         0  1.60  19.20  10.00
+  Bob         2    0     10         0  1.40   9.50   5.00
+
+  """
+
+test "a log may begin with last night's pegs going home" with scenarios {
+  game = "60s {win} A-124 B-55"
+  expect report_on("A-124 B-55 {game} {game}", "--results") == """
+    Game 1: Ann v Bob, 2027-01-07 20:01:10 (standard input): Ann won, 124 to 55.
+    Game 2: Ann v Bob, 2027-01-07 20:09:30 (standard input): Ann won, 124 to 55.
+
+    {two_wins}
+    """
+}
+
+test "a winner on 124 may be logged as going back 121" with scenarios {
+  expect report_on("{win} A-121 B-55 60s {win} A-121 B-55", "--results") == """
+    Game 1: Ann v Bob, 2027-01-07 20:00:00 (standard input): Ann won, 124 to 55.
+    Game 2: Ann v Bob, 2027-01-07 20:08:20 (standard input): Ann won, 124 to 55.
+
+    {two_wins}
+    """
+}
+
+test "a game that's conceded at 21 all may be reset" with scenarios {
+  game = "60s {win} A-124 B-55"
+  expect report_on("{rematch}:Bob_concedes A-21 B-21 {game} {game}", "--results") == """
+    Game 1: Ann v Bob, 2027-01-07 20:00:00 (standard input): Ann won, 21 to 21. Bob conceded.
+    Game 2: Ann v Bob, 2027-01-07 20:03:40 (standard input): Ann won, 124 to 55.
+    Game 3: Ann v Bob, 2027-01-07 20:12:00 (standard input): Ann won, 124 to 55.
+
+    Averages
+
+    Player  Games  Won  Deals  In doubt  Play   Hand  Crib
+    Ann         3    3     12         0  1.58  17.17  8.80
+    Bob         3    0     12         0  1.42   9.00  4.80
+
+    """
+}
