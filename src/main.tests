@@ -1007,3 +1007,47 @@ test "a game that's conceded at 21 all may be reset" with scenarios {
 
     """
 }
+
+// What shows that some backward moves send the pegs home, whatever they come to.
+type Sign = both_go_far | game_over | idle_hour | third_player
+
+// Returns up to three backward moves of any size, by anybody.
+fn any_moves_back(edit rng: random.Rng) -> List<Text> {
+  var moves = List<Text>()
+  for _ in 0..rng.below(4) {
+    moves.push("{["A", "B", "C"][rng.below(3)]}-{1 + rng.below(200)}")
+  }
+
+  moves
+}
+
+test "however the pegs go home, each game is read as if it stood alone" (seed: u32) with scenarios {
+  var rng = random.new(seed)
+  var home = any_moves_back(edit rng), sent_home = home.size
+  var night = home.join(" "), apart = "A0 ".repeat(home.size)
+  for _ in 0..3 {
+    sign = Sign.all[rng.below(Sign.all.size)]
+    words = pegging.play_game(rng.below(10_000), Habits {}).shorthand.words().list()
+    is_won = sign == :third_player or rng.chance(0.5)
+    game = words[..if is_won { words.size } else { 2 + 2 * rng.below(12) }].join(" ")
+    (first, second) = if rng.chance(0.5) { ("A", "B") } else { ("B", "A") }
+    home = match sign {
+      :both_go_far => ["{first}-{30 + rng.below(171)}", "{second}-{30 + rng.below(171)}"]
+      :game_over => ["{first}-{1 + rng.below(200)}"]
+      :idle_hour => ["1h {first}-{1 + rng.below(200)}"]
+      :third_player => ["C-{1 + rng.below(200)}"]
+    }
+
+    home += any_moves_back(edit rng)
+    sent_home += home.size
+    night.add(" {game}{if sign == :game_over { ":game_over" } else { "" }} {home.join(" ")}")
+
+    // The moves of 0 are ignored, but take up the same lines.
+    apart.add(" {game} {"2h A0 ".repeat(home.size)}")
+  }
+
+  var found = printed.read(report_on(night, "--moves"))
+  expect found.sheets.sum(sheet => sheet.notes.count(note => note.is_home())) == sent_home
+  for edit sheet in found.sheets { sheet.notes.retain(note => not note.is_home()) }
+  expect found == printed.read(report_on(apart, "--moves"))
+}
