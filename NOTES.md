@@ -1,9 +1,11 @@
 # Notes
 
 ## Open questions
-- **Should `--results` still say when the start of the next game is a guess?** It does. The ticket
-  asks for one line a game, but doesn't lift rule 6, and a wrong cut can change a score or a winner.
-  So just those games get a second line, as in the full report. Marking `game over` removes it.
+- **Where should a peg that goes home outside any game be listed?** It's with the game before it, or
+  with a log's first game if it comes earlier. A log of nothing else has a list of its own in the
+  full report. If no log has a game, the last line is still "No pegs were moved."
+- **Should a concession be refused on a move that goes home before a log's first game?** It is, as
+  naming somebody who isn't in the game. That game isn't in the log, so the mark can't be obeyed.
 
 ## Rules that must always hold
 1. Nobody deals twice in a row.
@@ -58,15 +60,18 @@ Games
 - Each log begins with both pegs at 0, and a game never continues into another log.
 - The pegs go home when two backward moves in a row, one by each player, take each one's net
   movement since the game began to exactly 0, and at least one is over 29 holes. Unscored points
-  count toward that movement, and a peg that's already at 0 needs no move.
+  count toward that movement, and a peg that's already at 0 needs no move. They also go home if both
+  moves are over 29 holes, whatever they come to.
 - That ends the game, however long the pauses before those moves, and the next move begins a new
   one. They're in no deal, score or average, and aren't the winner pegging on or pulling back.
+- A backward move that would begin a game sends a peg home too, whoever makes it. It doesn't make
+  them a player. A concession on it is of the game before, and other marks do nothing.
 - After a win, the next game begins with the forward move that looks most like a game's first, going
   by its size, and by the pauses at the pace of the last game. It's no later than a pause of two
   minutes, a third player's move, or 20 moves after the first forward one. If `game over` comes
   within those limits, all up to it stays with the finished game. So does all that comes before the
-  pegs go home, and then the two minutes don't apply. An idle hour still ends the game, even one
-  before a correction. A reset that follows then goes under Other in the next game.
+  two players' reset, and then the two minutes don't apply, unless it's exact for a short rematch.
+  An idle hour still ends the game, even one before a correction.
 - What's pegged between a win and the next game is listed but not scored. A backward move there
   takes from that first, and then corrects the finished game.
 - A forward move there, on the very next row after its player's backward move and under 30 seconds

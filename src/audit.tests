@@ -16,6 +16,7 @@ pub fn check(report: Report, rows: [log.Row]) {
     check_deals(sheet.names, sheet.rows)
     own_rows = rows.filter(row => sheet.notes.any(note => note.line == row.line))
     check_scores(sheet, own_rows.filter_map(row => row.known.conceder).first())
+    check_going_home(sheet, own_rows)
     for row in own_rows { check_marks(sheet, row) }
     check_cells(sheet)
     check_stretches(sheet)
@@ -54,7 +55,6 @@ fn check_scores(sheet: Sheet, conceder: Text?) {
     own = sheet.notes.filter(note => note.player == name)
     scored = own.filter(note => not note.is_unscored() and not note.is_home())
     expect scores[seat] == scored.sum(note => note.points)
-    if sheet.notes.any(note => note.is_home()) { expect own.sum(note => note.points) == 0 }
   }
 
   if scores.find_where(score => score >= 121) is some(winner) {
@@ -71,8 +71,35 @@ fn check_scores(sheet: Sheet, conceder: Text?) {
 
     expect not sheet.notes.any(note => note.is_unscored()) and sheet.warning.is_empty()
   }
+}
 
-  if sheet.notes.any(note => note.is_home()) { expect sheet.warning.is_empty() }
+// Rule 8. Only backward moves go home, on either side of a game, and only for a reason.
+fn check_going_home(sheet: Sheet, rows: [log.Row]) {
+  is_home = rows.map(row => sheet.notes.any(note => note.line == row.line and note.is_home()))
+  start = is_home.find(false) else panic("a game has a move")
+  end = 1 + (is_home.find_last_where(home => not home) else panic("a game has a move"))
+  (played, home) = (rows[start..end], rows[end..])
+  expect played[0].points > 0 and not is_home[start..end].has(true)
+  expect (rows[..start] + home).all(row => row.points < 0)
+  for at in 1..played.size { expect not both_go_far(played[at - 1..]) }
+
+  first = home.first() else return
+  last = played[played.size - 1]
+  is_exact = [1, 2].any(size => {
+    all = played + home.first_items(size)
+    all.all(one => all.filter(row => row.player == one.player).sum(row => row.points) == 0)
+  })
+
+  is_reset = is_exact or both_go_far(home) or not sheet.names.has(first.player)
+  follows_idle_hour = first.time.at - last.time.at >= 1h
+  expect is_reset or follows_idle_hour or last.known.ends_game()
+  expect sheet.warning.is_empty() or (follows_idle_hour and not is_exact)
+}
+
+fn both_go_far(rows: [log.Row]) -> Bool {
+  rows is [first, second, ..]
+    and first.player != second.player
+    and max(first.points, second.points) < -29
 }
 
 // Rule 10.
@@ -81,6 +108,7 @@ fn check_marks(sheet: Sheet, row: log.Row) {
   if known.is_game_over or known.conceder is not none {
     expect sheet.notes.all(note => note.line <= row.line or note.is_home())
     expect sheet.warning.is_empty()
+      or sheet.notes.any(note => note.line == row.line and note.is_home())
   }
 
   notes = sheet.notes.filter(note => note.line == row.line)

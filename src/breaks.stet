@@ -13,7 +13,7 @@ const sure_break = 2m
 // A game that's left for this long has been abandoned.
 const longest_pause = 1h
 
-// No count is larger, so a longer move back to 0 isn't a correction.
+// No count is larger.
 const largest_count = 29
 
 // One game's share of a log.
@@ -102,7 +102,11 @@ pub fn first_game(rows: [Row], names: [Text]) -> Cut {
     if names[at] != names[0] {
       joined = opponent_joined else at
       if names[at] != names[joined] {
-        if so_far.won_at() is not none { break }
+        if so_far.won_at() is not none {
+          if row.points < 0 { return Cut { moves: so_far.moves } }  // That sends a peg home.
+          break
+        }
+
         start = change_of_players(rows, names, at)
         proof first_moves_prefix(rows, names, start, at)
         return Cut { moves: so_far.moves[..start] }
@@ -146,18 +150,30 @@ fn moves_home(rows: [Row], names: [Text], at: Size, scores: [Int; 2]) -> List<Mo
       == first_moves(rows, names, at + sent_home(rows, names, at))
   }
 
-  if scores[0] <= largest_count and scores[1] <= largest_count { return [] }
-  first = move_to_zero(rows, names, at, scores) else return []
-  if scores[1 - first.seat] == 0 { return [first] }
-  second = move_to_zero(rows, names, at + 1, scores) else return []
-  if second.seat == first.seat { [] } else { [first, second] }
+  first = move_back(rows, names, at) else return []
+  if is_far(first) and after(scores, [first]) == [0, 0] { return [first] }
+  second = move_back(rows, names, at + 1) else return []
+  if second.seat == first.seat { return [] }
+  is_exact = (is_far(first) or is_far(second)) and after(scores, [first, second]) == [0, 0]
+  if is_exact or (is_far(first) and is_far(second)) { [first, second] } else { [] }
 }
 
-// Returns a row's move, if it takes one of the game's pegs back from its score to exactly 0.
-fn move_to_zero(rows: [Row], names: [Text], at: Size, scores: [Int; 2]) -> Move? {
+// Returns a row's move, if it takes one of the game's pegs back.
+fn move_back(rows: [Row], names: [Text], at: Size) -> Move? {
   if at == rows.size or rows[at].points >= 0 or is_newcomer(names, at) { return none }
-  move = move_at(rows, names, at)
-  if scores[move.seat] + move.points == 0 { move } else { none }
+  move_at(rows, names, at)
+}
+
+// Whether a move goes further back than a correction would.
+fn is_far(move: Move) -> Bool { move.points < -largest_count }
+
+// Returns where these moves take the pegs from `scores`.
+fn after(scores: [Int; 2], moves: [Move]) -> [Int; 2] {
+  claim every seat: Seat { result[seat] == scores[seat] + net(moves, seat) }
+
+  var pegs = scores
+  for move in moves { pegs[move.seat] += move.points }
+  pegs
 }
 
 // Whether a row is by neither of the first two players.
@@ -226,7 +242,11 @@ fn next_game(so_far: Race, rows: [Row], names: [Text]) -> Start {
 
   var latest = first
   while latest < limit and pause_before(rows, latest) < longest_pause { latest += 1 }
-  rematch.likeliest_start(rows, first, latest, limit, timing.rough_pace(so_far.moves))
+
+  // A third player who sends a peg home breaks off the play as surely as the log's end does.
+  is_reset = limit < rows.size and rows[limit].points < 0 and is_newcomer(names, limit)
+  in_view = if is_reset { rows[..limit] } else { rows }
+  rematch.likeliest_start(in_view, first, latest, limit, timing.rough_pace(so_far.moves))
 }
 
 // Returns a won game with all that's counted out after it, if the log shows in time where that
@@ -259,6 +279,7 @@ fn with_counting_out(so_far: Race, rows: [Row], names: [Text]) -> Cut? {
   }
 
   var moves = so_far.moves, pegs = so_far.scores, has_break = false
+  var pegs_at_starts = List<[Int; 2]>()  // Where they were before each forward move.
   for at in so_far.moves.size..rows.size {
     invariant moves.size == at and moves == first_moves(rows, names, at)
     invariant has_scores(rows, names, at, pegs)
@@ -266,12 +287,20 @@ fn with_counting_out(so_far: Race, rows: [Row], names: [Text]) -> Cut? {
     invariant counts_out(rows, won, at) and has_break == not is_prompt(rows, won, at)
 
     home = moves_home(rows, names, at, pegs)
-    if not home.is_empty() { return Cut { moves, home } }
+    if not home.is_empty() {
+      // A reset of just what's been pegged since one of those shows that it began a short rematch.
+      left = after(pegs, home)
+      is_rematch = left != [0, 0] and pegs_at_starts.has(left)
+      is_marked = rows[at - 1].known.is_game_over and not has_break
+      return if is_rematch and not is_marked { none } else { Cut { moves, home } }
+    }
+
     if rows[at - 1].known.ends_game() { break }
     if pause_before(rows, at) >= longest_pause or is_newcomer(names, at) { return none }
     if rows[at].points > 0 {
       if at >= so_far.moves.size + most_counted_out { return none }
       if pause_before(rows, at) >= sure_break { has_break = true }
+      pegs_at_starts.push(pegs)
     }
 
     move = move_at(rows, names, at)
@@ -332,10 +361,10 @@ spec fn has_scores(rows: [Row], names: [Text], size: Int, scores: [Int; 2]) -> B
 spec fn sent_home(rows: [Row], names: [Text], at: Int) -> Int {
   if not is_move_back(rows, names, at) { return 0 }
   if rows[at].points < -29 and has_scores(rows, names, at + 1, [0, 0]) { return 1 }
-  is_pair = is_move_back(rows, names, at + 1)
-    and names[at] != names[at + 1]
-    and (rows[at].points < -29 or rows[at + 1].points < -29)
-  if is_pair and has_scores(rows, names, at + 2, [0, 0]) { 2 } else { 0 }
+  if not is_move_back(rows, names, at + 1) or names[at] == names[at + 1] { return 0 }
+  if rows[at].points < -29 and rows[at + 1].points < -29 { return 2 }
+  is_either_far = rows[at].points < -29 or rows[at + 1].points < -29
+  if is_either_far and has_scores(rows, names, at + 2, [0, 0]) { 2 } else { 0 }
 }
 
 spec fn is_move_back(rows: [Row], names: [Text], at: Int) -> Bool {
@@ -368,8 +397,22 @@ spec fn goes_on(rows: [Row], names: [Text], at: Int) -> Bool {
 spec fn ends_counting_out(rows: [Row], names: [Text], first: Int, end: Int) -> Bool {
   0 < end
     and counts_out(rows, first, end)
-    and (sent_home(rows, names, end) > 0
+    and ((sent_home(rows, names, end) > 0 and not resets_rematch(rows, names, first, end))
       or (rows[end - 1].known.is_game_over and is_prompt(rows, first, end)))
+}
+
+// Whether the reset at `end` is exact for a game that began at `first` or later, and not for this.
+spec fn resets_rematch(rows: [Row], names: [Text], first: Int, end: Int) -> Bool {
+  size = end + sent_home(rows, names, end)
+  moves = first_moves(rows, names, size)
+  0 <= first
+    and end <= rows.size
+    and not has_scores(rows, names, size, [0, 0])
+    and any start in first..end {
+      rows[start].points > 0
+        and net(first_moves(rows, names, start), 0) == net(moves, 0)
+        and net(first_moves(rows, names, start), 1) == net(moves, 1)
+    }
 }
 
 // Whether each forward move from `first` up to `end` is among the first 20.

@@ -59,7 +59,7 @@ test "a correction can't come before its score, or leave a player's play below z
 }
 
 test "any move may be left unexplained" {
-  expect scores("A-3 B40", [:unexplained, :unexplained]) == [0, 0, 0, 0, 0]
+  expect scores("A40 B-3", [:unexplained, :unexplained]) == [0, 0, 0, 0, 0]
 }
 
 test "a marked move scores or corrects that score, and no other" {

@@ -13,7 +13,7 @@ pub type Game {
   pub readonly players: List<Text>,   // By seat. There's only one if the other never moved a peg.
   pub readonly moves: List<Move>,     // Up to the winning move, and then any corrections to those.
   pub readonly unscored: List<Move>,  // What was pegged after the game had ended.
-  pub readonly home: List<Move>,      // The moves that then reset the pegs, if they were logged.
+  pub readonly home: List<Row>,       // What sent the pegs home after it, or before a log's first.
   pub readonly winner: Seat?,         // Whoever got to 121.
   pub readonly conceder: Seat? = none,
   pub readonly choice: Choice?,  // Of where a won game ends, if that had to be guessed.
@@ -35,10 +35,17 @@ pub fn Game.victor(self) -> Seat? {
   @winner else @conceder.map(seat => opponent(seat))
 }
 
+// There are none if no move is forward.
 // Fails if a mark names the wrong player, or concedes a game that's been won.
 pub fn split(rows: [Row]) -> List<Game> {
   names = rows.map(row => unicode.name_key(row.player))
-  var games = List<Game>(), start = 0
+  var games = List<Game>(), start = next_forward(rows, 0)
+
+  // The game that these moves reset isn't in the log, so it has nobody who could concede it.
+  if rows[..start].first_where(row => row.known.conceder is not none) is some(row) {
+    fail BadLine { line: row.line, problem: :not_in_game }
+  }
+
   while start < rows.size {
     Cut { moves, home, choice } = first_game(rows[start..], names[start..])
     var players = List<Text>()
@@ -47,20 +54,33 @@ pub fn split(rows: [Row]) -> List<Game> {
     }
 
     end = start + moves.size + home.size
-    own_rows = rows[start..end]
-    marks = own_rows.map(row => marks_of(row, players))
+    next = next_forward(rows, end)
+    before = rows[..if games.is_empty() { start } else { 0 }]
+    sent_home = (before + rows[start + moves.size..next]).map(row => as_spelled(row, players))
+    marks = rows[start..end].map(row => marks_of(row, players))
     marked = List.filled_by(moves.size, at => Move { ..moves[at], marks: marks[at] })
-    var game = Game.of(players, repegs.mark(divide_until_won(marked)), home, choice)
+    var game = Game.of(players, repegs.mark(divide_until_won(marked)), sent_home, choice)
     game.divide_put_back()
-    for row in own_rows {
+    for row in rows[start..next] {
       if row.known.conceder is some(name) { game.concede(seat_of(name, players, row), row) }
     }
 
     games.push(game)
-    start = end
+    start = next
   }
 
   games
+}
+
+// Returns where a game can first begin. A backward move that would begin one sends a peg home.
+fn next_forward(rows: [Row], from: Size) -> Size {
+  from + (rows[from..].find_where(row => row.points > 0) else (rows.size - from))
+}
+
+// Returns the row with its player's name as the game spells it, if they're in the game.
+fn as_spelled(row: Row, players: [Text]) -> Row {
+  key = unicode.name_key(row.player)
+  Row { ..row, player: players.first_where(name => unicode.name_key(name) == key) else row.player }
 }
 
 fn marks_of(row: Row, players: [Text]) -> Marks {
@@ -95,7 +115,7 @@ fn Game.concede(edit self, seat: Seat, row: Row) {
   @conceder = seat
 }
 
-pub fn Game.of(take players: List<Text>, moves: [Move], home: [Move], choice: Choice?) -> Game {
+pub fn Game.of(take players: List<Text>, moves: [Move], home: [Row], choice: Choice?) -> Game {
   // No movement is lost.
   claim result.home == home
   claim every seat: Seat {

@@ -1,4 +1,4 @@
-import ./shorthand { rows_of }
+import ./shorthand { game_of, rows_of }
 import ./pegging
 
 // Describes each game by its moves, then its winner, whatever wasn't scored and any reset.
@@ -9,7 +9,7 @@ fn describe(shorthand: Str) -> Text {
       if game.winner is some(seat) { words.push("{game.name(seat)} won") }
       if game.conceder is some(seat) { words.push("{game.name(seat)} conceded") }
       for move in game.unscored { words.push("({game.name(move.seat)}{move.points})") }
-      for move in game.home { words.push("[{game.name(move.seat)}{move.points}]") }
+      for row in game.home { words.push("[{row.player}{row.points}]") }
       words.join(" ")
     })
     .join(" | ")
@@ -78,7 +78,7 @@ test describe {
 
 test "the pegs go home with a move back to 0 by each player, one of which is over 29" {
   expect describe("A30 B9 A-30 B-9 A2") == "A30 B9 [A-30] [B-9] | A2"
-  expect describe("A30 B9 2h B-9 2h A-30 B-2") == "A30 B9 [B-9] [A-30] | B-2"
+  expect describe("A30 B9 2h B-9 2h A-30 B-2") == "A30 B9 [B-9] [A-30] [B-2]"
   expect describe("A119 B9 A4 B2 A-123 B-11 B2") == "A119 B9 A4 A won (B2) [A-123] [B-11] | B2"
 
   // A peg that's at 0 needs no move.
@@ -87,6 +87,39 @@ test "the pegs go home with a move back to 0 by each player, one of which is ove
 
   // A win that's pulled back first doesn't stand.
   expect describe("A119 B9 A4 A-3 A-120 B-9") == "A119 B9 A4 A-3 [A-120] [B-9]"
+}
+
+test "they also go home if each goes back over 29, whatever that comes to" {
+  expect describe("A60 B9 A-30 B-30 A2") == "A60 B9 [A-30] [B-30] | A2"
+  expect describe("A119 B9 A4 3m B6 2h B-200 2h A-30") == "A119 B9 A4 A won (B6) [B-200] [A-30]"
+  expect describe("A60 B9 A-30 C-30") == "A60 B9 A-30 [C-30]"
+
+  // That doesn't make somebody a player in the game.
+  expect describe("A2 b-30 a-30") == "A2 [b-30] [A-30]"
+  expect game_of("A2 B-30 A-30").players == ["A"]
+}
+
+test "a short rematch that's reset exactly isn't taken for counting out" {
+  won = "A119 B9 A2 A won"
+  expect describe("A119 B9 A2 {each("60s", "3m")} B2 A1 B28 A29 B-30 A-30")
+    == "{won} | B2 A1 B28 A29 [B-30] [A-30]"
+  expect describe("A119 B9 A2 B12 3m B30 A30 B-30 A-30") == "{won} (B12) | B30 A30 [B-30] [A-30]"
+  expect describe("A119 B9 A2 3m B30 A30 B-30 A-121") == "{won} (B30) (A30) [B-30] [A-121]"
+  expect describe("A119 B9 A2 60s B30 A30:game_over B-30 A-30") == "{won} (B30) (A30) [B-30] [A-30]"
+}
+
+test "a backward move that would begin a game sends a peg home" {
+  expect describe("C-1 A-200 A2 B1") == "A2 B1 [C-1] [A-200]"
+  expect describe("A2 B1 1h A-2 C-5 B-1 B2") == "A2 B1 [A-2] [C-5] [B-1] | B2"
+  expect describe("A-2 B-1") == ""
+
+  // A third player's doesn't push counting out into a game of its own.
+  expect describe("A119 B9 A2 B6 A4 60s C-30 C2") == "A119 B9 A2 A won (B6) (A4) [C-30] | C2"
+  expect describe("A119 B9 A2 60s B2 A1 B8 60s C-30") == "A119 B9 A2 A won | B2 A1 B8 [C-30]"
+
+  // A concession on it is of the game before, and other marks do nothing.
+  expect describe("A2 B1:game_over A-2 B-1:B_concedes A2") == "A2 B1 B conceded [A-2] [B-1] | A2"
+  expect describe("C-2:crib;C_dealt;game_over A2 B1") == "A2 B1 [C-2]"
 }
 
 test "other backward moves don't end a game" {
@@ -99,9 +132,13 @@ test "other backward moves don't end a game" {
     "A30 B9 A-30",
     "A30 B-9 A-30 B9",
     "A30 A-10 A-20",
+    "A60 B60 A-30 B-29 A2",
+    "A60 B60 A-29 B-30 A2",
+    "A90 B60 A-30 A-30 B2",
+    "A60 B60 A-30 A2 B-30",
   )
   expect describe(moves) == moves
-  expect describe("A30 B9 A-30 C-9") == "A30 B9 A-30 | C-9"
+  expect describe("A30 B9 A-30 C-9") == "A30 B9 A-30 [C-9]"
 }
 
 test "counting out before the pegs go home may be slow, but has the other limits" {
@@ -114,7 +151,7 @@ test "counting out before the pegs go home may be slow, but has the other limits
   expect describe("A119 B9 A2 1h B2 A-121 B-11") == "A119 B9 A2 A won | B2 A-121 B-11"
   expect describe("A119 B9 A2 2m B2 1h B2 A-121 B-13") == "A119 B9 A2 A won | B2 | B2 A-121 B-13"
   expect describe("A119 B9 A2 60s B2 A1 C2 A-122 B-13")
-    == "A119 B9 A2 A won | B2 A1 | C2 A-122 | B-13"
+    == "A119 B9 A2 A won | B2 A1 | C2 A-122 [B-13]"
 
   twenty = "{each("60s", "5m")} {"B1 A1 ".repeat(10)}"
   expect describe("A119 B9 A2 {twenty} B-1 A-131 B-18")
@@ -127,8 +164,8 @@ test "game over ends a game with that move" {
   expect describe("A119 B9 A2:game_over 2s B12") == "A119 B9 A2 A won | B12"
 
   // What follows can't pull a win back, and a third player doesn't take the move away.
-  expect describe("A119 B9 A4:game_over A-3") == "A119 B9 A4 A won | A-3"
-  expect describe("A119 B9 A4 3m B2:game_over A-3") == "A119 B9 A4 A won | B2 | A-3"
+  expect describe("A119 B9 A4:game_over A-3") == "A119 B9 A4 A won [A-3]"
+  expect describe("A119 B9 A4 3m B2:game_over A-3") == "A119 B9 A4 A won | B2 [A-3]"
   expect describe("A2 B1 5m A2:game_over C2") == "A2 B1 A2 | C2"
 }
 
@@ -187,6 +224,7 @@ test "only one of a game's players can concede it, and only if nobody has won" {
   (shorthand, line, problem) = each(
     ("A2 B1:C_concedes C2", 3, log.Problem.not_in_game),
     ("A2:B_concedes B1", 2, :not_in_game),
+    ("A-30 B-9:B_concedes A2 B1", 3, :not_in_game),
     ("A30 B9:B_concedes A-30:A_concedes B-9", 4, :both_concede),
     ("A119 B9 A2:B_concedes", 4, :concedes_won_game),
     ("A119 B9 A4:B_concedes A-3", 4, :concedes_won_game),
@@ -241,9 +279,17 @@ test "every hole is in one game, for the player who pegged it" (
   var found = List<(Size, Text, Int)>()
   for game in split(rows) {
     expect game.players.size <= 2 and not game.moves.is_empty()
-    for move in game.moves + game.unscored + game.home {
+    for move in game.moves + game.unscored {
       found.push((move.line, game.name(move.seat), move.points))
     }
+
+    for row in game.home { found.push((row.line, row.player, row.points)) }
+  }
+
+  // With no game to list them under, main lists the moves by themselves.
+  if rows.all(row => row.points < 0) {
+    expect found.is_empty()
+    return
   }
 
   for row in rows {

@@ -24,7 +24,8 @@ Options is cli.Cli { logs as "LOG", certainty as "--certainty PERCENT" }
 
 data Failure { exit_code: u8, message: Text }
 
-data Board { log_name: Text, games: List<Game> }
+// `outside` has the moves of a log with no games, which only send pegs home.
+data Board { log_name: Text, games: List<Game>, outside: List<log.Row> }
 
 // Reads standard input if there's no file.
 fn read_board(file: cli.File?) -> Board {
@@ -33,8 +34,10 @@ fn read_board(file: cli.File?) -> Board {
     fail Failure { exit_code: 2, message: "{e}" }
   }
 
-  found = games.split(log.parse(bytes)) catch e { fail mistake(log_name, e) }
-  Board { log_name, games: found }
+  rows = log.parse(bytes) catch e { fail mistake(log_name, e) }
+  found = games.split(rows) catch e { fail mistake(log_name, e) }
+  outside: List<log.Row> = if found.is_empty() { rows } else { [] }
+  Board { log_name, games: found, outside }
 }
 
 fn mistake(log_name: Str, bad: log.BadLine) -> Failure {
@@ -44,6 +47,10 @@ fn mistake(log_name: Str, bad: log.BadLine) -> Failure {
 fn whole_report(boards: [Board], options: Options) -> Text {
   var text = "", league = League.new(), number = 0
   for board in boards {
+    if not board.outside.is_empty() and not options.results {
+      text.add("{report.only_sent_home(board.log_name, board.outside)}\n")
+    }
+
     for game in board.games {
       number += 1
       found = reconstruct(game, options.certainty) catch e { fail mistake(board.log_name, e) }
@@ -58,7 +65,7 @@ fn whole_report(boards: [Board], options: Options) -> Text {
     }
   }
 
-  if number == 0 { return "No pegs were moved.\n" }
+  if number == 0 { return text + "No pegs were moved.\n" }
   if options.results { text.add("\n") }
   text + report.averages_table(league.standings())
 }

@@ -1051,3 +1051,31 @@ test "however the pegs go home, each game is read as if it stood alone" (seed: u
   for edit sheet in found.sheets { sheet.notes.retain(note => not note.is_home()) }
   expect found == printed.read(report_on(apart, "--moves"))
 }
+
+test "a peg that goes home before the first game is listed with it, and isn't a player"
+    with scenarios {
+  stdout = report_on("C-124 B-55 60s {rematch}")
+  expect stdout.starts_with("Game 1: Ann v Bob, 2027-01-07 20:01:10 (standard input)\n")
+  expect stdout.contains("""
+    Unfinished at 21 to 21.
+
+    Corrections and other moves:
+      line 2  20:00:00  C    -124  sends the peg home
+      line 3  20:00:10  Bob   -55  sends the peg home
+
+    Averages
+    """)
+  expect not stdout.contains("\nC ")
+}
+
+test "a log that only sends pegs home has no games" with scenarios {
+  expect report_on("A-124 B-5", "--results") == "No pegs were moved.\n"
+  expect report_on("A-124 B-5") == """
+    Moves outside any game (standard input):
+      line 2  20:00:00  Ann  -124  sends the peg home
+      line 3  20:00:10  Bob    -5  sends the peg home
+
+    No pegs were moved.
+
+    """
+}

@@ -6,6 +6,7 @@ import ./averages { Player }
 import ./deal { Deal, Role, Stage }
 import ./doubts { Doubt }
 import ./games { Game }
+import ./log { Row, Time }
 import ./pegs { Move, Seat, opponent }
 import ./reconstruct { Reconstruction }
 import ./rematch { Choice }
@@ -134,38 +135,63 @@ fn end_warning(choice: Choice) -> Text {
   "{subject} may belong to this game or to the next.\n"
 }
 
+// Lists the moves of a log that has no games, since all that it does is send pegs home.
+pub fn only_sent_home(log_name: Str, rows: [Row]) -> Text {
+  caption = printf.replace_control_chars("Moves outside any game ({log_name})")
+  notes_table(caption, rows.map(row => Note.going_home(row)))
+}
+
 // Lists what each move was for. Plain scores with no mark are left out unless `every_move` is set.
 fn moves_table(sheet: Sheet, every_move: Bool) -> Text {
-  var notes = List<(Move, Text)>()
+  game = sheet.game
+  var notes = List<Note>()
   for number, deal in sheet.deals {
     for at, role in deal.roles {
-      (move, note) = (deal.moves[at], "{purpose(role)} in deal {number + 1}")
+      (move, text) = (deal.moves[at], "{purpose(role)} in deal {number + 1}")
       if move.marks.names_score() {
-        notes.push((move, "{note} (marked)"))
+        notes.push(Note.on(game, move, "{text} (marked)"))
       } else if every_move or role is not :score(_) {
-        notes.push((move, note))
+        notes.push(Note.on(game, move, text))
       }
     }
   }
 
   for slip in sheet.slips {
-    notes.push((slip.move, "taken back on line {slip.undo.line}"))
-    notes.push((slip.undo, "takes back line {slip.move.line}"))
+    notes.push(Note.on(game, slip.move, "taken back on line {slip.undo.line}"))
+    notes.push(Note.on(game, slip.undo, "takes back line {slip.move.line}"))
   }
 
-  for move in sheet.game.unscored { notes.push((move, "not scored, as the game had ended")) }
-  for move in sheet.game.home { notes.push((move, "sends the peg home")) }
+  for move in game.unscored {
+    notes.push(Note.on(game, move, "not scored, as the game had ended"))
+  }
+
+  for row in game.home { notes.push(Note.going_home(row)) }
   if notes.is_empty() { return "" }
 
-  notes.sort_by(note => note.0.line)
-  rows = notes.map(((move, note)) => move_cells(sheet.game, move) + [note])
-  caption = if every_move { "Moves" } else { "Corrections and other moves" }
-  "\n{caption}:\n{indent(unicode.format_table(rows, [:left, :left, :left, :right]))}"
+  notes.sort_by(note => note.line)
+  "\n{notes_table(if every_move { "Moves" } else { "Corrections and other moves" }, notes)}"
 }
 
-fn move_cells(game: Game, move: Move) -> List<Text> {
-  sign = if move.points > 0 { "+" } else { "" }
-  ["line {move.line}", clock(move.time.local), game.name(move.seat), "{sign}{move.points}"]
+// A move, and what it was for.
+data Note { line: Size, time: Time, player: Text, points: Int, text: Text }
+
+fn Note.on(game: Game, move: Move, text: Str) -> Note {
+  Note { line: move.line, time: move.time, player: game.name(move.seat), points: move.points, text }
+}
+
+fn Note.going_home(row: Row) -> Note {
+  Row { line, player, points, .. } = row
+  Note { line, time: row.time, player, points, text: "sends the peg home" }
+}
+
+fn notes_table(caption: Str, notes: [Note]) -> Text {
+  rows = notes.map(note => note.cells())
+  "{caption}:\n{indent(unicode.format_table(rows, [:left, :left, :left, :right]))}"
+}
+
+fn Note.cells(self) -> List<Text> {
+  sign = if @points > 0 { "+" } else { "" }
+  ["line {@line}", clock(@time.local), @player, "{sign}{@points}", @text]
 }
 
 fn purpose(role: Role) -> Text {

@@ -11,7 +11,7 @@ test kept {
   "A2 A4 A-4 A-2 B1" => "B1"
   "A8 A-2"           => "A8 A-2"
   "A8 B-8"           => "A8 B-8"
-  "A-2 A2"           => "A-2 A2"
+  "B1 A-2 A2"        => "B1 A-2 A2"
   "A10 A2 A-2"       => "A10 A2 A-2"
   "A10 60s A2 A-2"   => "A10 A2 A-2"
   "A10 29s A2 A-2"   => "A10 A2 A-2"
