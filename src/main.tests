@@ -1079,3 +1079,43 @@ test "a log that only sends pegs home has no games" with scenarios {
 
     """
 }
+
+// Ann has 116 and Bob 113, in the play of a deal that Bob dealt.
+const close_finish =
+  "A2 B1 A24 B24 B6 60s B2 A1 B24 A24 A12 60s A2 B1 A24 B24 B4 60s" + " B2 A1 B24 A16 A8 60s A2 B1"
+
+// Returns what --results prints for logs that are named a.csv, b.csv and so on.
+fn results_of(logs: [Text], options: Str = "") -> Text {
+  names = ["a.csv", "b.csv", "c.csv"][..logs.size]
+  var stdout = ""
+  with_tool(() => {
+    for at, name in names {
+      csv = named_csv(logs[at]).replace(",C,", ",Cy,").replace(",D,", ",Dee,")
+      scenarios.write_file(name, csv)
+    }
+
+    result = run_command("--results {options} {names.join(" ")}")
+    expect result.exit_code == 0 and result.stderr == ""
+    stdout = result.stdout
+  })
+
+  stdout
+}
+
+test "points that are put back after a win in the play aren't averaged as hands" with scenarios {
+  logs: List<Text> = [
+    "{close_finish} A3 B4 A2:play B-2 B12:hand",
+    "{close_finish} A3 A4:play A-2 A8:hand",
+  ]
+  expect results_of(logs, "--certainty 1") == """
+    Game 1: Ann v Bob, 2027-01-07 20:00:00 (a.csv): Ann won, 121 to 117.
+    Game 2: Ann v Bob, 2027-01-07 20:00:00 (b.csv): Ann won, 123 to 113.
+
+    Averages
+
+    Player  Games  Won  Deals  In doubt  Play   Hand   Crib
+    Ann         2    2     10         0  1.50  22.00  10.00
+    Bob         2    0     10         0  1.50  24.00   5.00
+
+    """
+}
