@@ -16,9 +16,14 @@ fn averaged_score(sheet: Sheet, at: Size, seat: Seat, stage: Stage) -> Int? {
     deal.tally.can_score_in(seat, stage) and points == deal.tally.points(seat, stage)
   }
 
-  // A count that the game ended before doesn't pass for a zero: it or a later one was pegged.
+  // A count that the game ended before isn't averaged: it or a later one was pegged by then.
   claim if at == sheet.deals.size - 1 and result is not none {
-    deal.roles.any(role => role is :score(pegged) and pegged != :play and Int(pegged) >= Int(stage))
+    any move in 0..deal.moves.size {
+      deal.roles[move] is :score(pegged)
+        and pegged != :play
+        and Int(pegged) >= Int(stage)
+        and not deal.moves[move].is_put_back
+    }
   }
 
   // Before the last deal, only unexplained points keep a score out. A zero doesn't.

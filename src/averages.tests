@@ -60,6 +60,16 @@ test "points that are put back after a winning count aren't averaged as a later 
     == "A 1 1 1.60 20.00 10.00; B 1 0 1.20 9.50 5.00"
 }
 
+test "whatever is put back after a win in the play, nothing from that deal is averaged" {
+  // A has 114 after four deals, and B 112.
+  start = "A2 B1 A24 B24 B6 60s B2 A1 B24 A24 A12 60s A2 B1 A24 B24 B4 60s B2 A1 B24 A16 A8 60s"
+  won = "{start} A2 B4 A3 A4:play"
+  (player, holes) = each(("A", 1), ("A", 2), ("B", 1), ("B", 2), ("B", 4))
+  mark = each("", "hand")
+  put_back = "{player}-{holes} {each("2s", "15s")} {player}{each(2, 8)}:{mark}"
+  expect summary(["{won} {put_back}"]) == summary([won])
+}
+
 test "a hand that was pegged as 19 isn't averaged as nothing" {
   expect summary(["A2 B1 A19 B6 B4 60s B2 A1 B8 A6 A2"])
     == "A 1 0 1.00 6.00 2.00; B 1 0 1.50 7.00 4.00"
