@@ -17,7 +17,8 @@
    with less.
 6. A guess is never passed off as certain: a deal with several plausible readings is reported, and
    so is a doubtful start to the next game.
-7. My averages aren't dragged down by a hand that the game ended before I could count.
+7. My averages aren't dragged down by a hand that the game ended before I could count, and putting
+   points back never brings one in.
 8. Sending the pegs home changes no score, winner or average of the game that it ends, and carries
    nothing into the next.
 9. Once a game is won, nobody's score rises above what it was at the win.
@@ -78,7 +79,7 @@ Games
   later, puts back up to as many points as that took off the sheet. That part is read as it would be
   before a win. Any more isn't scored, and is listed after it.
 - A loser puts points back only up to 120. Points that are put back may be read as a count that the
-  game didn't reach, which is averaged only if the game seems to have ended in the play.
+  game didn't reach, which is never averaged.
 - A winner's score may be over 121, if the winning move went past it.
 - A game that nobody has won is unfinished if the pegs go home, the board is idle for an hour, a
   third player pegs, it's marked `game over` or the log ends.
@@ -119,7 +120,8 @@ Doubts
 Averages
 - They follow the sheets, doubtful deals included. Play is per deal, and Hand covers both the
   dealer's and the nondealer's.
-- They leave out a count that the game didn't reach, and the play of a deal that ended in it.
+- They leave out a count that the game didn't reach, and all of a deal that ended in the play. A
+  win by a late correction to the play leaves in the counts that were pegged before it.
 - They leave out a winning count that may have been cut short: one that stops at exactly 121, or
   after which the winner pegged on. It's the count that the winning move scored or corrected.
 - They leave out a player's scores in a deal where that player has points under Other.

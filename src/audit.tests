@@ -225,8 +225,9 @@ fn averaged(sheet: Sheet, name: Text, column: Column) -> List<Int> {
     :number(points) = [side.play, side.hand, side.crib][Int(column)] else continue
     if side.other != :blank { continue }
     if column == :play and row.sides.all(either => either.hand == :dash) { continue }
-    if column != :play and at == sheet.rows.size - 1 {
-      if may_be_cut_short(sheet, seat, column) or follows_win(sheet, name, column) { continue }
+    if at == sheet.rows.size - 1 {
+      if follows_win(sheet, name, column) { continue }
+      if column != :play and may_be_cut_short(sheet, seat, column) { continue }
     }
 
     scores.push(points)
@@ -244,15 +245,16 @@ fn may_be_cut_short(sheet: Sheet, seat: Size, column: Column) -> Bool {
     and (sheet.outcome.contains("won, 121 to") or own.any(note => note.is_unscored()))
 }
 
-// Whether the last deal's counts had begun when the game was won, but hadn't got to this one.
+// Whether the game was won in the last deal's play, or before its counts had got to this one.
 fn follows_win(sheet: Sheet, name: Str, column: Column) -> Bool {
   winner = sheet.names.first_where(either => went_out(sheet, either)) else return false
   counts = ["nondealer's hand", "dealer's hand", "crib"]
   until_win = sheet.notes[..=winning_note(sheet, winner)]
   reached = counts.find_last_where(count => {
     until_win.any(note => note.purpose == "{count} in deal {sheet.rows.size}")
-  }) else return false
+  }) else return true
 
+  if column == :play { return false }
   is_dealer = sheet.rows[sheet.rows.size - 1].dealer == name
   reached < if column == :crib { 2 } else if is_dealer { 1 } else { 0 }
 }

@@ -140,19 +140,15 @@ pub fn Sheet.reaches(self, deal: Deal, stage: Stage) -> Bool {
 pub fn Sheet.completes(self, at: Size, stage: Stage) -> Bool {
   deal = @deals[at]
   if at < @deals.size - 1 { return true }
-  if stage == :play { return deal.tally.stage != :play }
-  if Int(stage) > Int(deal.tally.stage) { return false }
+
+  // Points that were put back may be read as a later count than the one that the game ended in.
+  reached = reached_by_end(deal)
+  if reached == :play or Int(stage) > Int(reached) { return false }
+  if stage == :play { return true }
 
   winner = @game.winner else return true
   winning = deal.moves.find_last_where(move => move.points > 0 and not move.is_put_back)
     else panic("the last deal has the winning move")
-
-  // Points that were put back may be read as a later count than the one that the game ended in.
-  if deal.roles[..=winning].last_where(role => role is :score(_)) is some(:score(reached))
-      and reached != :play
-      and Int(stage) > Int(reached) {
-    return false
-  }
 
   // A winner may stop pegging at the last hole, or peg the rest of the count after the end.
   if deal.roles[winning] != :score(stage) and deal.roles[winning] != :correction(stage) {
@@ -161,6 +157,15 @@ pub fn Sheet.completes(self, at: Size, stage: Stage) -> Bool {
 
   @deals.sum(each => each.tally.total(winner)) > winning_score
     and not @game.unscored.any(move => move.seat == winner)
+}
+
+// Returns the latest stage in which anybody had scored when the game ended.
+fn reached_by_end(deal: Deal) -> Stage {
+  for at, role in reverse deal.roles {
+    if role is :score(stage) and not deal.moves[at].is_put_back { return stage }
+  }
+
+  :play
 }
 
 // Whether a deal, from this sheet or from another reading of the game, has the game's last move.
