@@ -1119,3 +1119,18 @@ test "points that are put back after a win in the play aren't averaged as hands"
 
     """
 }
+
+test "a winning hand that's pegged again still wins, if it's enough" with scenarios {
+  logs = [7, 4].map(hand => "{close_finish} A8 B12 A-8 A{hand}")
+  expect results_of(logs, "--certainty 1") == """
+    Game 1: Ann v Bob, 2027-01-07 20:00:00 (a.csv): Ann won, 123 to 113.
+    Game 2: Ann v Bob, 2027-01-07 20:00:00 (b.csv): Bob won, 125 to 120.
+
+    Averages
+
+    Player  Games  Won  Deals  In doubt  Play   Hand   Crib
+    Ann         2    1     10         0  1.60  18.70  10.00
+    Bob         2    1     10         0  1.40  22.67   5.00
+
+    """
+}
