@@ -1,3 +1,4 @@
+import random
 import ./shorthand { game_of, rows_of }
 import ./pegging
 
@@ -377,6 +378,46 @@ test "in a close finish, the log is cut where the game's own winner has won" {
           expect before.filter(row => row.player == name).sum(row => row.points) < 121
         }
       }
+    }
+  }
+}
+
+// Returns up to three moves by A and B, with short or long pauses.
+fn some_moves(edit rng: random.Rng, sizes: [Int]) -> Text {
+  var words = List<Text>()
+  for _ in 0..rng.below(4) {
+    pause = ["2s", "10s", "45s", "3m"][rng.below(4)]
+    words.push("{pause} {["A", "B"][rng.below(2)]}{sizes[rng.below(sizes.size)]}")
+  }
+
+  words.join(" ")
+}
+
+test "taking points off in one move, or by going back and pegging again, gives the same winner" (
+  seed: u32,
+) {
+  var rng = random.new(seed)
+  (forward, any_way) = ([1, 2, 4, 12], [-5, -1, 1, 2, 4, 12])
+  for _ in 0..50 {
+    start = "A116 B113 A8 {["B2", "B12", ""][rng.below(3)]} {some_moves(edit rng, any_way)}"
+    (player, off, again) = (["A", "A", "B"][rng.below(3)], 1 + rng.below(5), 1 + rng.below(8))
+    pause = ["2s", "20s", "29s"][rng.below(3)]
+    corrections = ["{player}-{off}", "{player}-{off + again} {pause} {player}{again}"]
+
+    // With no reset, it's a guess which game a correction is in, and a winner depends on that.
+    has_reset = rng.chance(0.5)
+    rest = if has_reset {
+      "{some_moves(edit rng, any_way)} A-121 B-121"
+    } else {
+      some_moves(edit rng, forward)
+    }
+
+    // The move of 0 is ignored, but the pause before it keeps what follows from pegging again.
+    logs = corrections.map(correction => "{start} {correction} 30s A0 {rest}")
+    found = logs.map(log_text => split(rows_of(log_text))[0])
+    line = 2 + rows_of(start).size
+    if has_reset or found.all(game => (game.moves + game.unscored).any(move => move.line == line)) {
+      expect "{logs[1]}: {found[1].winner else -1}" == "{logs[1]}: {found[0].winner else -1}"
     }
   }
 }
