@@ -25,6 +25,8 @@
 10. My marks are never overruled. The sheet and every listed reading obey them, and they're refused
     as impossible only when no legal reading does. No mark gets past the rules above.
 11. With `--results`, every winner, score and average is the same as in the full report.
+12. Taking points off in one move, or by going back and promptly pegging again, gives the same
+    winner.
 
 ## Other rules
 Logs
@@ -57,7 +59,10 @@ Marks
 Games
 - A game has two players, six cards each, and no muggins.
 - A standing score is what remains after corrections. A peg that touches 121 and is pulled back
-  hasn't won.
+  hasn't won. It hasn't been pulled back if the very next row, under 30 seconds later, is its
+  player's and returns it to 121. If the opponent has pegged forward since it first got there, the
+  win stands from then, and that row stays with the game unless a mark has ended it. Otherwise that
+  row is the one that wins.
 - Each log begins with both pegs at 0, and a game never continues into another log.
 - The pegs go home when two backward moves in a row, one by each player, take each one's net
   movement since the game began to exactly 0, and at least one is over 29 holes. Unscored points
@@ -78,15 +83,17 @@ Games
 - A forward move there, on the very next row after its player's backward move and under 30 seconds
   later, puts back up to as many points as that took off the sheet. That part is read as it would be
   before a win. Any more isn't scored, and is listed after it.
-- A loser puts points back only up to 120. Points that are put back may be read as a count that the
-  game didn't reach, which is never averaged.
+- Points that are put back may be read as a count that the game didn't reach, which is never
+  averaged. A winning move that's taken back exactly is struck out, and the sheet and the averages
+  take the one that's pegged again for the winning move.
 - A winner's score may be over 121, if the winning move went past it.
 - A game that nobody has won is unfinished if the pegs go home, the board is idle for an hour, a
   third player pegs, it's marked `game over` or the log ends.
 - After an unfinished game, a third player's game may begin with a forward move in the last run by
   the player who pegged just before, if that followed a longer pause.
 - The next game doesn't begin while the winner's next moves are about to pull the peg back below
-  121, unless a third player, an idle hour or a mark that ends the game comes first.
+  121, unless a third player, an idle hour or a mark that ends the game comes first. Going back and
+  promptly pegging again counts there as one move, of the difference.
 - Each game's first dealer is worked out from its own moves.
 
 Deals

@@ -22,7 +22,7 @@ pub fn check(report: Report, rows: [log.Row]) {
     check_stretches(sheet)
   }
 
-  expect report.averages == averages_of(report.sheets)
+  expect report.averages == averages_of(report.sheets, rows)
 }
 
 // Rules 1 to 3.
@@ -192,7 +192,7 @@ fn bare(rows: [Row]) -> List<Row> {
 }
 
 // Rule 7. Returns the words of each player's line, as worked out from the sheets.
-fn averages_of(sheets: [Sheet]) -> List<List<Text>> {
+fn averages_of(sheets: [Sheet], rows: [log.Row]) -> List<List<Text>> {
   names = Set.of(sheets.flat_map(sheet => sheet.names)).keys().filter(name => name != "(opponent)")
   names.sorted_by(name => (-sheets.count(sheet => is_winner(sheet, name)), name)).map(name => {
     own = sheets.filter(sheet => sheet.names.has(name))
@@ -203,7 +203,8 @@ fn averages_of(sheets: [Sheet]) -> List<List<Text>> {
       own.sum(sheet => sheet.rows.count(row => row.label.starts_with("?"))),
     ]
 
-    means = Column.all.map(column => mean(own.flat_map(sheet => averaged(sheet, name, column))))
+    means =
+      Column.all.map(column => mean(own.flat_map(sheet => averaged(sheet, rows, name, column))))
     [name] + numbers.map(number => "{number}") + means
   })
 }
@@ -217,7 +218,7 @@ fn went_out(sheet: Sheet, name: Str) -> Bool {
   is_winner(sheet, name) and not sheet.outcome.ends_with("conceded.")
 }
 
-fn averaged(sheet: Sheet, name: Text, column: Column) -> List<Int> {
+fn averaged(sheet: Sheet, rows: [log.Row], name: Text, column: Column) -> List<Int> {
   seat = sheet.names.find(name) else panic("it's this player's game")
   var scores = List<Int>()
   for at, row in sheet.rows {
@@ -225,9 +226,9 @@ fn averaged(sheet: Sheet, name: Text, column: Column) -> List<Int> {
     :number(points) = [side.play, side.hand, side.crib][Int(column)] else continue
     if side.other != :blank { continue }
     if column == :play and row.sides.all(either => either.hand == :dash) { continue }
-    if at == sheet.rows.size - 1 {
-      if follows_win(sheet, name, column) { continue }
-      if column != :play and may_be_cut_short(sheet, seat, column) { continue }
+    if at == sheet.rows.size - 1 and win_in(sheet, rows) is some(win) {
+      if follows_win(sheet, win, name, column) { continue }
+      if column != :play and may_be_cut_short(sheet, win, name, column) { continue }
     }
 
     scores.push(points)
@@ -237,35 +238,62 @@ fn averaged(sheet: Sheet, name: Text, column: Column) -> List<Int> {
 }
 
 // Whether this count won the game, and then stopped at 121 or was followed by more pegging.
-fn may_be_cut_short(sheet: Sheet, seat: Size, column: Column) -> Bool {
-  name = sheet.names[seat]
+fn may_be_cut_short(sheet: Sheet, win: Win, name: Str, column: Column) -> Bool {
   if not went_out(sheet, name) { return false }
   own = sheet.notes.filter(note => note.player == name)
-  sheet.notes[winning_note(sheet, name)].purpose.contains(column.name)
+  sheet.notes[win.note].purpose.contains(column.name)
     and (sheet.outcome.contains("won, 121 to") or own.any(note => note.is_unscored()))
 }
 
 // Whether the game was won in the last deal's play, or before its counts had got to this one.
-fn follows_win(sheet: Sheet, name: Str, column: Column) -> Bool {
-  winner = sheet.names.first_where(either => went_out(sheet, either)) else return false
+fn follows_win(sheet: Sheet, win: Win, name: Str, column: Column) -> Bool {
   counts = ["nondealer's hand", "dealer's hand", "crib"]
-  until_win = sheet.notes[..=winning_note(sheet, winner)]
+  is_dealer = sheet.rows[sheet.rows.size - 1].dealer == name
+  own = if column == :crib { 2 } else if is_dealer { 1 } else { 0 }
+  winning = sheet.notes[win.note]
+  if winning.line > win.line
+      and counts.find_where(count => winning.is_for(count, sheet.rows.size)) is some(again)
+      and (column == :play or own == again) {
+    return false
+  }
+
+  until_win = sheet.notes[..=win.note].filter(note => note.line <= win.line)
   reached = counts.find_last_where(count => {
     until_win.any(note => note.purpose == "{count} in deal {sheet.rows.size}")
   }) else return true
 
-  if column == :play { return false }
-  is_dealer = sheet.rows[sheet.rows.size - 1].dealer == name
-  reached < if column == :crib { 2 } else if is_dealer { 1 } else { 0 }
+  column != :play and reached < own
 }
 
-// Returns the position of the last move that took the winner's score up to 121.
-fn winning_note(sheet: Sheet, winner: Str) -> Size {
-  var score = 0, found = 0
+// The line on which a game was won, and the position of the note that gives the winner 121. That's
+// on a later line if the winning move was struck out.
+data Win { line: Int, note: Size }
+
+fn win_in(sheet: Sheet, rows: [log.Row]) -> Win? {
+  winner = try sheet.names.first_where(name => went_out(sheet, name))
+  played = rows.filter(row => sheet.notes.any(note => note.line == row.line and not note.is_home()))
+  line = played[winning_row(played, winner)].line
+  var score = 0
   for at, note in sheet.notes {
-    if note.player != winner or note.is_unscored() or note.is_home() { continue }
-    if score < 121 { found = at }
-    score += note.points
+    if note.player == winner and note.purpose.contains(" in deal ") { score += note.points }
+    if note.line >= line and score >= 121 { return Win { line, note: at } }
+  }
+
+  panic("the winner gets to 121")
+}
+
+// Returns the position of the move that took a peg to 121, after which it wasn't pulled back.
+fn winning_row(rows: [log.Row], winner: Str) -> Size {
+  var score = 0, found = 0
+  for at, row in rows {
+    if row.player != winner { continue }
+    pegs_again = rows.get(at - 1) is some(back)
+      and back.player == winner
+      and row.time.at - back.time.at < 30s
+      and min(score - back.points, score + row.points) >= 121
+      and rows[found..at].any(other => other.player != winner and other.points > 0)
+    if score < 121 and not pegs_again { found = at }
+    score += row.points
   }
 
   found

@@ -16,13 +16,19 @@ fn averaged_score(sheet: Sheet, at: Size, seat: Seat, stage: Stage) -> Int? {
     deal.tally.can_score_in(seat, stage) and points == deal.tally.points(seat, stage)
   }
 
-  // A count that the game ended before isn't averaged: it or a later one was pegged by then.
+  // A count that the game ended before isn't averaged: it or a later one was pegged by then, or
+  // it's the one that won, pegged again.
   claim if at == sheet.deals.size - 1 and result is not none {
     any move in 0..deal.moves.size {
-      deal.roles[move] is :score(pegged)
-        and pegged != :play
-        and Int(pegged) >= Int(stage)
-        and not deal.moves[move].is_put_back
+      if deal.moves[move].is_after_win {
+        deal.roles[move].stage() is some(pegged)
+          and pegged != :play
+          and (stage == pegged or stage == :play)
+          and sheet.game.winner is some(winner)
+          and sheet.goes_out_again(winner, move)
+      } else {
+        deal.roles[move] is :score(pegged) and pegged != :play and Int(pegged) >= Int(stage)
+      }
     }
   }
 

@@ -70,6 +70,17 @@ test "whatever is put back after a win in the play, nothing from that deal is av
   expect summary(["{won} {put_back}"]) == summary([won])
 }
 
+test "a winning move that's pegged again brings in no count but its own" {
+  start = "A2 B1 A24 B24 B6 60s B2 A1 B24 A24 A12 60s A2 B1 A24 B24 B4 60s B2 A1 B24 A16 A8 60s"
+  before_end = "A 1 1 1.50 22.00 10.00; B 1 0 1.50 24.00 5.00"
+  expect summary(["{start} A2 B1 A3 A2:play B12 A-2 A8:hand"]) == before_end
+  expect summary(["{start} A2 B1 A3 A2 B12 A-2 A2:play"]) == before_end
+
+  // A's hand wins, and B's is counted out.
+  expect summary(["{start} A2 B4 A8 B-4 B12:hand A-8 2s A7"])
+    == "A 1 1 1.60 19.00 10.00; B 1 0 1.20 24.00 5.00"
+}
+
 test "a hand that was pegged as 19 isn't averaged as nothing" {
   expect summary(["A2 B1 A19 B6 B4 60s B2 A1 B8 A6 A2"])
     == "A 1 0 1.00 6.00 2.00; B 1 0 1.50 7.00 4.00"

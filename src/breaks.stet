@@ -3,6 +3,7 @@ import ./log { Row, winning_score }
 import ./pegs { Move, Seat, net }
 import ./race { Race, winning_move }
 import ./rematch { Choice, Start }
+import ./repegs
 import ./timing
 
 // Players may go on pegging their counts after a win, but not for more moves than this. Nor do they
@@ -115,7 +116,8 @@ pub fn first_game(rows: [Row], names: [Text]) -> Cut {
       opponent_joined = joined
     }
 
-    if row.points > 0 {
+    move = move_at(rows, names, at)
+    if row.points > 0 and not so_far.is_restored_by(move) {
       if not is_over(so_far, rows, names) {
         next_start = none
       } else if next_start is none {
@@ -128,7 +130,7 @@ pub fn first_game(rows: [Row], names: [Text]) -> Cut {
       }
     }
 
-    so_far.push(move_at(rows, names, at))
+    so_far.push(move)
   }
 
   Cut { moves: so_far.moves, choice: next_start?.choice }
@@ -194,30 +196,30 @@ fn is_over(so_far: Race, rows: [Row], names: [Text]) -> Bool {
   so_far.scores[so_far.moves[last].seat] - pulled_back >= winning_score
 }
 
-// Returns how far a player moves back, from `next` on, before pegging forward again. Row `next` is
-// by one of the game's two players, and what follows a third player, an idle hour or a mark that
-// ends the game is another game. Sending a peg home takes nothing back.
+// Returns how far a player moves back, from `next` on, before pegging anything new. What follows a
+// third player, an idle hour or a mark that ends the game is another game. Sending a peg home takes
+// nothing back.
 fn about_to_take_back(name: Str, rows: [Row], names: [Text], next: Size, scores: [Int; 2]) -> Int {
   require 0 < next < rows.size and names.size == rows.size
-  claim if has_scores(rows, names, next, scores) {
-    result == taken_back(name, names[next], rows, names, next)
-  }
+  claim if has_scores(rows, names, next, scores) { result == taken_back(name, rows, names, next) }
 
   var holes = 0, pegs = scores
   for at in next..rows.size {
     invariant if has_scores(rows, names, next, scores) {
       has_scores(rows, names, at, pegs)
-        and holes + taken_back(name, names[next], rows, names, at)
-          == taken_back(name, names[next], rows, names, next)
+        and holes + taken_back(name, rows, names, at) == taken_back(name, rows, names, next)
     }
 
     if rows[at - 1].known.ends_game() or pause_before(rows, at) >= longest_pause { break }
     if not moves_home(rows, names, at, pegs).is_empty() { break }
     pegs[move_at(rows, names, at).seat] += rows[at].points
     if names[at] == name {
-      if rows[at].points > 0 { break }
-      holes -= rows[at].points
-    } else if names[at] != names[next] {
+      // Going back and promptly pegging again only takes back the difference.
+      is_prompt = names[at - 1] == name and pause_before(rows, at) < repegs.same_correction
+      taken_off = if is_prompt { max(-rows[at - 1].points, 0) } else { 0 }
+      holes -= min(rows[at].points, taken_off)
+      if rows[at].points > taken_off { break }
+    } else if is_newcomer(names, at) {
       break
     }
   }
@@ -246,7 +248,17 @@ fn next_game(so_far: Race, rows: [Row], names: [Text]) -> Start {
   // A third player who sends a peg home breaks off the play as surely as the log's end does.
   is_reset = limit < rows.size and rows[limit].points < 0 and is_newcomer(names, limit)
   in_view = if is_reset { rows[..limit] } else { rows }
-  rematch.likeliest_start(in_view, first, latest, limit, timing.rough_pace(so_far.moves))
+
+  // A game begins with a forward move, but not with one that returns a peg to 121 in this game.
+  var race = so_far, starts = List<Size>()
+  for at in first..limit {
+    move = move_at(rows, names, at)
+    if move.points > 0 and not race.is_restored_by(move) { starts.push(at) }
+    race.push(move)
+  }
+
+  if limit == in_view.size or rows[limit].points > 0 { starts.push(limit) }
+  rematch.likeliest_start(in_view, starts, latest, timing.rough_pace(so_far.moves))
 }
 
 // Returns a won game with all that's counted out after it, if the log shows in time where that
@@ -438,7 +450,7 @@ spec fn is_settled(rows: [Row], names: [Text], size: Int) -> Bool {
   if not (0 <= size < rows.size and rows.size == names.size) { return false }
   moves = first_moves(rows, names, size)
   last = winning_move(moves) else return false
-  net(moves, moves[last].seat) - taken_back(names[last], names[size], rows, names, size) >= 121
+  net(moves, moves[last].seat) - taken_back(names[last], rows, names, size) >= 121
 }
 
 // Whether row `first` is a forward move, and the game is settled before each one up to `end`.
@@ -448,22 +460,21 @@ spec fn stays_settled(rows: [Row], names: [Text], first: Int, end: Int) -> Bool 
   }
 }
 
-// Adds up a player's backward moves from `at` until their next forward one, while the same two
-// play, the pegs don't go home and no mark ends the game.
-spec fn taken_back(name: Str, other: Str, rows: [Row], names: [Text], at: Int) -> Int {
+// Adds up a player's backward moves from `at`, less what they promptly peg again, until they peg
+// more than that, while the same two play, the pegs don't go home and no mark ends the game.
+spec fn taken_back(name: Str, rows: [Row], names: [Text], at: Int) -> Int {
   decreases rows.size - at
 
-  if at < 0 or at >= rows.size or at >= names.size or follows_pause(rows, at, 1h) { return 0 }
+  if at <= 0 or at >= rows.size or at >= names.size or follows_pause(rows, at, 1h) { return 0 }
   if sent_home(rows, names, at) > 0 or follows_end_mark(rows, at) { return 0 }
-  if names[at] == name {
-    if rows[at].points > 0 {
-      0
-    } else {
-      taken_back(name, other, rows, names, at + 1) - rows[at].points
-    }
-  } else {
-    if names[at] == other { taken_back(name, other, rows, names, at + 1) } else { 0 }
+  if names[at] != name {
+    return if is_in_first_pair(names, at) { taken_back(name, rows, names, at + 1) } else { 0 }
   }
+
+  (points, before) = (rows[at].points, rows[at - 1].points)
+  if points <= 0 { return taken_back(name, rows, names, at + 1) - points }
+  if before >= 0 or names[at - 1] != name or follows_pause(rows, at, 30s) { return 0 }
+  if points > -before { before } else { taken_back(name, rows, names, at + 1) - points }
 }
 
 spec fn follows_pause(rows: [Row], at: Int, length: Duration) -> Bool {

@@ -12,13 +12,23 @@ pub type Role =
   | correction(Stage)  // A change to a score that has been pegged in this deal, or its replacement.
   | unexplained        // A move that's counted in the player's total, but in none of the scores.
 
+// Returns the stage that a move scores in or corrects.
+pub fn Role.stage(self) -> Stage? {
+  match self {
+    :score(stage) | :correction(stage) => stage
+    :unexplained => none
+  }
+}
+
 pub fn is_legal_count(points: Int) -> Bool { 0 <= points <= 29 and points != 19 }
 
 // Returns whether a deal may begin with each of a game's moves.
 pub fn possible_starts(moves: [Move]) -> List<Bool> {
-  var starts = List<Bool>(), scores = [0, 0]
+  var starts = List<Bool>(), scores = [0, 0], is_over = false
   for move in moves {
-    starts.push(not move.marks.is_later_part and scores.all(score => score < winning_score))
+    // A winner who goes back in order to peg again doesn't reopen the game.
+    is_over = scores.any(score => score >= winning_score) or (is_over and move.is_after_win)
+    starts.push(not move.marks.is_later_part and not is_over)
     scores[move.seat] += move.points
   }
 

@@ -2,7 +2,7 @@
 import unicode
 import ./breaks { Cut, first_game }
 import ./known
-import ./log { BadLine, Row, winning_score }
+import ./log { BadLine, Row }
 import ./marks { Marks, divide }
 import ./pegs { Move, Seat, net, opponent }
 import ./race { Race, winning_move }
@@ -179,17 +179,11 @@ pub fn Game.of(take players: List<Text>, moves: [Move], home: [Row], choice: Cho
       min(move.points + surplus[move.seat], 0)
     } else if move.seat != before.seat or move.time.at - before.time.at >= repegs.same_correction {
       0
-    } else if move.seat == winner {
-      min(move.points, taken_off)
     } else {
-      // A loser whose peg was pulled back from 121 can't return there.
-      min(min(move.points, taken_off), max(winning_score - 1 - scored.scores[move.seat], 0))
+      min(move.points, taken_off)
     }
 
-    if points != 0 {
-      scored.push(Move { ..move, points, is_put_back: points > 0 })
-    }
-
+    if points != 0 { scored.push(Move { ..move, points, is_after_win: true }) }
     if points != move.points { unscored.push(Move { ..move, points: move.points - points }) }
     surplus[move.seat] += move.points - points
     taken_off = max(-points, 0)
@@ -200,7 +194,7 @@ pub fn Game.of(take players: List<Text>, moves: [Move], home: [Row], choice: Cho
 
 // Whether a move promptly restores some or all of what its player took back with the one before.
 spec fn puts_back(move: Move, back: Move) -> Bool {
-  move.is_put_back
+  move.is_after_win
     and move.seat == back.seat
     and 0 < move.points <= -back.points
     and move.time.at - back.time.at < 30s

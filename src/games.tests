@@ -56,8 +56,19 @@ test describe {
   "A119 B9 A4 A-2 2s A4"             => "A119 B9 A4 A-2 A2 A won (A2)"
   "A119 B9 A4 B-9 25s B2 A1 B8"      => "A119 B9 A4 B-9 A won | B2 A1 B8"
 
-  // That never gives the loser 121.
-  "A119 B119 A4 B2 A-5 2s A4"        => "A119 B119 A4 B2 A-5 A2 B won (A2)"
+  // A peg that the very next move returns to 121 within 30 seconds hasn't been pulled back.
+  "A119 B119 A4 B2 A-5 29s A3"       => "A119 B119 A4 A-5 A3 A won (B2)"
+  "A119 B119 A4 B2 A-5 A9"           => "A119 B119 A4 A-5 A5 A won (B2) (A4)"
+  "A119 B119 A4 B2 A-4 A3 A-3 A2"    => "A119 B119 A4 A-4 A3 A-3 A2 A won (B2)"
+  "A119 B9 A4 B2 A2 A-6 A3"          => "A119 B9 A4 A-4 A3 A won (B2) (A2) (A-2)"
+  "A119 B119 A4 B2 A-5 30s A24"      => "A119 B119 A4 B2 A-5 B won (A24)"
+  "A119 B119 A4 B2 A-5 A2 2s A2"     => "A119 B119 A4 B2 A-5 A2 B won (A2)"
+  "A119 B119 A4 B2 A-5 B1 A4"        => "A119 B119 A4 B2 A-5 B won (B1) (A4)"
+  "A119 B119 A4 B2 A-3 A-2 A4"       => "A119 B119 A4 B2 A-3 A-2 A2 B won (A2)"
+
+  // If the opponent hasn't pegged in between, it's the second time that wins.
+  "A119 B9 A4 A-4 A8"                => "A119 B9 A4 A-4 A8 A won"
+  "A119 B9 A4 B-2 A-4 A8"            => "A119 B9 A4 B-2 A-4 A8 A won"
 
   // A game is left unfinished when the board is idle for an hour, or the players change.
   "A2 B1 59m A2 1h B2"               => "A2 B1 A2 | B2"
@@ -249,6 +260,18 @@ test "a divided move is scored as far as the part that wins, and all in one game
   expect describe("A119 B9 A2 B-4 B9:hand_6_crib_3") == "A119 B9 A2 B-4 B4 A won (B5)"
 }
 
+test "a move that returns the winner to 121 stays with the game, unless a mark has ended it" {
+  expect describe("A119 B119 A4 B12 A-4 29s A2 B1 A8").starts_with("A119 B119 A4 A-4 A2 A won")
+  expect describe("A119 B119 A4 B12 A-4:game_over A2") == "A119 B119 A4 B12 A-4 B won | A2"
+
+  // It doesn't hold the game open, any more than going back 2 would.
+  expect describe("A119 B9 A4 3m B2 A-4 A2 B8") == "A119 B9 A4 A won | B2 A-4 A2 B8"
+
+  // Nor does pegging again hide a correction that follows, and pulls the peg back.
+  expect describe("A119 B9 A4 3m B2 A-3 A2 A-2") == "A119 B9 A4 B2 A-3 A2 A-2"
+  expect describe("A119 B119 A4 B12 A-2 29s A1 B1 A-2").contains("B won")
+}
+
 test "counts that are pegged slowly after a win aren't a head start in the next game" {
   counting_out = each("31s B12 B4", "25s B12 21s B4")
   expect describe("A119 B9 A2 {counting_out} {each("60s", "3m")} B2 A1 B8")
@@ -343,14 +366,21 @@ table Step | points: Int {
   forward  | 2
 }
 
-// Whether a player's next moves are backward ones that leave the peg short of 121.
+// Whether a player's next moves are backward ones that leave the peg short of 121, apart from one
+// that's made up for at once.
 fn is_pulled_back(game: Game, winner: Seat, later: [Row]) -> Bool {
   var score =
     (game.moves + game.unscored).sum(move => if move.seat == winner { move.points } else { 0 })
-  for row in later {
+  for at, row in later {
     if not game.players.has(row.player) { break }
     if row.player != game.name(winner) { continue }
-    if row.points > 0 { break }
+    if row.points > 0 {
+      back = later.get(at - 1) else break
+      is_prompt = back.player == row.player and row.time.at - back.time.at < 30s
+      if is_prompt and score - back.points >= 121 { score += row.points }
+      break
+    }
+
     score += row.points
   }
 

@@ -13,10 +13,13 @@ fn can_finish(moves: [Move], at: Size, tally: Tally) -> Bool {
   may_end = at > 0
     and not moves[at].marks.is_later_part
     and tally.has_legal_counts()
-    and [0, 1].all(
-      seat => moves[..at].sum(move => if move.seat == seat { move.points } else { 0 }) < 121
-    )
+    and not has_121(moves[..at])
+    and not List.filled_by(at, end => moves[end].is_after_win and has_121(moves[..end])).has(true)
   can_take(moves, at, tally) or (may_end and can_take(moves, at, Tally.new(1 - tally.dealer)))
+}
+
+fn has_121(moves: [Move]) -> Bool {
+  [0, 1].any(seat => moves.sum(move => if move.seat == seat { move.points } else { 0 }) >= 121)
 }
 
 fn can_take(moves: [Move], at: Size, tally: Tally) -> Bool {
@@ -79,30 +82,31 @@ fn fault_in(log_text: Str) -> Int? {
 
 test fault_in {
   // A count has to come to a legal total, which moves with no mark may help with.
-  "A2 B19:hand"                         => 3
-  "A2 B19:hand B4:crib"                 => 3
-  "A2 B19:hand B4"                      => none
-  "A2 B31:crib B-1"                     => 3
-  "A2 B31:crib B-1 60s A2 B-1"          => none
-  "A2 B12:hand;B_dealt B7:hand;B_dealt" => 4
+  "A2 B19:hand"                          => 3
+  "A2 B19:hand B4:crib"                  => 3
+  "A2 B19:hand B4"                       => none
+  "A2 B31:crib B-1"                      => 3
+  "A2 B31:crib B-1 60s A2 B-1"           => none
+  "A2 B12:hand;B_dealt B7:hand;B_dealt"  => 4
 
   // A correction needs a score, and one move can't supply two.
-  "A2 B-2:crib"                         => 3
-  "A2 B4 A1 B-2:crib"                   => none
-  "A2 B4 A1 B-2:crib B-2:hand"          => 6
+  "A2 B-2:crib"                          => 3
+  "A2 B4 A1 B-2:crib"                    => none
+  "A2 B4 A1 B-2:crib B-2:hand"           => 6
 
   // The counts keep their order, and no deal begins after 121.
-  "A4:crib;A_dealt B8:hand;A_dealt"     => 3
-  "A4:crib B8:hand"                     => none
-  "A119 B9 A4:A_dealt B2:B_dealt A-3"   => 5
+  "A4:crib;A_dealt B8:hand;A_dealt"      => 3
+  "A4:crib B8:hand"                      => none
+  "A119 B9 A4:A_dealt B2:B_dealt A-3"    => 5
+  "A119 B9 A4:A_dealt B2 A-3 A2:B_dealt" => 7
 
   // The parts of a move are legal counts, in one deal.
-  "A2 B23:hand_19_crib_4"               => 3
-  "A2 B8:hand_4_crib_4;A_dealt"         => 3
-  "A2 B8:play_4_hand_4;A_dealt"         => none
+  "A2 B23:hand_19_crib_4"                => 3
+  "A2 B8:hand_4_crib_4;A_dealt"          => 3
+  "A2 B8:play_4_hand_4;A_dealt"          => none
 
   // A sound mark isn't blamed for coming before or after a wrong one.
-  "A10:hand B30:hand A-2:hand B2:play"  => 3
+  "A10:hand B30:hand A-2:hand B2:play"   => 3
 }
 
 test "a mark is obeyed even if the moves that make it legal are far away" {

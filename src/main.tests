@@ -1134,3 +1134,34 @@ test "a winning hand that's pegged again still wins, if it's enough" with scenar
 
     """
 }
+
+test "the first hand is struck out, and what the loser counted in between isn't scored"
+    with scenarios {
+  expect report_on("{close_finish} A8 B12 A-8 A7").contains("""
+       5  22-27  Bob     |     2     7          123  |     1     -     -    113
+
+    Ann won, 123 to 113.
+
+    Corrections and other moves:
+      line 24  20:07:00  Ann   +8  taken back on line 26
+      line 25  20:07:10  Bob  +12  not scored, as the game had ended
+      line 26  20:07:20  Ann   -8  takes back line 24
+    """)
+}
+
+test "what's printed for a close finish with corrections keeps the rules" (seed: u32)
+    with scenarios {
+  var rng = random.new(seed), words = List<Text>()
+  for _ in 0..4 {
+    var last = [2, 4, 8][rng.below(3)]
+    words.push("2h A114 B112 {["60s", "10s"][rng.below(2)]} A{9 - last} B4 A{last}")
+    for _ in 0..1 + rng.below(3) {
+      words.push(["B2", "B12", "B-4 B12", "B-1", "A2", ""][rng.below(6)])
+      words.push("A-{if rng.chance(0.7) { last } else { 1 + rng.below(9) }}")
+      last = 1 + rng.below(8)
+      words.push("{["2s", "10s", "29s"][rng.below(3)]} A{last}")
+    }
+  }
+
+  _ = audit_or_refusal(with_wild_marks(words.join(" "), seed, [0.0, 0.05][rng.below(2)]))
+}

@@ -14,7 +14,7 @@ pub data Move {
   time: Time,
   marks: Marks = Marks {},
   may_peg_again: Bool = false,  // In place of a score that was taken back late.
-  is_put_back: Bool = false,    // After the win, in place of points that had just come off.
+  is_after_win: Bool = false,   // So it only takes points off, or puts them back.
 }
 
 // Returns how far these moves take a player's peg.

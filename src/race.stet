@@ -1,10 +1,23 @@
 // The race to 121. This is the only place that works out whose standing score got there first.
 import ./log { winning_score }
 import ./pegs { Move, Seat, net }
+import ./repegs { same_correction }
 
-// Whether the first `count` moves take a peg to 121, and no later correction brings it back.
+// Whether the first `count` moves take a peg to 121, and no later correction pulls it back.
 pub spec fn stands_at_121(moves: [Move], seat: Seat, count: Int) -> Bool {
-  0 <= count <= moves.size and every end in count..=moves.size { net(moves[..end], seat) >= 121 }
+  0 <= count <= moves.size and every end in count..=moves.size {
+    net(moves[..end], seat) >= 121 or is_between_moves(moves, seat, count, end)
+  }
+}
+
+// Whether a peg has 121 just before and just after the first `end` moves, under 30 seconds apart,
+// and the opponent has pegged since the first `count`.
+pub spec fn is_between_moves(moves: [Move], seat: Seat, count: Int, end: Int) -> Bool {
+  0 <= count < end < moves.size
+    and net(moves[..end - 1], seat) >= 121
+    and net(moves[..end + 1], seat) >= 121
+    and moves[end].time.at - moves[end - 1].time.at < 30s
+    and any at in count..end { moves[at].seat != seat and moves[at].points > 0 }
 }
 
 // Returns the position of the move with which a player's standing score reaches 121.
@@ -18,7 +31,15 @@ spec fn going_out(moves: [Move], seat: Seat) -> Int? {
   }
 
   if moves.size == 0 or net(moves, seat) < 121 { return none }
-  going_out(moves[..moves.size - 1], seat) else (moves.size - 1)
+  last = moves.size - 1
+  if going_out(moves[..last], seat) is some(at) { return at }
+  if last > 0
+      and going_out(moves[..last - 1], seat) is some(at)
+      and is_between_moves(moves, seat, at + 1, last) {
+    return at
+  }
+
+  last
 }
 
 // Returns the position of the move that ends the game.
@@ -43,9 +64,13 @@ pub type Race {
   pub readonly moves: List<Move> = [],
   pub readonly scores: [Int; 2] = [0, 0],
   went_out: [Size?; 2] = [none, none],
+  went_out_before: [Size?; 2] = [none, none],  // As it was before the last move.
 }
   claim every seat: Seat { @scores[seat] == net(@moves, seat) }
   claim every seat: Seat { @went_out[seat] == going_out(@moves, seat) }
+  claim every seat: Seat {
+    @went_out_before[seat] == going_out(@moves[..max(@moves.size - 1, 0)], seat)
+  }
 
 pub fn Race.of(moves: [Move]) -> Race {
   claim result.moves == moves
@@ -59,14 +84,21 @@ pub fn Race.push(edit self, move: Move) {
   claim @moves == old @moves + [move]
 
   seat = move.seat
+  was_out = if @is_restored_by(move) { @went_out_before[seat] } else { @went_out[seat] }
+  @went_out_before = @went_out
   @scores[seat] += move.points
-  @went_out[seat] = if @scores[seat] < winning_score {
-    none
-  } else {
-    @went_out[seat] else @moves.size
-  }
-
+  @went_out[seat] = if @scores[seat] < winning_score { none } else { was_out else @moves.size }
   @moves.push(move)
+}
+
+// Whether this move promptly returns to 121 a peg that the last one took below it, so that it keeps
+// its place ahead of whatever the opponent has pegged since it first got there.
+pub fn Race.is_restored_by(self, move: Move) -> Bool {
+  back = @moves.last() else return false
+  went_out = @went_out_before[move.seat] else return false
+  @scores[move.seat] < winning_score <= @scores[move.seat] + move.points
+    and move.time.at - back.time.at < same_correction
+    and @moves[went_out + 1..].any(other => other.seat != move.seat and other.points > 0)
 }
 
 pub fn Race.won_at(self) -> Size? {

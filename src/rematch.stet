@@ -17,23 +17,22 @@ pub data Start { at: Size, choice: Choice? = none }
 // The chance that a start is right, and the moves on which it and the runner-up disagree.
 pub data Choice { chance: F64, first_line: Size, last_line: Size }
 
-// Returns the likeliest start from `first`, which is the first forward move after the win, up to
-// `limit`. An idle board ends the game at `latest` anyway, so the starts after that all come to it.
-pub fn likeliest_start(rows: [Row], first: Size, latest: Size, limit: Size, pace: Pace) -> Start {
-  require 0 < first <= latest <= limit <= rows.size
-  claim first <= result.at <= latest
+// Returns the likeliest of `starts`, which are in order from the first forward move after the win.
+// An idle board ends the game at `latest` anyway, so the starts after that all come to it.
+pub fn likeliest_start(rows: [Row], starts: [Size], latest: Size, pace: Pace) -> Start {
+  require starts.size > 0 and 0 < starts[0] <= latest <= rows.size
+  claim result.at <= latest
 
+  first = starts[0]
   var best = first, best_chance = 0.0, counted_out = 1.0
   var chances = List.filled(latest - first + 1, 0.0)
-  for at in first..=limit {
-    if at < rows.size and rows[at].points < 0 { continue }
-
+  for at in starts {
     goes_on = if at == first { counts_out } else { counts_on }
     chance = counted_out * (1.0 - goes_on) * as_new_game(rows, at, pace)
     cut = min(at, latest)
     chances[cut - first] += chance
     if chance > best_chance { (best, best_chance) = (cut, chance) }
-    if at < limit { counted_out *= goes_on * as_mid_deal(rows, at, pace) }
+    if at < rows.size { counted_out *= goes_on * as_mid_deal(rows, at, pace) }
   }
 
   // A move that concedes the next game can't belong to this one.

@@ -143,18 +143,18 @@ pub fn Sheet.completes(self, at: Size, stage: Stage) -> Bool {
 
   // Points that were put back may be read as a later count than the one that the game ended in.
   reached = reached_by_end(deal)
-  if reached == :play or Int(stage) > Int(reached) { return false }
-  if stage == :play { return true }
+  was_reached = reached != :play and Int(stage) <= Int(reached)
+  winner = @game.winner else return was_reached
+  winning = @winning_position(winner)
+  won_in = deal.roles[winning].stage()
 
-  winner = @game.winner else return true
-  winning = deal.moves.find_last_where(move => move.points > 0 and not move.is_put_back)
-    else panic("the last deal has the winning move")
+  // A winning count that was struck out and pegged again was reached too, and so the play was over.
+  is_count_again = deal.moves[winning].is_after_win and won_in is not none and won_in != :play
+  if stage == :play { return was_reached or is_count_again }
+  if stage != won_in { return was_reached }
+  if not was_reached and not is_count_again { return false }
 
   // A winner may stop pegging at the last hole, or peg the rest of the count after the end.
-  if deal.roles[winning] != :score(stage) and deal.roles[winning] != :correction(stage) {
-    return true
-  }
-
   @deals.sum(each => each.tally.total(winner)) > winning_score
     and not @game.unscored.any(move => move.seat == winner)
 }
@@ -162,10 +162,34 @@ pub fn Sheet.completes(self, at: Size, stage: Stage) -> Bool {
 // Returns the latest stage in which anybody had scored when the game ended.
 fn reached_by_end(deal: Deal) -> Stage {
   for at, role in reverse deal.roles {
-    if role is :score(stage) and not deal.moves[at].is_put_back { return stage }
+    if role is :score(stage) and not deal.moves[at].is_after_win { return stage }
   }
 
   :play
+}
+
+// Returns where the last deal has the winning move, or the one in its place if it was struck out.
+fn Sheet.winning_position(self, winner: Seat) -> Size {
+  moves = @deals[@deals.size - 1].moves
+  var score = @deals[..@deals.size - 1].sum(deal => deal.tally.total(winner))
+  for at, move in moves {
+    if move.is_after_win and score >= winning_score { return at - 1 }
+    if move.seat == winner { score += move.points }
+  }
+
+  moves.size - 1
+}
+
+// Whether this move of the last deal is the first since the win to give the winner 121 on the
+// sheet.
+pub spec fn Sheet.goes_out_again(self, winner: Seat, at: Int) -> Bool {
+  deal = @deals.last() else return false
+  before = score_after(@deals[..@deals.size - 1], winner)
+  0 <= at < deal.moves.size
+    and before + net(deal.moves[..at + 1], winner) >= 121
+    and every end in 0..=at {
+      if deal.moves[end].is_after_win { before + net(deal.moves[..end], winner) < 121 }
+    }
 }
 
 // Whether a deal, from this sheet or from another reading of the game, has the game's last move.
