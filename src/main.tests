@@ -1165,3 +1165,48 @@ test "what's printed for a close finish with corrections keeps the rules" (seed:
 
   _ = audit_or_refusal(with_wild_marks(words.join(" "), seed, [0.0, 0.05][rng.below(2)]))
 }
+
+test "a slow last count doesn't become a game when a new pair takes the board" with scenarios {
+  logs: List<Text> = ["A2 B1 A8 B6 61s B12 60s C2 D1 C8 D6 D4", "{win} 45s B2 40s C2 D1 C8 D6 D4"]
+  expect results_of(logs) == """
+    Game 1: Ann v Bob, 2027-01-07 20:00:00 (a.csv): Unfinished at 10 to 19.
+    Game 2: Cy v Dee, 2027-01-07 20:02:31 (a.csv): Unfinished at 10 to 11.
+    Game 3: Ann v Bob, 2027-01-07 20:00:00 (b.csv): Ann won, 124 to 55.
+    Game 4: Cy v Dee, 2027-01-07 20:08:25 (b.csv): Unfinished at 10 to 11.
+
+    Averages
+
+    Player  Games  Won  Deals  In doubt  Play   Hand   Crib
+    Ann         2    1      6         0  1.67  17.33  10.00
+    Bob         2    0      6         0  1.33   8.80   7.33
+    Cy          2    0      2         0  2.00   8.00      -
+    Dee         2    0      2         0  1.00   6.00   4.00
+
+    """
+}
+
+test "nor when the log ends" with scenarios {
+  expect report_on("{win} 39s B2") == """
+    Game 1: Ann v Bob, 2027-01-07 20:00:00 (standard input)
+
+                         |   Ann                     |   Bob
+    Deal  Lines  Dealer  |  Play  Hand  Crib  Score  |  Play  Hand  Crib  Score
+       1  2-6    Bob     |     2    24           26  |     1     8     6     15
+       2  7-11   Ann     |     1    24    12     63  |     2    12           29
+       3  12-16  Bob     |     2    24           89  |     1     8     4     42
+       4  17-21  Ann     |     1    16     8    114  |     2    10           54
+       5  22-24  Bob     |     2     8          124  |     1     -     -     55
+
+    Ann won, 124 to 55.
+
+    Corrections and other moves:
+      line 25  20:07:39  Bob  +2  not scored, as the game had ended
+
+    Averages
+
+    Player  Games  Won  Deals  In doubt  Play   Hand   Crib
+    Ann         1    1      5         0  1.60  19.20  10.00
+    Bob         1    0      5         0  1.40   9.50   5.00
+
+    """
+}
