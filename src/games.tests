@@ -451,3 +451,33 @@ test "taking points off in one move, or by going back and pegging again, gives t
     }
   }
 }
+
+// Returns a won or unfinished game, and then short runs of moves by any of five players. No pause
+// is as long as two minutes, and there are under 20 moves, so only a reset forces a cut.
+fn changing_players(edit rng: random.Rng) -> Text {
+  var words: List<Text> = [["A119 B9 A4", "A2 B1 A8"][rng.below(2)]]
+  for _ in 0..1 + rng.below(5) {
+    player = ["A", "A", "B", "B", "C", "C", "D", "E"][rng.below(8)]
+    for _ in 0..1 + rng.below(3) {
+      pause = ["0s", "5s", "10s", "30s", "45s", "60s", "119s"][rng.below(7)]
+      words.push("{pause} {player}{[-2, 1, 2, 2, 2, 4, 12][rng.below(7)]}")
+    }
+  }
+
+  words.join(" ")
+}
+
+test "a guessed cut never gives one of the old players a game with nobody" (seed: u32) {
+  var rng = random.new(seed)
+  for _ in 0..50 {
+    log_text = changing_players(edit rng)
+    found = split(rows_of(log_text))
+    for at in 1..found.size {
+      (before, game) = (found[at - 1], found[at])
+      if before.home.is_empty() and before.players.has(game.players[0]) {
+        has_opponent = (game.moves + game.unscored).any(move => move.seat == 1 and move.points > 0)
+        expect "{log_text}: {has_opponent}" == "{log_text}: true"
+      }
+    }
+  }
+}
