@@ -91,6 +91,9 @@ Games
   third player pegs, it's marked `game over` or the log ends.
 - After an unfinished game, a third player's game may begin with a forward move in the last run by
   the player who pegged just before, if that followed a longer pause.
+- Neither guess gives one of the old players a game in which nobody else pegs forward, other than to
+  put back what they've just taken off. Those moves stay with the old game, and no "may belong" line
+  is about them. A game that's conceded is a game all the same.
 - The next game doesn't begin while the winner's next moves are about to pull the peg back below
   121, unless a third player, an idle hour or a mark that ends the game comes first. Going back and
   promptly pegging again counts there as one move, of the difference.

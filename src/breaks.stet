@@ -96,10 +96,7 @@ pub fn first_game(rows: [Row], names: [Text]) -> Cut {
     home = moves_home(rows, names, at, so_far.scores)
     if not home.is_empty() { return Cut { moves: so_far.moves, home } }
 
-    if at > 0 and (rows[at - 1].known.ends_game() or pause_before(rows, at) >= longest_pause) {
-      break
-    }
-
+    if at > 0 and follows_end(rows, at) { break }
     if names[at] != names[0] {
       joined = opponent_joined else at
       if names[at] != names[joined] {
@@ -108,7 +105,8 @@ pub fn first_game(rows: [Row], names: [Text]) -> Cut {
           break
         }
 
-        start = change_of_players(rows, names, at)
+        guess = change_of_players(rows, names, at)
+        start = if guess < at and is_lone_game(rows[guess..], names[guess..]) { at } else { guess }
         proof first_moves_prefix(rows, names, start, at)
         return Cut { moves: so_far.moves[..start] }
       }
@@ -210,13 +208,12 @@ fn about_to_take_back(name: Str, rows: [Row], names: [Text], next: Size, scores:
         and holes + taken_back(name, rows, names, at) == taken_back(name, rows, names, next)
     }
 
-    if rows[at - 1].known.ends_game() or pause_before(rows, at) >= longest_pause { break }
+    if follows_end(rows, at) { break }
     if not moves_home(rows, names, at, pegs).is_empty() { break }
     pegs[move_at(rows, names, at).seat] += rows[at].points
     if names[at] == name {
       // Going back and promptly pegging again only takes back the difference.
-      is_prompt = names[at - 1] == name and pause_before(rows, at) < repegs.same_correction
-      taken_off = if is_prompt { max(-rows[at - 1].points, 0) } else { 0 }
+      taken_off = just_taken_off(rows, names, at)
       holes -= min(rows[at].points, taken_off)
       if rows[at].points > taken_off { break }
     } else if is_newcomer(names, at) {
@@ -225,6 +222,37 @@ fn about_to_take_back(name: Str, rows: [Row], names: [Text], next: Size, scores:
   }
 
   holes
+}
+
+// Returns how far a row's player went back on the row before, if that was under 30 seconds ago.
+fn just_taken_off(rows: [Row], names: [Text], at: Size) -> Int {
+  is_prompt = names[at - 1] == names[at] and pause_before(rows, at) < repegs.same_correction
+  if is_prompt { max(-rows[at - 1].points, 0) } else { 0 }
+}
+
+// Whether nobody but the first row's player would peg anything new in a game that began there.
+// A concession shows that a game was played all the same.
+fn is_lone_game(rows: [Row], names: [Text]) -> Bool {
+  var pegs = [0, 0], joined: Size? = none  // Where the opponent first pegs.
+  for at, row in rows {
+    if not moves_home(rows, names, at, pegs).is_empty() { break }
+    if at > 0 and follows_end(rows, at) { break }
+
+    // The opponent's one run of moves may go to a third player's game.
+    if is_newcomer(names, at) {
+      return change_of_players(rows, names, at) <= (joined else at)
+    }
+
+    if row.known.conceder is not none { return false }
+    pegs[move_at(rows, names, at).seat] += row.points
+    if names[at] == names[0] {
+      if joined is not none or pegs[0] >= winning_score { break }
+    } else if row.points > just_taken_off(rows, names, at) {
+      joined = joined else at
+    }
+  }
+
+  joined is none
 }
 
 // Returns where the next game likeliest begins, when this one is won and the next move is forward.
@@ -258,7 +286,10 @@ fn next_game(so_far: Race, rows: [Row], names: [Text]) -> Start {
   }
 
   if limit == in_view.size or rows[limit].points > 0 { starts.push(limit) }
-  rematch.likeliest_start(in_view, starts, latest, timing.rough_pace(so_far.moves))
+  pace = timing.rough_pace(so_far.moves)
+  rematch.likeliest_start(in_view, starts, latest, pace, at => {
+    is_lone_game(rows[at..], names[at..])
+  })
 }
 
 // Returns a won game with all that's counted out after it, if the log shows in time where that
@@ -321,6 +352,11 @@ fn with_counting_out(so_far: Race, rows: [Row], names: [Text]) -> Cut? {
   }
 
   if rows[moves.size - 1].known.is_game_over and not has_break { Cut { moves } } else { none }
+}
+
+// Whether a row comes after a mark that ends the game, or after an idle hour.
+fn follows_end(rows: [Row], at: Size) -> Bool {
+  rows[at - 1].known.ends_game() or pause_before(rows, at) >= longest_pause
 }
 
 fn pause_before(rows: [Row], at: Size) -> Duration { rows[at].time.at - rows[at - 1].time.at }

@@ -17,75 +17,75 @@ fn describe(shorthand: Str) -> Text {
 }
 
 test describe {
-  ""                                 => ""
+  ""                                    => ""
 
   // A game ends at 121 exactly, and the next begins after a break.
-  "A119 B9 A1 60s B2"                => "A119 B9 A1 B2"
-  "A119 B9 A2 60s B2 A1"             => "A119 B9 A2 A won | B2 A1"
+  "A119 B9 A1 60s B2"                   => "A119 B9 A1 B2"
+  "A119 B9 A2 60s B2 A1"                => "A119 B9 A2 A won | B2 A1"
 
   // Small scores after a middling pause open a rematch, and a large one is a count.
-  "A119 B9 A2 29s B2 30s A1"         => "A119 B9 A2 A won | B2 A1"
-  "A119 B9 A2 29s B12 30s A1 B2 A8"  => "A119 B9 A2 A won (B12) | A1 B2 A8"
-  "A119 B9 A2 2s A2 30s B2 A1 B8 A6" => "A119 B9 A2 A won (A2) | B2 A1 B8 A6"
-  "A119 B9 A2 25s B2 21s A1"         => "A119 B9 A2 A won | B2 A1"
+  "A119 B9 A2 29s B2 30s A1"            => "A119 B9 A2 A won | B2 A1"
+  "A119 B9 A2 29s B12 30s A1 B2 A8"     => "A119 B9 A2 A won (B12) | A1 B2 A8"
+  "A119 B9 A2 2s A2 30s B2 A1 B8 A6"    => "A119 B9 A2 A won (A2) | B2 A1 B8 A6"
+  "A119 B9 A2 25s B2 21s A1"            => "A119 B9 A2 A won | B2 A1"
 
   // What follows a win closely is counting out, and nothing is after two minutes.
-  "A119 B9 A2 B2 A1 B8 A6"           => "A119 B9 A2 A won (B2) (A1) (B8) (A6)"
-  "A119 B9 A2 119s B24"              => "A119 B9 A2 A won (B24)"
-  "A119 B9 A2 2m B24"                => "A119 B9 A2 A won | B24"
+  "A119 B9 A2 B2 A1 B8 A6"              => "A119 B9 A2 A won (B2) (A1) (B8) (A6)"
+  "A119 B9 A2 119s B24"                 => "A119 B9 A2 A won (B24)"
+  "A119 B9 A2 2m B24"                   => "A119 B9 A2 A won | B24"
 
   // The first to get there wins, however far the other then pegs.
-  "A119 B119 A2 B24"                 => "A119 B119 A2 A won (B24)"
+  "A119 B119 A2 B24"                    => "A119 B119 A2 A won (B24)"
 
   // A peg that's pulled back hasn't won, even if that takes a while.
-  "A119 B9 A4 A-3 60s B2"            => "A119 B9 A4 A-3 B2"
-  "A119 B9 A4 60s B2 A-3"            => "A119 B9 A4 B2 A-3"
-  "A119 B119 A4 B2 A-3"              => "A119 B119 A4 B2 A-3 B won"
-  "A119 B9 A4 60s A-2 60s B2"        => "A119 B9 A4 A-2 A won | B2"
+  "A119 B9 A4 A-3 60s B2"               => "A119 B9 A4 A-3 B2"
+  "A119 B9 A4 60s B2 A-3"               => "A119 B9 A4 B2 A-3"
+  "A119 B119 A4 B2 A-3"                 => "A119 B119 A4 B2 A-3 B won"
+  "A119 B9 A4 60s A-2 60s B2 A1"        => "A119 B9 A4 A-2 A won | B2 A1"
 
   // A backward move after the end first takes back what wasn't scored.
-  "A119 B9 A4 A2 A-3"                => "A119 B9 A4 A-1 A won (A2) (A-2)"
+  "A119 B9 A4 A2 A-3"                   => "A119 B9 A4 A-1 A won (A2) (A-2)"
 
   // The very next move may put back what that took off the sheet, if it comes within 30 seconds.
-  "A119 B9 A4 B-9 29s B12 2s B1"     => "A119 B9 A4 B-9 B9 A won (B3) (B1)"
-  "A119 B9 A4 B-9 30s B12"           => "A119 B9 A4 B-9 A won (B12)"
-  "A119 B9 A4 B-9 B4 2s B4"          => "A119 B9 A4 B-9 B4 A won (B4)"
-  "A119 B9 A4 B-4 B-5 B8"            => "A119 B9 A4 B-4 B-5 B5 A won (B3)"
-  "A119 B9 A4 B-9 A8 B8"             => "A119 B9 A4 B-9 A won (A8) (B8)"
-  "A119 B9 A4 B4 B-6 B8"             => "A119 B9 A4 B-2 B2 A won (B4) (B-4) (B6)"
-  "A119 B9 A4 A-2 2s A4"             => "A119 B9 A4 A-2 A2 A won (A2)"
-  "A119 B9 A4 B-9 25s B2 A1 B8"      => "A119 B9 A4 B-9 A won | B2 A1 B8"
+  "A119 B9 A4 B-9 29s B12 2s B1"        => "A119 B9 A4 B-9 B9 A won (B3) (B1)"
+  "A119 B9 A4 B-9 30s B12"              => "A119 B9 A4 B-9 A won (B12)"
+  "A119 B9 A4 B-9 B4 2s B4"             => "A119 B9 A4 B-9 B4 A won (B4)"
+  "A119 B9 A4 B-4 B-5 B8"               => "A119 B9 A4 B-4 B-5 B5 A won (B3)"
+  "A119 B9 A4 B-9 A8 B8"                => "A119 B9 A4 B-9 A won (A8) (B8)"
+  "A119 B9 A4 B4 B-6 B8"                => "A119 B9 A4 B-2 B2 A won (B4) (B-4) (B6)"
+  "A119 B9 A4 A-2 2s A4"                => "A119 B9 A4 A-2 A2 A won (A2)"
+  "A119 B9 A4 B-9 25s B2 A1 B8"         => "A119 B9 A4 B-9 A won | B2 A1 B8"
 
   // A peg that the very next move returns to 121 within 30 seconds hasn't been pulled back.
-  "A119 B119 A4 B2 A-5 29s A3"       => "A119 B119 A4 A-5 A3 A won (B2)"
-  "A119 B119 A4 B2 A-5 A9"           => "A119 B119 A4 A-5 A5 A won (B2) (A4)"
-  "A119 B119 A4 B2 A-4 A3 A-3 A2"    => "A119 B119 A4 A-4 A3 A-3 A2 A won (B2)"
-  "A119 B9 A4 B2 A2 A-6 A3"          => "A119 B9 A4 A-4 A3 A won (B2) (A2) (A-2)"
-  "A119 B119 A4 B2 A-5 30s A24"      => "A119 B119 A4 B2 A-5 B won (A24)"
-  "A119 B119 A4 B2 A-5 A2 2s A2"     => "A119 B119 A4 B2 A-5 A2 B won (A2)"
-  "A119 B119 A4 B2 A-5 B1 A4"        => "A119 B119 A4 B2 A-5 B won (B1) (A4)"
-  "A119 B119 A4 B2 A-3 A-2 A4"       => "A119 B119 A4 B2 A-3 A-2 A2 B won (A2)"
+  "A119 B119 A4 B2 A-5 29s A3"          => "A119 B119 A4 A-5 A3 A won (B2)"
+  "A119 B119 A4 B2 A-5 A9"              => "A119 B119 A4 A-5 A5 A won (B2) (A4)"
+  "A119 B119 A4 B2 A-4 A3 A-3 A2"       => "A119 B119 A4 A-4 A3 A-3 A2 A won (B2)"
+  "A119 B9 A4 B2 A2 A-6 A3"             => "A119 B9 A4 A-4 A3 A won (B2) (A2) (A-2)"
+  "A119 B119 A4 B2 A-5 30s A24"         => "A119 B119 A4 B2 A-5 B won (A24)"
+  "A119 B119 A4 B2 A-5 A2 2s A2"        => "A119 B119 A4 B2 A-5 A2 B won (A2)"
+  "A119 B119 A4 B2 A-5 B1 A4"           => "A119 B119 A4 B2 A-5 B won (B1) (A4)"
+  "A119 B119 A4 B2 A-3 A-2 A4"          => "A119 B119 A4 B2 A-3 A-2 A2 B won (A2)"
 
   // If the opponent hasn't pegged in between, it's the second time that wins.
-  "A119 B9 A4 A-4 A8"                => "A119 B9 A4 A-4 A8 A won"
-  "A119 B9 A4 B-2 A-4 A8"            => "A119 B9 A4 B-2 A-4 A8 A won"
+  "A119 B9 A4 A-4 A8"                   => "A119 B9 A4 A-4 A8 A won"
+  "A119 B9 A4 B-2 A-4 A8"               => "A119 B9 A4 B-2 A-4 A8 A won"
 
   // A game is left unfinished when the board is idle for an hour, or the players change.
-  "A2 B1 59m A2 1h B2"               => "A2 B1 A2 | B2"
-  "A2 B1 A8 5m C2 D1"                => "A2 B1 A8 | C2 D1"
-  "A2 B1 A8 5m A2 A1 C2"             => "A2 B1 A8 | A2 A1 C2"
-  "A2 B1 a8 b2"                      => "A2 B1 A8 B2"
+  "A2 B1 59m A2 1h B2"                  => "A2 B1 A2 | B2"
+  "A2 B1 A8 5m C2 D1"                   => "A2 B1 A8 | C2 D1"
+  "A2 B1 A8 5m A2 A1 C2"                => "A2 B1 A8 | A2 A1 C2"
+  "A2 B1 a8 b2"                         => "A2 B1 A8 B2"
 
   // New players neither take the winning move away, nor the correction that undoes it.
-  "A119 B9 60s A2 25s C2 D1"         => "A119 B9 A2 A won | C2 D1"
-  "A119 B9 60s A2 20s A2 C1"         => "A119 B9 A2 A won | A2 C1"
-  "A119 B9 A4 60s A-3 C2"            => "A119 B9 A4 A-3 | C2"
+  "A119 B9 60s A2 25s C2 D1"            => "A119 B9 A2 A won | C2 D1"
+  "A119 B9 60s A2 20s A2 C1"            => "A119 B9 A2 A won | A2 C1"
+  "A119 B9 A4 60s A-3 C2"               => "A119 B9 A4 A-3 | C2"
 
   // A backward move in a third player's game doesn't hold the last one open.
-  "A119 B9 A4 60s B2 B3 5m C1 A-3"   => "A119 B9 A4 A won | B2 B3 | C1 A-3"
+  "A119 B9 A4 2m B2 B3 5m C1 A-3 C2 A1" => "A119 B9 A4 A won | B2 B3 | C1 A-3 C2 A1"
 
   // The game isn't cut off between a peg's touching 121 and its being pulled back.
-  "A119 B119 A4 60s B4 60s B2 A-3"   => "A119 B119 A4 B4 A-3 B won (B2)"
+  "A119 B119 A4 60s B4 60s B2 A-3"      => "A119 B119 A4 B4 A-3 B won (B2)"
 }
 
 test "the pegs go home with a move back to 0 by each player, one of which is over 29" {
@@ -249,7 +249,7 @@ test "only one of a game's players can concede it, and only if nobody has won" {
 test "a divided move is scored as far as the part that wins, and all in one game" {
   expect describe("A2 B19:hand_12_crib_7") == "A2 B12 B7"
   expect describe("A119 B9 A4:hand_2_crib_2 B1 A8") == "A119 B9 A2 A won (A2) (B1) (A8)"
-  expect describe("A119 B9 A9:play_2_hand_4_crib_3 60s B2") == "A119 B9 A2 A won (A4) (A3) | B2"
+  expect describe("A119 B9 A9:play_2_hand_4_crib_3 2m B2") == "A119 B9 A2 A won (A4) (A3) | B2"
   expect describe("A119 B9 A3:hand_1_crib_2") == "A119 B9 A1 A2 A won"
   expect describe("A119 B9 A4:hand_2_crib_2 A-3") == "A119 B9 A2 A2 A-3"
   expect describe("A2 B1 5m A4:play_2_hand_2 C2") == "A2 B1 | A2 A2 C2"
@@ -450,6 +450,39 @@ test "taking points off in one move, or by going back and pegging again, gives t
       expect "{logs[1]}: {found[1].winner else -1}" == "{logs[1]}: {found[0].winner else -1}"
     }
   }
+}
+
+test "moves that would be a game with nobody stay with the old one, and aren't in doubt" {
+  pause = each("30s", "35s", "45s", "119s")
+  (next, expected) = each(
+    ("", ""),
+    ("60s C2 D1", " | C2 D1"),
+    ("1h A2 B1", " | A2 B1"),
+    ("2h A-7", " [A-7]"),
+    ("60s C-30 D-9 C2 D1", " [C-30] [D-9] | C2 D1"),
+    ("3m B4", " | B4"),
+  )
+  won = "A119 B9 A4 {pause} B2 B1 {next}"
+  expect describe(won) == "A119 B9 A4 A won (B2) (B1){expected}"
+  expect split(rows_of(won))[0].choice is none
+}
+
+test "the rule on a game with nobody only moves a guess" {
+  won = "A119 B9 A4 A won"
+  expect describe("A119 B9 A4 2m B2 60s C2 D1") == "{won} | B2 | C2 D1"
+  expect describe("A119 B9 A4:game_over 60s B2") == "{won} | B2"
+  expect describe("A119 B9 A4 60s B2:B_concedes") == "{won} | B2 B conceded"
+  expect describe("A119 B9 A4 60s {"B1 ".repeat(21)}") == "{won} {"(B1) ".repeat(20)}| B1"
+
+  // Somebody else may peg much later, or be a third player.
+  expect describe("A119 B9 A4 60s B2 5m A1") == "{won} | B2 A1"
+  expect describe("A119 B9 A4 60s B2 60s C2 B1") == "{won} | B2 C2 B1"
+  expect describe("A119 B9 A4 60s B2 61s A2 C1 A8") == "{won} (B2) | A2 C1 A8"
+
+  // A correction isn't pegging, whichever way it's made.
+  expect describe("A119 B9 A4 60s B2 A-1") == "A119 B9 A4 A-1 A won (B2)"
+  expect describe("A119 B9 A4 60s B2 A-4 A3") == "A119 B9 A4 A-4 A3 A won (B2)"
+  expect describe("A2 B1 A8 61s B12 60s C-10 D-13 C2 D1") == "A2 B1 A8 B12 [C-10] [D-13] | C2 D1"
 }
 
 // Returns a won or unfinished game, and then short runs of moves by any of five players. No pause

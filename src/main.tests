@@ -559,9 +559,13 @@ test "--certainty sets how sure a cut has to be" with scenarios {
 
 test "a doubtful cut is reported whatever comes after it" with scenarios {
   // That may be nothing, a new player, or an idle hour, after which no move is in question.
-  after = each("", "50s C2 B1 C8", "2h B-1 A-1 A2 B1")
+  (after, lines) = each(
+    ("A1", "Lines 5 to 6"),
+    ("50s C2 B1 C8", "Line 5"),
+    ("A1 2h B-1 A-1 A2 B1", "Lines 5 to 6"),
+  )
   expect report_on("A119 B9 A2 40s B2 {after}", "--certainty 99")
-    .contains("Ann won, 121 to 9.\nLine 5 may belong to this game or to the next.\n")
+    .contains("Ann won, 121 to 9.\n{lines} may belong to this game or to the next.\n")
 }
 
 test "a cut isn't in doubt after a pause of two minutes, or a reset" with scenarios {

@@ -19,7 +19,14 @@ pub data Choice { chance: F64, first_line: Size, last_line: Size }
 
 // Returns the likeliest of `starts`, which are in order from the first forward move after the win.
 // An idle board ends the game at `latest` anyway, so the starts after that all come to it.
-pub fn likeliest_start(rows: [Row], starts: [Size], latest: Size, pace: Pace) -> Start {
+// `is_lone` says whether a start would begin a game in which only one player pegs.
+pub fn likeliest_start(
+  rows: [Row],
+  starts: [Size],
+  latest: Size,
+  pace: Pace,
+  is_lone: fn(Size) -> Bool,
+) -> Start {
   require starts.size > 0 and 0 < starts[0] <= latest <= rows.size
   claim result.at <= latest
 
@@ -29,33 +36,35 @@ pub fn likeliest_start(rows: [Row], starts: [Size], latest: Size, pace: Pace) ->
   for at in starts {
     goes_on = if at == first { counts_out } else { counts_on }
     chance = counted_out * (1.0 - goes_on) * as_new_game(rows, at, pace)
-    cut = min(at, latest)
-    chances[cut - first] += chance
-    if chance > best_chance { (best, best_chance) = (cut, chance) }
+    chances[min(at, latest) - first] += chance
+    if chance > best_chance { (best, best_chance) = (min(at, latest), chance) }
     if at < rows.size { counted_out *= goes_on * as_mid_deal(rows, at, pace) }
   }
 
+  // A lone game's moves stay with this one, so all the starts from `low` to `cut` come to the same.
+  low = starts.last_where(at => at < best and not is_lone(at)).map(at => at + 1) else first
+  cut = starts.first_where(at => best <= at < latest and not is_lone(at)) else latest
+
   // A move that concedes the next game can't belong to this one.
-  if rows[best..latest].find_where(row => row.known.conceder is not none) is some(conceded) {
-    chances.truncate(best - first + conceded + 1)
+  if rows[cut..latest].find_where(row => row.known.conceder is not none) is some(conceded) {
+    chances.truncate(cut - first + conceded + 1)
   }
 
-  Start { at: best, choice: choice_among(rows[first..latest], chances, best - first) }
-}
-
-// `chances` weighs a start at each of the rows, and one after the last.
-fn choice_among(rows: [Row], chances: [F64], chosen: Size) -> Choice? {
   var rival: Size? = none, rival_chance = 0.0
-  for at, chance in chances {
-    if at != chosen and chance > rival_chance { (rival, rival_chance) = (at, chance) }
+  for offset, chance in chances {
+    at = first + offset
+    if not (low <= at <= cut) and chance > rival_chance { (rival, rival_chance) = (at, chance) }
   }
 
-  runner_up = try rival
-  Choice {
-    chance: chances[chosen] / chances.sum(),
-    first_line: rows[min(chosen, runner_up)].line,
-    last_line: rows[max(chosen, runner_up) - 1].line,
+  runner_up = rival else return Start { at: cut }
+  disputed = if runner_up < best { rows[runner_up..best] } else { rows[cut..runner_up] }
+  choice = Choice {
+    chance: chances[low - first..=cut - first].sum() / chances.sum(),
+    first_line: disputed[0].line,
+    last_line: disputed[disputed.size - 1].line,
   }
+
+  Start { at: cut, choice }
 }
 
 // Weighs the moves from `start` on as the first of a game. The log's end is a perfect break.
