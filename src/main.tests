@@ -1214,3 +1214,28 @@ test "nor when the log ends" with scenarios {
 
     """
 }
+
+// Cy wins 122 to 110, unless Bob begins with 12 from his game with Ann.
+const bob_v_cy = "C2 B1 C24 B24 B12 60s B2 C1 B24 C24 C12 60s C2 B1 C24 B24 B4 60s B2 C1 B16 C24 C8"
+
+test "a close cut before a third player is pointed out, whatever --certainty is" with scenarios {
+  logs = [61, 30, 29].map(seconds => "A2 B1 A8 B6 {seconds}s B12 60s {bob_v_cy}")
+  expect results_of(logs, "--certainty 1") == """
+    Game 1: Ann v Bob, 2027-01-07 20:00:00 (a.csv): Unfinished at 10 to 7.
+    Line 6 may belong to this game or to the next.
+    Game 2: Bob v Cy, 2027-01-07 20:01:31 (a.csv): Bob won, 122 to 90.
+    Game 3: Ann v Bob, 2027-01-07 20:00:00 (b.csv): Unfinished at 10 to 19.
+    Line 6 may belong to this game or to the next.
+    Game 4: Cy v Bob, 2027-01-07 20:02:00 (b.csv): Cy won, 122 to 110.
+    Game 5: Ann v Bob, 2027-01-07 20:00:00 (c.csv): Unfinished at 10 to 19.
+    Game 6: Cy v Bob, 2027-01-07 20:01:59 (c.csv): Cy won, 122 to 110.
+
+    Averages
+
+    Player  Games  Won  Deals  In doubt  Play   Hand   Crib
+    Cy          3    2     12         0  1.50  24.00  10.40
+    Bob         6    1     15         0  2.20  18.80   9.00
+    Ann         3    0      3         0  2.00   8.00      -
+
+    """
+}
