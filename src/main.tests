@@ -1239,3 +1239,28 @@ test "a close cut before a third player is pointed out, whatever --certainty is"
 
     """
 }
+
+// Returns the report's first game, when Bob makes these moves and stays on to play C.
+fn before_third_player(moves: [Str], seconds: [Int]) -> printed.Sheet {
+  run = List.filled_by(moves.size, at => "{seconds[at]}s {moves[at]}")
+  printed.read(report_on("B2 A1 {run.join(" ")} B1 C8", "--moves --certainty 1")).sheets[0]
+}
+
+fn last_line(sheet: printed.Sheet) -> Int { sheet.notes[sheet.notes.size - 1].line }
+
+test "a cut before a third player is in doubt just when halving its pause would move it"
+    with scenarios {
+  moves = ["B2", each("B4", "B-1"), "B6", "C2"]
+  seconds: List<Int> = [each(10, 40), each(20, 40), each(10, 20, 40), each(19, 20, 42, 82)]
+  sheet = before_third_player(moves, seconds)
+  cut = last_line(sheet) + 1
+
+  // All the other pauses are doubled, and a second more breaks a tie against this cut.
+  others_longer =
+    List.filled_by(4, at => if at == cut - 4 { seconds[at] } else { 2 * seconds[at] + 1 })
+  rival = last_line(before_third_player(moves, others_longer)) + 1
+  (first, last) = (min(cut, rival), max(cut, rival) - 1)
+  lines = if first == last { "Line {first}" } else { "Lines {first} to {last}" }
+  expect sheet.warning
+    == if cut == rival { "" } else { "{lines} may belong to this game or to the next." }
+}
