@@ -90,7 +90,10 @@ Games
 - A game that nobody has won is unfinished if the pegs go home, the board is idle for an hour, a
   third player pegs, it's marked `game over` or the log ends.
 - After an unfinished game, a third player's game may begin with a forward move in the last run by
-  the player who pegged just before, if that followed a longer pause.
+  the player who pegged just before, if that followed a longer pause. The "may belong" line follows,
+  whatever `--certainty` is, unless the pause at the cut is more than twice that before each other
+  such start. It names the moves between the cut and the rival with the longest pause, the later on
+  a tie. A reset, an idle hour or a mark that ends the game leaves no doubt.
 - Neither guess gives one of the old players a game in which nobody else pegs forward, other than to
   put back what they've just taken off. Those moves stay with the old game, and no "may belong" line
   is about them. A game that's conceded is a game all the same.

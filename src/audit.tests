@@ -22,6 +22,13 @@ pub fn check(report: Report, rows: [log.Row]) {
     check_stretches(sheet)
   }
 
+  // A game that nobody has won is only in doubt if a third player is in the next.
+  for at, sheet in report.sheets {
+    if sheet.outcome.starts_with("Unfinished") and not sheet.warning.is_empty() {
+      expect report.sheets[at + 1].names.any(name => not sheet.names.has(name))
+    }
+  }
+
   expect report.averages == averages_of(report.sheets, rows)
 }
 
@@ -69,7 +76,7 @@ fn check_scores(sheet: Sheet, conceder: Text?) {
         "Unfinished at {scores[0]} to {scores[1]}."
       }
 
-    expect not sheet.notes.any(note => note.is_unscored()) and sheet.warning.is_empty()
+    expect not sheet.notes.any(note => note.is_unscored())
   }
 }
 

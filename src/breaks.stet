@@ -21,7 +21,7 @@ const largest_count = 29
 pub data Cut {
   moves: List<Move>,
   home: List<Move> = [],   // The moves that then reset the pegs, if they were logged.
-  choice: Choice? = none,  // Of where it ends, if that had to be guessed after a win.
+  choice: Choice? = none,  // Of where it ends, if that had to be guessed.
 }
 
 // Returns the first game. `names` has a key for each row's player.
@@ -105,10 +105,9 @@ pub fn first_game(rows: [Row], names: [Text]) -> Cut {
           break
         }
 
-        guess = change_of_players(rows, names, at)
-        start = if guess < at and is_lone_game(rows[guess..], names[guess..]) { at } else { guess }
-        proof first_moves_prefix(rows, names, start, at)
-        return Cut { moves: so_far.moves[..start] }
+        start = newcomers_game(rows, names, at)
+        proof first_moves_prefix(rows, names, start.at, at)
+        return Cut { moves: so_far.moves[..start.at], choice: start.choice }
       }
 
       opponent_joined = joined
@@ -131,7 +130,11 @@ pub fn first_game(rows: [Row], names: [Text]) -> Cut {
     so_far.push(move)
   }
 
-  Cut { moves: so_far.moves, choice: next_start?.choice }
+  // A guess that was made after a win is void if the peg was then pulled back.
+  Cut {
+    moves: so_far.moves,
+    choice: if so_far.won_at() is none { none } else { next_start?.choice },
+  }
 }
 
 fn move_at(rows: [Row], names: [Text], at: Size) -> Move {
@@ -240,7 +243,7 @@ fn is_lone_game(rows: [Row], names: [Text]) -> Bool {
 
     // The opponent's one run of moves may go to a third player's game.
     if is_newcomer(names, at) {
-      return change_of_players(rows, names, at) <= (joined else at)
+      return change_of_players(rows, names, at).0 <= (joined else at)
     }
 
     if row.known.conceder is not none { return false }
@@ -361,20 +364,49 @@ fn follows_end(rows: [Row], at: Size) -> Bool {
 
 fn pause_before(rows: [Row], at: Size) -> Duration { rows[at].time.at - rows[at - 1].time.at }
 
-// Returns where a third player's game began, if nobody had won the last. Whoever pegged just before
-// the newcomer may have stayed on to play it, so it began with the forward move after the longest
-// pause in that player's last run of moves.
-fn change_of_players(rows: [Row], names: [Text], newcomer: Size) -> Size {
-  claim result == newcomer or (0 < result < newcomer and rows[result].points > 0)
-  claim every at in result..newcomer { names[at] == names[newcomer - 1] }
+// Returns where a third player's game began, if nobody had won the last. There's only a choice if
+// it's a close one.
+fn newcomers_game(rows: [Row], names: [Text], newcomer: Size) -> Start {
+  claim may_begin_game(rows, names, result.at, newcomer)
 
-  var start = newcomer
-  for at in reverse 1..newcomer {
-    if names[at] != names[newcomer - 1] { break }
-    if rows[at].points > 0 and pause_before(rows, at) > pause_before(rows, start) { start = at }
+  (start, some(rival)) = change_of_players(rows, names, newcomer) else return Start { at: newcomer }
+  stayed_on = if start == newcomer { rival } else { start }
+  if is_lone_game(rows[stayed_on..], names[stayed_on..]) { return Start { at: newcomer } }
+
+  is_reset = rows[start].points < 0
+  if is_reset or pause_before(rows, start) > pause_before(rows, rival) * 2 {
+    return Start { at: start }
   }
 
-  start
+  Start { at: start, choice: Choice.of(rows[min(start, rival)..max(start, rival)], none) }
+}
+
+// Whoever pegged just before a newcomer may have stayed on, and begun their game with any forward
+// move of that last run. Returns the start with the longest pause and then the runner-up, taking
+// the later on a tie.
+fn change_of_players(rows: [Row], names: [Text], newcomer: Size) -> (Size, Size?) {
+  claim may_begin_game(rows, names, result.0, newcomer)
+
+  var start = newcomer, rival: Size? = none
+  for at in reverse 1..newcomer {
+    if names[at] != names[newcomer - 1] { break }
+    if rows[at].points <= 0 { continue }
+    if pause_before(rows, at) > pause_before(rows, start) {
+      (start, rival) = (at, start)
+    } else if rival is not some(other) or pause_before(rows, at) > pause_before(rows, other) {
+      rival = at
+    }
+  }
+
+  (start, rival)
+}
+
+// Whether `start` is the newcomer's move, or a forward one in the run before it.
+spec fn may_begin_game(rows: [Row], names: [Text], start: Int, newcomer: Int) -> Bool {
+  start == newcomer
+    or (0 < start < newcomer <= min(rows.size, names.size)
+      and rows[start].points > 0
+      and every at in start..newcomer { names[at] == names[newcomer - 1] })
 }
 
 // Returns the first `size` rows as the moves of one game.

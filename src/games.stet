@@ -16,7 +16,7 @@ pub type Game {
   pub readonly home: List<Row>,       // What sent the pegs home after it, or before a log's first.
   pub readonly winner: Seat?,         // Whoever got to 121.
   pub readonly conceder: Seat? = none,
-  pub readonly choice: Choice?,  // Of where a won game ends, if that had to be guessed.
+  pub readonly choice: Choice?,  // Of where it ends, if that had to be guessed.
 }
   // The winner, and nobody else, ends with 121 or more.
   claim every seat: Seat { (net(@moves, seat) >= 121) == (@winner == seat) }
@@ -142,7 +142,7 @@ pub fn Game.of(take players: List<Text>, moves: [Move], home: [Row], choice: Cho
   }
 
   last = Race.of(moves).won_at()
-    else return Game { players, moves, unscored: [], home, winner: none, choice: none }
+    else return Game { players, moves, unscored: [], home, winner: none, choice }
   winner = moves[last].seat
   var scored = Race.of(moves[..=last]), unscored = List<Move>(), surplus = [0, 0]
   var taken_off = 0  // What the move before took off the sheet.

@@ -348,7 +348,7 @@ test "most rematches that begin on the wrong line are in doubt, and few others a
   var wrong = 0, wrong_in_doubt = 0, right_in_doubt = 0
   for at in 1..played.size {
     found = split(rows_of("{played[at - 1]} {played[at]}"))
-    is_in_doubt = found[0].choice is some(choice) and choice.chance < 0.9
+    is_in_doubt = found[0].choice is some(choice) and choice.is_doubtful(0.9)
     if found[1].moves[0].line != 2 + rows_of(played[at - 1]).size {
       wrong += 1
       if is_in_doubt { wrong_in_doubt += 1 }
@@ -483,6 +483,32 @@ test "the rule on a game with nobody only moves a guess" {
   expect describe("A119 B9 A4 60s B2 A-1") == "A119 B9 A4 A-1 A won (B2)"
   expect describe("A119 B9 A4 60s B2 A-4 A3") == "A119 B9 A4 A-4 A3 A won (B2)"
   expect describe("A2 B1 A8 61s B12 60s C-10 D-13 C2 D1") == "A2 B1 A8 B12 [C-10] [D-13] | C2 D1"
+}
+
+// Returns the lines that may belong to the first game or to the next.
+fn disputed(shorthand: Str) -> Text {
+  split(rows_of(shorthand))[0].choice.map(choice => "{choice.first_line}-{choice.last_line}")
+    else ""
+}
+
+test disputed {
+  "A2 B1 A8 30s B6 30s B4 60s C2 B1"     => "6-6"
+  "A2 B1 A8 60s B6 30s B4 30s C2 B1"     => "5-6"
+  "A2 0s B1 0s C2 0s B1"                 => "3-3"
+
+  // There's no other move that could have begun the game.
+  "A2 B4 A8 60s B-1 60s C2 B1"           => ""
+  "A2 B1 A8 59s B6 60s C2 D1"            => ""
+
+  // A reset, a mark or an idle hour leaves no doubt.
+  "A2 B1 A8 59s B6 60s C-10 C2 B1"       => ""
+  "A2 B1 A28 59s B6 A-30 B-7 60s C2 B1"  => ""
+  "A2 B1 A8 59s B6:game_over 60s C2 B1"  => ""
+  "A2 B1 A8 59s B6:A_concedes 60s C2 B1" => ""
+  "A2 B1 A8 59m B6 1h C2 B1"             => ""
+
+  // Nor does a guess after a win that doesn't stand.
+  "A119 B9 A4 A2 B1 A-6"                 => ""
 }
 
 // Returns a won or unfinished game, and then short runs of moves by any of five players. No pause

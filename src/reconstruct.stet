@@ -34,7 +34,7 @@ pub fn reconstruct(game: Game, certainty: Certainty = usual_certainty) -> Recons
   first_dealer = best.deals.first()?.tally.dealer else 0
   checked = Sheet.of(game, first_dealer, best.deals.map(deal => all.roles(deal)))
     else panic("the search only proposes what the rules allow")
-  is_doubtful = game.choice is some(choice) and choice.chance < F64(certainty) / 100.0
+  is_doubtful = game.choice is some(choice) and choice.is_doubtful(F64(certainty) / 100.0)
   Reconstruction {
     sheet: checked,
     doubts: doubts.find(checked, all, best, certainty),

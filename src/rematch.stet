@@ -14,8 +14,18 @@ const shortest_deal = 3  // A deal seldom has fewer moves.
 // game. There's no choice if it couldn't be anywhere else.
 pub data Start { at: Size, choice: Choice? = none }
 
-// The chance that a start is right, and the moves on which it and the runner-up disagree.
-pub data Choice { chance: F64, first_line: Size, last_line: Size }
+// The chance that a start is right, and the moves on which it and the runner-up disagree. One with
+// no chance is a close call that wasn't weighed, and is always in doubt.
+pub data Choice { chance: F64?, first_line: Size, last_line: Size }
+
+pub fn Choice.of(disputed: [Row], chance: F64?) -> Choice {
+  Choice { chance, first_line: disputed[0].line, last_line: disputed[disputed.size - 1].line }
+}
+
+pub fn Choice.is_doubtful(self, needed: F64) -> Bool {
+  chance = @chance else return true
+  chance < needed
+}
 
 // Returns the likeliest of `starts`, which are in order from the first forward move after the win.
 // An idle board ends the game at `latest` anyway, so the starts after that all come to it.
@@ -58,13 +68,8 @@ pub fn likeliest_start(
 
   runner_up = rival else return Start { at: cut }
   disputed = if runner_up < best { rows[runner_up..best] } else { rows[cut..runner_up] }
-  choice = Choice {
-    chance: chances[low - first..=cut - first].sum() / chances.sum(),
-    first_line: disputed[0].line,
-    last_line: disputed[disputed.size - 1].line,
-  }
-
-  Start { at: cut, choice }
+  chance = chances[low - first..=cut - first].sum() / chances.sum()
+  Start { at: cut, choice: Choice.of(disputed, chance) }
 }
 
 // Weighs the moves from `start` on as the first of a game. The log's end is a perfect break.
