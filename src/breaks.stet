@@ -1,7 +1,7 @@
 // Finds where the first game of a log ends, and the next begins.
 import ./log { Row, winning_score }
 import ./pegs { Move, Seat, net }
-import ./race { Race, winning_move }
+import ./race { Race, restores_peg, winning_move }
 import ./rematch { Choice, Start }
 import ./repegs
 import ./timing
@@ -24,9 +24,10 @@ pub data Cut {
   choice: Choice? = none,  // Of where it ends, if that had to be guessed.
 }
 
-// Returns the first game. `names` has a key for each row's player.
+// Returns the first game, which begins with a forward move. `names` has a key for each row's
+// player.
 pub fn first_game(rows: [Row], names: [Text]) -> Cut {
-  require rows.size > 0 and names.size == rows.size
+  require rows.size > 0 and names.size == rows.size and rows[0].points > 0
   spec size = result.moves.size
   claim 0 < size <= rows.size and result.moves == first_moves(rows, names, size)
 
@@ -68,7 +69,7 @@ pub fn first_game(rows: [Row], names: [Text]) -> Cut {
 
   claim every first in 0..size {
     every at in first + 20..size {
-      if rows[at].points > 0 { not stays_settled(rows, names, first, at + 1) }
+      if may_open(rows, names, at) { not stays_settled(rows, names, first, at + 1) }
     }
   }
 
@@ -331,6 +332,11 @@ fn with_counting_out(so_far: Race, rows: [Row], names: [Text]) -> Cut? {
     invariant has_scores(rows, names, at, pegs)
     invariant every earlier in won..at { goes_on(rows, names, earlier) }
     invariant counts_out(rows, won, at) and has_break == not is_prompt(rows, won, at)
+    invariant every earlier in pegs_at_starts {
+      any start in won..at {
+        rows[start].points > 0 and has_scores(rows, names, start, earlier)
+      }
+    }
 
     home = moves_home(rows, names, at, pegs)
     if not home.is_empty() {
@@ -521,10 +527,16 @@ spec fn is_settled(rows: [Row], names: [Text], size: Int) -> Bool {
   net(moves, moves[last].seat) - taken_back(names[last], rows, names, size) >= 121
 }
 
-// Whether row `first` is a forward move, and the game is settled before each one up to `end`.
+// Whether a row could begin another game: it's forward, and doesn't return a peg to 121 in this
+// one.
+spec fn may_open(rows: [Row], names: [Text], at: Int) -> Bool {
+  0 <= at < rows.size and rows[at].points > 0 and not restores_peg(first_moves(rows, names, at + 1))
+}
+
+// Whether row `first` could begin another game, and this is settled before each such up to `end`.
 spec fn stays_settled(rows: [Row], names: [Text], first: Int, end: Int) -> Bool {
-  0 <= first < end <= rows.size and rows[first].points > 0 and every at in first..end {
-    if rows[at].points > 0 { is_settled(rows, names, at) }
+  0 <= first < end <= rows.size and may_open(rows, names, first) and every at in first..end {
+    if may_open(rows, names, at) { is_settled(rows, names, at) }
   }
 }
 

@@ -5,7 +5,7 @@ import ./known
 import ./log { BadLine, Row }
 import ./marks { Marks, divide }
 import ./pegs { Move, Seat, net, opponent }
-import ./race { Race, winning_move }
+import ./race { Race, is_between_moves, winning_move }
 import ./rematch { Choice }
 import ./repegs
 
@@ -153,10 +153,28 @@ pub fn Game.of(take players: List<Text>, moves: [Move], home: [Row], choice: Cho
 
     invariant every seat: Seat { net(unscored, seat) == surplus[seat] }
 
-    // The winner stays at 121 or more, and a loser who has once been below it stays there.
+    // The winner is only below 121 by what can be put back.
     invariant net(scored.moves, winner) >= 121
-    invariant every end in last + 1..=at {
-      if net(moves[..end], 1 - winner) < 121 { net(scored.moves, 1 - winner) < 121 }
+      or (net(moves[..at], winner) < 121
+        and moves[at - 1].seat == winner
+        and surplus[winner] == 0
+        and net(scored.moves, winner) + taken_off >= 121)
+
+    // A loser who has once been pulled back can't return to 121.
+    invariant every end in last..=at {
+      if net(moves[..end], 1 - winner) < 121
+          and not is_between_moves(moves, 1 - winner, last, end) {
+        net(scored.moves, 1 - winner) < 121
+          and if moves[at - 1].seat != winner {
+            net(scored.moves, 1 - winner) + taken_off < 121 or end == at
+          }
+      }
+    }
+
+    invariant if taken_off > 0 {
+      surplus[moves[at - 1].seat] == 0
+        and net(scored.moves, moves[at - 1].seat) + taken_off
+          <= net(moves[..at - 1], moves[at - 1].seat)
     }
 
     invariant taken_off >= 0
@@ -172,7 +190,8 @@ pub fn Game.of(take players: List<Text>, moves: [Move], home: [Row], choice: Cho
         <= net(moves[..=last], seat)
     }
 
-    prove net(moves[..at + 1], winner) >= 121
+    prove net(moves[..at], winner) >= 121 or is_between_moves(moves, winner, last + 1, at)
+    prove net(moves[..at + 1], winner) >= 121 or is_between_moves(moves, winner, last + 1, at + 1)
     (before, move) = (moves[at - 1], moves[at])
     points = if move.points < 0 {
       // A backward move takes from what was pegged after the end, before it corrects the game.

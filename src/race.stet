@@ -42,6 +42,26 @@ spec fn going_out(moves: [Move], seat: Seat) -> Int? {
   last
 }
 
+// Whether the last move returns a peg to 121 in time to keep an earlier move's place.
+pub spec fn restores_peg(moves: [Move]) -> Bool {
+  last = moves.size - 1
+  last > 0
+    and net(moves[..last], moves[last].seat) < 121
+    and going_out(moves[..last - 1], moves[last].seat) is some(at)
+    and is_between_moves(moves, moves[last].seat, at + 1, last)
+}
+
+proof fn no_earlier_move_stands(moves: [Move], seat: Seat, count: Int) {
+  claim if stands_at_121(moves, seat, count) { going_out(moves, seat) is some(at) and at < count }
+
+  last = moves.size - 1
+  if stands_at_121(moves, seat, count) and count <= last {
+    end = if net(moves[..last], seat) >= 121 { last } else { last - 1 }
+    prove stands_at_121(moves[..end], seat, count)
+    no_earlier_move_stands(moves[..end], seat, count)
+  }
+}
+
 // Returns the position of the move that ends the game.
 pub spec fn winning_move(moves: [Move]) -> Int? {
   claim (result is none) == (net(moves, 0) < 121 and net(moves, 1) < 121)
@@ -50,6 +70,14 @@ pub spec fn winning_move(moves: [Move]) -> Int? {
       and stands_at_121(moves, moves[at].seat, at + 1)
       and not stands_at_121(moves, 0, at)
       and not stands_at_121(moves, 1, at)
+  }
+
+  prove every seat: Seat {
+    every count in 0..=moves.size {
+      if stands_at_121(moves, seat, count) { going_out(moves, seat) is some(at) and at < count }
+    }
+  } by {
+    no_earlier_move_stands(moves, seat, count)
   }
 
   match (going_out(moves, 0), going_out(moves, 1)) {
@@ -94,6 +122,8 @@ pub fn Race.push(edit self, move: Move) {
 // Whether this move promptly returns to 121 a peg that the last one took below it, so that it keeps
 // its place ahead of whatever the opponent has pegged since it first got there.
 pub fn Race.is_restored_by(self, move: Move) -> Bool {
+  claim result == restores_peg(@moves + [move])
+
   back = @moves.last() else return false
   went_out = @went_out_before[move.seat] else return false
   @scores[move.seat] < winning_score <= @scores[move.seat] + move.points

@@ -161,6 +161,10 @@ pub fn Sheet.completes(self, at: Size, stage: Stage) -> Bool {
 
 // Returns the latest stage in which anybody had scored when the game ended.
 fn reached_by_end(deal: Deal) -> Stage {
+  claim result == :play or any at in 0..deal.moves.size {
+    deal.roles[at] == :score(result) and not deal.moves[at].is_after_win
+  }
+
   for at, role in reverse deal.roles {
     if role is :score(stage) and not deal.moves[at].is_after_win { return stage }
   }
@@ -170,9 +174,17 @@ fn reached_by_end(deal: Deal) -> Stage {
 
 // Returns where the last deal has the winning move, or the one in its place if it was struck out.
 fn Sheet.winning_position(self, winner: Seat) -> Size {
+  claim if @game.winner == winner { @goes_out_again(winner, result) }
+
   moves = @deals[@deals.size - 1].moves
   var score = @deals[..@deals.size - 1].sum(deal => deal.tally.total(winner))
+  spec before = score_after(@deals[..@deals.size - 1], winner)
   for at, move in moves {
+    invariant score == before + net(moves[..at], winner)
+    invariant every end in 0..at {
+      if moves[end].is_after_win { before + net(moves[..end], winner) < 121 }
+    }
+
     if move.is_after_win and score >= winning_score { return at - 1 }
     if move.seat == winner { score += move.points }
   }
