@@ -202,7 +202,7 @@ fn is_over(so_far: Race, rows: [Row], names: [Text]) -> Bool {
 // third player, an idle hour or a mark that ends the game is another game. Sending a peg home takes
 // nothing back.
 fn about_to_take_back(name: Str, rows: [Row], names: [Text], next: Size, scores: [Int; 2]) -> Int {
-  require 0 < next < rows.size and names.size == rows.size
+  require 0 < next < rows.size and names.size == rows.size and not is_newcomer(names, next)
   claim if has_scores(rows, names, next, scores) { result == taken_back(name, rows, names, next) }
 
   var holes = 0, pegs = scores
@@ -220,7 +220,7 @@ fn about_to_take_back(name: Str, rows: [Row], names: [Text], next: Size, scores:
       taken_off = just_taken_off(rows, names, at)
       holes -= min(rows[at].points, taken_off)
       if rows[at].points > taken_off { break }
-    } else if is_newcomer(names, at) {
+    } else if names[at] != names[next] and is_newcomer(names, at) {
       break
     }
   }
