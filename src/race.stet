@@ -57,7 +57,6 @@ proof fn no_earlier_move_stands(moves: [Move], seat: Seat, count: Int) {
   last = moves.size - 1
   if stands_at_121(moves, seat, count) and count <= last {
     end = if net(moves[..last], seat) >= 121 { last } else { last - 1 }
-    prove stands_at_121(moves[..end], seat, count)
     no_earlier_move_stands(moves[..end], seat, count)
   }
 }
