@@ -38,7 +38,8 @@ pub fn likeliest_start(
   is_lone: fn(Size) -> Bool,
 ) -> Start {
   require starts.size > 0 and 0 < starts[0] <= latest <= rows.size
-  claim result.at <= latest
+  require starts.is_sorted()
+  claim starts[0] <= result.at <= latest
 
   first = starts[0]
   var best = first, best_chance = 0.0, counted_out = 1.0
