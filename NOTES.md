@@ -6,6 +6,14 @@
   full report. If no log has a game, the last line is still "No pegs were moved."
 - **Should a concession be refused on a move that goes home before a log's first game?** It is, as
   naming somebody who isn't in the game. That game isn't in the log, so the mark can't be obeyed.
+- **Should a backward move count as pegging?** It doesn't, either for the opponent's having pegged
+  since a peg reached 121, or for somebody else's pegging in a new game. Otherwise a correction, or
+  a new pair sending the pegs home, would still make a game that nobody played.
+- **Should a lone move that's conceded be a game?** It is, against "(opponent)". Keeping it with the
+  won game would refuse the mark, and rule 10 comes first.
+- **How far does rule 12 go?** The ticket only lets the very next row return a peg to 121, so a hand
+  that's pegged again in installments can still lose the game. And the guess at where a rematch
+  begins weighs each row, so it may put a correction in the next game one way and not the other.
 
 ## Rules that must always hold
 1. Nobody deals twice in a row.
@@ -41,7 +49,7 @@ Marks
 - Nothing between two `;` is no mark, and a mark may be repeated. Two different divisions of one
   move are a mistake.
 - A name is in a game only if that player moved a peg in it. That's checked on every move, scored or
-  not.
+  not, apart from a backward one that would have begun a game.
 - `play`, `hand`, `crib`, a division and `Ann dealt` have no say in where a game ends. A divided
   move counts once toward the 20 moves, and is listed whole if none of it is scored.
 - If a divided move puts points back after a win, they go to its parts in order.
@@ -76,8 +84,9 @@ Games
   by its size, and by the pauses at the pace of the last game. It's no later than a pause of two
   minutes, a third player's move, or 20 moves after the first forward one. If `game over` comes
   within those limits, all up to it stays with the finished game. So does all that comes before the
-  two players' reset, and then the two minutes don't apply, unless it's exact for a short rematch.
-  An idle hour still ends the game, even one before a correction.
+  two players' reset, and then the two minutes don't apply. An idle hour still ends the game, even
+  one before a correction.
+- A reset that's exact for a short rematch, and not for the won game, draws nothing into that game.
 - What's pegged between a win and the next game is listed but not scored. A backward move there
   takes from that first, and then corrects the finished game.
 - A forward move there, on the very next row after its player's backward move and under 30 seconds
@@ -127,7 +136,7 @@ Doubts
   game's result names the moves on which the two likeliest starts disagree. One of those may be that
   there's no next game. The line doesn't change the `?` marks or In doubt, and a game that's ended
   by the pegs going home or by `game over` never has it. It names no move that follows an idle hour,
-  and none from a concession on.
+  and none from a concession on. Pegs that go home after an idle hour don't remove it.
 - `--results` keeps that line. It reports doubtful deals only by their number, under In doubt.
 
 Averages

@@ -24,9 +24,27 @@ negative points. Times may also be RFC 3339 timestamps, and other columns are ig
     2027-01-07 20:01:38,Ann,8
 
 If the board logs the pegs being reset to 0, that ends the game, and each of those moves is listed
-as "sends the peg home". Each peg has to go back in one move, straight after the other, by exactly
-what it has moved in that game, and one of them by more than 29 holes. Any other reset is read as
-backward moves, and can spoil the results of that game and of the pair's later ones.
+as "sends the peg home". They're in no score, heading or average. These send the pegs home:
+- Two backward moves in a row, one by each player, that are both over 29 holes.
+- Two such moves that are exactly what each peg has moved in that game, if either is over 29 holes.
+  A peg that's at 0 needs no move.
+- Any backward move that would be a game's first, whoever makes it, as at the start of a log or
+  after a reset, an idle hour or a mark that ends the game. A log of nothing else has no games.
+
+Any other reset is read as corrections, and can spoil the results of that game and of the pair's
+next. That's so if a short game is reset with no mark, if the winner on 124 goes back 121 and the
+loser only 20, or if one of the two moves is logged under a third name. Marking the game's last move
+`game over` mends it. A rematch of 20 moves or fewer passes for counting out if only the rematch
+is reset, and not exactly.
+
+A peg that touches 121 and is pulled back hasn't won. But a winner may go back and peg again, if the
+very next row is theirs, comes under 30 seconds later and returns the peg to 121. If the opponent
+has counted since the win, it stands from the first time, and no more is put back than came off.
+Otherwise the new move is the one that wins, and is scored in full.
+
+If that takes longer, or two moves to get back to 121, or the opponent moves between the two, the
+peg has been pulled back, and the opponent's count may win. A correction that follows the start of
+the next game goes to that game, and if that start is a guess, the way it was pegged can sway it.
 
 If a game is conceded, with no mark and no reset, the log can't tell, and the next game's points
 will finish it.
@@ -76,6 +94,18 @@ that's a close call the deal is in doubt.
 
 If it's a close call where the next game begins after a win, a line under the result says so, as in
 "Lines 25 to 27 may belong to this game or to the next." `--certainty` sets how close.
+
+If a third player follows an unfinished game, whoever pegged last may have stayed on. The new game
+begins after the longest pause, either with the newcomer's move or with a forward one in that last
+run. The same line is printed unless that pause is more than twice each of the others, whatever
+`--certainty` is. A reset, an idle hour or a mark that ends the game leaves no doubt. Only the
+pauses in that run are compared, so a very slow last count can still go to the next game with no
+warning.
+
+Neither guess gives one of the old players a game in which nobody else pegs forward, other than to
+put points back. Those moves stay with the old game, and are scored only if it's unfinished. A mark,
+a reset, an idle hour, or two minutes or 20 moves after a win still ends the game, so a count that
+comes after one of those is a game against "(opponent)". So is a lone move that's conceded.
 
 The sheet is the likeliest reading, going by how often each score comes up and how long each pause
 was. The odds of scores come from simulated deals, and those of pauses and mistakes are estimates,
@@ -132,7 +162,8 @@ that game, conceding a game that's been won, and marks that no legal reading obe
 
 ## What's proved, and what's tested
 A standing score is what's left after corrections, so a peg that touches 121 and is pulled back
-hasn't won. Counting out is pegging the rest of a deal after the win.
+hasn't won. One that's promptly pegged again, as above, hasn't been pulled back. Counting out is
+pegging the rest of a deal after the win. A reset here is one by the game's own two players.
 
 **Proved,** for every log:
 - The rows that are read are in order of time.
@@ -145,20 +176,23 @@ hasn't won. Counting out is pegging the rest of a deal after the win.
   a mark ends it, the pegs go home, the log ends, the board is idle for an hour or a third player
   comes.
 - If somebody has 121 when a third player comes, the game has a winner. If nobody has, the last run
-  of moves by one player may go to the next game. That's a guess, and the report doesn't say so.
-- The moves that send the pegs home end their game, and aren't scored. No game goes on past
-  `game over` or a concession, except to send the pegs home.
-- A won game takes in no forward move after 20 moves of counting out. Nor does it after a pause of
-  two minutes, unless the pegs then go home. If the pegs go home or `game over` comes within those
-  limits, with no idle hour, all the counting out stays with the won game. Otherwise, just where the
-  next game begins is only tested.
+  of moves by one player may go to the next game. Where that's cut, and when the report says
+  that it's in doubt, is only tested.
+- The moves of a reset end their game, and aren't scored. No game goes on past `game over` or a
+  concession, except to send the pegs home.
+- A won game takes in no forward move after 20 moves of counting out, unless it returns a peg to
+  121. Nor does it after a pause of two minutes, unless a reset follows. If a reset or `game over`
+  comes within those limits, with no idle hour, all the counting out stays with the won game, unless
+  the reset is exact for a short rematch. Otherwise, just where the next game begins is only tested.
 - On a sheet the dealer alternates. Each player's points, with any under Other or not scored, add up
   to their net peg movement before the reset. Dividing a move changes nobody's total.
 - A move is only struck out along with its exact reverse, and only if neither has a mark on its
   deal.
-- A score is averaged as the sheet has it. A count that the sheet's last deal didn't reach is left
-  out. In earlier deals every score is averaged, even a zero, unless its player has points under
-  Other there. Which of the last deal's other scores are averaged is only tested.
+- A score is averaged as the sheet has it. A count that the sheet's last deal hadn't reached by the
+  end is left out, and so is all of that deal if no count had begun. Points that are put back bring
+  in no count, except the one that wins in place of a move that's struck out. In earlier deals every
+  score is averaged, even a zero, unless its player has points under Other there. Which of the last
+  deal's other scores are averaged is only tested.
 
 **Checked on every run,** by a check that's proved to let nothing else onto a sheet, or into a list
 of other readings. If the search ever proposed a reading that failed it, the program would stop and
@@ -178,7 +212,10 @@ not print it.
 been read. These jobs around them aren't proved:
 - Reading each row and its marks, telling names apart, and giving each mark to the right move and
   player. That includes who conceded, and which parts a divided move gets.
-- Stepping from one game to the next, and handing each game's moves on to its sheet.
+- Stepping from one game to the next, and handing each game's moves on to its sheet. That includes
+  sending home the backward moves between games, and giving nobody a game with no opponent.
+- That both ways of taking points off give the same winner, and that no game or deal begins between
+  the winner's going back and pegging again.
 - The search: that it finds a reading whenever a legal one obeys the marks, which one it picks, and
   which mark is blamed if there's none. It keeps only its likeliest readings, so where two or more
   moves go under Other, or many marks are wrong, it may miss a better one, and be too sure.

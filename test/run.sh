@@ -36,6 +36,13 @@ awk -F, '{ print } NR > 1 && NR % 65 == 1 { print $1 ",Ann,-121"; print $1 ",Bob
 test "$(grep -c 'sends the peg home$' reset)" = 2000
 test "$(tail -n 3 reset)" = "$(tail -n 3 out)"
 
+# So does one whose resets are wrong, and whose log begins with somebody else's.
+awk -F, '{ print } NR == 1 { print "2026-12-31 23:00:00,Cy,-124" }
+  NR > 1 && NR % 65 == 1 { print $1 ",Ann,-120"; print $1 ",Bob,-60"; print $1 ",Bob,-1" }' \
+  season.csv | "$PROGRAM" > reset
+test "$(grep -c 'sends the peg home$' reset)" = 3001
+test "$(tail -n 3 reset)" = "$(tail -n 3 out)"
+
 # A board that has gone wrong: one game of 5,000 moves, in which nobody gets anywhere.
 awk 'BEGIN {
   print "time,player,points"
