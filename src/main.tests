@@ -1,8 +1,7 @@
 // These tests run the real main on a simulated machine.
 import random
 import server/scenarios { CommandResult, run_command }
-import ./audit
-import ./known { Known }
+import ./command { audit_or_refusal, named_csv, read_back, report_on, run_on }
 import ./pegging { Habits }
 import ./printed
 import ./shorthand
@@ -119,14 +118,6 @@ test "--help describes each option" with scenarios {
   })
 }
 
-fn audit_report(log_text: Str, certainty: Certainty) {
-  with_tool(() => {
-    result = run_command("--moves --certainty {certainty}", input: shorthand.csv_of(log_text))
-    expect result.exit_code == 0 and result.stderr == ""
-    audit.check(printed.read(result.stdout), shorthand.rows_of(log_text))
-  })
-}
-
 // Returns a log of any moves at all. Most logs begin near 121, and some have a third player.
 fn wild_log(seed: Int) -> Text {
   var rng = random.new(seed), words: List<Text> = [["A2", "A100 B105", "A112 B108"][rng.below(3)]]
@@ -152,13 +143,14 @@ fn wild_log(seed: Int) -> Text {
 }
 
 test "what's printed for any log keeps the rules" (seed: u32, certainty: Certainty) with scenarios {
-  audit_report(List.filled_by(4, part => wild_log(4 * Int(seed) + part)).join(" 2h "), certainty)
+  logs = List.filled_by(4, part => wild_log(4 * Int(seed) + part))
+  expect audit_or_refusal(logs.join(" 2h "), certainty)
 }
 
 test "so does what's printed if the pegs are reset after each" (seed: u32) with scenarios {
   logs = List.filled_by(4, part => wild_log(4 * Int(seed) + part))
   with_resets = logs.flat_map(moves => [moves] + reset_after(moves, ["A", "B"], "20s"))
-  audit_report(with_resets.join(" "), usual_certainty)
+  expect audit_or_refusal(with_resets.join(" "))
 }
 
 test "so does what's printed for an evening of real cards" with scenarios {
@@ -170,23 +162,7 @@ test "so does what's printed for an evening of real cards" with scenarios {
   games_played = List.filled_by(10, seed => pegging.play_game(seed, habits).shorthand)
 
   // The move of 0 is ignored, but the pause before it keeps the games apart.
-  audit_report(games_played.join(" 5m A0 "), usual_certainty)
-}
-
-fn named_csv(log_text: Str, a: Str = "Ann", b: Str = "Bob") -> Text {
-  shorthand.csv_of(log_text).replace(",A,", ",{a},").replace(",B,", ",{b},")
-}
-
-// Returns what's printed for a log in which A is Ann and B is Bob.
-fn report_on(log_text: Str, options: Str = "") -> Text {
-  var stdout = ""
-  with_tool(() => {
-    result = run_command(options, input: named_csv(log_text))
-    expect result.exit_code == 0 and result.stderr == ""
-    stdout = result.stdout
-  })
-
-  stdout
+  expect audit_or_refusal(games_played.join(" 5m A0 "))
 }
 
 const three_deals = "A2 B1 A24 B8 B6 60s B2 A1 B12 A24 A12 60s A2 B1 A24 B8 B4 60s"
@@ -382,21 +358,21 @@ test "a reset changes nothing in the game that it ends, or in the next" (
   words = pegging.play_game(seed, Habits {}).shorthand.words().list()
   game = words[..if is_conceded { words.size / 4 * 2 } else { words.size }].join(" ")
   reset = reset_after(game, if a_goes_first { ["A", "B"] } else { ["B", "A"] }, pause.text)
-  var found = printed.read(report_on("{game} {reset.join(" ")} 2s {rematch}", "--moves"))
+  var found = read_back("{game} {reset.join(" ")} 2s {rematch}")
   for _ in reset {
     expect found.sheets[0].notes.pop()?.purpose == "sends the peg home"
   }
 
   // An idle board keeps games apart too. The moves of 0 are ignored, but take up the same lines.
   idle = "2h A0 ".repeat(reset.size)
-  expect found == printed.read(report_on("{game} {idle} {rematch}", "--moves"))
+  expect found == read_back("{game} {idle} {rematch}")
 }
 
 fn check_counting_out(seed: Int, pause: ResetPause) {
   game = pegging.play_game(seed, Habits { counts_out: true }).shorthand
   reset = reset_after(game, ["A", "B"], pause.text).join(" ")
-  [found] = printed.read(report_on("{game} {reset}", "--moves")).sheets else panic("it's one game")
-  alone = printed.read(report_on(pegging.play_game(seed, Habits {}).shorthand, "--moves")).sheets[0]
+  [found] = read_back("{game} {reset}").sheets else panic("it's one game")
+  alone = read_back(pegging.play_game(seed, Habits {}).shorthand).sheets[0]
   if shorthand.rows_of(game)[alone.notes.size - 1..] is [back, next, ..]
       and back.points < 0
       and next.player == back.player
@@ -423,7 +399,7 @@ test "the same holds of the rare games in which it does" with scenarios {
 
 test "counting out just after a correction puts points back, but they aren't averaged"
     with scenarios {
-  found = printed.read(report_on("{three_deals} A6 B2 A3 B10 A28 4s A-4 8s A8", "--moves"))
+  found = read_back("{three_deals} A6 B2 A3 B10 A28 4s A-4 8s A8")
   expect found.sheets[0].outcome == "Ann won, 126 to 54."
   expect found.sheets[0].rows[3].sides[0].crib == :number(4) and found.averages[0][7] == "12.00"
 }
@@ -487,12 +463,12 @@ test "a score is put right after the win just as it would be before" with scenar
   (hand, back) = each((10, 10), (10, 4), (14, 14), (7, 3))
   again = each(back, back - 2)
   deal = "B2 A1 B{hand} A16 A16 {each("3s", "20s")} B-{back} {each("2s", "8s")} B{again}"
-  won = printed.read(report_on("{three_deals} {deal}", "--moves"))
+  won = read_back("{three_deals} {deal}")
   expect won.sheets[0].outcome.starts_with("Ann won")
 
   // With a smaller first hand, Ann's crib doesn't win the game, and there's another deal.
   start = three_deals.replace("A24 B8 B6", "A20 B8 B6")
-  longer = printed.read(report_on("{start} {deal} 60s A2 B1", "--moves"))
+  longer = read_back("{start} {deal} 60s A2 B1")
   expect won.sheets[0].rows[3].sides[1] == longer.sheets[0].rows[3].sides[1]
   expect won.sheets[0].notes[15..] == longer.sheets[0].notes[15..22]
   expect won.averages[1][6] == (F64(8 + 12 + 8 + hand - back + again) / 4.0).to_fixed(2)
@@ -535,7 +511,7 @@ test "a cut that one second would move isn't passed off as certain" with scenari
   (after_win, before_rematch) = each(("B2", 40), ("B4", 12), ("B2 A1 B2", 30), ("B6 B2", 12))
   sheets = List.filled_by(60, seconds => {
     log_text = "A119 B9 A2 {seconds}s {after_win} {before_rematch}s A2 B1 A8"
-    printed.read(report_on(log_text, "--moves")).sheets
+    read_back(log_text).sheets
   })
 
   starts = sheets.map(games => games[0].notes[games[0].notes.size - 1].line + 1)
@@ -707,12 +683,8 @@ test "a mistaken mark stops the whole report, and its line is named" with scenar
       "expected a mark such as play, hand 12 crib 7, Ann dealt, game over or Bob concedes",
     ),
   )
-  with_tool(() => {
-    scenarios.write_file("a.csv", shorthand.csv_of("{rematch}:"))
-    scenarios.write_file("b.csv", shorthand.csv_of("A2 B1 A8 B30:{mark}"))
-    expect run_command("a.csv b.csv")
-      == CommandResult { exit_code: 1, stderr: "pegboard: b.csv, line 5: {message}\n" }
-  })
+  expect run_on("{rematch}: / A2 B1 A8 B30:{mark}")
+    == CommandResult { exit_code: 1, stderr: "pegboard: b.csv, line 5: {message}\n" }
 }
 
 test "a hand and a crib that were pegged together can be divided" with scenarios {
@@ -786,26 +758,6 @@ fn with_wild_marks(log_text: Str, seed: Int, share: F64) -> Text {
     .join(" ")
 }
 
-// Returns false if the log is refused, which has to be for a line that has a mark.
-fn audit_or_refusal(log_text: Str) -> Bool {
-  var is_read = false
-  with_tool(() => {
-    rows = shorthand.rows_of(log_text)
-    result = run_command("--moves", input: shorthand.csv_of(log_text))
-    is_read = result.exit_code == 0
-    if is_read {
-      audit.check(printed.read(result.stdout), rows)
-    } else {
-      expect result.exit_code == 1 and result.stdout == ""
-      expect rows.any(
-        row => row.known != Known {} and result.stderr.contains(", line {row.line}: ")
-      )
-    }
-  })
-
-  is_read
-}
-
 test "no mark is overruled or gets past the rules" (seed: u32) with scenarios {
   _ = audit_or_refusal(with_wild_marks(wild_log(seed), seed, 0.25))
 }
@@ -835,25 +787,21 @@ test "--results prints a game's result on one line, and then the averages" with 
 }
 
 test "--results numbers won, conceded and unfinished games across logs" with scenarios {
-  with_tool(() => {
-    scenarios.write_file("a.csv", named_csv("{at_116_to_55} A8 2m {at_116_to_55}:Bob_concedes"))
-    scenarios.write_file("b.csv", named_csv(rematch, "Cy", "Dee"))
-    stdout = """
-      Game 1: Ann v Bob, 2027-01-07 20:00:00 (a.csv): Ann won, 124 to 55.
-      Game 2: Ann v Bob, 2027-01-07 20:09:00 (a.csv): Ann won, 116 to 55. Bob conceded.
-      Game 3: Cy v Dee, 2027-01-07 20:00:00 (b.csv): Unfinished at 21 to 21.
+  first = "{at_116_to_55} A8 2m {at_116_to_55}:Bob_concedes"
+  expect report_on("{first} / {rematch.replace("A", "C").replace("B", "D")}", "--results") == """
+    Game 1: Ann v Bob, 2027-01-07 20:00:00 (a.csv): Ann won, 124 to 55.
+    Game 2: Ann v Bob, 2027-01-07 20:09:00 (a.csv): Ann won, 116 to 55. Bob conceded.
+    Game 3: Cy v Dee, 2027-01-07 20:00:00 (b.csv): Unfinished at 21 to 21.
 
-      Averages
+    Averages
 
-      Player  Games  Won  Deals  In doubt  Play   Hand   Crib
-      Ann         2    2     10         0  1.56  20.44  10.00
-      Bob         2    0     10         0  1.44   9.50   5.00
-      Cy          1    0      2         0  1.50   7.00   4.00
-      Dee         1    0      2         0  1.50   7.00   4.00
+    Player  Games  Won  Deals  In doubt  Play   Hand   Crib
+    Ann         2    2     10         0  1.56  20.44  10.00
+    Bob         2    0     10         0  1.44   9.50   5.00
+    Cy          1    0      2         0  1.50   7.00   4.00
+    Dee         1    0      2         0  1.50   7.00   4.00
 
-      """
-    expect run_command("--results a.csv b.csv") == CommandResult { stdout }
-  })
+    """
 }
 
 test "--results lists no corrections, counting out or reset" with scenarios {
@@ -928,7 +876,7 @@ fn cut_out(full_report: Str) -> Text {
   for paragraph in full_report.split_text("\n\n") {
     if paragraph.starts_with("Game ") {
       kept.add("{paragraph}: ")
-    } else if ["A won, ", "B won, ", "C won, ", "(opponent) won, ", "Unfinished at "].any(
+    } else if ["Ann won, ", "Bob won, ", "Cy won, ", "(opponent) won, ", "Unfinished at "].any(
       start => paragraph.starts_with(start)
     ) {
       kept.add("{paragraph}\n")
@@ -944,12 +892,9 @@ fn cut_out(full_report: Str) -> Text {
 
 // A log that's refused has to be refused in the same words.
 fn compare_results(log_text: Str, certainty: Certainty) {
-  with_tool(() => {
-    input = shorthand.csv_of(log_text)
-    full = run_command("--certainty {certainty}", input: input)
-    expect run_command("--results --certainty {certainty}", input: input)
-      == CommandResult { ..full, stdout: cut_out(full.stdout) }
-  })
+  full = run_on(log_text, "--certainty {certainty}")
+  expect run_on(log_text, "--results --certainty {certainty}")
+    == CommandResult { ..full, stdout: cut_out(full.stdout) }
 }
 
 test "--results agrees with the full report on any log" (seed: u32, certainty: Certainty)
@@ -1050,10 +995,10 @@ test "however the pegs go home, each game is read as if it stood alone" (seed: u
     apart.add(" {game} {"2h A0 ".repeat(home.size)}")
   }
 
-  var found = printed.read(report_on(night, "--moves"))
+  var found = read_back(night)
   expect found.sheets.sum(sheet => sheet.notes.count(note => note.is_home())) == sent_home
   for edit sheet in found.sheets { sheet.notes.retain(note => not note.is_home()) }
-  expect found == printed.read(report_on(apart, "--moves"))
+  expect found == read_back(apart)
 }
 
 test "a peg that goes home before the first game is listed with it, and isn't a player"
@@ -1064,12 +1009,12 @@ test "a peg that goes home before the first game is listed with it, and isn't a 
     Unfinished at 21 to 21.
 
     Corrections and other moves:
-      line 2  20:00:00  C    -124  sends the peg home
+      line 2  20:00:00  Cy   -124  sends the peg home
       line 3  20:00:10  Bob   -55  sends the peg home
 
     Averages
     """)
-  expect not stdout.contains("\nC ")
+  expect not stdout.contains("\nCy ")
 }
 
 test "a log that only sends pegs home has no games" with scenarios {
@@ -1088,30 +1033,12 @@ test "a log that only sends pegs home has no games" with scenarios {
 const close_finish =
   "A2 B1 A24 B24 B6 60s B2 A1 B24 A24 A12 60s A2 B1 A24 B24 B4 60s" + " B2 A1 B24 A16 A8 60s A2 B1"
 
-// Returns what --results prints for logs that are named a.csv, b.csv and so on.
-fn results_of(logs: [Text], options: Str = "") -> Text {
-  names = ["a.csv", "b.csv", "c.csv"][..logs.size]
-  var stdout = ""
-  with_tool(() => {
-    for at, name in names {
-      csv = named_csv(logs[at]).replace(",C,", ",Cy,").replace(",D,", ",Dee,")
-      scenarios.write_file(name, csv)
-    }
-
-    result = run_command("--results {options} {names.join(" ")}")
-    expect result.exit_code == 0 and result.stderr == ""
-    stdout = result.stdout
-  })
-
-  stdout
-}
-
 test "points that are put back after a win in the play aren't averaged as hands" with scenarios {
   logs: List<Text> = [
     "{close_finish} A3 B4 A2:play B-2 B12:hand",
     "{close_finish} A3 A4:play A-2 A8:hand",
   ]
-  expect results_of(logs, "--certainty 1") == """
+  expect report_on(logs.join(" / "), "--results --certainty 1") == """
     Game 1: Ann v Bob, 2027-01-07 20:00:00 (a.csv): Ann won, 121 to 117.
     Game 2: Ann v Bob, 2027-01-07 20:00:00 (b.csv): Ann won, 123 to 113.
 
@@ -1126,7 +1053,7 @@ test "points that are put back after a win in the play aren't averaged as hands"
 
 test "a winning hand that's pegged again still wins, if it's enough" with scenarios {
   logs = [7, 4].map(hand => "{close_finish} A8 B12 A-8 A{hand}")
-  expect results_of(logs, "--certainty 1") == """
+  expect report_on(logs.join(" / "), "--results --certainty 1") == """
     Game 1: Ann v Bob, 2027-01-07 20:00:00 (a.csv): Ann won, 123 to 113.
     Game 2: Ann v Bob, 2027-01-07 20:00:00 (b.csv): Bob won, 125 to 120.
 
@@ -1172,7 +1099,7 @@ test "what's printed for a close finish with corrections keeps the rules" (seed:
 
 test "a slow last count doesn't become a game when a new pair takes the board" with scenarios {
   logs: List<Text> = ["A2 B1 A8 B6 61s B12 60s C2 D1 C8 D6 D4", "{win} 45s B2 40s C2 D1 C8 D6 D4"]
-  expect results_of(logs) == """
+  expect report_on(logs.join(" / "), "--results") == """
     Game 1: Ann v Bob, 2027-01-07 20:00:00 (a.csv): Unfinished at 10 to 19.
     Game 2: Cy v Dee, 2027-01-07 20:02:31 (a.csv): Unfinished at 10 to 11.
     Game 3: Ann v Bob, 2027-01-07 20:00:00 (b.csv): Ann won, 124 to 55.
@@ -1220,7 +1147,7 @@ const bob_v_cy = "C2 B1 C24 B24 B12 60s B2 C1 B24 C24 C12 60s C2 B1 C24 B24 B4 6
 
 test "a close cut before a third player is pointed out, whatever --certainty is" with scenarios {
   logs = [61, 30, 29].map(seconds => "A2 B1 A8 B6 {seconds}s B12 60s {bob_v_cy}")
-  expect results_of(logs, "--certainty 1") == """
+  expect report_on(logs.join(" / "), "--results --certainty 1") == """
     Game 1: Ann v Bob, 2027-01-07 20:00:00 (a.csv): Unfinished at 10 to 7.
     Line 6 may belong to this game or to the next.
     Game 2: Bob v Cy, 2027-01-07 20:01:31 (a.csv): Bob won, 122 to 90.
@@ -1243,7 +1170,7 @@ test "a close cut before a third player is pointed out, whatever --certainty is"
 // Returns the report's first game, when Bob makes these moves and stays on to play C.
 fn before_third_player(moves: [Str], seconds: [Int]) -> printed.Sheet {
   run = List.filled_by(moves.size, at => "{seconds[at]}s {moves[at]}")
-  printed.read(report_on("B2 A1 {run.join(" ")} B1 C8", "--moves --certainty 1")).sheets[0]
+  read_back("B2 A1 {run.join(" ")} B1 C8", "--certainty 1").sheets[0]
 }
 
 fn last_line(sheet: printed.Sheet) -> Int { sheet.notes[sheet.notes.size - 1].line }
