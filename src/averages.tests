@@ -1,5 +1,6 @@
 import ./pegging { Habits }
 import ./reconstruct { reconstruct }
+import ./samples { close_finish, four_close_deals, four_deals }
 import ./shorthand { game_of }
 
 // Describes each player by their games, wins, and averages in the play, the hand and the crib.
@@ -55,15 +56,12 @@ test "the count that's left out is the one that won the game, and not just the l
 
 test "points that are put back after a winning count aren't averaged as a later count" {
   // A wins with the first hand, and B's 4 from the play then looks like the second.
-  start = "A2 B1 A24 B8 B6 60s B2 A1 B12 A24 A12 60s A2 B1 A24 B8 B4 60s B2 A1 B10 A16 A8 60s"
-  expect summary(["{start} A2 B4 A12 4s B-4 2s B4"])
+  expect summary(["{four_deals} A2 B4 A12 4s B-4 2s B4"])
     == "A 1 1 1.60 20.00 10.00; B 1 0 1.20 9.50 5.00"
 }
 
 test "whatever is put back after a win in the play, nothing from that deal is averaged" {
-  // A has 114 after four deals, and B 112.
-  start = "A2 B1 A24 B24 B6 60s B2 A1 B24 A24 A12 60s A2 B1 A24 B24 B4 60s B2 A1 B24 A16 A8 60s"
-  won = "{start} A2 B4 A3 A4:play"
+  won = "{four_close_deals} A2 B4 A3 A4:play"
   (player, holes) = each(("A", 1), ("A", 2), ("B", 1), ("B", 2), ("B", 4))
   mark = each("", "hand")
   put_back = "{player}-{holes} {each("2s", "15s")} {player}{each(2, 8)}:{mark}"
@@ -71,13 +69,12 @@ test "whatever is put back after a win in the play, nothing from that deal is av
 }
 
 test "a winning move that's pegged again brings in no count but its own" {
-  start = "A2 B1 A24 B24 B6 60s B2 A1 B24 A24 A12 60s A2 B1 A24 B24 B4 60s B2 A1 B24 A16 A8 60s"
   before_end = "A 1 1 1.50 22.00 10.00; B 1 0 1.50 24.00 5.00"
-  expect summary(["{start} A2 B1 A3 A2:play B12 A-2 A8:hand"]) == before_end
-  expect summary(["{start} A2 B1 A3 A2 B12 A-2 A2:play"]) == before_end
+  expect summary(["{close_finish} A3 A2:play B12 A-2 A8:hand"]) == before_end
+  expect summary(["{close_finish} A3 A2 B12 A-2 A2:play"]) == before_end
 
   // A's hand wins, and B's is counted out.
-  expect summary(["{start} A2 B4 A8 B-4 B12:hand A-8 2s A7"])
+  expect summary(["{four_close_deals} A2 B4 A8 B-4 B12:hand A-8 2s A7"])
     == "A 1 1 1.60 19.00 10.00; B 1 0 1.20 24.00 5.00"
 }
 

@@ -4,6 +4,11 @@ import server/scenarios { CommandResult, run_command }
 import ./command { audit_or_refusal, named_csv, read_back, report_on, run_on }
 import ./pegging { Habits }
 import ./printed
+import ./samples {
+  ann_v_bob, at_116_to_55, averages_of_two_wins, averages_of_win, averages_of_win_and_rematch,
+  close_finish, rematch, sheet_of_four_deals, sheet_of_rematch, sheet_of_three_deals, sheet_of_win,
+  sheet_of_116_to_55, three_deals, win,
+}
 import ./shorthand
 
 const one_deal = """
@@ -165,20 +170,9 @@ test "so does what's printed for an evening of real cards" with scenarios {
   expect audit_or_refusal(games_played.join(" 5m A0 "))
 }
 
-const three_deals = "A2 B1 A24 B8 B6 60s B2 A1 B12 A24 A12 60s A2 B1 A24 B8 B4 60s"
-const at_116_to_55 = "{three_deals} B2 A1 B10 A16 A8 60s A2 B1"
-const rematch = "A2 B1 A8 B6 B4 60s B2 A1 B8 A6 A4"
-
 test "a game keeps its winner when the pegs go home" with scenarios {
   expect report_on("{at_116_to_55} A5 20s A-121 2s B-55 60s {rematch}") == """
-    Game 1: Ann v Bob, 2027-01-07 20:00:00 (standard input)
-
-                         |   Ann                     |   Bob
-    Deal  Lines  Dealer  |  Play  Hand  Crib  Score  |  Play  Hand  Crib  Score
-       1  2-6    Bob     |     2    24           26  |     1     8     6     15
-       2  7-11   Ann     |     1    24    12     63  |     2    12           29
-       3  12-16  Bob     |     2    24           89  |     1     8     4     42
-       4  17-21  Ann     |     1    16     8    114  |     2    10           54
+    {sheet_of_four_deals}
        5  22-24  Bob     |     2     5          121  |     1     -     -     55
 
     Ann won, 121 to 55.
@@ -187,14 +181,7 @@ test "a game keeps its winner when the pegs go home" with scenarios {
       line 25  20:07:20  Ann  -121  sends the peg home
       line 26  20:07:22  Bob   -55  sends the peg home
 
-    Game 2: Ann v Bob, 2027-01-07 20:08:22 (standard input)
-
-                         |   Ann                     |   Bob
-    Deal  Lines  Dealer  |  Play  Hand  Crib  Score  |  Play  Hand  Crib  Score
-       1  27-31  Bob     |     2     8           10  |     1     6     4     11
-       2  32-36  Ann     |     1     6     4     21  |     2     8           21
-
-    Unfinished at 21 to 21.
+    {sheet_of_rematch("20:08:22", first_line: 27)}
 
     Averages
 
@@ -207,15 +194,7 @@ test "a game keeps its winner when the pegs go home" with scenarios {
 
 test "a conceded game is unfinished when the pegs go home" with scenarios {
   expect report_on("{at_116_to_55} 20s B-55 2s A-116 60s {rematch}") == """
-    Game 1: Ann v Bob, 2027-01-07 20:00:00 (standard input)
-
-                         |   Ann                     |   Bob
-    Deal  Lines  Dealer  |  Play  Hand  Crib  Score  |  Play  Hand  Crib  Score
-       1  2-6    Bob     |     2    24           26  |     1     8     6     15
-       2  7-11   Ann     |     1    24    12     63  |     2    12           29
-       3  12-16  Bob     |     2    24           89  |     1     8     4     42
-       4  17-21  Ann     |     1    16     8    114  |     2    10           54
-       5  22-23  Bob     |     2     -          116  |     1     -     -     55
+    {sheet_of_116_to_55}
 
     Unfinished at 116 to 55.
 
@@ -223,14 +202,7 @@ test "a conceded game is unfinished when the pegs go home" with scenarios {
       line 24  20:07:10  Bob   -55  sends the peg home
       line 25  20:07:12  Ann  -116  sends the peg home
 
-    Game 2: Ann v Bob, 2027-01-07 20:08:12 (standard input)
-
-                         |   Ann                     |   Bob
-    Deal  Lines  Dealer  |  Play  Hand  Crib  Score  |  Play  Hand  Crib  Score
-       1  26-30  Bob     |     2     8           10  |     1     6     4     11
-       2  31-35  Ann     |     1     6     4     21  |     2     8           21
-
-    Unfinished at 21 to 21.
+    {sheet_of_rematch("20:08:12", first_line: 26)}
 
     Averages
 
@@ -242,76 +214,38 @@ test "a conceded game is unfinished when the pegs go home" with scenarios {
 }
 
 test "the pegs may go home after counting out, and after an idle hour" with scenarios {
-  expect report_on("{at_116_to_55} A8 50s B2 2h A-124 2s B-57") == """
-    Game 1: Ann v Bob, 2027-01-07 20:00:00 (standard input)
-
-                         |   Ann                     |   Bob
-    Deal  Lines  Dealer  |  Play  Hand  Crib  Score  |  Play  Hand  Crib  Score
-       1  2-6    Bob     |     2    24           26  |     1     8     6     15
-       2  7-11   Ann     |     1    24    12     63  |     2    12           29
-       3  12-16  Bob     |     2    24           89  |     1     8     4     42
-       4  17-21  Ann     |     1    16     8    114  |     2    10           54
-       5  22-24  Bob     |     2     8          124  |     1     -     -     55
-
-    Ann won, 124 to 55.
+  expect report_on("{win} 50s B2 2h A-124 2s B-57") == """
+    {sheet_of_win}
 
     Corrections and other moves:
       line 25  20:07:50  Bob    +2  not scored, as the game had ended
       line 26  22:07:50  Ann  -124  sends the peg home
       line 27  22:07:52  Bob   -57  sends the peg home
 
-    Averages
-
-    Player  Games  Won  Deals  In doubt  Play   Hand   Crib
-    Ann         1    1      5         0  1.60  19.20  10.00
-    Bob         1    0      5         0  1.40   9.50   5.00
+    {averages_of_win}
 
     """
 }
 
 test "counting out before the pegs go home stays with the won game, however slow" with scenarios {
-  expect report_on("{at_116_to_55} A8 3m B6 A-124 2s B-61 60s {rematch}") == """
-    Game 1: Ann v Bob, 2027-01-07 20:00:00 (standard input)
-
-                         |   Ann                     |   Bob
-    Deal  Lines  Dealer  |  Play  Hand  Crib  Score  |  Play  Hand  Crib  Score
-       1  2-6    Bob     |     2    24           26  |     1     8     6     15
-       2  7-11   Ann     |     1    24    12     63  |     2    12           29
-       3  12-16  Bob     |     2    24           89  |     1     8     4     42
-       4  17-21  Ann     |     1    16     8    114  |     2    10           54
-       5  22-24  Bob     |     2     8          124  |     1     -     -     55
-
-    Ann won, 124 to 55.
+  expect report_on("{win} 3m B6 A-124 2s B-61 60s {rematch}") == """
+    {sheet_of_win}
 
     Corrections and other moves:
       line 25  20:10:00  Bob    +6  not scored, as the game had ended
       line 26  20:10:10  Ann  -124  sends the peg home
       line 27  20:10:12  Bob   -61  sends the peg home
 
-    Game 2: Ann v Bob, 2027-01-07 20:11:12 (standard input)
+    {sheet_of_rematch("20:11:12", first_line: 28)}
 
-                         |   Ann                     |   Bob
-    Deal  Lines  Dealer  |  Play  Hand  Crib  Score  |  Play  Hand  Crib  Score
-       1  28-32  Bob     |     2     8           10  |     1     6     4     11
-       2  33-37  Ann     |     1     6     4     21  |     2     8           21
-
-    Unfinished at 21 to 21.
-
-    Averages
-
-    Player  Games  Won  Deals  In doubt  Play   Hand  Crib
-    Ann         2    1      7         0  1.57  15.71  8.00
-    Bob         2    0      7         0  1.43   8.67  4.67
+    {averages_of_win_and_rematch}
 
     """
 }
 
 test "small scores that are both taken back don't end a game" with scenarios {
   expect report_on("A2 B1 A-2 2s B-1 60s {rematch}") == """
-    Game 1: Ann v Bob, 2027-01-07 20:00:00 (standard input)
-
-                         |   Ann                     |   Bob
-    Deal  Lines  Dealer  |  Play  Hand  Crib  Score  |  Play  Hand  Crib  Score
+    {ann_v_bob}
        1  6-10   Bob     |     2     8           10  |     1     6     4     11
        2  11-15  Ann     |     1     6     4     21  |     2     8           21
 
@@ -406,13 +340,7 @@ test "counting out just after a correction puts points back, but they aren't ave
 
 test "a loser's hand may be put right after the win" with scenarios {
   expect report_on("{three_deals} B2 A1 B10 A16 A16 B-10 3s B8") == """
-    Game 1: Ann v Bob, 2027-01-07 20:00:00 (standard input)
-
-                         |   Ann                     |   Bob
-    Deal  Lines  Dealer  |  Play  Hand  Crib  Score  |  Play  Hand  Crib  Score
-       1  2-6    Bob     |     2    24           26  |     1     8     6     15
-       2  7-11   Ann     |     1    24    12     63  |     2    12           29
-       3  12-16  Bob     |     2    24           89  |     1     8     4     42
+    {sheet_of_three_deals}
        4  17-23  Ann     |     1    16    16    122  |     2     8           52
 
     Ann won, 122 to 52.
@@ -433,13 +361,7 @@ test "a loser's hand may be put right after the win" with scenarios {
 
 test "no more is put back after the win than was taken off" with scenarios {
   expect report_on("{three_deals} B2 A1 B10 A16 A16 B-10 3s B12") == """
-    Game 1: Ann v Bob, 2027-01-07 20:00:00 (standard input)
-
-                         |   Ann                     |   Bob
-    Deal  Lines  Dealer  |  Play  Hand  Crib  Score  |  Play  Hand  Crib  Score
-       1  2-6    Bob     |     2    24           26  |     1     8     6     15
-       2  7-11   Ann     |     1    24    12     63  |     2    12           29
-       3  12-16  Bob     |     2    24           89  |     1     8     4     42
+    {sheet_of_three_deals}
        4  17-23  Ann     |     1    16    16    122  |     2    10           54
 
     Ann won, 122 to 54.
@@ -475,18 +397,8 @@ test "a score is put right after the win just as it would be before" with scenar
 }
 
 test "a guess at where the rematch begins is pointed out" with scenarios {
-  expect report_on("{at_116_to_55} A8 30s B2 40s {rematch}") == """
-    Game 1: Ann v Bob, 2027-01-07 20:00:00 (standard input)
-
-                         |   Ann                     |   Bob
-    Deal  Lines  Dealer  |  Play  Hand  Crib  Score  |  Play  Hand  Crib  Score
-       1  2-6    Bob     |     2    24           26  |     1     8     6     15
-       2  7-11   Ann     |     1    24    12     63  |     2    12           29
-       3  12-16  Bob     |     2    24           89  |     1     8     4     42
-       4  17-21  Ann     |     1    16     8    114  |     2    10           54
-       5  22-24  Bob     |     2     8          124  |     1     -     -     55
-
-    Ann won, 124 to 55.
+  expect report_on("{win} 30s B2 40s {rematch}") == """
+    {sheet_of_win}
     Line 25 may belong to this game or to the next.
 
     Game 2: Bob v Ann, 2027-01-07 20:07:30 (standard input)
@@ -528,7 +440,7 @@ test "a cut that one second would move isn't passed off as certain" with scenari
 }
 
 test "--certainty sets how sure a cut has to be" with scenarios {
-  log_text = "{at_116_to_55} A8 30s B2 40s {rematch}"
+  log_text = "{win} 30s B2 40s {rematch}"
   expect not report_on(log_text, "--certainty 40").contains("may belong")
   expect report_on(log_text, "--certainty 99").contains("\nLine 25 may belong")
 }
@@ -550,64 +462,28 @@ test "a cut isn't in doubt after a pause of two minutes, or a reset" with scenar
 }
 
 test "game over settles where the rematch begins" with scenarios {
-  log_text = "{at_116_to_55} A8 30s B2:game_over 40s {rematch}"
+  log_text = "{win} 30s B2:game_over 40s {rematch}"
   expect not report_on(log_text, "--certainty 99").contains("may belong")
   expect report_on(log_text) == """
-    Game 1: Ann v Bob, 2027-01-07 20:00:00 (standard input)
-
-                         |   Ann                     |   Bob
-    Deal  Lines  Dealer  |  Play  Hand  Crib  Score  |  Play  Hand  Crib  Score
-       1  2-6    Bob     |     2    24           26  |     1     8     6     15
-       2  7-11   Ann     |     1    24    12     63  |     2    12           29
-       3  12-16  Bob     |     2    24           89  |     1     8     4     42
-       4  17-21  Ann     |     1    16     8    114  |     2    10           54
-       5  22-24  Bob     |     2     8          124  |     1     -     -     55
-
-    Ann won, 124 to 55.
+    {sheet_of_win}
 
     Corrections and other moves:
       line 25  20:07:30  Bob  +2  not scored, as the game had ended
 
-    Game 2: Ann v Bob, 2027-01-07 20:08:10 (standard input)
+    {sheet_of_rematch("20:08:10", first_line: 26)}
 
-                         |   Ann                     |   Bob
-    Deal  Lines  Dealer  |  Play  Hand  Crib  Score  |  Play  Hand  Crib  Score
-       1  26-30  Bob     |     2     8           10  |     1     6     4     11
-       2  31-35  Ann     |     1     6     4     21  |     2     8           21
-
-    Unfinished at 21 to 21.
-
-    Averages
-
-    Player  Games  Won  Deals  In doubt  Play   Hand  Crib
-    Ann         2    1      7         0  1.57  15.71  8.00
-    Bob         2    0      7         0  1.43   8.67  4.67
+    {averages_of_win_and_rematch}
 
     """
 }
 
 test "a concession is a win, in a game that's otherwise read as unfinished" with scenarios {
   expect report_on("{at_116_to_55}:Bob_concedes 60s {rematch}") == """
-    Game 1: Ann v Bob, 2027-01-07 20:00:00 (standard input)
-
-                         |   Ann                     |   Bob
-    Deal  Lines  Dealer  |  Play  Hand  Crib  Score  |  Play  Hand  Crib  Score
-       1  2-6    Bob     |     2    24           26  |     1     8     6     15
-       2  7-11   Ann     |     1    24    12     63  |     2    12           29
-       3  12-16  Bob     |     2    24           89  |     1     8     4     42
-       4  17-21  Ann     |     1    16     8    114  |     2    10           54
-       5  22-23  Bob     |     2     -          116  |     1     -     -     55
+    {sheet_of_116_to_55}
 
     Ann won, 116 to 55. Bob conceded.
 
-    Game 2: Ann v Bob, 2027-01-07 20:07:50 (standard input)
-
-                         |   Ann                     |   Bob
-    Deal  Lines  Dealer  |  Play  Hand  Crib  Score  |  Play  Hand  Crib  Score
-       1  24-28  Bob     |     2     8           10  |     1     6     4     11
-       2  29-33  Ann     |     1     6     4     21  |     2     8           21
-
-    Unfinished at 21 to 21.
+    {sheet_of_rematch("20:07:50", first_line: 24)}
 
     Averages
 
@@ -625,10 +501,7 @@ test "a concession is a win, in a game that's otherwise read as unfinished" with
 
 test "marks say which score a move was for, and who dealt" with scenarios {
   expect report_on("A2 B1 A8 B6:hand 3s B2:hand 60s B2 A1 B8 A6 A4") == """
-    Game 1: Ann v Bob, 2027-01-07 20:00:00 (standard input)
-
-                         |   Ann                     |   Bob
-    Deal  Lines  Dealer  |  Play  Hand  Crib  Score  |  Play  Hand  Crib  Score
+    {ann_v_bob}
        1  2-6    Bob     |     2     8           10  |     1     8     0      9
        2  7-11   Ann     |     1     6     4     21  |     2     8           19
 
@@ -647,10 +520,7 @@ test "marks say which score a move was for, and who dealt" with scenarios {
     """
 
   expect report_on("A2 B1 A2:Play B2:_play_;__ann_DEALT") == """
-    Game 1: Ann v Bob, 2027-01-07 20:00:00 (standard input)
-
-                         |   Ann                     |   Bob
-    Deal  Lines  Dealer  |  Play  Hand  Crib  Score  |  Play  Hand  Crib  Score
+    {ann_v_bob}
        1  2-5    Ann     |     4     -     -      4  |     3     -            3
 
     Unfinished at 4 to 3.
@@ -670,8 +540,7 @@ test "marks say which score a move was for, and who dealt" with scenarios {
 
 test "marks do nothing to points that aren't scored, or that send a peg home" with scenarios {
   mark = each("play", "crib;Ann_dealt", "hand;crib;Ann_dealt;Bob_dealt")
-  expect report_on("{at_116_to_55} A8 B6:{mark} A-124:{mark} B-61:{mark}")
-    == report_on("{at_116_to_55} A8 B6 A-124 B-61")
+  expect report_on("{win} B6:{mark} A-124:{mark} B-61:{mark}") == report_on("{win} B6 A-124 B-61")
 }
 
 test "a mistaken mark stops the whole report, and its line is named" with scenarios {
@@ -689,10 +558,7 @@ test "a mistaken mark stops the whole report, and its line is named" with scenar
 
 test "a hand and a crib that were pegged together can be divided" with scenarios {
   expect report_on("A2 B1 A8 B19:hand_12_crib_7 60s B2 A1 B8 A6 A4") == """
-    Game 1: Ann v Bob, 2027-01-07 20:00:00 (standard input)
-
-                         |   Ann                     |   Bob
-    Deal  Lines  Dealer  |  Play  Hand  Crib  Score  |  Play  Hand  Crib  Score
+    {ann_v_bob}
        1  2-5    Bob     |     2     8           10  |     1    12     7     20
        2  6-10   Ann     |     1     6     4     21  |     2     8           30
 
@@ -713,10 +579,7 @@ test "a hand and a crib that were pegged together can be divided" with scenarios
 
 test "if the hand part wins, the crib part isn't scored" with scenarios {
   expect report_on("{three_deals.replace("A12", "A20")} B2 A1 B10 A28:hand_24_crib_4") == """
-    Game 1: Ann v Bob, 2027-01-07 20:00:00 (standard input)
-
-                         |   Ann                     |   Bob
-    Deal  Lines  Dealer  |  Play  Hand  Crib  Score  |  Play  Hand  Crib  Score
+    {ann_v_bob}
        1  2-6    Bob     |     2    24           26  |     1     8     6     15
        2  7-11   Ann     |     1    24    20     71  |     2    12           29
        3  12-16  Bob     |     2    24           97  |     1     8     4     42
@@ -774,20 +637,16 @@ test "that's so of logs that are mostly accepted, and of whole games" with scena
 }
 
 test "--results prints a game's result on one line, and then the averages" with scenarios {
-  expect report_on("{at_116_to_55} A8", "--results") == """
+  expect report_on("{win}", "--results") == """
     Game 1: Ann v Bob, 2027-01-07 20:00:00 (standard input): Ann won, 124 to 55.
 
-    Averages
-
-    Player  Games  Won  Deals  In doubt  Play   Hand   Crib
-    Ann         1    1      5         0  1.60  19.20  10.00
-    Bob         1    0      5         0  1.40   9.50   5.00
+    {averages_of_win}
 
     """
 }
 
 test "--results numbers won, conceded and unfinished games across logs" with scenarios {
-  first = "{at_116_to_55} A8 2m {at_116_to_55}:Bob_concedes"
+  first = "{win} 2m {at_116_to_55}:Bob_concedes"
   expect report_on("{first} / {rematch.replace("A", "C").replace("B", "D")}", "--results") == """
     Game 1: Ann v Bob, 2027-01-07 20:00:00 (a.csv): Ann won, 124 to 55.
     Game 2: Ann v Bob, 2027-01-07 20:09:00 (a.csv): Ann won, 116 to 55. Bob conceded.
@@ -811,11 +670,7 @@ test "--results lists no corrections, counting out or reset" with scenarios {
     Game 1: Ann v Bob, 2027-01-07 20:00:00 (standard input): Ann won, 124 to 55.
     Game 2: Ann v Bob, 2027-01-07 20:08:33 (standard input): Unfinished at 21 to 21.
 
-    Averages
-
-    Player  Games  Won  Deals  In doubt  Play   Hand  Crib
-    Ann         2    1      7         0  1.57  15.71  8.00
-    Bob         2    0      7         0  1.43   8.67  4.67
+    {averages_of_win_and_rematch}
 
     """
 }
@@ -860,12 +715,12 @@ test "--results with --moves is a wrong option" with scenarios {
 
 test "--results doesn't pass off a guess at where the rematch begins as certain" with scenarios {
   first = "Game 1: Ann v Bob, 2027-01-07 20:00:00 (standard input): Ann won, 124 to 55.\n"
-  guessed = "{at_116_to_55} A8 30s B2 40s {rematch}"
+  guessed = "{win} 30s B2 40s {rematch}"
   expect report_on(guessed, "--results")
     .starts_with("{first}Line 25 may belong to this game or to the next.\nGame 2: ")
 
   // Once that's settled, or is sure enough, the game has just its one line.
-  expect report_on("{at_116_to_55} A8 30s B2:game_over 40s {rematch}", "--results")
+  expect report_on("{win} 30s B2:game_over 40s {rematch}", "--results")
     .starts_with("{first}Game 2: ")
   expect report_on(guessed, "--results --certainty 40").starts_with("{first}Game 2: ")
 }
@@ -911,24 +766,14 @@ test "it agrees on a league night of real cards too" with scenarios {
   compare_results(games_played.join(" 40s A0 "), usual_certainty)
 }
 
-const win = "{at_116_to_55} A8"
-
-const two_wins = """
-  Averages
-
-  Player  Games  Won  Deals  In doubt  Play   Hand   Crib
-  Ann         2    2     10         0  1.60  19.20  10.00
-  Bob         2    0     10         0  1.40   9.50   5.00
-
-  """
-
 test "a log may begin with last night's pegs going home" with scenarios {
   game = "60s {win} A-124 B-55"
   expect report_on("A-124 B-55 {game} {game}", "--results") == """
     Game 1: Ann v Bob, 2027-01-07 20:01:10 (standard input): Ann won, 124 to 55.
     Game 2: Ann v Bob, 2027-01-07 20:09:30 (standard input): Ann won, 124 to 55.
 
-    {two_wins}
+    {averages_of_two_wins}
+
     """
 }
 
@@ -937,7 +782,8 @@ test "a winner on 124 may be logged as going back 121" with scenarios {
     Game 1: Ann v Bob, 2027-01-07 20:00:00 (standard input): Ann won, 124 to 55.
     Game 2: Ann v Bob, 2027-01-07 20:08:20 (standard input): Ann won, 124 to 55.
 
-    {two_wins}
+    {averages_of_two_wins}
+
     """
 }
 
@@ -1029,10 +875,6 @@ test "a log that only sends pegs home has no games" with scenarios {
     """
 }
 
-// Ann has 116 and Bob 113, in the play of a deal that Bob dealt.
-const close_finish =
-  "A2 B1 A24 B24 B6 60s B2 A1 B24 A24 A12 60s A2 B1 A24 B24 B4 60s" + " B2 A1 B24 A16 A8 60s A2 B1"
-
 test "points that are put back after a win in the play aren't averaged as hands" with scenarios {
   logs: List<Text> = [
     "{close_finish} A3 B4 A2:play B-2 B12:hand",
@@ -1118,26 +960,12 @@ test "a slow last count doesn't become a game when a new pair takes the board" w
 
 test "nor when the log ends" with scenarios {
   expect report_on("{win} 39s B2") == """
-    Game 1: Ann v Bob, 2027-01-07 20:00:00 (standard input)
-
-                         |   Ann                     |   Bob
-    Deal  Lines  Dealer  |  Play  Hand  Crib  Score  |  Play  Hand  Crib  Score
-       1  2-6    Bob     |     2    24           26  |     1     8     6     15
-       2  7-11   Ann     |     1    24    12     63  |     2    12           29
-       3  12-16  Bob     |     2    24           89  |     1     8     4     42
-       4  17-21  Ann     |     1    16     8    114  |     2    10           54
-       5  22-24  Bob     |     2     8          124  |     1     -     -     55
-
-    Ann won, 124 to 55.
+    {sheet_of_win}
 
     Corrections and other moves:
       line 25  20:07:39  Bob  +2  not scored, as the game had ended
 
-    Averages
-
-    Player  Games  Won  Deals  In doubt  Play   Hand   Crib
-    Ann         1    1      5         0  1.60  19.20  10.00
-    Bob         1    0      5         0  1.40   9.50   5.00
+    {averages_of_win}
 
     """
 }
