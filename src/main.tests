@@ -104,6 +104,88 @@ test "--moves says what every move was for" with scenarios {
   })
 }
 
+test "--moves lists corrections and moves that are struck out among the scores" with scenarios {
+  log_text = "A2 B1 A10 4s A-2 B6 B4 60s B2 A1 A8 3s A-8 2s B8 A6 A4"
+  expect report_on(log_text, "--moves --certainty 50") == """
+    {ann_v_bob}
+       1  2-7    Bob     |     2     8           10  |     1     6     4     11
+       2  8-14   Ann     |     1     6     4     21  |     2     8           21
+
+    Unfinished at 21 to 21.
+
+    Moves:
+      line 2   20:00:00  Ann   +2  play in deal 1
+      line 3   20:00:10  Bob   +1  play in deal 1
+      line 4   20:00:20  Ann  +10  nondealer's hand in deal 1
+      line 5   20:00:24  Ann   -2  corrects the nondealer's hand in deal 1
+      line 6   20:00:34  Bob   +6  dealer's hand in deal 1
+      line 7   20:00:44  Bob   +4  crib in deal 1
+      line 8   20:01:44  Bob   +2  play in deal 2
+      line 9   20:01:54  Ann   +1  play in deal 2
+      line 10  20:02:04  Ann   +8  taken back on line 11
+      line 11  20:02:07  Ann   -8  takes back line 10
+      line 12  20:02:09  Bob   +8  nondealer's hand in deal 2
+      line 13  20:02:19  Ann   +6  dealer's hand in deal 2
+      line 14  20:02:29  Ann   +4  crib in deal 2
+
+    Averages
+
+    Player  Games  Won  Deals  In doubt  Play  Hand  Crib
+    Ann         1    0      2         0  1.50  7.00  4.00
+    Bob         1    0      2         0  1.50  7.00  4.00
+
+    """
+}
+
+test "a hand that's left at 19 goes under Other, and its deal isn't averaged" with scenarios {
+  expect report_on("A2 B1 A19 B6 B4 60s B2 A1 B8 A6 A2", "--certainty 50") == """
+    Game 1: Ann v Bob, 2027-01-07 20:00:00 (standard input)
+
+                         |   Ann                            |   Bob
+    Deal  Lines  Dealer  |  Play  Hand  Crib  Other  Score  |  Play  Hand  Crib  Other  Score
+       1  2-6    Bob     |     2     0           19     21  |     1     6     4            11
+       2  7-11   Ann     |     1     6     2            30  |     2     8                  21
+
+    Unfinished at 30 to 21.
+
+    Corrections and other moves:
+      line 4  20:00:20  Ann  +19  fits no score in deal 1
+
+    Averages
+
+    Player  Games  Won  Deals  In doubt  Play  Hand  Crib
+    Ann         1    0      2         0  1.00  6.00  2.00
+    Bob         1    0      2         0  1.50  7.00  4.00
+
+    """
+}
+
+test "a game survives odd columns, odd capitals, a move of 0 and a change of the clocks"
+    with scenarios {
+  input = """
+    Points,board,Player,Time
+    2,3,Ann,2027-10-31T01:59:40+01:00
+    1,3,Bob,2027-10-31T01:59:50+01:00
+    0,3,Cy,2027-10-31T01:59:55+01:00
+    8,3,ANN,2027-10-31T01:00:00Z
+    6,3,bob,2027-10-31T01:00:10Z
+    4,3,Bob,2027-10-31T01:00:20Z
+    """
+  stdout = """
+    Game 1: Ann v Bob, 2027-10-31 01:59:40 (standard input): Unfinished at 10 to 11.
+
+    Averages
+
+    Player  Games  Won  Deals  In doubt  Play  Hand  Crib
+    Ann         1    0      1         0  2.00  8.00     -
+    Bob         1    0      1         0  1.00  6.00  4.00
+
+    """
+  with_tool(() => {
+    expect run_command("--results --certainty 50", input: input) == CommandResult { stdout }
+  })
+}
+
 test "times are printed as the clock on the wall showed them" with scenarios {
   with_tool(() => {
     stdout =
@@ -875,6 +957,53 @@ test "a log that only sends pegs home has no games" with scenarios {
     """
 }
 
+test "pegs that go home are listed in their own log, before or after its game" with scenarios {
+  expect report_on("A-124 B-5 / C-124 60s A2 B1 A8 B6 B4 1h B-11", "--certainty 50") == """
+    Moves outside any game (a.csv):
+      line 2  20:00:00  Ann  -124  sends the peg home
+      line 3  20:00:10  Bob    -5  sends the peg home
+
+    Game 1: Ann v Bob, 2027-01-07 20:01:00 (b.csv)
+
+                         |   Ann                     |   Bob
+    Deal  Lines  Dealer  |  Play  Hand  Crib  Score  |  Play  Hand  Crib  Score
+       1  3-7    Bob     |     2     8           10  |     1     6     4     11
+
+    Unfinished at 10 to 11.
+
+    Corrections and other moves:
+      line 2  20:00:00  Cy   -124  sends the peg home
+      line 8  21:01:40  Bob   -11  sends the peg home
+
+    Averages
+
+    Player  Games  Won  Deals  In doubt  Play  Hand  Crib
+    Ann         1    0      1         0  2.00  8.00     -
+    Bob         1    0      1         0  1.00  6.00  4.00
+
+    """
+}
+
+test "a short rematch that's reset exactly has its own result" with scenarios {
+  short_rematch = "A2 B1 A16 B12 B8 60s B2 A1 B8 A12 A4 A-35 B-31"
+  expect report_on("{win} 60s {short_rematch}", "--results --certainty 50") == """
+    Game 1: Ann v Bob, 2027-01-07 20:00:00 (standard input): Ann won, 124 to 55.
+    Game 2: Ann v Bob, 2027-01-07 20:08:00 (standard input): Unfinished at 35 to 31.
+
+    Averages
+
+    Player  Games  Won  Deals  In doubt  Play   Hand  Crib
+    Ann         2    1      7         0  1.57  17.71  8.00
+    Bob         2    0      7         0  1.43   9.67  6.00
+
+    """
+}
+
+test "a concession on a peg that goes home before a log's first game is refused" with scenarios {
+  stderr = "pegboard: standard input, line 3: a mark names somebody who isn't in this game\n"
+  expect run_on("A-124 B-55:Bob_concedes 60s A2 B1 A8") == CommandResult { exit_code: 1, stderr }
+}
+
 test "points that are put back after a win in the play aren't averaged as hands" with scenarios {
   logs: List<Text> = [
     "{close_finish} A3 B4 A2:play B-2 B12:hand",
@@ -922,6 +1051,31 @@ test "the first hand is struck out, and what the loser counted in between isn't 
     """)
 }
 
+test "a winning hand may be pegged again as much as 29 seconds later" with scenarios {
+  expect report_on("{close_finish} A8 B12 A-8 29s A7", "--certainty 1") == """
+    {ann_v_bob}
+       1  2-6    Bob     |     2    24           26  |     1    24     6     31
+       2  7-11   Ann     |     1    24    12     63  |     2    24           57
+       3  12-16  Bob     |     2    24           89  |     1    24     4     86
+       4  17-21  Ann     |     1    16     8    114  |     2    24          112
+       5  22-27  Bob     |     2     7          123  |     1     -     -    113
+
+    Ann won, 123 to 113.
+
+    Corrections and other moves:
+      line 24  20:07:00  Ann   +8  taken back on line 26
+      line 25  20:07:10  Bob  +12  not scored, as the game had ended
+      line 26  20:07:20  Ann   -8  takes back line 24
+
+    Averages
+
+    Player  Games  Won  Deals  In doubt  Play   Hand   Crib
+    Ann         1    1      5         0  1.60  19.00  10.00
+    Bob         1    0      5         0  1.40  24.00   5.00
+
+    """
+}
+
 test "what's printed for a close finish with corrections keeps the rules" (seed: u32)
     with scenarios {
   var rng = random.new(seed), words = List<Text>()
@@ -966,6 +1120,20 @@ test "nor when the log ends" with scenarios {
       line 25  20:07:39  Bob  +2  not scored, as the game had ended
 
     {averages_of_win}
+
+    """
+}
+
+test "a lone move that's conceded is a game, which an unnamed opponent wins" with scenarios {
+  expect report_on("{win} 60s B2:Bob_concedes", "--results --certainty 1") == """
+    Game 1: Ann v Bob, 2027-01-07 20:00:00 (standard input): Ann won, 124 to 55.
+    Game 2: Bob v (opponent), 2027-01-07 20:08:00 (standard input): (opponent) won, 0 to 2. Bob conceded.
+
+    Averages
+
+    Player  Games  Won  Deals  In doubt  Play   Hand   Crib
+    Ann         1    1      5         0  1.60  19.20  10.00
+    Bob         2    0      6         0  1.40   9.50   5.00
 
     """
 }
