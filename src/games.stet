@@ -38,7 +38,6 @@ pub fn Game.victor(self) -> Seat? {
 // There are none if no move is forward.
 // Fails if a mark names the wrong player, or concedes a game that's been won.
 pub fn split(rows: [Row]) -> List<Game> {
-  names = rows.map(row => unicode.name_key(row.player))
   var games = List<Game>(), start = next_forward(rows, 0)
 
   // The game that these moves reset isn't in the log, so it has nobody who could concede it.
@@ -47,7 +46,7 @@ pub fn split(rows: [Row]) -> List<Game> {
   }
 
   while start < rows.size {
-    Cut { moves, home, choice } = first_game(rows[start..], names[start..])
+    Cut { moves, home, choice } = first_game(rows[start..])
     var players = List<Text>()
     for at, move in moves {
       if move.seat == players.size { players.push(rows[start + at].player) }
@@ -79,8 +78,8 @@ fn next_forward(rows: [Row], from: Size) -> Size {
 
 // Returns the row with its player's name as the game spells it, if they're in the game.
 fn as_spelled(row: Row, players: [Text]) -> Row {
-  key = unicode.name_key(row.player)
-  Row { ..row, player: players.first_where(name => unicode.name_key(name) == key) else row.player }
+  player = players.first_where(name => unicode.name_key(name) == row.name_key) else row.player
+  Row { ..row, player }
 }
 
 fn marks_of(row: Row, players: [Text]) -> Marks {

@@ -15,7 +15,14 @@ pub type Points = Int where -furthest_back <= it <= winning_score
 // `at` orders moves and measures pauses, and `local` is what the clock on the wall showed.
 pub data Time { at: Moment, local: Moment }
 
-pub data Row { line: Size, time: Time, player: Text, points: Points, known: Known = Known {} }
+pub data Row {
+  line: Size,
+  time: Time,
+  player: Text,
+  name_key: Text,  // This is the same for all of one player's rows, whatever their capitals.
+  points: Points,
+  known: Known = Known {},
+}
 
 pub type Problem =
   | not_csv(csv.ErrorKind)
@@ -108,7 +115,8 @@ fn parse_row(reader: csv.Reader) -> Row {
   number = cell(reader, "points").to_int() else fail Problem.bad_points
   points = Points.of(number) else fail Problem.bad_points
   marks = reader.get("known") else ""
-  Row { line: reader.line, time: when, player, points, known: known.parse(marks, points) }
+  name_key = unicode.name_key(player)
+  Row { line: reader.line, time: when, player, name_key, points, known: known.parse(marks, points) }
 }
 
 fn cell(reader: csv.Reader, column: Str) -> Text {

@@ -3,7 +3,8 @@ fn parse_row_text(row: Str) -> List<Row> { parse("time,player,points\n{row}\n") 
 test "columns are found by name, and cells are trimmed" {
   rows = parse("Points, board ,Player,TIME\r\n+8,3, Ann ,2027-01-07 20:00:05\r\n")
   at = time.parse("2027-01-07T20:00:05Z") else panic("that's a time")
-  expect rows == [Row { line: 2, time: Time { at, local: at }, player: "Ann", points: 8 }]
+  expect rows
+    == [Row { line: 2, time: Time { at, local: at }, player: "Ann", name_key: "ann", points: 8 }]
 }
 
 test "a time may go back on the wall if its offset changes" {
@@ -43,6 +44,7 @@ test "every move is read back with its line, time, player and points" (
         line: lines.size,
         time: Time { at, local: at },
         player: name.spelled,
+        name_key: unicode.name_key(name.spelled),
         points,
       })
     }
