@@ -1,7 +1,7 @@
 // Finds where the first game of a log ends, and the next begins.
 import ./log { Row, winning_score }
 import ./pegs { Move, Seat, net }
-import ./race { Race, restores_peg, winning_move }
+import ./race { Race, ends_with_repeg_to_121, winning_move }
 import ./rematch { Choice, Start }
 import ./repegs
 import ./timing
@@ -115,7 +115,7 @@ pub fn first_game(rows: [Row]) -> Cut {
     }
 
     move = move_at(rows, at)
-    if row.points > 0 and not so_far.is_restored_by(move) {
+    if row.points > 0 and not so_far.is_repeg_to_121(move) {
       if not is_over(so_far, rows) {
         next_start = none
       } else if next_start is none {
@@ -217,9 +217,9 @@ fn about_to_take_back(name: Str, rows: [Row], next: Size, scores: [Int; 2]) -> I
     pegs[move_at(rows, at).seat] += rows[at].points
     if rows[at].name_key == name {
       // Going back and promptly pegging again only takes back the difference.
-      taken_off = just_taken_off(rows, at)
-      holes -= min(rows[at].points, taken_off)
-      if rows[at].points > taken_off { break }
+      again = pegged_again(rows, at)
+      holes -= min(rows[at].points, again)
+      if rows[at].points > again { break }
     } else if rows[at].name_key != rows[next].name_key and is_newcomer(rows, at) {
       break
     }
@@ -228,11 +228,8 @@ fn about_to_take_back(name: Str, rows: [Row], next: Size, scores: [Int; 2]) -> I
   holes
 }
 
-// Returns how far a row's player went back on the row before, if that was under 30 seconds ago.
-fn just_taken_off(rows: [Row], at: Size) -> Int {
-  is_prompt =
-    rows[at - 1].name_key == rows[at].name_key and pause_before(rows, at) < repegs.same_correction
-  if is_prompt { max(-rows[at - 1].points, 0) } else { 0 }
+fn pegged_again(rows: [Row], at: Size) -> Int {
+  repegs.pegged_again(move_at(rows, at - 1), move_at(rows, at))
 }
 
 // Whether nobody but the first row's player would peg anything new in a game that began there.
@@ -250,7 +247,7 @@ fn is_lone_game(rows: [Row]) -> Bool {
     pegs[move_at(rows, at).seat] += row.points
     if rows[at].name_key == rows[0].name_key {
       if joined is not none or pegs[0] >= winning_score { break }
-    } else if row.points > just_taken_off(rows, at) {
+    } else if row.points > pegged_again(rows, at) {
       joined = joined else at
     }
   }
@@ -284,7 +281,7 @@ fn next_game(so_far: Race, rows: [Row]) -> Start {
   var race = so_far, starts = List<Size>()
   for at in first..limit {
     move = move_at(rows, at)
-    if move.points > 0 and not race.is_restored_by(move) { starts.push(at) }
+    if move.points > 0 and not race.is_repeg_to_121(move) { starts.push(at) }
     race.push(move)
   }
 
@@ -519,7 +516,9 @@ spec fn is_settled(rows: [Row], size: Int) -> Bool {
 // Whether a row could begin another game: it's forward, and doesn't return a peg to 121 in this
 // one.
 spec fn may_open(rows: [Row], at: Int) -> Bool {
-  0 <= at < rows.size and rows[at].points > 0 and not restores_peg(first_moves(rows, at + 1))
+  0 <= at < rows.size
+    and rows[at].points > 0
+    and not ends_with_repeg_to_121(first_moves(rows, at + 1))
 }
 
 // Whether row `first` could begin another game, and this is settled before each such up to `end`.

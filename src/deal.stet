@@ -98,7 +98,7 @@ pub fn Tally.allows(self, move: Move, role: Role) -> Bool {
     :correction(stage) => {
       // Points that are added to the current stage are an installment, and not a correction.
       pegged = @points(move.seat, stage)
-      (pegged > 0 or (move.may_peg_again and @can_score_in(move.seat, stage)))
+      (pegged > 0 or (move.may_replace and @can_score_in(move.seat, stage)))
         and pegged + move.points >= 0
         and (move.points < 0 or Int(stage) < Int(@stage))
     }
@@ -187,7 +187,7 @@ spec fn pegged_for(seat: Seat, stage: Stage, moves: [Move], roles: [Role], size:
   pegged_for(seat, stage, moves, roles, size - 1) + if is_for_stage { move.points } else { 0 }
 }
 
-// A correction is to a score that its player has pegged, unless it pegs one again, and takes back
+// A correction is to a score that its player has pegged, unless it replaces one, and takes back
 // no more than is there. It only adds points once somebody has gone on to a later count.
 spec fn is_timely(moves: [Move], roles: [Role], at: Int) -> Bool {
   if not (0 <= at < moves.size and at < roles.size) { return false }
@@ -197,7 +197,7 @@ spec fn is_timely(moves: [Move], roles: [Role], at: Int) -> Bool {
     :correction(stage) => {
       pegged = pegged_for(move.seat, stage, moves, roles, at)
       is_past = any earlier in 0..at { roles[earlier] is :score(later) and Int(later) > Int(stage) }
-      (pegged > 0 or move.may_peg_again)
+      (pegged > 0 or move.may_replace)
         and pegged + move.points >= 0
         and (move.points < 0 or is_past)
     }

@@ -5,7 +5,7 @@ import ./known
 import ./log { BadLine, Row }
 import ./marks { Marks, divide }
 import ./pegs { Move, Seat, net, opponent }
-import ./race { Race, is_between_moves, winning_move }
+import ./race { Race, is_mid_repeg, winning_move }
 import ./rematch { Choice }
 import ./repegs
 
@@ -58,7 +58,8 @@ pub fn split(rows: [Row]) -> List<Game> {
     sent_home = (before + rows[start + moves.size..next]).map(row => as_spelled(row, players))
     marks = rows[start..end].map(row => marks_of(row, players))
     marked = List.filled_by(moves.size, at => Move { ..moves[at], marks: marks[at] })
-    var game = Game.of(players, repegs.mark(divide_until_won(marked)), sent_home, choice)
+    var game =
+      Game.of(players, repegs.flag_replacements(divide_until_won(marked)), sent_home, choice)
     game.divide_put_back()
     for row in rows[start..next] {
       if row.known.conceder is some(name) { game.concede(seat_of(name, players, row), row) }
@@ -161,8 +162,7 @@ pub fn Game.of(take players: List<Text>, moves: [Move], home: [Row], choice: Cho
 
     // A loser who has once been pulled back can't return to 121.
     invariant every end in last..=at {
-      if net(moves[..end], 1 - winner) < 121
-          and not is_between_moves(moves, 1 - winner, last, end) {
+      if net(moves[..end], 1 - winner) < 121 and not is_mid_repeg(moves, 1 - winner, last, end) {
         net(scored.moves, 1 - winner) < 121
           and if moves[at - 1].seat != winner {
             net(scored.moves, 1 - winner) + taken_off < 121 or end == at
@@ -189,16 +189,14 @@ pub fn Game.of(take players: List<Text>, moves: [Move], home: [Row], choice: Cho
         <= net(moves[..=last], seat)
     }
 
-    prove net(moves[..at], winner) >= 121 or is_between_moves(moves, winner, last + 1, at)
-    prove net(moves[..at + 1], winner) >= 121 or is_between_moves(moves, winner, last + 1, at + 1)
+    prove net(moves[..at], winner) >= 121 or is_mid_repeg(moves, winner, last + 1, at)
+    prove net(moves[..at + 1], winner) >= 121 or is_mid_repeg(moves, winner, last + 1, at + 1)
     (before, move) = (moves[at - 1], moves[at])
     points = if move.points < 0 {
       // A backward move takes from what was pegged after the end, before it corrects the game.
       min(move.points + surplus[move.seat], 0)
-    } else if move.seat != before.seat or move.time.at - before.time.at >= repegs.same_correction {
-      0
     } else {
-      min(move.points, taken_off)
+      min(repegs.pegged_again(before, move), taken_off)
     }
 
     if points != 0 { scored.push(Move { ..move, points, is_after_win: true }) }

@@ -151,5 +151,5 @@ fn Need.before(self, move: Move, most: Int, is_binding: Bool, precision: Precisi
 fn Need.chances_to_peg(self, move: Move, stage: Stage) -> List<(Stage, Int)> {
   if Int(stage) > Int(@latest) { return [] }
   if move.points < 0 { return [(@latest, 0)] }
-  [(stage, 0), (@latest, if move.may_peg_again { 0 } else { 1 })]
+  [(stage, 0), (@latest, if move.may_replace { 0 } else { 1 })]
 }

@@ -13,8 +13,8 @@ pub data Move {
   line: Size,
   time: Time,
   marks: Marks = Marks {},
-  may_peg_again: Bool = false,  // In place of a score that was taken back late.
-  is_after_win: Bool = false,   // So it only takes points off, or puts them back.
+  may_replace: Bool = false,   // In place of a score that was taken back late.
+  is_after_win: Bool = false,  // So it only takes points off, or puts them back.
 }
 
 // Returns how far these moves take a player's peg.

@@ -1,18 +1,19 @@
 // The race to 121. This is the only place that works out whose standing score got there first.
 import ./log { winning_score }
 import ./pegs { Move, Seat, net }
-import ./repegs { same_correction }
+import ./repegs { is_repeg }
 
 // Whether the first `count` moves take a peg to 121, and no later correction pulls it back.
 pub spec fn stands_at_121(moves: [Move], seat: Seat, count: Int) -> Bool {
   0 <= count <= moves.size and every end in count..=moves.size {
-    net(moves[..end], seat) >= 121 or is_between_moves(moves, seat, count, end)
+    net(moves[..end], seat) >= 121 or is_mid_repeg(moves, seat, count, end)
   }
 }
 
-// Whether a peg has 121 just before and just after the first `end` moves, under 30 seconds apart,
-// and the opponent has pegged since the first `count`.
-pub spec fn is_between_moves(moves: [Move], seat: Seat, count: Int, end: Int) -> Bool {
+// Whether the first `end` moves stop between a peg's going back and its repeg to 121. It has 121
+// just before and just after, under 30 seconds apart, and the opponent has pegged since the first
+// `count`.
+pub spec fn is_mid_repeg(moves: [Move], seat: Seat, count: Int, end: Int) -> Bool {
   0 <= count < end < moves.size
     and net(moves[..end - 1], seat) >= 121
     and net(moves[..end + 1], seat) >= 121
@@ -35,7 +36,7 @@ spec fn going_out(moves: [Move], seat: Seat) -> Int? {
   if going_out(moves[..last], seat) is some(at) { return at }
   if last > 0
       and going_out(moves[..last - 1], seat) is some(at)
-      and is_between_moves(moves, seat, at + 1, last) {
+      and is_mid_repeg(moves, seat, at + 1, last) {
     return at
   }
 
@@ -43,12 +44,12 @@ spec fn going_out(moves: [Move], seat: Seat) -> Int? {
 }
 
 // Whether the last move returns a peg to 121 in time to keep an earlier move's place.
-pub spec fn restores_peg(moves: [Move]) -> Bool {
+pub spec fn ends_with_repeg_to_121(moves: [Move]) -> Bool {
   last = moves.size - 1
   last > 0
     and net(moves[..last], moves[last].seat) < 121
     and going_out(moves[..last - 1], moves[last].seat) is some(at)
-    and is_between_moves(moves, moves[last].seat, at + 1, last)
+    and is_mid_repeg(moves, moves[last].seat, at + 1, last)
 }
 
 proof fn no_earlier_move_stands(moves: [Move], seat: Seat, count: Int) {
@@ -111,22 +112,22 @@ pub fn Race.push(edit self, move: Move) {
   claim @moves == old @moves + [move]
 
   seat = move.seat
-  was_out = if @is_restored_by(move) { @went_out_before[seat] } else { @went_out[seat] }
+  was_out = if @is_repeg_to_121(move) { @went_out_before[seat] } else { @went_out[seat] }
   @went_out_before = @went_out
   @scores[seat] += move.points
   @went_out[seat] = if @scores[seat] < winning_score { none } else { was_out else @moves.size }
   @moves.push(move)
 }
 
-// Whether this move promptly returns to 121 a peg that the last one took below it, so that it keeps
-// its place ahead of whatever the opponent has pegged since it first got there.
-pub fn Race.is_restored_by(self, move: Move) -> Bool {
-  claim result == restores_peg(@moves + [move])
+// Whether this move is a repeg that returns a peg to 121, and so keeps its place ahead of what the
+// opponent has pegged since it first got there. If the opponent hasn't, it's an ordinary move.
+pub fn Race.is_repeg_to_121(self, move: Move) -> Bool {
+  claim result == ends_with_repeg_to_121(@moves + [move])
 
   back = @moves.last() else return false
   went_out = @went_out_before[move.seat] else return false
   @scores[move.seat] < winning_score <= @scores[move.seat] + move.points
-    and move.time.at - back.time.at < same_correction
+    and is_repeg(back, move)
     and @moves[went_out + 1..].any(other => other.seat != move.seat and other.points > 0)
 }
 

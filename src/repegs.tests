@@ -1,13 +1,13 @@
 import ./shorthand { game_of }
 
-// Lists the moves that are marked.
-fn marked(shorthand: Str) -> Text {
+// Lists the moves that may replace a score.
+fn replacements(shorthand: Str) -> Text {
   game = game_of(shorthand)
-  again = game.moves.filter(move => move.may_peg_again)
+  again = game.moves.filter(move => move.may_replace)
   again.map(move => "{game.name(move.seat)}{move.points}").join(" ")
 }
 
-test marked {
+test replacements {
   "A10 B6 A-10 A8 B4"  => "A8"
   "A10 B6 A-10 29s A8" => "A8"
   "A10 B6 A-10 30s A8" => ""
