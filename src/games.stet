@@ -8,6 +8,7 @@ import ./pegs { Move, Seat, net, opponent }
 import ./race { Race, is_mid_repeg, winning_move }
 import ./rematch { Choice }
 import ./repegs
+import ./walks
 
 pub type Game {
   pub readonly players: List<Text>,   // By seat. There's only one if the other never moved a peg.
@@ -46,13 +47,14 @@ pub fn split(rows: [Row]) -> List<Game> {
   }
 
   while start < rows.size {
-    Cut { moves, home, choice } = first_game(rows[start..])
+    Cut { at: size, reset, choice } = first_game(rows[start..])
+    moves = walks.moves_of(rows[start..], size)
     var players = List<Text>()
     for at, move in moves {
       if move.seat == players.size { players.push(rows[start + at].player) }
     }
 
-    end = start + moves.size + home.size
+    end = start + moves.size + reset
     next = next_forward(rows, end)
     before = rows[..if games.is_empty() { start } else { 0 }]
     sent_home = (before + rows[start + moves.size..next]).map(row => as_spelled(row, players))

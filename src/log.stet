@@ -24,6 +24,8 @@ pub data Row {
   known: Known = Known {},
 }
 
+pub fn pause_before(rows: [Row], at: Size) -> Duration { rows[at].time.at - rows[at - 1].time.at }
+
 pub type Problem =
   | not_csv(csv.ErrorKind)
   | not_utf8

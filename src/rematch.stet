@@ -2,7 +2,7 @@
 // take longer over a count than others take to deal, so no fixed pause can tell.
 // Each move's chance is measured against its chance as any move at all, so that cuts which look at
 // different moves can be compared.
-import ./log { Row }
+import ./log { Row, pause_before }
 import ./timing { Pace, share_of_new_deals }
 
 // These are estimates of how people peg.
@@ -89,7 +89,7 @@ fn as_mid_deal(rows: [Row], at: Size, pace: Pace) -> F64 {
 
 // Returns how many times likelier a move is as the first of a game than in the middle of a deal.
 fn opening_ratio(rows: [Row], at: Size, pace: Pace) -> F64 {
-  size_ratio(rows[at].points) * pace.break_ratio(rows[at].time.at - rows[at - 1].time.at)
+  size_ratio(rows[at].points) * pace.break_ratio(pause_before(rows, at))
 }
 
 // A game opens with the play, whose scores are small.
