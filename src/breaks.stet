@@ -1,8 +1,9 @@
 // Finds where the first game of a log ends, and the next begins.
+import ./cuts { Choice, Cut }
 import ./log { Row, pause_before, winning_score }
 import ./pegs { net }
 import ./race { Race, ends_with_repeg_to_121, winning_move }
-import ./rematch { Choice, Start }
+import ./rematch
 import ./resets { sent_home }
 import ./timing
 import ./walks {
@@ -14,13 +15,6 @@ import ./walks {
 // pause for so long, unless the pegs then go home.
 const most_counted_out = 20
 const sure_break = 2m
-
-// Where a game ends.
-pub data Cut {
-  at: Size,                // The position of the first row that isn't one of its moves.
-  reset: Size = 0,         // How many rows from there on are its players' reset.
-  choice: Choice? = none,  // If it had to be guessed.
-}
 
 // Returns where the first game ends. It begins with a forward move.
 pub fn first_game(rows: [Row]) -> Cut {
@@ -71,7 +65,7 @@ pub fn first_game(rows: [Row]) -> Cut {
   }
 
   // Once the game is won, `next_start` is where the next one is thought to begin.
-  var walk = Walk.new(rows), race = Race.of([]), next_start: Start? = none
+  var walk = Walk.new(rows), race = Race.of([]), next_start: Cut? = none
   while walk.stop() is none {
     invariant walk.rows == rows and race.moves == first_moves(rows, walk.at)
     invariant every at in 0..walk.at { goes_on(rows, at) }
@@ -105,10 +99,7 @@ pub fn first_game(rows: [Row]) -> Cut {
   is_won = race.won_at() is not none
   match walk.stop() {
     some(:reset(reset)) => Cut { at: walk.at, reset: reset.size }
-    some(:third_player) if not is_won => {
-      start = newcomers_game(rows, walk.at)
-      Cut { at: start.at, choice: start.choice }
-    }
+    some(:third_player) if not is_won => newcomers_game(rows, walk.at)
 
     // A third player's backward move sends a peg home, which leaves nothing to guess.
     some(:third_player) if rows[walk.at].points < 0 => Cut { at: walk.at }
@@ -182,7 +173,7 @@ fn is_lone_game(rows: [Row]) -> Bool {
 
 // Returns where the next game likeliest begins, when this one is won and the next move is forward.
 // That's no later than a sure break or a third player's move.
-fn next_game(won: Walk, so_far: Race) -> Start {
+fn next_game(won: Walk, so_far: Race) -> Cut {
   claim result.at <= won.at + most_counted_out
 
   // A game begins with a forward move, but not with one that returns a peg to 121 in this game.
@@ -260,19 +251,19 @@ fn with_counting_out(won: Walk) -> Cut? {
 
 // Returns where a third player's game began, if nobody had won the last. There's only a choice if
 // it's a close one.
-fn newcomers_game(rows: [Row], newcomer: Size) -> Start {
-  claim may_begin_game(rows, result.at, newcomer)
+fn newcomers_game(rows: [Row], newcomer: Size) -> Cut {
+  claim may_begin_game(rows, result.at, newcomer) and result.reset == 0
 
-  (start, some(rival)) = change_of_players(rows, newcomer) else return Start { at: newcomer }
+  (start, some(rival)) = change_of_players(rows, newcomer) else return Cut { at: newcomer }
   stayed_on = if start == newcomer { rival } else { start }
-  if is_lone_game(rows[stayed_on..]) { return Start { at: newcomer } }
+  if is_lone_game(rows[stayed_on..]) { return Cut { at: newcomer } }
 
   is_reset = rows[start].points < 0
   if is_reset or pause_before(rows, start) > pause_before(rows, rival) * 2 {
-    return Start { at: start }
+    return Cut { at: start }
   }
 
-  Start { at: start, choice: Choice.of(rows[min(start, rival)..max(start, rival)], none) }
+  Cut { at: start, choice: Choice.of(rows[min(start, rival)..max(start, rival)], :close_call) }
 }
 
 // Whoever pegged just before a newcomer may have stayed on, and begun their game with any forward

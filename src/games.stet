@@ -1,12 +1,12 @@
 // Divides a log into games, and finds where each one was won.
 import unicode
-import ./breaks { Cut, first_game }
+import ./breaks { first_game }
+import ./cuts { Choice, Cut }
 import ./known
 import ./log { BadLine, Row }
 import ./marks { Marks, divide }
 import ./pegs { Move, Seat, net, opponent }
 import ./race { Race, is_mid_repeg, winning_move }
-import ./rematch { Choice }
 import ./repegs
 import ./walks
 

@@ -1,11 +1,11 @@
 // Takes a game from its moves to its score sheet, and to the doubts about it.
+import ./cuts { Choice }
 import ./doubts { Certainty, Doubt }
 import ./games { Game }
 import ./lookahead { Lookahead, Precision }
 import ./odds { Ending }
 import ./pegs { Move }
 import ./readings { Readings }
-import ./rematch { Choice }
 import ./search { Beam, Found }
 import ./sheet { Sheet }
 import ./slips

@@ -2,6 +2,7 @@
 // take longer over a count than others take to deal, so no fixed pause can tell.
 // Each move's chance is measured against its chance as any move at all, so that cuts which look at
 // different moves can be compared.
+import ./cuts { Choice, Cut }
 import ./log { Row, pause_before }
 import ./timing { Pace, share_of_new_deals }
 
@@ -9,23 +10,6 @@ import ./timing { Pace, share_of_new_deals }
 const counts_out = 0.3   // The chance that anything is pegged after a win.
 const counts_on = 0.65   // The chance that each such move is followed by another.
 const shortest_deal = 3  // A deal seldom has fewer moves.
-
-// `at` is the position of the next game's first move, or the end of the log if there's no next
-// game. There's no choice if it couldn't be anywhere else.
-pub data Start { at: Size, choice: Choice? = none }
-
-// The chance that a start is right, and the moves on which it and the runner-up disagree. One with
-// no chance is a close call that wasn't weighed, and is always in doubt.
-pub data Choice { chance: F64?, first_line: Size, last_line: Size }
-
-pub fn Choice.of(disputed: [Row], chance: F64?) -> Choice {
-  Choice { chance, first_line: disputed[0].line, last_line: disputed[disputed.size - 1].line }
-}
-
-pub fn Choice.is_doubtful(self, needed: F64) -> Bool {
-  chance = @chance else return true
-  chance < needed
-}
 
 // Returns the likeliest of `starts`, which are in order from the first forward move after the win.
 // An idle board ends the game at `latest` anyway, so the starts after that all come to it.
@@ -36,7 +20,7 @@ pub fn likeliest_start(
   latest: Size,
   pace: Pace,
   is_lone: fn(Size) -> Bool,
-) -> Start {
+) -> Cut {
   require starts.size > 0 and 0 < starts[0] <= latest <= rows.size
   require starts.is_sorted()
   claim starts[0] <= result.at <= latest
@@ -67,10 +51,10 @@ pub fn likeliest_start(
     if not (low <= at <= cut) and chance > rival_chance { (rival, rival_chance) = (at, chance) }
   }
 
-  runner_up = rival else return Start { at: cut }
+  runner_up = rival else return Cut { at: cut }
   disputed = if runner_up < best { rows[runner_up..best] } else { rows[cut..runner_up] }
   chance = chances[low - first..=cut - first].sum() / chances.sum()
-  Start { at: cut, choice: Choice.of(disputed, chance) }
+  Cut { at: cut, choice: Choice.of(disputed, :chance(chance)) }
 }
 
 // Weighs the moves from `start` on as the first of a game. The log's end is a perfect break.

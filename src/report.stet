@@ -3,13 +3,13 @@ import printf
 import time
 import unicode { Align }
 import ./averages { Player }
+import ./cuts { Choice }
 import ./deal { Deal, Role, Stage }
 import ./doubts { Doubt }
 import ./games { Game }
 import ./log { Row, Time }
 import ./pegs { Move, Seat, opponent }
 import ./reconstruct { Reconstruction }
-import ./rematch { Choice }
 import ./sheet { Sheet }
 
 const seats: [Seat; 2] = [0, 1]
