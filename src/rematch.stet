@@ -2,14 +2,46 @@
 // take longer over a count than others take to deal, so no fixed pause can tell.
 // Each move's chance is measured against its chance as any move at all, so that cuts which look at
 // different moves can be compared.
+import ./counting_out { follows_sure_break, most_counted_out }
 import ./cuts { Choice, Cut }
 import ./log { Row, pause_before }
+import ./lone_games
+import ./race { Race }
 import ./timing { Pace, share_of_new_deals }
+import ./walks { Walk, longest_pause }
 
 // These are estimates of how people peg.
 const counts_out = 0.3   // The chance that anything is pegged after a win.
 const counts_on = 0.65   // The chance that each such move is followed by another.
 const shortest_deal = 3  // A deal seldom has fewer moves.
+
+// Returns where the next game likeliest begins, when this one is won and the next move is forward.
+// That's no later than a sure break or a third player's move.
+pub fn guess_start(won: Walk, so_far: Race) -> Cut {
+  claim result.at <= won.at + most_counted_out
+
+  // A game begins with a forward move, but not with one that returns a peg to 121 in this game.
+  rows = won.rows
+  var walk = won, race = so_far, starts = List<Size>()
+  while walk.at < won.at + most_counted_out
+      and walk.has_own_move()
+      and not follows_sure_break(walk) {
+    move = walk.move()
+    if move.points > 0 and not race.is_repeg_to_121(move) { starts.push(walk.at) }
+    race.push(move)
+    walk.step()
+  }
+
+  var latest = won.at
+  while latest < walk.at and pause_before(rows, latest) < longest_pause { latest += 1 }
+
+  // A third player who sends a peg home breaks off the play as surely as the log's end does.
+  is_reset = walk.meets_third_player() and rows[walk.at].points < 0
+  in_view = if is_reset { rows[..walk.at] } else { rows }
+  if walk.at == in_view.size or rows[walk.at].points > 0 { starts.push(walk.at) }
+  pace = timing.rough_pace(so_far.moves)
+  likeliest_start(in_view, starts, latest, pace, at => lone_games.is_lone_game(rows[at..]))
+}
 
 // Returns the likeliest of `starts`, which are in order from the first forward move after the win.
 // An idle board ends the game at `latest` anyway, so the starts after that all come to it.
