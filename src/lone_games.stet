@@ -4,6 +4,19 @@ import ./log { Row, winning_score }
 import ./newcomers
 import ./walks { Walk }
 
+// Returns the starts that come to the same cut as `starts[guess]`, as the positions of the first
+// and the last in that list. Each start that would begin a lone game gives way to the next, so the
+// last of them is the cut. `starts` is in order, and ends where the old game has to end anyway.
+pub fn same_cut(rows: [Row], starts: [Size], guess: Size) -> (Size, Size) {
+  require guess < starts.size
+  claim result.0 <= guess <= result.1 < starts.size
+
+  var first = guess, last = guess
+  while first > 0 and is_lone_game(rows[starts[first - 1]..]) { first -= 1 }
+  while last < starts.size - 1 and is_lone_game(rows[starts[last]..]) { last += 1 }
+  (first, last)
+}
+
 // Whether nobody but the first row's player would peg anything new in a game that began there.
 // A concession shows that a game was played all the same.
 pub fn is_lone_game(rows: [Row]) -> Bool {

@@ -15,78 +15,94 @@ const counts_out = 0.3   // The chance that anything is pegged after a win.
 const counts_on = 0.65   // The chance that each such move is followed by another.
 const shortest_deal = 3  // A deal seldom has fewer moves.
 
+// A row at which the next game may begin. That's the end of the log if there's no next game.
+data Start { at: Size, weight: F64 }
+
 // Returns where the next game likeliest begins, when this one is won and the next move is forward.
-// That's no later than a sure break or a third player's move.
-pub fn guess_start(won: Walk, so_far: Race) -> Cut {
-  claim result.at <= won.at + most_counted_out
+// `race` has the moves that have been walked.
+pub fn guess_start(won: Walk, race: Race) -> Cut {
+  claim won.at <= result.at <= won.at + most_counted_out and result.reset == 0
+
+  window = Window.after(won, race)
+  (starts, likeliest) = window.weigh(timing.rough_pace(race.moves))
+
+  // These starts all give the same cut, so they share its chance, and aren't its rivals.
+  (first, last) = lone_games.same_cut(won.rows, starts.map(start => start.at), likeliest)
+  cut = starts[last].at
+
+  // A move that concedes the next game can't belong to this one.
+  later = starts[last + 1..].filter(start => not has_concession(won.rows[cut..start.at]))
+  rival = runner_up(starts[..first] + later) else return Cut { at: cut }
+  disputed = if rival < cut { won.rows[rival..starts[likeliest].at] } else { won.rows[cut..rival] }
+  chance = total_weight(starts[first..=last]) / total_weight(starts[..=last] + later)
+  Cut { at: cut, choice: Choice.of(disputed, :chance(chance)) }
+}
+
+fn has_concession(rows: [Row]) -> Bool { rows.any(row => row.known.conceder is not none) }
+
+// Returns the row of the likeliest of these, if any has a chance at all.
+fn runner_up(others: [Start]) -> Size? {
+  start = try others.max_by(other => other.weight)
+  if start.weight > 0.0 { start.at } else { none }
+}
+
+fn total_weight(starts: [Start]) -> F64 { starts.sum(start => start.weight) }
+
+// The stretch after a win in which the next game has to begin.
+data Window {
+  rows: [Row],           // The log, as far as it bears on the guess.
+  openings: List<Size>,  // The rows that could be a game's first, in order.
+  latest: Size,          // The won game ends here at the latest.
+}
+
+// It closes at a sure break, at a third player's move, or when no more can be counting out. A reset
+// or a mark doesn't close it, since those may be the rematch's own.
+fn Window.after(won: Walk, so_far: Race) -> Window {
+  claim won.at <= result.latest <= won.at + most_counted_out
+  claim every at in result.openings { at >= won.at }
 
   // A game begins with a forward move, but not with one that returns a peg to 121 in this game.
   rows = won.rows
-  var walk = won, race = so_far, starts = List<Size>()
+  var walk = won, race = so_far, openings = List<Size>()
   while walk.at < won.at + most_counted_out
       and walk.has_own_move()
       and not follows_sure_break(walk) {
     move = walk.move()
-    if move.points > 0 and not race.is_repeg_to_121(move) { starts.push(walk.at) }
+    if move.points > 0 and not race.is_repeg_to_121(move) { openings.push(walk.at) }
     race.push(move)
     walk.step()
   }
 
+  // A third player who sends a peg home breaks off the play as surely as the log's end does.
+  sends_peg_home = walk.meets_third_player() and rows[walk.at].points < 0
+  in_view = if sends_peg_home { rows[..walk.at] } else { rows }
+  if walk.at == in_view.size or rows[walk.at].points > 0 { openings.push(walk.at) }
+
+  // An idle hour ends the won game sooner, even before a move that couldn't open the next.
   var latest = won.at
   while latest < walk.at and pause_before(rows, latest) < longest_pause { latest += 1 }
-
-  // A third player who sends a peg home breaks off the play as surely as the log's end does.
-  is_reset = walk.meets_third_player() and rows[walk.at].points < 0
-  in_view = if is_reset { rows[..walk.at] } else { rows }
-  if walk.at == in_view.size or rows[walk.at].points > 0 { starts.push(walk.at) }
-  pace = timing.rough_pace(so_far.moves)
-  likeliest_start(in_view, starts, latest, pace, at => lone_games.is_lone_game(rows[at..]))
+  Window { rows: in_view, openings, latest }
 }
 
-// Returns the likeliest of `starts`, which are in order from the first forward move after the win.
-// An idle board ends the game at `latest` anyway, so the starts after that all come to it.
-// `is_lone` says whether a start would begin a game in which only one player pegs.
-pub fn likeliest_start(
-  rows: [Row],
-  starts: [Size],
-  latest: Size,
-  pace: Pace,
-  is_lone: fn(Size) -> Bool,
-) -> Cut {
-  require starts.size > 0 and 0 < starts[0] <= latest <= rows.size
-  require starts.is_sorted()
-  claim starts[0] <= result.at <= latest
-
-  first = starts[0]
-  var best = first, best_chance = 0.0, counted_out = 1.0
-  var chances = List.filled(latest - first + 1, 0.0)
-  for at in starts {
-    goes_on = if at == first { counts_out } else { counts_on }
-    chance = counted_out * (1.0 - goes_on) * as_new_game(rows, at, pace)
-    chances[min(at, latest) - first] += chance
-    if chance > best_chance { (best, best_chance) = (min(at, latest), chance) }
-    if at < rows.size { counted_out *= goes_on * as_mid_deal(rows, at, pace) }
+// Returns the starts in order, and the position among them of the likeliest opening. The last start
+// is at `latest`, and stands for all the openings from there on.
+fn Window.weigh(self, pace: Pace) -> (List<Start>, Size) {
+  claim result.1 < result.0.size
+  claim every start in result.0 {
+    start.at == @latest or (start.at < @latest and @openings.has(start.at))
   }
 
-  // A lone game's moves stay with this one, so all the starts from `low` to `cut` come to the same.
-  low = starts.last_where(at => at < best and not is_lone(at)).map(at => at + 1) else first
-  cut = starts.first_where(at => best <= at < latest and not is_lone(at)) else latest
-
-  // A move that concedes the next game can't belong to this one.
-  if rows[cut..latest].find_where(row => row.known.conceder is not none) is some(conceded) {
-    chances.truncate(cut - first + conceded + 1)
+  var weighed = List<Start>(), counted_out = 1.0
+  for at in @openings {
+    goes_on = if weighed.is_empty() { counts_out } else { counts_on }
+    weighed.push(Start { at, weight: counted_out * (1.0 - goes_on) * as_new_game(@rows, at, pace) })
+    if at < @rows.size { counted_out *= goes_on * as_mid_deal(@rows, at, pace) }
   }
 
-  var rival: Size? = none, rival_chance = 0.0
-  for offset, chance in chances {
-    at = first + offset
-    if not (low <= at <= cut) and chance > rival_chance { (rival, rival_chance) = (at, chance) }
-  }
-
-  runner_up = rival else return Cut { at: cut }
-  disputed = if runner_up < best { rows[runner_up..best] } else { rows[cut..runner_up] }
-  chance = chances[low - first..=cut - first].sum() / chances.sum()
-  Cut { at: cut, choice: Choice.of(disputed, :chance(chance)) }
+  likeliest = weighed.find_max_by(start => start.weight) else panic("the first move is an opening")
+  in_time = weighed.filter(start => start.at < @latest)
+  last = Start { at: @latest, weight: total_weight(weighed[in_time.size..]) }
+  (in_time + [last], min(likeliest, in_time.size))
 }
 
 // Weighs the moves from `start` on as the first of a game. The log's end is a perfect break.
