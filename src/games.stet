@@ -1,5 +1,6 @@
 // Divides a log into games, and finds where each one was won.
 import unicode
+import ./after_win { Ledger }
 import ./breaks { first_game }
 import ./cuts { Choice, Cut }
 import ./known
@@ -146,71 +147,21 @@ pub fn Game.of(take players: List<Text>, moves: [Move], home: [Row], choice: Cho
   last = Race.of(moves).won_at()
     else return Game { players, moves, unscored: [], home, winner: none, choice }
   winner = moves[last].seat
-  var scored = Race.of(moves[..=last]), unscored = List<Move>(), surplus = [0, 0]
-  var taken_off = 0  // What the move before took off the sheet.
+  var ledger = Ledger.at_win(moves[..=last])
   for at in last + 1..moves.size {
-    invariant every seat: Seat {
-      surplus[seat] >= 0 and net(scored.moves, seat) + surplus[seat] == net(moves[..at], seat)
-    }
-
-    invariant every seat: Seat { net(unscored, seat) == surplus[seat] }
-
-    // The winner is only below 121 by what can be put back.
-    invariant net(scored.moves, winner) >= 121
-      or (net(moves[..at], winner) < 121
-        and moves[at - 1].seat == winner
-        and surplus[winner] == 0
-        and net(scored.moves, winner) + taken_off >= 121)
-
-    // A loser who has once been pulled back can't return to 121.
-    invariant every end in last..=at {
-      if net(moves[..end], 1 - winner) < 121 and not is_mid_repeg(moves, 1 - winner, last, end) {
-        net(scored.moves, 1 - winner) < 121
-          and if moves[at - 1].seat != winner {
-            net(scored.moves, 1 - winner) + taken_off < 121 or end == at
-          }
-      }
-    }
-
-    invariant if taken_off > 0 {
-      surplus[moves[at - 1].seat] == 0
-        and net(scored.moves, moves[at - 1].seat) + taken_off
-          <= net(moves[..at - 1], moves[at - 1].seat)
-    }
-
-    invariant taken_off >= 0
-    invariant taken_off == 0
-      or (scored.moves.last() is some(back)
-        and back.points == -taken_off
-        and back.seat == moves[at - 1].seat
-        and back.time == moves[at - 1].time)
-
-    // Putting it all back wouldn't pass the score at the win.
-    invariant every seat: Seat {
-      net(scored.moves, seat) + (if seat == moves[at - 1].seat { taken_off } else { 0 })
-        <= net(moves[..=last], seat)
-    }
+    invariant ledger.accounts_for(moves, last, at)
+    invariant ledger.keeps_winner(moves, winner, at)
+    invariant ledger.keeps_loser_out(moves, 1 - winner, last, at)
 
     prove net(moves[..at], winner) >= 121 or is_mid_repeg(moves, winner, last + 1, at)
     prove net(moves[..at + 1], winner) >= 121 or is_mid_repeg(moves, winner, last + 1, at + 1)
-    (before, move) = (moves[at - 1], moves[at])
-    points = if move.points < 0 {
-      // A backward move takes from what was pegged after the end, before it corrects the game.
-      min(move.points + surplus[move.seat], 0)
-    } else {
-      min(repegs.pegged_again(before, move), taken_off)
-    }
-
-    if points != 0 { scored.push(Move { ..move, points, is_after_win: true }) }
-    if points != move.points { unscored.push(Move { ..move, points: move.points - points }) }
-    surplus[move.seat] += move.points - points
-    taken_off = max(-points, 0)
+    ledger.add(moves[at])
   }
 
-  Game { players, moves: scored.moves, unscored, home, winner, choice }
+  Game { players, moves: ledger.scored, unscored: ledger.unscored, home, winner, choice }
 }
 
-// Whether a move promptly restores some or all of what its player took back with the one before.
+// Whether a move after the win is a repeg of some or all of what `back` took off the sheet.
 spec fn puts_back(move: Move, back: Move) -> Bool {
   move.is_after_win
     and move.seat == back.seat

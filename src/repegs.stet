@@ -3,7 +3,7 @@
 // - A repeg to 121 keeps the peg's place in the race, if it had got there before (race.stet).
 // - Only the difference pulls a winner back (pullbacks.stet), or counts as an opponent's pegging in
 //   a new game (lone_games.stet).
-// - After a win, a repeg "puts back" what came off the sheet. Nothing else is scored (games.stet).
+// - After a win, a repeg "puts back" what came off the sheet, and no more (after_win.stet).
 // - In a deal, a repeg may "replace" a score whose turn has passed. So may points that are moved
 //   over from the other peg, though that isn't a repeg.
 import ./log { Points }
