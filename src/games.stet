@@ -37,47 +37,58 @@ pub fn Game.victor(self) -> Seat? {
   @winner else @conceder.map(seat => opponent(seat))
 }
 
-// There are none if no move is forward.
+// One board's log. The rows that send a peg home are listed with a game, so `home` only has them if
+// there's no game.
+pub data Board { games: List<Game>, home: List<Row> }
+
 // Fails if a mark names the wrong player, or concedes a game that's been won.
-pub fn split(rows: [Row]) -> List<Game> {
-  var games = List<Game>(), start = next_forward(rows, 0)
-
-  // The game that these moves reset isn't in the log, so it has nobody who could concede it.
-  if rows[..start].first_where(row => row.known.conceder is not none) is some(row) {
-    fail BadLine { line: row.line, problem: :not_in_game }
-  }
-
-  while start < rows.size {
-    Cut { at: size, reset, choice } = first_game(rows[start..])
-    moves = walks.moves_of(rows[start..], size)
-    var players = List<Text>()
-    for at, move in moves {
-      if move.seat == players.size { players.push(rows[start + at].player) }
+pub fn split(rows: [Row]) -> Board {
+  var games = List<Game>(), rest = rows
+  loop {
+    // A game takes the pegs that go home after it, so only a log's first has any before it. The
+    // game that those reset isn't in the log, so it has nobody who could concede it.
+    before = going_home(rest)
+    if before.first_where(row => row.known.conceder is not none) is some(row) {
+      fail BadLine { line: row.line, problem: :not_in_game }
     }
 
-    end = start + moves.size + reset
-    next = next_forward(rows, end)
-    before = rows[..if games.is_empty() { start } else { 0 }]
-    sent_home = (before + rows[start + moves.size..next]).map(row => as_spelled(row, players))
-    marks = rows[start..end].map(row => marks_of(row, players))
-    marked = List.filled_by(moves.size, at => Move { ..moves[at], marks: marks[at] })
-    var game =
-      Game.of(players, repegs.flag_replacements(divide_until_won(marked)), sent_home, choice)
-    game.divide_put_back()
-    for row in rows[start..next] {
-      if row.known.conceder is some(name) { game.concede(seat_of(name, players, row), row) }
-    }
+    rest = rest[before.size..]
+    if rest.is_empty() { return Board { games, home: before } }
 
-    games.push(game)
-    start = next
+    cut = first_game(rest)
+    after = going_home(rest[cut.at..])
+    games.push(read_game(before, rest[..cut.at], after, cut))
+    rest = rest[cut.at + after.size..]
   }
-
-  games
 }
 
-// Returns where a game can first begin. A backward move that would begin one sends a peg home.
-fn next_forward(rows: [Row], from: Size) -> Size {
-  from + (rows[from..].find_where(row => row.points > 0) else (rows.size - from))
+// Returns the rows that send a peg home, if these come between games. A game begins with a forward
+// move, so that's all of those before one.
+fn going_home(rows: [Row]) -> [Row] {
+  rows[..rows.find_where(row => row.points > 0) else rows.size]
+}
+
+// `before` and `after` send pegs home, on either side of the rows that were `played`.
+fn read_game(before: [Row], played: [Row], after: [Row], cut: Cut) -> Game {
+  var moves = walks.moves_of(played, played.size), players = List<Text>()
+  for at, move in moves {
+    if move.seat == players.size { players.push(played[at].player) }
+  }
+
+  for at, edit move in moves { move.marks = marks_of(played[at], players) }
+
+  // The marks on the players' own reset do nothing, but the names in them have to be right.
+  for row in after[..cut.reset] { _ = marks_of(row, players) }
+
+  home = (before + after).map(row => as_spelled(row, players))
+  var game = Game.with_parts(players, moves, home, cut.choice)
+  for part in [played, after] {
+    for row in part {
+      if row.known.conceder is some(name) { game.concede(seat_of(name, players, row), row) }
+    }
+  }
+
+  game
 }
 
 // Returns the row with its player's name as the game spells it, if they're in the game.
@@ -93,16 +104,21 @@ fn marks_of(row: Row, players: [Text]) -> Marks {
   marks
 }
 
-// It may be one part of a move that wins the game. The moves after that one are left whole, since
-// marks do nothing to points that aren't scored.
+// Returns the game with its parts in place of each scored move that a mark divides. No move is
+// divided twice, but it takes a pass on each side of the scoring. Up to the win, the parts have to
+// come first, since any one of them may be what wins. After it, the scoring has to come first,
+// since only the points that are put back are divided, and the rest of the move is listed whole.
+fn Game.with_parts(take players: List<Text>, moves: [Move], home: [Row], choice: Choice?) -> Game {
+  game = Game.of(players, repegs.flag_replacements(divide_until_won(moves)), home, choice)
+  Game { ..game, moves: divide(game.moves) }
+}
+
 fn divide_until_won(moves: [Move]) -> List<Move> {
   claim every seat: Seat { net(result, seat) == net(moves, seat) }
 
   end = Race.of(moves).won_at().map(last => last + 1) else moves.size
   divide(moves[..end]) + moves[end..]
 }
-
-fn Game.divide_put_back(edit self) { @moves = divide(@moves) }
 
 // Returns the seat of a player whom a mark in this row names.
 fn seat_of(name: Str, players: [Text], row: Row) -> Seat {

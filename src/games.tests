@@ -1,10 +1,10 @@
 import random
-import ./shorthand { game_of, rows_of }
+import ./shorthand { game_of, games_of, rows_of }
 import ./pegging
 
 // Describes each game by its moves, then its winner, whatever wasn't scored and any reset.
 fn describe(shorthand: Str) -> Text {
-  split(rows_of(shorthand))
+  games_of(shorthand)
     .map(game => {
       var words = game.moves.map(move => "{game.name(move.seat)}{move.points}")
       if game.winner is some(seat) { words.push("{game.name(seat)} won") }
@@ -225,9 +225,8 @@ test "a concession draws nothing into the game before, and nor does a mark after
     == "A119 B9 A2 A won | B2 A1 A conceded | B2"
 
   // With no concession, the runner-up is that all of it was counting out.
-  last_in_question = ["", ":A_concedes"].map(mark => {
-    split(rows_of("A119 B9 A2 30s B2 A1{mark}"))[0].choice?.last_line
-  })
+  last_in_question =
+    ["", ":A_concedes"].map(mark => { games_of("A119 B9 A2 30s B2 A1{mark}")[0].choice?.last_line })
 
   expect last_in_question == [6, 5]
 }
@@ -301,7 +300,8 @@ test "every hole is in one game, for the player who pegged it" (
   )
 
   var found = List<(Size, Text, Int)>()
-  for game in split(rows) {
+  board = split(rows)
+  for game in board.games {
     expect game.players.size <= 2 and not game.moves.is_empty()
     for move in game.moves + game.unscored {
       found.push((move.line, game.name(move.seat), move.points))
@@ -310,8 +310,10 @@ test "every hole is in one game, for the player who pegged it" (
     for row in game.home { found.push((row.line, row.player, row.points)) }
   }
 
-  // With no game to list them under, main lists the moves by themselves.
+  // With no game to list them under, the board has the moves by themselves.
+  expect board.home.is_empty() or board.games.is_empty()
   if rows.all(row => row.points < 0) {
+    expect board.home == rows
     expect found.is_empty()
     return
   }
@@ -324,7 +326,7 @@ test "every hole is in one game, for the player who pegged it" (
 
 test "games of real cards that follow each other closely are told apart" {
   played = List.filled_by(150, seed => pegging.play_game(seed, pegging.Habits {}))
-  found = split(rows_of(played.map(game => game.shorthand).join(" ")))
+  found = games_of(played.map(game => game.shorthand).join(" "))
   expect found.map(game => game.moves.size + game.unscored.size)
     == played.map(game => rows_of(game.shorthand).size)
 }
@@ -334,7 +336,7 @@ test "a rematch begins where it really did, at any pace, whether or not the play
   played = List.filled_by(201, seed => pegging.play_game(seed, habits).shorthand)
   var misplaced = 0
   for at in 1..played.size {
-    starts = split(rows_of("{played[at - 1]} {played[at]}")).map(game => game.moves[0].line)
+    starts = games_of("{played[at - 1]} {played[at]}").map(game => game.moves[0].line)
     if starts != [2, 2 + rows_of(played[at - 1]).size] { misplaced += 1 }
   }
 
@@ -347,7 +349,7 @@ test "most rematches that begin on the wrong line are in doubt, and few others a
   played = List.filled_by(1001, seed => pegging.play_game(seed, habits).shorthand)
   var wrong = 0, wrong_in_doubt = 0, right_in_doubt = 0
   for at in 1..played.size {
-    found = split(rows_of("{played[at - 1]} {played[at]}"))
+    found = games_of("{played[at - 1]} {played[at]}")
     is_in_doubt = found[0].choice is some(choice) and choice.is_doubtful(0.9)
     if found[1].moves[0].line != 2 + rows_of(played[at - 1]).size {
       wrong += 1
@@ -396,7 +398,7 @@ test "in a close finish, the log is cut where the game's own winner has won" {
   for start in ["A119 B119", "A119 B119 A4"] {
     for end in ["", "B2 A-5", "C2 A-5"] {
       rows = rows_of("{start} {words.join(" ")} {end}")
-      game = split(rows)[0]
+      game = split(rows).games[0]
       later = rows.filter(row => (game.moves + game.unscored).all(move => move.line < row.line))
       if game.winner is some(winner) {
         expect not is_pulled_back(game, winner, later)
@@ -444,7 +446,7 @@ test "taking points off in one move, or by going back and pegging again, gives t
 
     // The move of 0 is ignored, but the pause before it keeps what follows from pegging again.
     logs = corrections.map(correction => "{start} {correction} 30s A0 {rest}")
-    found = logs.map(log_text => split(rows_of(log_text))[0])
+    found = logs.map(log_text => games_of(log_text)[0])
     line = 2 + rows_of(start).size
     if has_reset or found.all(game => (game.moves + game.unscored).any(move => move.line == line)) {
       expect "{logs[1]}: {found[1].winner else -1}" == "{logs[1]}: {found[0].winner else -1}"
@@ -464,7 +466,7 @@ test "moves that would be a game with nobody stay with the old one, and aren't i
   )
   won = "A119 B9 A4 {pause} B2 B1 {next}"
   expect describe(won) == "A119 B9 A4 A won (B2) (B1){expected}"
-  expect split(rows_of(won))[0].choice is none
+  expect games_of(won)[0].choice is none
 }
 
 test "the rule on a game with nobody only moves a guess" {
@@ -487,8 +489,7 @@ test "the rule on a game with nobody only moves a guess" {
 
 // Returns the lines that may belong to the first game or to the next.
 fn disputed(shorthand: Str) -> Text {
-  split(rows_of(shorthand))[0].choice.map(choice => "{choice.first_line}-{choice.last_line}")
-    else ""
+  games_of(shorthand)[0].choice.map(choice => "{choice.first_line}-{choice.last_line}") else ""
 }
 
 test disputed {
@@ -530,7 +531,7 @@ test "a guessed cut never gives one of the old players a game with nobody" (seed
   var rng = random.new(seed)
   for _ in 0..50 {
     log_text = changing_players(edit rng)
-    found = split(rows_of(log_text))
+    found = games_of(log_text)
     for at in 1..found.size {
       (before, game) = (found[at - 1], found[at])
       if before.home.is_empty() and before.players.has(game.players[0]) {

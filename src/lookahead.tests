@@ -1,9 +1,8 @@
 import random
 import ./deal { Role }
-import ./games
 import ./reconstruct { reconstruct }
 import ./search { Beam }
-import ./shorthand { game_of, rows_of }
+import ./shorthand { game_of, games_of }
 import ./slips
 import ./timing { usual_pace }
 
@@ -52,7 +51,7 @@ fn awkward_log(seed: Int) -> Text {
 }
 
 fn check_against_model(log_text: Str) {
-  game = games.split(rows_of(log_text))[0]
+  game = games_of(log_text)[0]
   (moves, _) = slips.set_aside(game.moves)
   (exact, rough) = (sweep(moves, moves.size, :exact), sweep(moves, moves.size, :rough))
   for at in 1..moves.size {

@@ -6,7 +6,7 @@ import io
 import system
 import ./averages { League }
 import ./doubts { Certainty }
-import ./games { Game }
+import ./games { Board }
 import ./log
 import ./reconstruct { reconstruct, usual_certainty }
 import ./report
@@ -24,38 +24,36 @@ Options is cli.Cli { logs as "LOG", certainty as "--certainty PERCENT" }
 
 data Failure { exit_code: u8, message: Text }
 
-// `outside` has the moves of a log with no games, which only send pegs home.
-data Board { log_name: Text, games: List<Game>, outside: List<log.Row> }
+data NamedBoard { log_name: Text, board: Board }
 
 // Reads standard input if there's no file.
-fn read_board(file: cli.File?) -> Board {
+fn read_board(file: cli.File?) -> NamedBoard {
   log_name = file?.text() else "standard input"
   bytes = io.reader_or_stdin(file?.path()).read_all() catch e {
     fail Failure { exit_code: 2, message: "{e}" }
   }
 
   rows = log.parse(bytes) catch e { fail mistake(log_name, e) }
-  found = games.split(rows) catch e { fail mistake(log_name, e) }
-  outside: List<log.Row> = if found.is_empty() { rows } else { [] }
-  Board { log_name, games: found, outside }
+  board = games.split(rows) catch e { fail mistake(log_name, e) }
+  NamedBoard { log_name, board }
 }
 
 fn mistake(log_name: Str, bad: log.BadLine) -> Failure {
   Failure { exit_code: 1, message: "{log_name}, line {bad.line}: {bad.problem.message()}" }
 }
 
-fn whole_report(boards: [Board], options: Options) -> Text {
+fn whole_report(boards: [NamedBoard], options: Options) -> Text {
   var text = "", league = League.new(), number = 0
-  for board in boards {
-    if not board.outside.is_empty() and not options.results {
-      text.add("{report.only_sent_home(board.log_name, board.outside)}\n")
+  for NamedBoard { log_name, board } in boards {
+    if not board.home.is_empty() and not options.results {
+      text.add("{report.only_sent_home(log_name, board.home)}\n")
     }
 
     for game in board.games {
       number += 1
-      found = reconstruct(game, options.certainty) catch e { fail mistake(board.log_name, e) }
+      found = reconstruct(game, options.certainty) catch e { fail mistake(log_name, e) }
       league.add(found.sheet, found.doubts.sum(doubt => doubt.chosen.deals.size))
-      heading = report.heading(number, board.log_name, game)
+      heading = report.heading(number, log_name, game)
       if options.results {
         text.add("{heading}: {report.ending(found)}")
       } else {
@@ -71,7 +69,7 @@ fn whole_report(boards: [Board], options: Options) -> Text {
 }
 
 fn run(options: Options) {
-  var boards = List<Board>()
+  var boards = List<NamedBoard>()
   if options.logs.is_empty() { boards.push(read_board(none)) }
   for file in options.logs { boards.push(read_board(file.file())) }
 

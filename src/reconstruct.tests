@@ -1,5 +1,5 @@
 import ./pegging { Habits }
-import ./shorthand { game_of, rows_of }
+import ./shorthand { game_of, games_of }
 
 // Describes each deal as "dealer: A's play, B's play / the three counts".
 fn deals_of(shorthand: Str) -> Text {
@@ -87,9 +87,7 @@ test "any log has a reading that keeps the rules" (moves: List<(Bool, i8, u8)>, 
   words = moves.first_items(30)
     .map(((is_a, points, seconds)) => { "{seconds}s {if is_a { "A" } else { "B" }}{points % 32}" })
 
-  for game in games.split(
-    rows_of("{if head_start { "A110 B110" } else { "" }} {words.join(" ")}")
-  ) {
+  for game in games_of("{if head_start { "A110 B110" } else { "" }} {words.join(" ")}") {
     sheet = reconstruct(game).sheet
     expect sheet.deals.sum(deal => deal.moves.size) + 2 * sheet.slips.size == game.moves.size
   }

@@ -1,7 +1,6 @@
 import ./deal { Deal }
-import ./shorthand { game_of, rows_of }
+import ./shorthand { game_of, games_of }
 import ./timing { usual_pace }
-import ./games
 
 test "the obvious deal is the likeliest candidate that covers its moves" {
   found = find_deals(game_of("A2 B1 A8 B12 B4").moves, usual_pace, :all_counted)
@@ -21,7 +20,7 @@ test "every candidate keeps the rules, and even the narrowest beam gets to the e
 ) {
   words = pegged.first_items(12).map(((is_a, points)) => "{if is_a { "A" } else { "B" }}{points}")
   beam = if is_narrow { Beam { width: 1 } } else { Beam {} }
-  for game in games.split(rows_of("A1 {words.join(" ")}")) {
+  for game in games_of("A1 {words.join(" ")}") {
     found = find_deals(game.moves, usual_pace, :log_stopped, beam)
     for candidate in found.candidates {
       roles = trails.items(found.roles, candidate.roles)

@@ -30,8 +30,10 @@ pub fn rows_of(shorthand: Str) -> List<Row> {
   log.parse(csv_of(shorthand)) catch e { panic("bad shorthand: {e.problem.message()}") }
 }
 
+pub fn games_of(shorthand: Str) -> List<Game> { games.split(rows_of(shorthand)).games }
+
 pub fn game_of(shorthand: Str) -> Game {
-  found = games.split(rows_of(shorthand)) catch e { panic("bad mark: {e.problem.message()}") }
+  found = games_of(shorthand) catch e { panic("bad mark: {e.problem.message()}") }
   [game] = found else panic("expected one game")
   game
 }
