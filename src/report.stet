@@ -29,11 +29,10 @@ pub fn ending(found: Reconstruction) -> Text {
 pub fn score_sheet(found: Reconstruction, every_move: Bool = false) -> Text {
   sheet = found.sheet
   layout = Layout.of(sheet.deals, has_scores: true)
-  var rows = layout.header(sheet.game, "Deal"), scores = [0, 0]
+  var rows = layout.header(sheet.game, "Deal")
   for at, deal in sheet.deals {
-    for seat in seats { scores[seat] += deal.tally.total(seat) }
-    mark = if found.doubts.any(doubt => doubt.covers(at)) { "? " } else { "" }
-    rows.push(layout.row(sheet, "{mark}{at + 1}", deal, scores))
+    flag = if found.doubts.any(doubt => doubt.covers(at)) { "? " } else { "" }
+    rows.push(layout.row(sheet, "{flag}{at + 1}", deal, sheet.scores_after(at + 1)))
   }
 
   "{format_deals(rows)}\n{ending(found)}{moves_table(sheet, every_move)}"
@@ -122,7 +121,7 @@ fn format_deals(rows: [List<Text>]) -> Text {
 
 fn outcome(sheet: Sheet) -> Text {
   game = sheet.game
-  scores = seats.map(seat => sheet.deals.sum(deal => deal.tally.total(seat)))
+  scores = sheet.final_scores()
   winner = game.victor() else return "Unfinished at {scores[0]} to {scores[1]}."
   result = "{game.name(winner)} won, {scores[winner]} to {scores[opponent(winner)]}."
   concession = game.conceder.map(seat => " {game.name(seat)} conceded.") else ""

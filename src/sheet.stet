@@ -9,7 +9,10 @@ pub type Sheet {
   pub readonly game: Game,
   pub readonly deals: List<Deal>,
   pub readonly slips: List<Slip>,
+  scores: List<[Int; 2]>,  // Before each deal, and then at the end.
 }
+  claim are_running_scores(@scores, @deals, [0, 0])
+
   // Nobody deals twice in a row.
   claim takes_turns(@deals)
 
@@ -24,6 +27,14 @@ spec fn takes_turns(deals: [Deal]) -> Bool {
 }
 
 spec fn score_after(deals: [Deal], seat: Seat) -> Int { deals.sum(deal => deal.tally.total(seat)) }
+
+spec fn are_running_scores(scores: [[Int; 2]], deals: [Deal], first: [Int; 2]) -> Bool {
+  scores.size == deals.size + 1 and every at in 0..=deals.size {
+    every seat: Seat {
+      scores[at][seat] == first[seat] + score_after(deals[..at], seat)
+    }
+  }
+}
 
 spec fn begin_under_121(deals: [Deal], seat: Seat, score_before: Int) -> Bool {
   every at in 0..deals.size { score_before + score_after(deals[..at], seat) < 121 }
@@ -43,8 +54,14 @@ pub fn Sheet.of(game: Game, first_dealer: Seat, reading: [List<Role>]) -> Sheet?
   }
 
   (moves, set_aside) = slips.set_aside(game.moves)
-  Sheet { game, deals: try deals_of(moves, [0, 0], first_dealer, reading), slips: set_aside }
+  (deals, scores) = try deals_of(moves, [0, 0], first_dealer, reading)
+  Sheet { game, deals, slips: set_aside, scores }
 }
+
+// Returns each player's score once this many deals are over.
+pub fn Sheet.scores_after(self, deals: Size) -> [Int; 2] { @scores[deals] }
+
+pub fn Sheet.final_scores(self) -> [Int; 2] { @scores[@deals.size] }
 
 // Whether the sheet would still keep its rules with `other` in place of its deals from `first` up
 // to `end`.
@@ -71,9 +88,9 @@ pub fn Sheet.reread(
   claim if result is some(other) { @could_have(first, end, other) }
 
   (before, replaced) = (@deals[..first], @deals[first..end])
-  scores = [before.sum(deal => deal.tally.total(0)), before.sum(deal => deal.tally.total(1))]
   proof scores_match_moves(replaced)
-  other = try deals_of(replaced.flat_map(deal => deal.moves), scores, first_dealer, reading)
+  moves = replaced.flat_map(deal => deal.moves)
+  (other, _) = try deals_of(moves, @scores_after(first), first_dealer, reading)
   last = try other.last()
   if before.last()?.tally.dealer == first_dealer { return none }
   if @deals.get(end)?.tally.dealer == last.tally.dealer { return none }
@@ -84,24 +101,28 @@ proof fn scores_match_moves(deals: [Deal]) {
   claim every seat: Seat { score_after(deals, seat) == net(moves_of(deals), seat) }
 }
 
-// Divides the moves into deals as a reading says, or returns none if that would break a rule.
+// Divides the moves into deals as a reading says, or returns none if that would break a rule. It
+// also returns the scores before each deal, and at the end.
 fn deals_of(
   moves: [Move],
   scores_before: [Int; 2],
   first_dealer: Seat,
   reading: [List<Role>],
-) -> List<Deal>? {
-  claim if result is some(deals) {
+) -> (List<Deal>, List<[Int; 2]>)? {
+  claim if result is some((deals, running)) { are_running_scores(running, deals, scores_before) }
+  claim if result is some((deals, _)) {
     moves_of(deals) == moves and takes_turns(deals) and every seat: Seat {
       score_after(deals, seat) == net(moves, seat)
         and begin_under_121(deals, seat, scores_before[seat])
     }
   }
 
-  claim if result is some(deals) and deals.size > 0 { deals[0].tally.dealer == first_dealer }
+  claim if result is some((deals, _)) and deals.size > 0 { deals[0].tally.dealer == first_dealer }
 
   var deals = List<Deal>(), dealer = first_dealer, start = 0, scores = scores_before
+  var running: List<[Int; 2]> = [scores]
   for roles in reading {
+    invariant are_running_scores(running, deals, scores_before)
     invariant moves_of(deals) == moves[..start]
     invariant every seat: Seat {
       scores[seat] == scores_before[seat] + score_after(deals, seat)
@@ -119,13 +140,14 @@ fn deals_of(
     if roles.size > moves.size - start { return none }
     deal = try Deal.of(dealer, moves[start..start + roles.size], roles)
     scores = [scores[0] + deal.tally.total(0), scores[1] + deal.tally.total(1)]
+    running.push(scores)
     deals.push(deal)
     dealer = opponent(dealer)
     start += roles.size
   }
 
   if start < moves.size { return none }
-  deals
+  (deals, running)
 }
 
 // Whether a deal got as far as a stage. Only one that ends the game can stop before the crib.
@@ -155,8 +177,7 @@ pub fn Sheet.completes(self, at: Size, stage: Stage) -> Bool {
   if not was_reached and not is_count_again { return false }
 
   // A winner may stop pegging at the last hole, or peg the rest of the count after the end.
-  @deals.sum(each => each.tally.total(winner)) > winning_score
-    and not @game.unscored.any(move => move.seat == winner)
+  @final_scores()[winner] > winning_score and not @game.unscored.any(move => move.seat == winner)
 }
 
 // Returns the latest stage in which anybody had scored when the game ended.
@@ -177,7 +198,7 @@ fn Sheet.winning_position(self, winner: Seat) -> Size {
   claim if @game.winner == winner { @goes_out_again(winner, result) }
 
   moves = @deals[@deals.size - 1].moves
-  var score = @deals[..@deals.size - 1].sum(deal => deal.tally.total(winner))
+  var score = @scores_after(@deals.size - 1)[winner]
   spec before = score_after(@deals[..@deals.size - 1], winner)
   for at, move in moves {
     invariant score == before + net(moves[..at], winner)
