@@ -1,6 +1,7 @@
 // Each player's averages, over any number of games.
 import unicode
-import ./deal { Stage }
+import ./deal { Deal, Stage }
+import ./log { winning_score }
 import ./pegs { Seat }
 import ./sheet { Sheet }
 
@@ -40,8 +41,59 @@ fn averaged_score(sheet: Sheet, at: Size, seat: Seat, stage: Stage) -> Int? {
   // Points that fit no score are probably missing from one, so the scores can't be trusted.
   tally = sheet.deals[at].tally
   if tally.unexplained[seat] != 0 { return none }
-  if not tally.can_score_in(seat, stage) or not sheet.completes(at, stage) { return none }
+  if not tally.can_score_in(seat, stage) { return none }
+  if at == sheet.deals.size - 1 and not is_complete_in_last_deal(sheet, stage) { return none }
   tally.points(seat, stage)
+}
+
+// Whether a stage of the deal in which the game ended was scored in full, as far as the log shows.
+fn is_complete_in_last_deal(sheet: Sheet, stage: Stage) -> Bool {
+  deal = sheet.deals[sheet.deals.size - 1]
+  was_counted = last_count_begun(deal) is some(count) and Int(stage) <= Int(count)
+  won = winning_count(sheet) else return was_counted
+
+  // A winning count that's pegged again was reached too, and so the play was over.
+  if stage == won.stage {
+    return (was_counted or won.is_repeg) and not won.may_be_cut_short
+  }
+
+  was_counted or (stage == :play and won.is_repeg)
+}
+
+// Returns the latest count in which anybody had scored when the game ended, or none if it ended in
+// the play. Points that were put back afterward may be read as a later count, so they're left out.
+fn last_count_begun(deal: Deal) -> Stage? {
+  claim if result is some(count) {
+    count != :play and any at in 0..deal.moves.size {
+      deal.roles[at] == :score(count) and not deal.moves[at].is_after_win
+    }
+  }
+
+  for at, role in reverse deal.roles {
+    if role is :score(stage) and stage != :play and not deal.moves[at].is_after_win { return stage }
+  }
+
+  none
+}
+
+// The count that the winning move scored or corrected.
+data WinningCount {
+  stage: Stage,
+  is_repeg: Bool,  // In place of a winning move that was struck out.
+  may_be_cut_short: Bool,
+}
+
+// Returns none unless a count took somebody to 121.
+fn winning_count(sheet: Sheet) -> WinningCount? {
+  winner = try sheet.game.winner
+  (deal, at) = (sheet.deals[sheet.deals.size - 1], sheet.winning_position(winner))
+  stage = try deal.roles[at].stage()
+  if stage == :play { return none }
+
+  // A winner may stop pegging at the last hole, or peg the rest of the count after the end.
+  may_be_cut_short = sheet.final_scores()[winner] == winning_score
+    or sheet.game.unscored.any(move => move.seat == winner)
+  WinningCount { stage, is_repeg: deal.moves[at].is_after_win, may_be_cut_short }
 }
 
 fn Average.add(edit self, sheet: Sheet, seat: Seat, stage: Stage) {

@@ -139,3 +139,29 @@ pub fn Race.won_at(self) -> Size? {
     (first, second) => first else second
   }
 }
+
+// Returns the position of the winning move in what's left of a won game's last moves, once slips
+// are struck out. `score_before` is the winner's before those moves. It's the last move that isn't
+// after the win, unless that was itself struck out. Then the repeg that gets to 121 takes its
+// place.
+pub fn winning_move_after_slips(moves: [Move], winner: Seat, score_before: Int) -> Size {
+  claim score_before + net(moves[..result + 1], winner) >= 121
+  claim result < moves.size and every end in 0..=result {
+    if moves[end].is_after_win { score_before + net(moves[..end], winner) < 121 }
+  }
+
+  var end = moves.find_where(move => move.is_after_win) else moves.size
+  var score =
+    score_before + moves[..end].sum(move => if move.seat == winner { move.points } else { 0 })
+  while score < winning_score {
+    invariant score == score_before + net(moves[..end], winner)
+    invariant every at in 0..end {
+      if moves[at].is_after_win { score_before + net(moves[..at], winner) < 121 }
+    }
+
+    if moves[end].seat == winner { score += moves[end].points }
+    end += 1
+  }
+
+  end - 1
+}

@@ -110,7 +110,7 @@ fn Layout.row(self, sheet: Sheet, label: Str, deal: Deal, scores: [Int; 2] = [0,
 
 fn score_cell(sheet: Sheet, deal: Deal, seat: Seat, stage: Stage) -> Text {
   if not deal.tally.can_score_in(seat, stage) { return "" }
-  if not sheet.reaches(deal, stage) { return "-" }
+  if not sheet.shows(deal, stage) { return "-" }
   "{deal.tally.points(seat, stage)}"
 }
 

@@ -3,6 +3,7 @@ import ./deal { Deal, Role, Stage }
 import ./games { Game }
 import ./log { winning_score }
 import ./pegs { Move, Seat, net, opponent }
+import ./race
 import ./slips { Slip }
 
 pub type Sheet {
@@ -150,67 +151,21 @@ fn deals_of(
   (deals, running)
 }
 
-// Whether a deal got as far as a stage. Only one that ends the game can stop before the crib.
-pub fn Sheet.reaches(self, deal: Deal, stage: Stage) -> Bool {
+// Whether a deal's row has a number for a stage, and not a dash. Only a deal that ends the game can
+// stop before the crib.
+pub fn Sheet.shows(self, deal: Deal, stage: Stage) -> Bool {
   // A dash never hides points.
   claim result or deal.tally.count(stage) == 0
 
   not @is_last(deal) or Int(stage) <= Int(deal.tally.stage)
 }
 
-// Whether a stage of the deal at this position was scored in full, as far as the log shows.
-pub fn Sheet.completes(self, at: Size, stage: Stage) -> Bool {
-  deal = @deals[at]
-  if at < @deals.size - 1 { return true }
-
-  // Points that were put back may be read as a later count than the one that the game ended in.
-  reached = reached_by_end(deal)
-  was_reached = reached != :play and Int(stage) <= Int(reached)
-  winner = @game.winner else return was_reached
-  winning = @winning_position(winner)
-  won_in = deal.roles[winning].stage()
-
-  // A winning count that was struck out and pegged again was reached too, and so the play was over.
-  is_count_again = deal.moves[winning].is_after_win and won_in is not none and won_in != :play
-  if stage == :play { return was_reached or is_count_again }
-  if stage != won_in { return was_reached }
-  if not was_reached and not is_count_again { return false }
-
-  // A winner may stop pegging at the last hole, or peg the rest of the count after the end.
-  @final_scores()[winner] > winning_score and not @game.unscored.any(move => move.seat == winner)
-}
-
-// Returns the latest stage in which anybody had scored when the game ended.
-fn reached_by_end(deal: Deal) -> Stage {
-  claim result == :play or any at in 0..deal.moves.size {
-    deal.roles[at] == :score(result) and not deal.moves[at].is_after_win
-  }
-
-  for at, role in reverse deal.roles {
-    if role is :score(stage) and not deal.moves[at].is_after_win { return stage }
-  }
-
-  :play
-}
-
 // Returns where the last deal has the winning move, or the one in its place if it was struck out.
-fn Sheet.winning_position(self, winner: Seat) -> Size {
+pub fn Sheet.winning_position(self, winner: Seat) -> Size {
   claim if @game.winner == winner { @goes_out_again(winner, result) }
 
-  moves = @deals[@deals.size - 1].moves
-  var score = @scores_after(@deals.size - 1)[winner]
-  spec before = score_after(@deals[..@deals.size - 1], winner)
-  for at, move in moves {
-    invariant score == before + net(moves[..at], winner)
-    invariant every end in 0..at {
-      if moves[end].is_after_win { before + net(moves[..end], winner) < 121 }
-    }
-
-    if move.is_after_win and score >= winning_score { return at - 1 }
-    if move.seat == winner { score += move.points }
-  }
-
-  moves.size - 1
+  last = @deals.size - 1
+  race.winning_move_after_slips(@deals[last].moves, winner, @scores_after(last)[winner])
 }
 
 // Whether this move of the last deal is the first since the win to give the winner 121 on the
