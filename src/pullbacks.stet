@@ -13,25 +13,29 @@ pub fn is_over(walk: Walk, race: Race) -> Bool {
   }
 
   last = race.won_at() else return false
-  pulled_back = about_to_take_back(walk.rows[last].name_key, walk)
+  pulled_back = about_to_take_back(last, walk)
   race.scores[race.moves[last].seat] - pulled_back >= winning_score
 }
 
-// Returns how far a player moves back from here on, before they peg anything new or the game stops.
-fn about_to_take_back(name_key: Str, start: Walk) -> Int {
-  require start.at > 0
+// Returns how far the player of row `won_at` moves back from here on, before they peg anything new
+// or the game stops.
+fn about_to_take_back(won_at: Size, start: Walk) -> Int {
+  require won_at < start.at
   spec rows = start.rows
-  claim result == taken_back(name_key, rows, start.at)
+  spec name = rows[won_at].name_key
+  claim result == taken_back(name, rows, start.at)
 
+  winner = walks.move_at(start.rows, won_at).seat
   var walk = start, holes = 0
   while walk.stop() is none {
-    invariant walk.rows == rows and walk.at > 0
-    invariant holes + taken_back(name_key, rows, walk.at) == taken_back(name_key, rows, start.at)
+    invariant walk.rows == rows and walk.at > won_at
+    invariant holes + taken_back(name, rows, walk.at) == taken_back(name, rows, start.at)
 
-    if walk.rows[walk.at].name_key == name_key {
-      (points, again) = (walk.move().points, walk.pegged_again())
-      if points > again { return holes - again }
-      holes -= points
+    move = walk.move()
+    if move.seat == winner {
+      again = walk.pegged_again()
+      if move.points > again { return holes - again }
+      holes -= move.points
     }
 
     walk.step()

@@ -17,14 +17,22 @@ pub type Walk {
   pub readonly at: Size = 0,             // The position of the next row.
   pub readonly pegs: [Int; 2] = [0, 0],  // Each peg's net movement so far.
   opponent: Size? = none,                // The position of the second player's first row so far.
+  next_seat: Seat?,                      // It's none at the log's end, and before a third player.
 }
   claim @at <= @rows.size and has_scores(@rows, @at, @pegs)
   claim @opponent == @rows[..@at].find_where(row => row.name_key != @rows[0].name_key)
+  claim @next_seat == seat_at(@rows, @at, @opponent)
 
   // It never passes a third player.
   claim every earlier in 0..@at { is_in_first_pair(@rows, earlier) }
 
-pub fn Walk.new(rows: [Row]) -> Walk { Walk { rows } }
+pub fn Walk.new(rows: [Row]) -> Walk { Walk { rows, next_seat: seat_at(rows, 0, none) } }
+
+fn seat_at(rows: [Row], at: Size, opponent: Size?) -> Seat? {
+  key = (try rows.get(at)).name_key
+  if key == rows[0].name_key { return 0 }
+  if key == rows[opponent else at].name_key { 1 } else { none }
+}
 
 // Returns none if the next row may be part of the game.
 pub fn Walk.stop(self) -> Stop? {
@@ -43,16 +51,16 @@ pub fn Walk.meets_third_player(self) -> Bool {
   claim result == is_third_player(@rows, @at)
   claim if @at < @rows.size { result == not is_in_first_pair(@rows, @at) }
 
-  row = @rows.get(@at) else return false
-  opponent = @opponent else return false
-  row.name_key != @rows[0].name_key and row.name_key != @rows[opponent].name_key
+  @at < @rows.size and @next_seat is none
 }
 
 // Whether there's a next row, and it's by one of the game's two players.
-pub fn Walk.has_own_move(self) -> Bool { @at < @rows.size and not @meets_third_player() }
+pub fn Walk.has_own_move(self) -> Bool { @next_seat is not none }
 
 // Returns the next row's move.
-pub fn Walk.move(self) -> Move { move_at(@rows, @at) }
+pub fn Walk.move(self) -> Move {
+  move_of(@rows[@at], @next_seat else panic("it's by one of the game's players"))
+}
 
 // Returns how many of its points only make up for what its player took off on the row before.
 pub fn Walk.pegged_again(self) -> Points { repegs.pegged_again(move_at(@rows, @at - 1), @move()) }
@@ -65,6 +73,7 @@ pub fn Walk.step(edit self) {
   @pegs[move.seat] += move.points
   if move.seat == 1 and @opponent is none { @opponent = @at }
   @at += 1
+  @next_seat = seat_at(@rows, @at, @opponent)
 }
 
 // Returns the moves of a game that has the first `size` rows.
@@ -82,9 +91,12 @@ pub fn moves_of(rows: [Row], size: Size) -> List<Move> {
   moves
 }
 
-fn move_at(rows: [Row], at: Size) -> Move {
-  row = rows[at]
-  seat = if rows[at].name_key == rows[0].name_key { 0 } else { 1 }
+// The row has to be by one of the game's two players.
+pub fn move_at(rows: [Row], at: Size) -> Move {
+  move_of(rows[at], if rows[at].name_key == rows[0].name_key { 0 } else { 1 })
+}
+
+fn move_of(row: Row, seat: Seat) -> Move {
   Move { seat, points: row.points, line: row.line, time: row.time }
 }
 
