@@ -37,3 +37,17 @@ pub fn game_of(shorthand: Str) -> Game {
   [game] = found else panic("expected one game")
   game
 }
+
+// Describes each game by its moves, then its winner, whatever wasn't scored and any reset.
+pub fn describe(shorthand: Str) -> Text {
+  games_of(shorthand)
+    .map(game => {
+      var words = game.moves.map(move => "{game.name(move.seat)}{move.points}")
+      if game.winner is some(seat) { words.push("{game.name(seat)} won") }
+      if game.conceder is some(seat) { words.push("{game.name(seat)} conceded") }
+      for move in game.unscored { words.push("({game.name(move.seat)}{move.points})") }
+      for row in game.home { words.push("[{row.player}{row.points}]") }
+      words.join(" ")
+    })
+    .join(" | ")
+}
