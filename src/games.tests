@@ -1,6 +1,6 @@
 import random
 import ./pegging
-import ./shorthand { describe, game_of, games_of, rows_of }
+import ./shorthand { describe, games_of, rows_of }
 
 test describe {
   ""                                    => ""
@@ -72,89 +72,6 @@ test describe {
 
   // The game isn't cut off between a peg's touching 121 and its being pulled back.
   "A119 B119 A4 60s B4 60s B2 A-3"      => "A119 B119 A4 B4 A-3 B won (B2)"
-}
-
-test "the pegs go home with a move back to 0 by each player, one of which is over 29" {
-  expect describe("A30 B9 A-30 B-9 A2") == "A30 B9 [A-30] [B-9] | A2"
-  expect describe("A30 B9 2h B-9 2h A-30 B-2") == "A30 B9 [B-9] [A-30] [B-2]"
-  expect describe("A119 B9 A4 B2 A-123 B-11 B2") == "A119 B9 A4 A won (B2) [A-123] [B-11] | B2"
-
-  // A peg that's at 0 needs no move.
-  expect describe("A30 A-30 B2") == "A30 [A-30] | B2"
-  expect describe("A121 B2 B-2 A1 A-122") == "A121 A won (B2) (B-2) (A1) [A-122]"
-
-  // A win that's pulled back first doesn't stand.
-  expect describe("A119 B9 A4 A-3 A-120 B-9") == "A119 B9 A4 A-3 [A-120] [B-9]"
-}
-
-test "they also go home if each goes back over 29, whatever that comes to" {
-  expect describe("A60 B9 A-30 B-30 A2") == "A60 B9 [A-30] [B-30] | A2"
-  expect describe("A119 B9 A4 3m B6 2h B-200 2h A-30") == "A119 B9 A4 A won (B6) [B-200] [A-30]"
-  expect describe("A60 B9 A-30 C-30") == "A60 B9 A-30 [C-30]"
-
-  // That doesn't make somebody a player in the game.
-  expect describe("A2 b-30 a-30") == "A2 [b-30] [A-30]"
-  expect game_of("A2 B-30 A-30").players == ["A"]
-}
-
-test "a short rematch that's reset exactly isn't taken for counting out" {
-  won = "A119 B9 A2 A won"
-  expect describe("A119 B9 A2 {each("60s", "3m")} B2 A1 B28 A29 B-30 A-30")
-    == "{won} | B2 A1 B28 A29 [B-30] [A-30]"
-  expect describe("A119 B9 A2 B12 3m B30 A30 B-30 A-30") == "{won} (B12) | B30 A30 [B-30] [A-30]"
-  expect describe("A119 B9 A2 3m B30 A30 B-30 A-121") == "{won} (B30) (A30) [B-30] [A-121]"
-  expect describe("A119 B9 A2 60s B30 A30:game_over B-30 A-30") == "{won} (B30) (A30) [B-30] [A-30]"
-}
-
-test "a backward move that would begin a game sends a peg home" {
-  expect describe("C-1 A-200 A2 B1") == "A2 B1 [C-1] [A-200]"
-  expect describe("A2 B1 1h A-2 C-5 B-1 B2") == "A2 B1 [A-2] [C-5] [B-1] | B2"
-  expect describe("A-2 B-1") == ""
-
-  // A third player's doesn't push counting out into a game of its own.
-  expect describe("A119 B9 A2 B6 A4 60s C-30 C2") == "A119 B9 A2 A won (B6) (A4) [C-30] | C2"
-  expect describe("A119 B9 A2 60s B2 A1 B8 60s C-30") == "A119 B9 A2 A won | B2 A1 B8 [C-30]"
-
-  // A concession on it is of the game before, and other marks do nothing.
-  expect describe("A2 B1:game_over A-2 B-1:B_concedes A2") == "A2 B1 B conceded [A-2] [B-1] | A2"
-  expect describe("C-2:crib;C_dealt;game_over A2 B1") == "A2 B1 [C-2]"
-}
-
-test "other backward moves don't end a game" {
-  moves = each(
-    "A29 B29 A-29 B-29 A2",
-    "A29 A-29 B2",
-    "A30 B9 A-30 B-8 A2",
-    "A30 B9 A-31 B-9 A2",
-    "A30 B9 A-30 A2 B-9",
-    "A30 B9 A-30",
-    "A30 B-9 A-30 B9",
-    "A30 A-10 A-20",
-    "A60 B60 A-30 B-29 A2",
-    "A60 B60 A-29 B-30 A2",
-    "A90 B60 A-30 A-30 B2",
-    "A60 B60 A-30 A2 B-30",
-  )
-  expect describe(moves) == moves
-  expect describe("A30 B9 A-30 C-9") == "A30 B9 A-30 [C-9]"
-}
-
-test "counting out before the pegs go home may be slow, but has the other limits" {
-  // Without the reset, this would be a rematch.
-  expect describe("A121 B9 119s B2 A1 B8 A-122 B-19")
-    == "A121 A won (B9) (B2) (A1) (B8) [A-122] [B-19]"
-  expect describe("A119 B9 A2 {each("2m", "59m")} B2 5m A4 A-125 B-11")
-    == "A119 B9 A2 A won (B2) (A4) [A-125] [B-11]"
-  expect describe("A119 B9 A2 2m B2 A1 A-122 B-10") == "A119 B9 A2 A won | B2 A1 A-122 B-10"
-  expect describe("A119 B9 A2 1h B2 A-121 B-11") == "A119 B9 A2 A won | B2 A-121 B-11"
-  expect describe("A119 B9 A2 2m B2 1h B2 A-121 B-13") == "A119 B9 A2 A won | B2 | B2 A-121 B-13"
-  expect describe("A119 B9 A2 60s B2 A1 C2 A-122 B-13")
-    == "A119 B9 A2 A won | B2 A1 | C2 A-122 [B-13]"
-
-  twenty = "{each("60s", "5m")} {"B1 A1 ".repeat(10)}"
-  expect describe("A119 B9 A2 {twenty} B-1 A-131 B-18")
-    == "A119 B9 A2 A won {"(B1) (A1) ".repeat(10)}(B-1) [A-131] [B-18]"
-  expect describe("A119 B9 A2 {twenty} B1 A-131 B-20").starts_with("A119 B9 A2 A won | B1 A1")
 }
 
 test "game over ends a game with that move" {

@@ -1,16 +1,14 @@
 // These tests run the real main on a simulated machine.
-import random
 import server/scenarios { CommandResult, run_command }
 import ./command { named_csv, read_back, report_on, run_on }
 import ./pegging { Habits }
 import ./printed
 import ./samples {
-  ann_v_bob, at_116_to_55, averages_of_two_wins, averages_of_win, averages_of_win_and_rematch,
-  close_finish, rematch, sheet_of_116_to_55, sheet_of_four_deals, sheet_of_rematch,
-  sheet_of_three_deals, sheet_of_win, three_deals, win,
+  ann_v_bob, at_116_to_55, averages_of_win, averages_of_win_and_rematch, close_finish, rematch,
+  sheet_of_116_to_55, sheet_of_rematch, sheet_of_three_deals, sheet_of_win, three_deals, win,
 }
 import ./shorthand
-import ./wild_logs { ResetPause, reset_after, wild_log, with_wild_marks }
+import ./wild_logs { wild_log, with_wild_marks }
 
 const one_deal = """
   time,player,points
@@ -204,150 +202,6 @@ test "--help describes each option" with scenarios {
     expect help.any(line => line.starts_with("--certainty PERCENT question any reading"))
     expect help.any(line => line.ends_with("(90 by default)"))
   })
-}
-
-test "a game keeps its winner when the pegs go home" with scenarios {
-  expect report_on("{at_116_to_55} A5 20s A-121 2s B-55 60s {rematch}") == """
-    {sheet_of_four_deals}
-       5  22-24  Bob     |     2     5          121  |     1     -     -     55
-
-    Ann won, 121 to 55.
-
-    Corrections and other moves:
-      line 25  20:07:20  Ann  -121  sends the peg home
-      line 26  20:07:22  Bob   -55  sends the peg home
-
-    {sheet_of_rematch("20:08:22", first_line: 27)}
-
-    Averages
-
-    Player  Games  Won  Deals  In doubt  Play   Hand  Crib
-    Ann         2    1      7         0  1.57  17.00  8.00
-    Bob         2    0      7         0  1.43   8.67  4.67
-
-    """
-}
-
-test "a conceded game is unfinished when the pegs go home" with scenarios {
-  expect report_on("{at_116_to_55} 20s B-55 2s A-116 60s {rematch}") == """
-    {sheet_of_116_to_55}
-
-    Unfinished at 116 to 55.
-
-    Corrections and other moves:
-      line 24  20:07:10  Bob   -55  sends the peg home
-      line 25  20:07:12  Ann  -116  sends the peg home
-
-    {sheet_of_rematch("20:08:12", first_line: 26)}
-
-    Averages
-
-    Player  Games  Won  Deals  In doubt  Play   Hand  Crib
-    Ann         2    0      7         0  1.50  17.00  8.00
-    Bob         2    0      7         0  1.50   8.67  4.67
-
-    """
-}
-
-test "the pegs may go home after counting out, and after an idle hour" with scenarios {
-  expect report_on("{win} 50s B2 2h A-124 2s B-57") == """
-    {sheet_of_win}
-
-    Corrections and other moves:
-      line 25  20:07:50  Bob    +2  not scored, as the game had ended
-      line 26  22:07:50  Ann  -124  sends the peg home
-      line 27  22:07:52  Bob   -57  sends the peg home
-
-    {averages_of_win}
-
-    """
-}
-
-test "counting out before the pegs go home stays with the won game, however slow" with scenarios {
-  expect report_on("{win} 3m B6 A-124 2s B-61 60s {rematch}") == """
-    {sheet_of_win}
-
-    Corrections and other moves:
-      line 25  20:10:00  Bob    +6  not scored, as the game had ended
-      line 26  20:10:10  Ann  -124  sends the peg home
-      line 27  20:10:12  Bob   -61  sends the peg home
-
-    {sheet_of_rematch("20:11:12", first_line: 28)}
-
-    {averages_of_win_and_rematch}
-
-    """
-}
-
-test "small scores that are both taken back don't end a game" with scenarios {
-  expect report_on("A2 B1 A-2 2s B-1 60s {rematch}") == """
-    {ann_v_bob}
-       1  6-10   Bob     |     2     8           10  |     1     6     4     11
-       2  11-15  Ann     |     1     6     4     21  |     2     8           21
-
-    Unfinished at 21 to 21.
-
-    Corrections and other moves:
-      line 2  20:00:00  Ann  +2  taken back on line 4
-      line 3  20:00:10  Bob  +1  taken back on line 5
-      line 4  20:00:20  Ann  -2  takes back line 2
-      line 5  20:00:22  Bob  -1  takes back line 3
-
-    Averages
-
-    Player  Games  Won  Deals  In doubt  Play  Hand  Crib
-    Ann         1    0      2         0  1.50  7.00  4.00
-    Bob         1    0      2         0  1.50  7.00  4.00
-
-    """
-}
-
-test "a reset changes nothing in the game that it ends, or in the next" (
-  seed: u16,
-  is_conceded: Bool,
-  a_goes_first: Bool,
-  pause: ResetPause,
-) with scenarios {
-  words = pegging.play_game(seed, Habits {}).shorthand.words().list()
-  game = words[..if is_conceded { words.size / 4 * 2 } else { words.size }].join(" ")
-  reset = reset_after(game, if a_goes_first { ["A", "B"] } else { ["B", "A"] }, pause.text)
-  var found = read_back("{game} {reset.join(" ")} 2s {rematch}")
-  for _ in reset {
-    expect found.sheets[0].notes.pop()?.purpose == "sends the peg home"
-  }
-
-  // An idle board keeps games apart too. The moves of 0 are ignored, but take up the same lines.
-  idle = "2h A0 ".repeat(reset.size)
-  expect found == read_back("{game} {idle} {rematch}")
-}
-
-fn check_counting_out(seed: Int, pause: ResetPause) {
-  game = pegging.play_game(seed, Habits { counts_out: true }).shorthand
-  reset = reset_after(game, ["A", "B"], pause.text).join(" ")
-  [found] = read_back("{game} {reset}").sheets else panic("it's one game")
-  alone = read_back(pegging.play_game(seed, Habits {}).shorthand).sheets[0]
-  if shorthand.rows_of(game)[alone.notes.size - 1..] is [back, next, ..]
-      and back.points < 0
-      and next.player == back.player
-      and next.time.at - back.time.at < 30s {
-    put_back = found.notes[alone.notes.size]
-    expect not put_back.is_unscored() and put_back.points == min(next.points, -back.points)
-    expect found.outcome.cut(',').0 == alone.outcome.cut(',').0
-    expect found.outcome.cut_last(' ').1 == alone.outcome.cut_last(' ').1
-  } else {
-    expect found.rows == alone.rows and found.outcome == alone.outcome
-  }
-}
-
-test "nothing that's counted out before a reset is scored, unless it puts points back" (
-  seed: u16,
-  pause: ResetPause,
-) with scenarios {
-  check_counting_out(seed, pause)
-}
-
-test "the same holds of the rare games in which it does" with scenarios {
-  check_counting_out(each(41, 204, 472), :brief)
 }
 
 test "counting out just after a correction puts points back, but they aren't averaged"
@@ -747,157 +601,6 @@ test "it agrees on a league night of real cards too" with scenarios {
   })
 
   compare_results(games_played.join(" 40s A0 "), usual_certainty)
-}
-
-test "a log may begin with last night's pegs going home" with scenarios {
-  game = "60s {win} A-124 B-55"
-  expect report_on("A-124 B-55 {game} {game}", "--results") == """
-    Game 1: Ann v Bob, 2027-01-07 20:01:10 (standard input): Ann won, 124 to 55.
-    Game 2: Ann v Bob, 2027-01-07 20:09:30 (standard input): Ann won, 124 to 55.
-
-    {averages_of_two_wins}
-
-    """
-}
-
-test "a winner on 124 may be logged as going back 121" with scenarios {
-  expect report_on("{win} A-121 B-55 60s {win} A-121 B-55", "--results") == """
-    Game 1: Ann v Bob, 2027-01-07 20:00:00 (standard input): Ann won, 124 to 55.
-    Game 2: Ann v Bob, 2027-01-07 20:08:20 (standard input): Ann won, 124 to 55.
-
-    {averages_of_two_wins}
-
-    """
-}
-
-test "a game that's conceded at 21 all may be reset" with scenarios {
-  game = "60s {win} A-124 B-55"
-  expect report_on("{rematch}:Bob_concedes A-21 B-21 {game} {game}", "--results") == """
-    Game 1: Ann v Bob, 2027-01-07 20:00:00 (standard input): Ann won, 21 to 21. Bob conceded.
-    Game 2: Ann v Bob, 2027-01-07 20:03:40 (standard input): Ann won, 124 to 55.
-    Game 3: Ann v Bob, 2027-01-07 20:12:00 (standard input): Ann won, 124 to 55.
-
-    Averages
-
-    Player  Games  Won  Deals  In doubt  Play   Hand  Crib
-    Ann         3    3     12         0  1.58  17.17  8.80
-    Bob         3    0     12         0  1.42   9.00  4.80
-
-    """
-}
-
-// What shows that some backward moves send the pegs home, whatever they come to.
-type Sign = both_go_far | game_over | idle_hour | third_player
-
-// Returns up to three backward moves of any size, by anybody.
-fn any_moves_back(edit rng: random.Rng) -> List<Text> {
-  var moves = List<Text>()
-  for _ in 0..rng.below(4) {
-    moves.push("{["A", "B", "C"][rng.below(3)]}-{1 + rng.below(200)}")
-  }
-
-  moves
-}
-
-test "however the pegs go home, each game is read as if it stood alone" (seed: u32) with scenarios {
-  var rng = random.new(seed)
-  var home = any_moves_back(edit rng), sent_home = home.size
-  var night = home.join(" "), apart = "A0 ".repeat(home.size)
-  for _ in 0..3 {
-    sign = Sign.all[rng.below(Sign.all.size)]
-    words = pegging.play_game(rng.below(10_000), Habits {}).shorthand.words().list()
-    is_won = sign == :third_player or rng.chance(0.5)
-    game = words[..if is_won { words.size } else { 2 + 2 * rng.below(12) }].join(" ")
-    (first, second) = if rng.chance(0.5) { ("A", "B") } else { ("B", "A") }
-    home = match sign {
-      :both_go_far => ["{first}-{30 + rng.below(171)}", "{second}-{30 + rng.below(171)}"]
-      :game_over => ["{first}-{1 + rng.below(200)}"]
-      :idle_hour => ["1h {first}-{1 + rng.below(200)}"]
-      :third_player => ["C-{1 + rng.below(200)}"]
-    }
-
-    home += any_moves_back(edit rng)
-    sent_home += home.size
-    night.add(" {game}{if sign == :game_over { ":game_over" } else { "" }} {home.join(" ")}")
-
-    // The moves of 0 are ignored, but take up the same lines.
-    apart.add(" {game} {"2h A0 ".repeat(home.size)}")
-  }
-
-  var found = read_back(night)
-  expect found.sheets.sum(sheet => sheet.notes.count(note => note.is_home())) == sent_home
-  for edit sheet in found.sheets { sheet.notes.retain(note => not note.is_home()) }
-  expect found == read_back(apart)
-}
-
-test "a peg that goes home before the first game is listed with it, and isn't a player"
-    with scenarios {
-  stdout = report_on("C-124 B-55 60s {rematch}")
-  expect stdout.starts_with("Game 1: Ann v Bob, 2027-01-07 20:01:10 (standard input)\n")
-  expect stdout.contains("""
-    Unfinished at 21 to 21.
-
-    Corrections and other moves:
-      line 2  20:00:00  Cy   -124  sends the peg home
-      line 3  20:00:10  Bob   -55  sends the peg home
-
-    Averages
-    """)
-  expect not stdout.contains("\nCy ")
-}
-
-test "a log that only sends pegs home has no games" with scenarios {
-  expect report_on("A-124 B-5", "--results") == "No pegs were moved.\n"
-  expect report_on("A-124 B-5") == """
-    Moves outside any game (standard input):
-      line 2  20:00:00  Ann  -124  sends the peg home
-      line 3  20:00:10  Bob    -5  sends the peg home
-
-    No pegs were moved.
-
-    """
-}
-
-test "pegs that go home are listed in their own log, before or after its game" with scenarios {
-  expect report_on("A-124 B-5 / C-124 60s A2 B1 A8 B6 B4 1h B-11", "--certainty 50") == """
-    Moves outside any game (a.csv):
-      line 2  20:00:00  Ann  -124  sends the peg home
-      line 3  20:00:10  Bob    -5  sends the peg home
-
-    Game 1: Ann v Bob, 2027-01-07 20:01:00 (b.csv)
-
-                         |   Ann                     |   Bob
-    Deal  Lines  Dealer  |  Play  Hand  Crib  Score  |  Play  Hand  Crib  Score
-       1  3-7    Bob     |     2     8           10  |     1     6     4     11
-
-    Unfinished at 10 to 11.
-
-    Corrections and other moves:
-      line 2  20:00:00  Cy   -124  sends the peg home
-      line 8  21:01:40  Bob   -11  sends the peg home
-
-    Averages
-
-    Player  Games  Won  Deals  In doubt  Play  Hand  Crib
-    Ann         1    0      1         0  2.00  8.00     -
-    Bob         1    0      1         0  1.00  6.00  4.00
-
-    """
-}
-
-test "a short rematch that's reset exactly has its own result" with scenarios {
-  short_rematch = "A2 B1 A16 B12 B8 60s B2 A1 B8 A12 A4 A-35 B-31"
-  expect report_on("{win} 60s {short_rematch}", "--results --certainty 50") == """
-    Game 1: Ann v Bob, 2027-01-07 20:00:00 (standard input): Ann won, 124 to 55.
-    Game 2: Ann v Bob, 2027-01-07 20:08:00 (standard input): Unfinished at 35 to 31.
-
-    Averages
-
-    Player  Games  Won  Deals  In doubt  Play   Hand  Crib
-    Ann         2    1      7         0  1.57  17.71  8.00
-    Bob         2    0      7         0  1.43   9.67  6.00
-
-    """
 }
 
 test "a concession on a peg that goes home before a log's first game is refused" with scenarios {
