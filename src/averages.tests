@@ -1,6 +1,8 @@
+import server/scenarios
+import ./command { read_back, report_on }
 import ./pegging { Habits }
 import ./reconstruct { reconstruct }
-import ./samples { close_finish, four_close_deals, four_deals }
+import ./samples { close_finish, four_close_deals, four_deals, three_deals }
 import ./shorthand { game_of }
 
 // Describes each player by their games, wins, and averages in the play, the hand and the crib.
@@ -105,4 +107,52 @@ test "with real cards, a count that the game ended before is seldom averaged" {
 test "a mean is rounded half up" {
   expect Average { sum: 1, count: 8 }.text() == "0.13"
   expect Average { sum: 20, count: 3 }.text() == "6.67"
+}
+
+test "a hand that's left at 19 goes under Other, and its deal isn't averaged" with scenarios {
+  expect report_on("A2 B1 A19 B6 B4 60s B2 A1 B8 A6 A2", "--certainty 50") == """
+    Game 1: Ann v Bob, 2027-01-07 20:00:00 (standard input)
+
+                         |   Ann                            |   Bob
+    Deal  Lines  Dealer  |  Play  Hand  Crib  Other  Score  |  Play  Hand  Crib  Other  Score
+       1  2-6    Bob     |     2     0           19     21  |     1     6     4            11
+       2  7-11   Ann     |     1     6     2            30  |     2     8                  21
+
+    Unfinished at 30 to 21.
+
+    Corrections and other moves:
+      line 4  20:00:20  Ann  +19  fits no score in deal 1
+
+    Averages
+
+    Player  Games  Won  Deals  In doubt  Play  Hand  Crib
+    Ann         1    0      2         0  1.00  6.00  2.00
+    Bob         1    0      2         0  1.50  7.00  4.00
+
+    """
+}
+
+test "counting out just after a correction puts points back, but they aren't averaged"
+    with scenarios {
+  found = read_back("{three_deals} A6 B2 A3 B10 A28 4s A-4 8s A8")
+  expect found.sheets[0].outcome == "Ann won, 126 to 54."
+  expect found.sheets[0].rows[3].sides[0].crib == :number(4) and found.averages[0][7] == "12.00"
+}
+
+test "points that are put back after a win in the play aren't averaged as hands" with scenarios {
+  logs: List<Text> = [
+    "{close_finish} A3 B4 A2:play B-2 B12:hand",
+    "{close_finish} A3 A4:play A-2 A8:hand",
+  ]
+  expect report_on(logs.join(" / "), "--results --certainty 1") == """
+    Game 1: Ann v Bob, 2027-01-07 20:00:00 (a.csv): Ann won, 121 to 117.
+    Game 2: Ann v Bob, 2027-01-07 20:00:00 (b.csv): Ann won, 123 to 113.
+
+    Averages
+
+    Player  Games  Won  Deals  In doubt  Play   Hand   Crib
+    Ann         2    2     10         0  1.50  22.00  10.00
+    Bob         2    0     10         0  1.50  24.00   5.00
+
+    """
 }

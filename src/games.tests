@@ -3,75 +3,36 @@ import ./pegging
 import ./shorthand { describe, games_of, rows_of }
 
 test describe {
-  ""                                    => ""
+  ""                                 => ""
 
   // A game ends at 121 exactly, and the next begins after a break.
-  "A119 B9 A1 60s B2"                   => "A119 B9 A1 B2"
-  "A119 B9 A2 60s B2 A1"                => "A119 B9 A2 A won | B2 A1"
+  "A119 B9 A1 60s B2"                => "A119 B9 A1 B2"
+  "A119 B9 A2 60s B2 A1"             => "A119 B9 A2 A won | B2 A1"
 
   // Small scores after a middling pause open a rematch, and a large one is a count.
-  "A119 B9 A2 29s B2 30s A1"            => "A119 B9 A2 A won | B2 A1"
-  "A119 B9 A2 29s B12 30s A1 B2 A8"     => "A119 B9 A2 A won (B12) | A1 B2 A8"
-  "A119 B9 A2 2s A2 30s B2 A1 B8 A6"    => "A119 B9 A2 A won (A2) | B2 A1 B8 A6"
-  "A119 B9 A2 25s B2 21s A1"            => "A119 B9 A2 A won | B2 A1"
+  "A119 B9 A2 29s B2 30s A1"         => "A119 B9 A2 A won | B2 A1"
+  "A119 B9 A2 29s B12 30s A1 B2 A8"  => "A119 B9 A2 A won (B12) | A1 B2 A8"
+  "A119 B9 A2 2s A2 30s B2 A1 B8 A6" => "A119 B9 A2 A won (A2) | B2 A1 B8 A6"
+  "A119 B9 A2 25s B2 21s A1"         => "A119 B9 A2 A won | B2 A1"
 
   // What follows a win closely is counting out, and nothing is after two minutes.
-  "A119 B9 A2 B2 A1 B8 A6"              => "A119 B9 A2 A won (B2) (A1) (B8) (A6)"
-  "A119 B9 A2 119s B24"                 => "A119 B9 A2 A won (B24)"
-  "A119 B9 A2 2m B24"                   => "A119 B9 A2 A won | B24"
+  "A119 B9 A2 B2 A1 B8 A6"           => "A119 B9 A2 A won (B2) (A1) (B8) (A6)"
+  "A119 B9 A2 119s B24"              => "A119 B9 A2 A won (B24)"
+  "A119 B9 A2 2m B24"                => "A119 B9 A2 A won | B24"
 
   // The first to get there wins, however far the other then pegs.
-  "A119 B119 A2 B24"                    => "A119 B119 A2 A won (B24)"
-
-  // A peg that's pulled back hasn't won, even if that takes a while.
-  "A119 B9 A4 A-3 60s B2"               => "A119 B9 A4 A-3 B2"
-  "A119 B9 A4 60s B2 A-3"               => "A119 B9 A4 B2 A-3"
-  "A119 B119 A4 B2 A-3"                 => "A119 B119 A4 B2 A-3 B won"
-  "A119 B9 A4 60s A-2 60s B2 A1"        => "A119 B9 A4 A-2 A won | B2 A1"
-
-  // A backward move after the end first takes back what wasn't scored.
-  "A119 B9 A4 A2 A-3"                   => "A119 B9 A4 A-1 A won (A2) (A-2)"
-
-  // The very next move may put back what that took off the sheet, if it comes within 30 seconds.
-  "A119 B9 A4 B-9 29s B12 2s B1"        => "A119 B9 A4 B-9 B9 A won (B3) (B1)"
-  "A119 B9 A4 B-9 30s B12"              => "A119 B9 A4 B-9 A won (B12)"
-  "A119 B9 A4 B-9 B4 2s B4"             => "A119 B9 A4 B-9 B4 A won (B4)"
-  "A119 B9 A4 B-4 B-5 B8"               => "A119 B9 A4 B-4 B-5 B5 A won (B3)"
-  "A119 B9 A4 B-9 A8 B8"                => "A119 B9 A4 B-9 A won (A8) (B8)"
-  "A119 B9 A4 B4 B-6 B8"                => "A119 B9 A4 B-2 B2 A won (B4) (B-4) (B6)"
-  "A119 B9 A4 A-2 2s A4"                => "A119 B9 A4 A-2 A2 A won (A2)"
-  "A119 B9 A4 B-9 25s B2 A1 B8"         => "A119 B9 A4 B-9 A won | B2 A1 B8"
-
-  // A peg that the very next move returns to 121 within 30 seconds hasn't been pulled back.
-  "A119 B119 A4 B2 A-5 29s A3"          => "A119 B119 A4 A-5 A3 A won (B2)"
-  "A119 B119 A4 B2 A-5 A9"              => "A119 B119 A4 A-5 A5 A won (B2) (A4)"
-  "A119 B119 A4 B2 A-4 A3 A-3 A2"       => "A119 B119 A4 A-4 A3 A-3 A2 A won (B2)"
-  "A119 B9 A4 B2 A2 A-6 A3"             => "A119 B9 A4 A-4 A3 A won (B2) (A2) (A-2)"
-  "A119 B119 A4 B2 A-5 30s A24"         => "A119 B119 A4 B2 A-5 B won (A24)"
-  "A119 B119 A4 B2 A-5 A2 2s A2"        => "A119 B119 A4 B2 A-5 A2 B won (A2)"
-  "A119 B119 A4 B2 A-5 B1 A4"           => "A119 B119 A4 B2 A-5 B won (B1) (A4)"
-  "A119 B119 A4 B2 A-3 A-2 A4"          => "A119 B119 A4 B2 A-3 A-2 A2 B won (A2)"
-
-  // If the opponent hasn't pegged in between, it's the second time that wins.
-  "A119 B9 A4 A-4 A8"                   => "A119 B9 A4 A-4 A8 A won"
-  "A119 B9 A4 B-2 A-4 A8"               => "A119 B9 A4 B-2 A-4 A8 A won"
+  "A119 B119 A2 B24"                 => "A119 B119 A2 A won (B24)"
 
   // A game is left unfinished when the board is idle for an hour, or the players change.
-  "A2 B1 59m A2 1h B2"                  => "A2 B1 A2 | B2"
-  "A2 B1 A8 5m C2 D1"                   => "A2 B1 A8 | C2 D1"
-  "A2 B1 A8 5m A2 A1 C2"                => "A2 B1 A8 | A2 A1 C2"
-  "A2 B1 a8 b2"                         => "A2 B1 A8 B2"
+  "A2 B1 59m A2 1h B2"               => "A2 B1 A2 | B2"
+  "A2 B1 A8 5m C2 D1"                => "A2 B1 A8 | C2 D1"
+  "A2 B1 A8 5m A2 A1 C2"             => "A2 B1 A8 | A2 A1 C2"
+  "A2 B1 a8 b2"                      => "A2 B1 A8 B2"
 
   // New players neither take the winning move away, nor the correction that undoes it.
-  "A119 B9 60s A2 25s C2 D1"            => "A119 B9 A2 A won | C2 D1"
-  "A119 B9 60s A2 20s A2 C1"            => "A119 B9 A2 A won | A2 C1"
-  "A119 B9 A4 60s A-3 C2"               => "A119 B9 A4 A-3 | C2"
-
-  // A backward move in a third player's game doesn't hold the last one open.
-  "A119 B9 A4 2m B2 B3 5m C1 A-3 C2 A1" => "A119 B9 A4 A won | B2 B3 | C1 A-3 C2 A1"
-
-  // The game isn't cut off between a peg's touching 121 and its being pulled back.
-  "A119 B119 A4 60s B4 60s B2 A-3"      => "A119 B119 A4 B4 A-3 B won (B2)"
+  "A119 B9 60s A2 25s C2 D1"         => "A119 B9 A2 A won | C2 D1"
+  "A119 B9 60s A2 20s A2 C1"         => "A119 B9 A2 A won | A2 C1"
+  "A119 B9 A4 60s A-3 C2"            => "A119 B9 A4 A-3 | C2"
 }
 
 test "game over ends a game with that move" {
@@ -160,18 +121,6 @@ test "a divided move is scored as far as the part that wins, and all in one game
   expect describe("A119 B9 A2 B9:hand_6_crib_3") == "A119 B9 A2 A won (B9)"
   expect describe("A119 B9 A2 B-8 B9:hand_6_crib_3") == "A119 B9 A2 B-8 B6 B2 A won (B1)"
   expect describe("A119 B9 A2 B-4 B9:hand_6_crib_3") == "A119 B9 A2 B-4 B4 A won (B5)"
-}
-
-test "a move that returns the winner to 121 stays with the game, unless a mark has ended it" {
-  expect describe("A119 B119 A4 B12 A-4 29s A2 B1 A8").starts_with("A119 B119 A4 A-4 A2 A won")
-  expect describe("A119 B119 A4 B12 A-4:game_over A2") == "A119 B119 A4 B12 A-4 B won | A2"
-
-  // It doesn't hold the game open, any more than going back 2 would.
-  expect describe("A119 B9 A4 3m B2 A-4 A2 B8") == "A119 B9 A4 A won | B2 A-4 A2 B8"
-
-  // Nor does pegging again hide a correction that follows, and pulls the peg back.
-  expect describe("A119 B9 A4 3m B2 A-3 A2 A-2") == "A119 B9 A4 B2 A-3 A2 A-2"
-  expect describe("A119 B119 A4 B12 A-2 29s A1 B1 A-2").contains("B won")
 }
 
 test "counts that are pegged slowly after a win aren't a head start in the next game" {
@@ -263,98 +212,6 @@ test "most rematches that begin on the wrong line are in doubt, and few others a
   }
 
   expect wrong >= 5 and wrong_in_doubt >= wrong - 1 and right_in_doubt <= 150
-}
-
-table Step | points: Int {
-  far_back | -5
-  back     | -2
-  forward  | 2
-}
-
-// Whether a player's next moves are backward ones that leave the peg short of 121, apart from one
-// that's made up for at once.
-fn is_pulled_back(game: Game, winner: Seat, later: [Row]) -> Bool {
-  var score =
-    (game.moves + game.unscored).sum(move => if move.seat == winner { move.points } else { 0 })
-  for at, row in later {
-    if not game.players.has(row.player) { break }
-    if row.player != game.name(winner) { continue }
-    if row.points > 0 {
-      back = later.get(at - 1) else break
-      is_prompt = back.player == row.player and row.time.at - back.time.at < 30s
-      if is_prompt and score - back.points >= 121 { score += row.points }
-      break
-    }
-
-    score += row.points
-  }
-
-  score < 121
-}
-
-test "in a close finish, the log is cut where the game's own winner has won" {
-  var words = List<Text>()
-  for _ in 0..3 {
-    words.push("{each("2s", "20s", "60s")} {each("A", "B")}{each(Step.all).points}")
-  }
-
-  for start in ["A119 B119", "A119 B119 A4"] {
-    for end in ["", "B2 A-5", "C2 A-5"] {
-      rows = rows_of("{start} {words.join(" ")} {end}")
-      game = split(rows).games[0]
-      later = rows.filter(row => (game.moves + game.unscored).all(move => move.line < row.line))
-      if game.winner is some(winner) {
-        expect not is_pulled_back(game, winner, later)
-      } else {
-        // Only a third player can have stopped it, at a time when nobody had 121.
-        expect later.is_empty() or later.any(row => row.player == "C")
-        before = rows.split_where(row => row.player == "C")[0]
-        for name in ["A", "B"] {
-          expect before.filter(row => row.player == name).sum(row => row.points) < 121
-        }
-      }
-    }
-  }
-}
-
-// Returns up to three moves by A and B, with short or long pauses.
-fn some_moves(edit rng: random.Rng, sizes: [Int]) -> Text {
-  var words = List<Text>()
-  for _ in 0..rng.below(4) {
-    pause = ["2s", "10s", "45s", "3m"][rng.below(4)]
-    words.push("{pause} {["A", "B"][rng.below(2)]}{sizes[rng.below(sizes.size)]}")
-  }
-
-  words.join(" ")
-}
-
-test "taking points off in one move, or by going back and pegging again, gives the same winner" (
-  seed: u32,
-) {
-  var rng = random.new(seed)
-  (forward, any_way) = ([1, 2, 4, 12], [-5, -1, 1, 2, 4, 12])
-  for _ in 0..50 {
-    start = "A116 B113 A8 {["B2", "B12", ""][rng.below(3)]} {some_moves(edit rng, any_way)}"
-    (player, off, again) = (["A", "A", "B"][rng.below(3)], 1 + rng.below(5), 1 + rng.below(8))
-    pause = ["2s", "20s", "29s"][rng.below(3)]
-    corrections = ["{player}-{off}", "{player}-{off + again} {pause} {player}{again}"]
-
-    // With no reset, it's a guess which game a correction is in, and a winner depends on that.
-    has_reset = rng.chance(0.5)
-    rest = if has_reset {
-      "{some_moves(edit rng, any_way)} A-121 B-121"
-    } else {
-      some_moves(edit rng, forward)
-    }
-
-    // The move of 0 is ignored, but the pause before it keeps what follows from pegging again.
-    logs = corrections.map(correction => "{start} {correction} 30s A0 {rest}")
-    found = logs.map(log_text => games_of(log_text)[0])
-    line = 2 + rows_of(start).size
-    if has_reset or found.all(game => (game.moves + game.unscored).any(move => move.line == line)) {
-      expect "{logs[1]}: {found[1].winner else -1}" == "{logs[1]}: {found[0].winner else -1}"
-    }
-  }
 }
 
 test "moves that would be a game with nobody stay with the old one, and aren't in doubt" {

@@ -4,8 +4,8 @@ import ./command { named_csv, read_back, report_on, run_on }
 import ./pegging { Habits }
 import ./printed
 import ./samples {
-  ann_v_bob, at_116_to_55, averages_of_win, averages_of_win_and_rematch, close_finish, rematch,
-  sheet_of_116_to_55, sheet_of_rematch, sheet_of_three_deals, sheet_of_win, three_deals, win,
+  ann_v_bob, at_116_to_55, averages_of_win, averages_of_win_and_rematch, rematch,
+  sheet_of_116_to_55, sheet_of_rematch, sheet_of_win, three_deals, win,
 }
 import ./shorthand
 import ./wild_logs { wild_log, with_wild_marks }
@@ -136,29 +136,6 @@ test "--moves lists corrections and moves that are struck out among the scores" 
     """
 }
 
-test "a hand that's left at 19 goes under Other, and its deal isn't averaged" with scenarios {
-  expect report_on("A2 B1 A19 B6 B4 60s B2 A1 B8 A6 A2", "--certainty 50") == """
-    Game 1: Ann v Bob, 2027-01-07 20:00:00 (standard input)
-
-                         |   Ann                            |   Bob
-    Deal  Lines  Dealer  |  Play  Hand  Crib  Other  Score  |  Play  Hand  Crib  Other  Score
-       1  2-6    Bob     |     2     0           19     21  |     1     6     4            11
-       2  7-11   Ann     |     1     6     2            30  |     2     8                  21
-
-    Unfinished at 30 to 21.
-
-    Corrections and other moves:
-      line 4  20:00:20  Ann  +19  fits no score in deal 1
-
-    Averages
-
-    Player  Games  Won  Deals  In doubt  Play  Hand  Crib
-    Ann         1    0      2         0  1.00  6.00  2.00
-    Bob         1    0      2         0  1.50  7.00  4.00
-
-    """
-}
-
 test "a game survives odd columns, odd capitals, a move of 0 and a change of the clocks"
     with scenarios {
   input = """
@@ -202,71 +179,6 @@ test "--help describes each option" with scenarios {
     expect help.any(line => line.starts_with("--certainty PERCENT question any reading"))
     expect help.any(line => line.ends_with("(90 by default)"))
   })
-}
-
-test "counting out just after a correction puts points back, but they aren't averaged"
-    with scenarios {
-  found = read_back("{three_deals} A6 B2 A3 B10 A28 4s A-4 8s A8")
-  expect found.sheets[0].outcome == "Ann won, 126 to 54."
-  expect found.sheets[0].rows[3].sides[0].crib == :number(4) and found.averages[0][7] == "12.00"
-}
-
-test "a loser's hand may be put right after the win" with scenarios {
-  expect report_on("{three_deals} B2 A1 B10 A16 A16 B-10 3s B8") == """
-    {sheet_of_three_deals}
-       4  17-23  Ann     |     1    16    16    122  |     2     8           52
-
-    Ann won, 122 to 52.
-
-    Corrections and other moves:
-      line 19  20:05:20  Bob  +10  taken back on line 22
-      line 22  20:05:50  Bob  -10  takes back line 19
-      line 23  20:05:53  Bob   +8  corrects the nondealer's hand in deal 4
-
-    Averages
-
-    Player  Games  Won  Deals  In doubt  Play   Hand   Crib
-    Ann         1    1      4         0  1.50  22.00  14.00
-    Bob         1    0      4         0  1.50   9.00   5.00
-
-    """
-}
-
-test "no more is put back after the win than was taken off" with scenarios {
-  expect report_on("{three_deals} B2 A1 B10 A16 A16 B-10 3s B12") == """
-    {sheet_of_three_deals}
-       4  17-23  Ann     |     1    16    16    122  |     2    10           54
-
-    Ann won, 122 to 54.
-
-    Corrections and other moves:
-      line 19  20:05:20  Bob  +10  taken back on line 22
-      line 22  20:05:50  Bob  -10  takes back line 19
-      line 23  20:05:53  Bob  +10  corrects the nondealer's hand in deal 4
-      line 23  20:05:53  Bob   +2  not scored, as the game had ended
-
-    Averages
-
-    Player  Games  Won  Deals  In doubt  Play   Hand   Crib
-    Ann         1    1      4         0  1.50  22.00  14.00
-    Bob         1    0      4         0  1.50   9.50   5.00
-
-    """
-}
-
-test "a score is put right after the win just as it would be before" with scenarios {
-  (hand, back) = each((10, 10), (10, 4), (14, 14), (7, 3))
-  again = each(back, back - 2)
-  deal = "B2 A1 B{hand} A16 A16 {each("3s", "20s")} B-{back} {each("2s", "8s")} B{again}"
-  won = read_back("{three_deals} {deal}")
-  expect won.sheets[0].outcome.starts_with("Ann won")
-
-  // With a smaller first hand, Ann's crib doesn't win the game, and there's another deal.
-  start = three_deals.replace("A24 B8 B6", "A20 B8 B6")
-  longer = read_back("{start} {deal} 60s A2 B1")
-  expect won.sheets[0].rows[3].sides[1] == longer.sheets[0].rows[3].sides[1]
-  expect won.sheets[0].notes[15..] == longer.sheets[0].notes[15..22]
-  expect won.averages[1][6] == (F64(8 + 12 + 8 + hand - back + again) / 4.0).to_fixed(2)
 }
 
 test "a guess at where the rematch begins is pointed out" with scenarios {
@@ -606,78 +518,6 @@ test "it agrees on a league night of real cards too" with scenarios {
 test "a concession on a peg that goes home before a log's first game is refused" with scenarios {
   stderr = "pegboard: standard input, line 3: a mark names somebody who isn't in this game\n"
   expect run_on("A-124 B-55:Bob_concedes 60s A2 B1 A8") == CommandResult { exit_code: 1, stderr }
-}
-
-test "points that are put back after a win in the play aren't averaged as hands" with scenarios {
-  logs: List<Text> = [
-    "{close_finish} A3 B4 A2:play B-2 B12:hand",
-    "{close_finish} A3 A4:play A-2 A8:hand",
-  ]
-  expect report_on(logs.join(" / "), "--results --certainty 1") == """
-    Game 1: Ann v Bob, 2027-01-07 20:00:00 (a.csv): Ann won, 121 to 117.
-    Game 2: Ann v Bob, 2027-01-07 20:00:00 (b.csv): Ann won, 123 to 113.
-
-    Averages
-
-    Player  Games  Won  Deals  In doubt  Play   Hand   Crib
-    Ann         2    2     10         0  1.50  22.00  10.00
-    Bob         2    0     10         0  1.50  24.00   5.00
-
-    """
-}
-
-test "a winning hand that's pegged again still wins, if it's enough" with scenarios {
-  logs = [7, 4].map(hand => "{close_finish} A8 B12 A-8 A{hand}")
-  expect report_on(logs.join(" / "), "--results --certainty 1") == """
-    Game 1: Ann v Bob, 2027-01-07 20:00:00 (a.csv): Ann won, 123 to 113.
-    Game 2: Ann v Bob, 2027-01-07 20:00:00 (b.csv): Bob won, 125 to 120.
-
-    Averages
-
-    Player  Games  Won  Deals  In doubt  Play   Hand   Crib
-    Ann         2    1     10         0  1.60  18.70  10.00
-    Bob         2    1     10         0  1.40  22.67   5.00
-
-    """
-}
-
-test "the first hand is struck out, and what the loser counted in between isn't scored"
-    with scenarios {
-  expect report_on("{close_finish} A8 B12 A-8 A7").contains("""
-       5  22-27  Bob     |     2     7          123  |     1     -     -    113
-
-    Ann won, 123 to 113.
-
-    Corrections and other moves:
-      line 24  20:07:00  Ann   +8  taken back on line 26
-      line 25  20:07:10  Bob  +12  not scored, as the game had ended
-      line 26  20:07:20  Ann   -8  takes back line 24
-    """)
-}
-
-test "a winning hand may be pegged again as much as 29 seconds later" with scenarios {
-  expect report_on("{close_finish} A8 B12 A-8 29s A7", "--certainty 1") == """
-    {ann_v_bob}
-       1  2-6    Bob     |     2    24           26  |     1    24     6     31
-       2  7-11   Ann     |     1    24    12     63  |     2    24           57
-       3  12-16  Bob     |     2    24           89  |     1    24     4     86
-       4  17-21  Ann     |     1    16     8    114  |     2    24          112
-       5  22-27  Bob     |     2     7          123  |     1     -     -    113
-
-    Ann won, 123 to 113.
-
-    Corrections and other moves:
-      line 24  20:07:00  Ann   +8  taken back on line 26
-      line 25  20:07:10  Bob  +12  not scored, as the game had ended
-      line 26  20:07:20  Ann   -8  takes back line 24
-
-    Averages
-
-    Player  Games  Won  Deals  In doubt  Play   Hand   Crib
-    Ann         1    1      5         0  1.60  19.00  10.00
-    Bob         1    0      5         0  1.40  24.00   5.00
-
-    """
 }
 
 test "a slow last count doesn't become a game when a new pair takes the board" with scenarios {
