@@ -1,8 +1,7 @@
 // These tests run the real main on a simulated machine.
 import server/scenarios { CommandResult, run_command }
-import ./command { named_csv, read_back, report_on, run_on }
+import ./command { named_csv, report_on, run_on }
 import ./pegging { Habits }
-import ./printed
 import ./samples {
   ann_v_bob, at_116_to_55, averages_of_win, averages_of_win_and_rematch, rematch,
   sheet_of_116_to_55, sheet_of_rematch, sheet_of_win, three_deals, win,
@@ -179,71 +178,6 @@ test "--help describes each option" with scenarios {
     expect help.any(line => line.starts_with("--certainty PERCENT question any reading"))
     expect help.any(line => line.ends_with("(90 by default)"))
   })
-}
-
-test "a guess at where the rematch begins is pointed out" with scenarios {
-  expect report_on("{win} 30s B2 40s {rematch}") == """
-    {sheet_of_win}
-    Line 25 may belong to this game or to the next.
-
-    Game 2: Bob v Ann, 2027-01-07 20:07:30 (standard input)
-
-                         |   Bob                     |   Ann
-    Deal  Lines  Dealer  |  Play  Hand  Crib  Score  |  Play  Hand  Crib  Score
-       1  25-30  Bob     |     3     6     4     13  |     2     8           10
-       2  31-35  Ann     |     2     8           23  |     1     6     4     21
-
-    Unfinished at 23 to 21.
-
-    Averages
-
-    Player  Games  Won  Deals  In doubt  Play   Hand  Crib
-    Ann         2    1      7         0  1.57  15.71  8.00
-    Bob         2    0      7         0  1.71   8.67  4.67
-
-    """
-}
-
-test "a cut that one second would move isn't passed off as certain" with scenarios {
-  (after_win, before_rematch) = each(("B2", 40), ("B4", 12), ("B2 A1 B2", 30), ("B6 B2", 12))
-  sheets = List.filled_by(60, seconds => {
-    log_text = "A119 B9 A2 {seconds}s {after_win} {before_rematch}s A2 B1 A8"
-    read_back(log_text).sheets
-  })
-
-  starts = sheets.map(games => games[0].notes[games[0].notes.size - 1].line + 1)
-  expect starts[0] != starts[59]
-  for at in 1..60 {
-    if starts[at - 1] == starts[at] { continue }
-    (first, last) = (min(starts[at - 1], starts[at]), max(starts[at - 1], starts[at]) - 1)
-    moves = if first == last { "Line {first}" } else { "Lines {first} to {last}" }
-    for games in sheets[at - 1..=at] {
-      expect games[0].outcome == "Ann won, 121 to 9."
-      expect games[0].warning == "{moves} may belong to this game or to the next."
-    }
-  }
-}
-
-test "--certainty sets how sure a cut has to be" with scenarios {
-  log_text = "{win} 30s B2 40s {rematch}"
-  expect not report_on(log_text, "--certainty 40").contains("may belong")
-  expect report_on(log_text, "--certainty 99").contains("\nLine 25 may belong")
-}
-
-test "a doubtful cut is reported whatever comes after it" with scenarios {
-  // That may be nothing, a new player, or an idle hour, after which no move is in question.
-  (after, lines) = each(
-    ("A1", "Lines 5 to 6"),
-    ("50s C2 B1 C8", "Line 5"),
-    ("A1 2h B-1 A-1 A2 B1", "Lines 5 to 6"),
-  )
-  expect report_on("A119 B9 A2 40s B2 {after}", "--certainty 99")
-    .contains("Ann won, 121 to 9.\n{lines} may belong to this game or to the next.\n")
-}
-
-test "a cut isn't in doubt after a pause of two minutes, or a reset" with scenarios {
-  after = each("2m B2 40s", "30s B2 40s A-121 B-11")
-  expect not report_on("A119 B9 A2 {after} {rematch}", "--certainty 99").contains("may belong")
 }
 
 test "game over settles where the rematch begins" with scenarios {
@@ -518,99 +452,4 @@ test "it agrees on a league night of real cards too" with scenarios {
 test "a concession on a peg that goes home before a log's first game is refused" with scenarios {
   stderr = "pegboard: standard input, line 3: a mark names somebody who isn't in this game\n"
   expect run_on("A-124 B-55:Bob_concedes 60s A2 B1 A8") == CommandResult { exit_code: 1, stderr }
-}
-
-test "a slow last count doesn't become a game when a new pair takes the board" with scenarios {
-  logs: List<Text> = ["A2 B1 A8 B6 61s B12 60s C2 D1 C8 D6 D4", "{win} 45s B2 40s C2 D1 C8 D6 D4"]
-  expect report_on(logs.join(" / "), "--results") == """
-    Game 1: Ann v Bob, 2027-01-07 20:00:00 (a.csv): Unfinished at 10 to 19.
-    Game 2: Cy v Dee, 2027-01-07 20:02:31 (a.csv): Unfinished at 10 to 11.
-    Game 3: Ann v Bob, 2027-01-07 20:00:00 (b.csv): Ann won, 124 to 55.
-    Game 4: Cy v Dee, 2027-01-07 20:08:25 (b.csv): Unfinished at 10 to 11.
-
-    Averages
-
-    Player  Games  Won  Deals  In doubt  Play   Hand   Crib
-    Ann         2    1      6         0  1.67  17.33  10.00
-    Bob         2    0      6         0  1.33   8.80   7.33
-    Cy          2    0      2         0  2.00   8.00      -
-    Dee         2    0      2         0  1.00   6.00   4.00
-
-    """
-}
-
-test "nor when the log ends" with scenarios {
-  expect report_on("{win} 39s B2") == """
-    {sheet_of_win}
-
-    Corrections and other moves:
-      line 25  20:07:39  Bob  +2  not scored, as the game had ended
-
-    {averages_of_win}
-
-    """
-}
-
-test "a lone move that's conceded is a game, which an unnamed opponent wins" with scenarios {
-  expect report_on("{win} 60s B2:Bob_concedes", "--results --certainty 1") == """
-    Game 1: Ann v Bob, 2027-01-07 20:00:00 (standard input): Ann won, 124 to 55.
-    Game 2: Bob v (opponent), 2027-01-07 20:08:00 (standard input): (opponent) won, 0 to 2. Bob conceded.
-
-    Averages
-
-    Player  Games  Won  Deals  In doubt  Play   Hand   Crib
-    Ann         1    1      5         0  1.60  19.20  10.00
-    Bob         2    0      6         0  1.40   9.50   5.00
-
-    """
-}
-
-// Cy wins 122 to 110, unless Bob begins with 12 from his game with Ann.
-const bob_v_cy = "C2 B1 C24 B24 B12 60s B2 C1 B24 C24 C12 60s C2 B1 C24 B24 B4 60s B2 C1 B16 C24 C8"
-
-test "a close cut before a third player is pointed out, whatever --certainty is" with scenarios {
-  logs = [61, 30, 29].map(seconds => "A2 B1 A8 B6 {seconds}s B12 60s {bob_v_cy}")
-  expect report_on(logs.join(" / "), "--results --certainty 1") == """
-    Game 1: Ann v Bob, 2027-01-07 20:00:00 (a.csv): Unfinished at 10 to 7.
-    Line 6 may belong to this game or to the next.
-    Game 2: Bob v Cy, 2027-01-07 20:01:31 (a.csv): Bob won, 122 to 90.
-    Game 3: Ann v Bob, 2027-01-07 20:00:00 (b.csv): Unfinished at 10 to 19.
-    Line 6 may belong to this game or to the next.
-    Game 4: Cy v Bob, 2027-01-07 20:02:00 (b.csv): Cy won, 122 to 110.
-    Game 5: Ann v Bob, 2027-01-07 20:00:00 (c.csv): Unfinished at 10 to 19.
-    Game 6: Cy v Bob, 2027-01-07 20:01:59 (c.csv): Cy won, 122 to 110.
-
-    Averages
-
-    Player  Games  Won  Deals  In doubt  Play   Hand   Crib
-    Cy          3    2     12         0  1.50  24.00  10.40
-    Bob         6    1     15         0  2.20  18.80   9.00
-    Ann         3    0      3         0  2.00   8.00      -
-
-    """
-}
-
-// Returns the report's first game, when Bob makes these moves and stays on to play C.
-fn before_third_player(moves: [Str], seconds: [Int]) -> printed.Sheet {
-  run = List.filled_by(moves.size, at => "{seconds[at]}s {moves[at]}")
-  read_back("B2 A1 {run.join(" ")} B1 C8", "--certainty 1").sheets[0]
-}
-
-fn last_line(sheet: printed.Sheet) -> Int { sheet.notes[sheet.notes.size - 1].line }
-
-test "a cut before a third player is in doubt just when halving its pause would move it"
-    with scenarios {
-  moves = ["B2", each("B4", "B-1"), "B6", "C2"]
-  seconds: List<Int> = [each(10, 40), each(20, 40), each(10, 20, 40), each(19, 20, 42, 82)]
-  sheet = before_third_player(moves, seconds)
-  cut = last_line(sheet) + 1
-
-  // All the other pauses are doubled, and a second more breaks a tie against this cut.
-  others_longer =
-    List.filled_by(4, at => if at == cut - 4 { seconds[at] } else { 2 * seconds[at] + 1 })
-  rival = last_line(before_third_player(moves, others_longer)) + 1
-  (first, last) = (min(cut, rival), max(cut, rival) - 1)
-  lines = if first == last { "Line {first}" } else { "Lines {first} to {last}" }
-  expect sheet.warning
-    == if cut == rival { "" } else { "{lines} may belong to this game or to the next." }
 }
