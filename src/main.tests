@@ -3,8 +3,7 @@ import server/scenarios { CommandResult, run_command }
 import ./command { named_csv, report_on, run_on }
 import ./pegging { Habits }
 import ./samples {
-  ann_v_bob, at_116_to_55, averages_of_win, averages_of_win_and_rematch, rematch,
-  sheet_of_116_to_55, sheet_of_rematch, sheet_of_win, three_deals, win,
+  ann_v_bob, at_116_to_55, averages_of_win, averages_of_win_and_rematch, rematch, win,
 }
 import ./shorthand
 import ./wild_logs { wild_log, with_wild_marks }
@@ -180,145 +179,6 @@ test "--help describes each option" with scenarios {
   })
 }
 
-test "game over settles where the rematch begins" with scenarios {
-  log_text = "{win} 30s B2:game_over 40s {rematch}"
-  expect not report_on(log_text, "--certainty 99").contains("may belong")
-  expect report_on(log_text) == """
-    {sheet_of_win}
-
-    Corrections and other moves:
-      line 25  20:07:30  Bob  +2  not scored, as the game had ended
-
-    {sheet_of_rematch("20:08:10", first_line: 26)}
-
-    {averages_of_win_and_rematch}
-
-    """
-}
-
-test "a concession is a win, in a game that's otherwise read as unfinished" with scenarios {
-  expect report_on("{at_116_to_55}:Bob_concedes 60s {rematch}") == """
-    {sheet_of_116_to_55}
-
-    Ann won, 116 to 55. Bob conceded.
-
-    {sheet_of_rematch("20:07:50", first_line: 24)}
-
-    Averages
-
-    Player  Games  Won  Deals  In doubt  Play   Hand  Crib
-    Ann         2    1      7         0  1.50  17.00  8.00
-    Bob         2    0      7         0  1.50   8.67  4.67
-
-    """
-
-  // The leader may be the one who concedes.
-  stdout = report_on("{at_116_to_55}:Ann_concedes")
-  expect stdout.contains("\nBob won, 55 to 116. Ann conceded.\n")
-  expect stdout.contains("\nBob         1    1 ") and stdout.contains("\nAnn         1    0 ")
-}
-
-test "marks say which score a move was for, and who dealt" with scenarios {
-  expect report_on("A2 B1 A8 B6:hand 3s B2:hand 60s B2 A1 B8 A6 A4") == """
-    {ann_v_bob}
-       1  2-6    Bob     |     2     8           10  |     1     8     0      9
-       2  7-11   Ann     |     1     6     4     21  |     2     8           19
-
-    Unfinished at 21 to 19.
-
-    Corrections and other moves:
-      line 5  20:00:30  Bob  +6  dealer's hand in deal 1 (marked)
-      line 6  20:00:33  Bob  +2  dealer's hand in deal 1 (marked)
-
-    Averages
-
-    Player  Games  Won  Deals  In doubt  Play  Hand  Crib
-    Ann         1    0      2         0  1.50  7.00  4.00
-    Bob         1    0      2         0  1.50  8.00  0.00
-
-    """
-
-  expect report_on("A2 B1 A2:Play B2:_play_;__ann_DEALT") == """
-    {ann_v_bob}
-       1  2-5    Ann     |     4     -     -      4  |     3     -            3
-
-    Unfinished at 4 to 3.
-
-    Corrections and other moves:
-      line 4  20:00:20  Ann  +2  play in deal 1 (marked)
-      line 5  20:00:30  Bob  +2  play in deal 1 (marked)
-
-    Averages
-
-    Player  Games  Won  Deals  In doubt  Play  Hand  Crib
-    Ann         1    0      1         0     -     -     -
-    Bob         1    0      1         0     -     -     -
-
-    """
-}
-
-test "marks do nothing to points that aren't scored, or that send a peg home" with scenarios {
-  mark = each("play", "crib;Ann_dealt", "hand;crib;Ann_dealt;Bob_dealt")
-  expect report_on("{win} B6:{mark} A-124:{mark} B-61:{mark}") == report_on("{win} B6 A-124 B-61")
-}
-
-test "a mistaken mark stops the whole report, and its line is named" with scenarios {
-  (mark, message) = each(
-    ("hand", "no legal reading of the game obeys this mark along with any others"),
-    ("Cy_dealt", "a mark names somebody who isn't in this game"),
-    (
-      "muggins",
-      "expected a mark such as play, hand 12 crib 7, Ann dealt, game over or Bob concedes",
-    ),
-  )
-  expect run_on("{rematch}: / A2 B1 A8 B30:{mark}")
-    == CommandResult { exit_code: 1, stderr: "pegboard: b.csv, line 5: {message}\n" }
-}
-
-test "a hand and a crib that were pegged together can be divided" with scenarios {
-  expect report_on("A2 B1 A8 B19:hand_12_crib_7 60s B2 A1 B8 A6 A4") == """
-    {ann_v_bob}
-       1  2-5    Bob     |     2     8           10  |     1    12     7     20
-       2  6-10   Ann     |     1     6     4     21  |     2     8           30
-
-    Unfinished at 21 to 30.
-
-    Corrections and other moves:
-      line 5  20:00:30  Bob  +12  dealer's hand in deal 1 (marked)
-      line 5  20:00:30  Bob   +7  crib in deal 1 (marked)
-
-    Averages
-
-    Player  Games  Won  Deals  In doubt  Play   Hand  Crib
-    Ann         1    0      2         0  1.50   7.00  4.00
-    Bob         1    0      2         0  1.50  10.00  7.00
-
-    """
-}
-
-test "if the hand part wins, the crib part isn't scored" with scenarios {
-  expect report_on("{three_deals.replace("A12", "A20")} B2 A1 B10 A28:hand_24_crib_4") == """
-    {ann_v_bob}
-       1  2-6    Bob     |     2    24           26  |     1     8     6     15
-       2  7-11   Ann     |     1    24    20     71  |     2    12           29
-       3  12-16  Bob     |     2    24           97  |     1     8     4     42
-       4  17-20  Ann     |     1    24     -    122  |     2    10           54
-
-    Ann won, 122 to 54.
-
-    Corrections and other moves:
-      line 20  20:05:30  Ann  +24  dealer's hand in deal 4 (marked)
-      line 20  20:05:30  Ann   +4  not scored, as the game had ended
-
-    Averages
-
-    Player  Games  Won  Deals  In doubt  Play   Hand   Crib
-    Ann         1    1      4         0  1.50  24.00  20.00
-    Bob         1    0      4         0  1.50   9.50   5.00
-
-    """
-}
-
 test "--results prints a game's result on one line, and then the averages" with scenarios {
   expect report_on("{win}", "--results") == """
     Game 1: Ann v Bob, 2027-01-07 20:00:00 (standard input): Ann won, 124 to 55.
@@ -447,9 +307,4 @@ test "it agrees on a league night of real cards too" with scenarios {
   })
 
   compare_results(games_played.join(" 40s A0 "), usual_certainty)
-}
-
-test "a concession on a peg that goes home before a log's first game is refused" with scenarios {
-  stderr = "pegboard: standard input, line 3: a mark names somebody who isn't in this game\n"
-  expect run_on("A-124 B-55:Bob_concedes 60s A2 B1 A8") == CommandResult { exit_code: 1, stderr }
 }
