@@ -18,7 +18,7 @@ fn hands_and_cribs(doubt: Doubt) -> List<(Int, Int)> {
 
 test "a plain deal raises no doubt" { expect doubts_about("A2 B2 B1 A8 B12 B4").is_empty() }
 
-test "nor does a hand that's corrected before the crib" {
+test "a hand that's corrected before the crib raises no doubt" {
   expect doubts_about("A2 B2 B1 A8 B11 8s B-2 B8").is_empty()
 }
 
@@ -34,7 +34,7 @@ test "a correction after the crib may be for the hand" {
   expect hands_and_cribs(doubt) == [(8, 2), (10, 0)]
 }
 
-test "so it may if the hand came in installments, or the crib was slow" {
+test "a correction may be for a hand that came in installments, or before a slow crib" {
   [doubt] = doubts_about("A2 B2 B1 A8 {each("B8 1s B1 B2", "B9 31s B2")} 4s B-2")
     else panic("expected one doubt")
   expect hands_and_cribs(doubt).has((7, 2)) and hands_and_cribs(doubt).has((9, 0))

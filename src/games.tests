@@ -10,10 +10,10 @@ test describe {
   // The first to get there wins, however far the other then pegs.
   "A119 B119 A2 B24"     => "A119 B119 A2 A won (B24)"
 
-  // A game is left unfinished when the board is idle for an hour, or the players change.
+  // A game is left unfinished when the board is idle for an hour.
   "A2 B1 59m A2 1h B2"   => "A2 B1 A2 | B2"
-  "A2 B1 A8 5m C2 D1"    => "A2 B1 A8 | C2 D1"
-  "A2 B1 A8 5m A2 A1 C2" => "A2 B1 A8 | A2 A1 C2"
+
+  // Capitals don't make another player.
   "A2 B1 a8 b2"          => "A2 B1 A8 B2"
 }
 

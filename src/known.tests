@@ -15,7 +15,7 @@ test "a forward move may be divided among two or three scores" {
   expect parse("play 1 crib 120", 121).parts == [1, 0, 120]
 }
 
-test "its parts come in order, are at least 1 and add up to it" {
+test "a divided move's parts come in order, are at least 1 and add up to it" {
   mark = each(
     "hand 19",
     "hand 12",
@@ -39,7 +39,7 @@ test "a name may have several words" {
   expect parse("Ann concedes; Bob concedes", 2) fails :both_concede
 }
 
-test "anything else is a mistake, and so is a mark on a move of 0" {
+test "an unknown mark is a mistake, and so is a mark on a move of 0" {
   expect parse(
     each("over", "concedes", "dealt", "play hand", "gameover", "game over now", "game over; x"),
     2,

@@ -5,6 +5,10 @@ import ./printed
 import ./shorthand { describe, games_of }
 
 test describe {
+  // A game is left unfinished when the players change.
+  "A2 B1 A8 5m C2 D1"        => "A2 B1 A8 | C2 D1"
+  "A2 B1 A8 5m A2 A1 C2"     => "A2 B1 A8 | A2 A1 C2"
+
   // New players neither take the winning move away, nor the correction that undoes it.
   "A119 B9 60s A2 25s C2 D1" => "A119 B9 A2 A won | C2 D1"
   "A119 B9 60s A2 20s A2 C1" => "A119 B9 A2 A won | A2 C1"

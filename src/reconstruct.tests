@@ -118,7 +118,7 @@ test "nearly all deals of real cards are recovered exactly" {
   expect percent_recovered(Habits { installments: 0.9, mistakes: 0.1 }) >= 93
 }
 
-test "so are those of quick and slow players" {
+test "nearly all deals of quick and slow players are recovered exactly" {
   expect percent_recovered(Habits { percent_pace: each(40, 250) }) >= 93
 }
 

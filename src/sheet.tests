@@ -37,7 +37,7 @@ test "another reading of some deals has to fit between the rest" {
   expect sheet.reread(1, 3, 1, [[play, play, play, play]])?.size == 1
 }
 
-test "nor may another reading begin a deal after 121" {
+test "another reading may not begin a deal after 121" {
   sheet = Sheet.of(game_of("A120 A1 B1 A-5"), 0, [[:unexplained], [play, play, :unexplained]])
     else panic("it keeps the rules")
   expect sheet.reread(1, 2, 1, [[play], [play, :unexplained]]) is none
