@@ -1,58 +1,18 @@
 # Deals From the Pegboard
 
-`pegboard` reconstructs two-player cribbage deals from the log of an electronic board, which only
-says who moved a peg, how far and when. It prints a score sheet for each game, the stretches that
-have several plausible readings, and each player's averages.
+A pub league's electronic cribbage boards log only who moved a peg, how far and when. `pegboard`
+reads those logs and works out the deals of each two-player game: who dealt, and what was scored in
+the play, the hands and the crib. It prints a score sheet for each game, the stretches that have
+several plausible readings, and each player's averages.
+
+## A first run
+From this folder, build the program and run it on the sample log:
 
     stet build -o tmp/pegboard
     tmp/pegboard samples/thursday.csv
-    tmp/pegboard --moves --certainty 99 < samples/thursday.csv
-    tmp/pegboard --results samples/thursday.csv
 
-Name any number of logs, or none to read standard input. `--moves` says what every move was for.
-`--certainty` is how probable a reading has to be, in percent, to go unquestioned (90 by default).
-The exit code is 1 for a mistake in a log, 2 for a wrong option or a file that can't be read, and 3
-if the output can't be written.
+It prints this report:
 
-## The log
-A log is one board's CSV, in order of time, and may hold many games. A peg that moves back has
-negative points. Times may also be RFC 3339 timestamps, and other columns are ignored.
-
-    time,player,points
-    2027-01-07 20:01:14,Bob,2
-    2027-01-07 20:01:21,Bob,1
-    2027-01-07 20:01:38,Ann,8
-
-If the board logs the pegs being reset to 0, that ends the game, and each of those moves is listed
-as "sends the peg home". They're in no score, heading or average. These send the pegs home:
-- Two backward moves in a row, one by each player, that are both over 29 holes.
-- Two such moves that are exactly what each peg has moved in that game, if either is over 29 holes.
-  A peg that's at 0 needs no move.
-- Any backward move that would be a game's first, whoever makes it, as at the start of a log or
-  after a reset, an idle hour or a mark that ends the game. A log of nothing else has no games.
-
-Any other reset is read as corrections, and can spoil the results of that game and of the pair's
-next. That's so if a short game is reset with no mark, if the winner on 124 goes back 121 and the
-loser only 20, or if one of the two moves is logged under a third name. Marking the game's last move
-`game over` mends it. A rematch of 20 moves or fewer passes for counting out if only the rematch
-is reset, and not exactly.
-
-A peg that touches 121 and is pulled back hasn't won. But a winner may go back and peg again, if the
-very next row is theirs, comes under 30 seconds later and returns the peg to 121. If the opponent
-has counted since the win, it stands from the first time, and no more is put back than came off.
-Otherwise the new move is the one that wins, and is scored in full.
-
-If that takes longer, or two moves to get back to 121, or the opponent moves between the two, the
-peg has been pulled back, and the opponent's count may win. A correction that follows the start of
-the next game goes to that game, and if that start is a guess, the way it was pegged can sway it.
-
-If a game is conceded, with no mark and no reset, the log can't tell, and the next game's points
-will finish it.
-
-A move that holds two scores, such as a hand and a crib pegged together, is only divided if a mark
-says how. Otherwise it's read as one score, or goes under Other.
-
-## The report
     Game 1: Bob v Ann, 2027-01-07 20:01:14 (samples/thursday.csv)
 
                          |   Bob                     |   Ann
@@ -87,33 +47,42 @@ says how. Otherwise it's read as one score, or goes under Other.
     Ann         1    1      8         1  2.88  10.14  6.33
     Bob         1    0      8         1  3.13   8.25  5.00
 
-`?` marks a deal that's in doubt, and `-` a count that the game didn't reach. Hands and cribs are
-shown after their corrections. A move that fits no score goes in an extra column, Other. So does
-one that leaves a count at 19 or over 29, unless it's likelier to be part of a legal count, and if
-that's a close call the deal is in doubt.
+The sheet has a row for each deal, and Lines says where that deal is in the log. Hands and cribs are
+shown after their corrections. A `-` stands for a count that the game didn't reach.
 
-If it's a close call where the next game begins after a win, a line under the result says so, as in
-"Lines 25 to 27 may belong to this game or to the next." `--certainty` sets how close.
+The sheet is the likeliest reading of the log, going by how often each score comes up and how long
+each pause was. A deal that's in doubt has a `?`, and its other readings are listed below the sheet.
 
-If a third player follows an unfinished game, whoever pegged last may have stayed on. The new game
-begins after the longest pause, either with the newcomer's move or with a forward one in that last
-run. The same line is printed unless that pause is more than twice each of the others, whatever
-`--certainty` is. A reset, an idle hour or a mark that ends the game leaves no doubt. Only the
-pauses in that run are compared, so a very slow last count can still go to the next game with no
-warning.
+A move that fits no score goes in an extra column, Other. So does one that leaves a count at 19 or
+over 29, unless it's likelier to be part of a legal count. If that's a close call, the deal is in
+doubt.
 
-Neither guess gives one of the old players a game in which nobody else pegs forward, other than to
-put points back. Those moves stay with the old game, and are scored only if it's unfinished. A mark,
-a reset, an idle hour, or two minutes or 20 moves after a win still ends the game, so a count that
-comes after one of those is a game against "(opponent)". So is a lone move that's conceded.
+The averages leave out a count that the game didn't reach, all of a deal that ended in the play, and
+a player's scores in a deal where they have points under Other. NOTES.md has the finer rules, for
+this and for all that follows.
 
-The sheet is the likeliest reading, going by how often each score comes up and how long each pause
-was. The odds of scores come from simulated deals, and those of pauses and mistakes are estimates,
-so the percentages are a guide. NOTES.md has the finer rules.
+## The log
+A log is one board's CSV, in order of time, and may hold many games. It begins like this:
 
-## Just the results
-For a noticeboard, `--results` gives each game one line, and then the same averages. It can't be
-used with `--moves`.
+    time,player,points
+    2027-01-07 20:01:14,Bob,2
+    2027-01-07 20:01:21,Bob,1
+    2027-01-07 20:01:38,Ann,8
+
+A peg that moves back has negative points. Times may also be RFC 3339 timestamps. A column named
+`known` may hold the players' marks, which are described below, and other columns are ignored.
+
+## Options
+You can name any number of logs, or none to read standard input.
+
+- `--moves` says what every move was for.
+- `--certainty PERCENT` sets how probable a reading has to be to go unquestioned. It's 90 by
+  default.
+- `--results` gives each game one line, for a noticeboard, and then the same averages. It still
+  warns if it's doubtful where a game ends, but only counts the doubtful deals, under In doubt. It
+  can't be used with `--moves`.
+
+For example, `tmp/pegboard --results samples/thursday.csv` prints this:
 
     Game 1: Bob v Ann, 2027-01-07 20:01:14 (samples/thursday.csv): Ann won, 121 to 111.
 
@@ -123,13 +92,12 @@ used with `--moves`.
     Ann         1    1      8         1  2.88  10.14  6.33
     Bob         1    0      8         1  3.13   8.25  5.00
 
-If it's a close call where the next game begins, the line that says so is still printed under the
-result, since a score or a winner may depend on it. Marking the game's last move `game over` settles
-that, and removes the line.
+The exit code is 1 for a mistake in a log, 2 for a wrong option or a file that can't be read, and 3
+if the output can't be written.
 
 ## Marking what the players remember
-A log may have a column named `known`. Each cell is blank, or holds marks separated by `;`. Capitals
-and extra spaces don't matter.
+A mark is a note in the log's column `known`. Each cell is blank, or holds marks separated by `;`.
+Capitals and extra spaces don't matter.
 
 | Mark | What it says |
 |-|-|
@@ -160,10 +128,119 @@ Marks on deals do nothing to points that aren't scored after a win, or that send
 are mistakes in the log: an unknown mark, wrong parts, a mark on a move of 0, a name that isn't in
 that game, conceding a game that's been won, and marks that no legal reading obeys.
 
+## Where a game ends
+**A win.** A game is won when a standing score, which is what's left after corrections, reaches 121.
+So a peg that touches 121 and is pulled back hasn't won. Players often peg the rest of the deal
+after a win, which is called counting out. Those moves are listed, but aren't scored.
+
+**Pegging again.** A player pegs again if they go back, and then go forward on the very next row,
+under 30 seconds later. After a win, that puts back no more than came off. A winner who pegs again
+to 121 hasn't been pulled back. If the opponent has pegged since the win, it stands from the first
+time. Otherwise the new move is the one that wins, and is scored in full.
+
+**An unfinished game.** A game that nobody has won ends if the pegs go home, the board is idle for
+an hour, a third player pegs, a mark ends it or the log ends.
+
+**Sending the pegs home.** If the board logs the pegs being reset to 0, that ends the game. Each of
+those moves is listed as "sends the peg home", and is in no score, heading or average. These moves
+send the pegs home:
+- Two backward moves in a row, one by each player, that are both over 29 holes.
+- Two such moves that are exactly what each peg has moved in that game, if either is over 29 holes.
+  A peg that's at 0 needs no move.
+- Any backward move that would be a game's first, whoever makes it, as at the start of a log or
+  after a reset, an idle hour or a mark that ends the game. A log of nothing else has no games.
+
+**A rematch.** With no reset or mark, the program has to guess where counting out ends and the next
+game begins. If the guess is less probable than `--certainty`, a line under the result says so, as
+in "Lines 25 to 27 may belong to this game or to the next." A score or a winner may depend on those
+lines. Marking the game's last move `game over` settles it.
+
+**A third player.** If a third player follows an unfinished game, whoever pegged last may have
+stayed on. The new game begins after the longest pause, either with the newcomer's move or with a
+forward one in that last run. The same warning is printed unless that pause is more than twice each
+of the others, whatever `--certainty` is. A reset, an idle hour or a mark that ends the game leaves
+no doubt.
+
+Neither guess gives one of the old players a game in which nobody else pegs forward, other than to
+put points back. Those moves stay with the old game, and are scored only if it's unfinished.
+
+## Limits
+Most of these come with no warning.
+
+### Reading a log
+- Two columns with one name are refused, even if they'd be ignored. Rename or remove one.
+- Ditto marks in a column of notes can swallow a row, since CSV reads all that's between two `"` as
+  one cell. Write the note out instead.
+- A misspelled name is taken for a third player, and splits the game. So is a name with an extra
+  space inside it. Correct the name in the log.
+- A log that's named twice is counted twice. Name each log once.
+
+### Where a game ends
+- A reset that isn't one of those above is read as corrections, and can spoil the results of that
+  game and of the pair's next. That's so if a short game is reset with no mark, if the winner on 124
+  goes back 121 and the loser only 20, or if one of the two moves is logged under a third name. Mark
+  the game's last move `game over`.
+- A rematch of 20 moves or fewer passes for counting out if only the rematch is reset, and not
+  exactly. `game over` on such a short rematch can make it counting out too. In both cases, mark the
+  won game's last move `game over`.
+- `game over` on a winning move sends any counting out to the next game. Put it on the last move
+  that was counted out.
+- If a game is conceded with no mark and no reset, the log can't tell, and the next game's points
+  will finish it. Add a mark such as `Bob concedes`.
+- A concession soon after a win may be taken for counting out. The log is then refused, as conceding
+  a game that's been won. Mark the won game's last move `game over`.
+- A count that comes after a mark that ends the game, a reset, an idle hour, or two minutes or 20
+  moves after a win goes to the next game. If nobody else pegs there, it's a game against
+  "(opponent)", and so is a lone move that's conceded. Remove such a count from the log.
+- Before a third player, only the pauses in the last run of moves are compared, so a very slow last
+  count can go to the next game. If the opponent's only run of moves goes to a third player's game,
+  the first player is left with a game against "(opponent)". In both cases, mark the old game's last
+  move `game over`.
+- Where no reset is logged and players count out their last deal, about 1% of simulated rematches
+  begin on the wrong line, and if they don't count out, hardly any. That shifts the scores and can
+  change the winner, in that game and the ones that follow. All 10 such cuts in 1,000 were reported
+  as doubtful. So were about 11% of the right ones, or 1% if players don't count out. Mark each
+  game's last move `game over`, or in a log whose times say nothing, leave two minutes between
+  games.
+
+### Corrections in a close finish
+- A winner who goes back below 121 has been pulled back if it takes 30 seconds or more, or two
+  moves, to get back there, or if the opponent moves in between. The opponent's count may then win.
+  Take off just the difference, in one move.
+- A correction that follows the start of the next game goes to that game. If that start is a guess,
+  the way the correction was pegged can sway it. If it's the won game's last move, mark it
+  `game over`.
+- Points on the wrong peg can win a game, if they're only moved over after a later count. No mark
+  mends that, so edit the log to put them on the right peg.
+
+### Reading the deals
+The program hasn't been tried on a real board's log. The odds of scores come from simulated deals,
+and those of pauses and mistakes are estimates, so the percentages in a report are only a guide. The
+figures here are from simulated games with real cards.
+- When every mistake is put right, about 97% of deals come out exactly right, about 10% have a `?`,
+  and under 1% are wrong without one. Marks settle a deal that the players remember.
+- A move that holds two scores, such as a hand and a crib pegged together, is read as one score, or
+  goes under Other. Divide it with a mark such as `hand 12 crib 7`.
+- A count that's left at 19 goes under Other over 90% of the time, but about 1% pass for a legal
+  count with no `?`. About 15% of large counts that are left on the wrong peg get no `?`, since they
+  look like a fair deal with an empty hand. A count that's wrong but legal, or never pegged, can't
+  be seen at all. The only remedy for these is to correct the log.
+- A count that's only put right after a later one can look like a correction to that later one, or
+  like more of it. Over a range of made-up deals, about 1 such in 9 was misread with no `?`. Mark
+  the correction `hand` or `crib`.
+- About 2% of the counts that a game ended before are averaged all the same, because the end of the
+  play looked like a hand. Mark those moves `play`.
+- The search keeps only its likeliest readings. Where two or more moves go under Other, or many
+  marks are wrong, it may miss a better one, and be too sure.
+
+### Speed
+- A season of 2,000 games takes about ten seconds. A game with marks on its deals takes up to ten
+  times as long. If it also has hundreds of backward moves, marks that are hard to obey can take
+  minutes.
+
 ## What's proved, and what's tested
-A standing score is what's left after corrections, so a peg that touches 121 and is pulled back
-hasn't won. One that's promptly pegged again, as above, hasn't been pulled back. Counting out is
-pegging the rest of a deal after the win. A reset here is one by the game's own two players.
+`stet prove --thorough` checks the proofs, and `stet test --thorough --scripts` runs the tests. A
+reset here is one by the game's own two players.
 
 **Proved,** for every log:
 - The rows that are read are in order of time.
@@ -208,7 +285,7 @@ not print it.
 - Another reading of a stretch has the same moves and gives each player the same total, and the
   dealer would still alternate with it on the sheet.
 
-**Only tested:** the rules above are proved of one game at a time, once its moves and marks have
+**Only tested.** The rules above are proved of one game at a time, once its moves and marks have
 been read. These jobs around them aren't proved:
 - Reading each row and its marks, telling names apart, and giving each mark to the right move and
   player. That includes who conceded, and which parts a divided move gets.
@@ -217,8 +294,7 @@ been read. These jobs around them aren't proved:
 - That both ways of taking points off give the same winner, and that no game or deal begins between
   the winner's going back and pegging again.
 - The search: that it finds a reading whenever a legal one obeys the marks, which one it picks, and
-  which mark is blamed if there's none. It keeps only its likeliest readings, so where two or more
-  moves go under Other, or many marks are wrong, it may miss a better one, and be too sure.
+  which mark is blamed if there's none.
 - Which deals are in doubt, whether the start of the next game is, and the chances.
 - The table of averages: counting games and wins, adding each score to the right player and column,
   and working out the means.
@@ -229,23 +305,16 @@ each cell to its moves, and the averages to the sheets. Every mark has to be obe
 has to agree with the full report. On short logs the search, the doubts and the refusal of marks are
 compared with trying every reading.
 
-The program hasn't been tried on a real board's log. On simulated games with real cards:
-- About 97% of deals come out exactly right, about 10% are marked as in doubt, and under 1% are
-  wrong without being marked. That's when every mistake is put right.
-- A count that's left at 19 goes under Other over 90% of the time. About 1% pass for a legal count
-  with no mark of doubt.
-- About 15% of large counts that are left on the wrong peg get no mark, since they look like a fair
-  deal with an empty hand. A count that's wrong but legal, or never pegged, can't be seen at all.
-- A count that's only put right after a later one can look like a correction to that later one, or
-  like more of it. Over a range of made-up deals, about 1 such in 9 was misread with no mark.
-- About 2% of the counts that a game ended before are averaged all the same, because the end of the
-  play looked like a hand.
-- Where no reset is logged and players count out their last deal after the win, about 1% of
-  rematches begin on the wrong line, and if they don't count out, hardly any. That shifts the scores
-  and can change the winner, in that game and the ones that follow. All 10 such cuts in 1,000 were
-  reported as doubtful. So were about 11% of the right ones, or 1% if players don't count out. In a
-  log whose times say nothing, leave two minutes between games.
+## Finding your way in the code
+A log passes through these modules of src/ in order:
+1. log.stet reads its rows, and known.stet their marks.
+2. games.stet divides the rows into games. breaks.stet finds where each ends, and lists the modules
+   that hold those rules. race.stet finds the winning move, after_win.stet scores what follows it,
+   and repegs.stet says what pegging again is.
+3. reconstruct.stet has search.stet propose each game's deals, sheet.stet and deal.stet check them
+   against the rules, and doubts.stet find the other readings.
+4. averages.stet works out the averages, and report.stet lays out what's printed.
 
-A season of 2,000 games takes about ten seconds. A game with marks on its deals takes up to ten
-times as long. If it also has hundreds of backward moves, marks that are hard to obey can take
-minutes.
+Each rule's tests are in the .tests file that's named for it, such as resets.tests. They write logs
+in the shorthand of shorthand.tests, run the program by command.tests, and share the games in
+samples.tests.
