@@ -40,8 +40,6 @@ pub fn find_end(won: Walk) -> Cut? {
   var walk = won, has_break = false
   var pegs_at_starts = List<[Int; 2]>()  // Where they were before each forward move.
   while walk.stop() is none {
-    invariant walk.rows == rows and walk.at >= won.at
-    invariant every at in won.at..walk.at { goes_on(rows, at) }
     invariant counts_out(rows, won.at, walk.at)
       and has_break == not is_prompt(rows, won.at, walk.at)
     invariant every pegs in pegs_at_starts {

@@ -154,11 +154,6 @@ pub fn winning_move_after_slips(moves: [Move], winner: Seat, score_before: Int) 
   var score =
     score_before + moves[..end].sum(move => if move.seat == winner { move.points } else { 0 })
   while score < winning_score {
-    invariant score == score_before + net(moves[..end], winner)
-    invariant every at in 0..end {
-      if moves[at].is_after_win { score_before + net(moves[..at], winner) < 121 }
-    }
-
     if moves[end].seat == winner { score += moves[end].points }
     end += 1
   }

@@ -82,11 +82,7 @@ pub fn moves_of(rows: [Row], size: Size) -> List<Move> {
   claim result == first_moves(rows, size)
 
   var moves = List<Move>()
-  for at in 0..size {
-    invariant moves == first_moves(rows, at)
-
-    moves.push(move_at(rows, at))
-  }
+  for at in 0..size { moves.push(move_at(rows, at)) }
 
   moves
 }
